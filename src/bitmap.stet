@@ -1,0 +1,65 @@
+// One bit for each pixel of a map, packed so that a run of pixels is tested or set a word at a
+// time.
+
+// The longest side that a map can have, so that a position fits in 16.16 fixed point.
+pub const max_side = 32_767
+
+pub type Side = Int where 1 <= it <= max_side
+
+// Each row follows the last with no padding, lowest bit first.
+pub type Bitmap { pub readonly width: Side, pub readonly height: Side, words: List<u64> }
+
+pub fn Bitmap.new(width: Side, height: Side) -> Bitmap {
+  Bitmap { width, height, words: List.filled((width * height).ceil_div(64), u64(0)) }
+}
+
+// Pixels off the map count as set, so the edge stops a streak as any obstacle does.
+pub fn Bitmap.is_set(self, x: Int, y: Int) -> Bool {
+  if not (0 <= x < @width and 0 <= y < @height) { return true }
+  has_bit(@words, y * @width + x)
+}
+
+// Whether no pixel of row y is set, from left up to right.
+pub fn Bitmap.is_clear(self, y: Int, left: Int, right: Int) -> Bool {
+  if left >= right { return true }
+  if left < 0 or right > @width or y < 0 or y >= @height { return false }
+  are_bits_clear(@words, y * @width + left, y * @width + right)
+}
+
+// Sets the pixels of row y, from left up to right.
+pub fn Bitmap.fill(edit self, y: Int, left: Int, right: Int) {
+  from = max(left, 0)
+  to = min(right, @width)
+  if from < to and 0 <= y < @height { set_bits(edit @words, y * @width + from, y * @width + to) }
+}
+
+pub fn Bitmap.fill_box(edit self, left: Int, top: Int, right: Int, bottom: Int) {
+  for y in max(top, 0)..min(bottom, @height) { @fill(y, left, right) }
+}
+
+fn has_bit(words: [u64], at: Size) -> Bool { (words[at / 64] >> (at % 64)) & 1 == 1 }
+
+fn are_bits_clear(words: [u64], from: Size, to: Size) -> Bool {
+  require from < to <= 64 * words.size
+
+  for index in from / 64..(to + 63) / 64 {
+    if words[index] & range_mask(index, from, to) != 0 { return false }
+  }
+
+  true
+}
+
+fn set_bits(edit words: [u64], from: Size, to: Size) {
+  require from < to <= 64 * words.size
+
+  for index in from / 64..(to + 63) / 64 { words[index] |= range_mask(index, from, to) }
+}
+
+// Returns the bits of one word that lie in a range, which has to overlap the word.
+fn range_mask(index: Size, from: Size, to: Size) -> u64 {
+  require from < 64 * index + 64, 64 * index < to
+
+  below = max(from - 64 * index, 0)
+  above = max(64 * index + 64 - to, 0)
+  (~u64(0) <<% below) & (~u64(0) >> above)
+}

@@ -1,0 +1,22 @@
+// Vectors in fixed point, with 16 bits after the point. They hold positions in pixels, winds in
+// meters per second, and headings, whose length is 1. As on the map, x goes right and y goes down.
+
+pub const fraction_bits = 16
+pub const one = 1 << fraction_bits
+pub const half = one / 2
+
+pub data Vector { x: Int, y: Int }
+
+pub fn Vector.plus(self, other: Vector) -> Vector { Vector { x: @x + other.x, y: @y + other.y } }
+
+pub fn Vector.times(self, factor: Int) -> Vector {
+  Vector { x: @x * factor / one, y: @y * factor / one }
+}
+
+pub fn Vector.dot(self, other: Vector) -> Int { (@x * other.x + @y * other.y) / one }
+
+// This has 32 bits after the point.
+pub fn Vector.length_squared(self) -> Int { @x * @x + @y * @y }
+
+// Returns the vector turned a quarter of the way round.
+pub fn Vector.sideways(self) -> Vector { Vector { x: -@y, y: @x } }

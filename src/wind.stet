@@ -1,0 +1,125 @@
+// The forecast: a grid of winds, read from text, with the winds between its points interpolated.
+import ./fixed { Vector, fraction_bits, one }
+
+// No wind on Earth is this fast, so a larger number is a code such as 9999, and not a speed.
+pub const max_speed = 200
+
+pub type Grid { pub readonly columns: Size, pub readonly rows: Size, points: List<Vector?> }
+  where columns >= 1, rows >= 1
+
+// The winds at the corners of one square of the grid.
+pub data Cell { north_west: Vector, north_east: Vector, south_west: Vector, south_east: Vector }
+
+pub type Fraction = Int where 0 <= it <= one
+
+pub table Problem | message: Str {
+  empty           | "there's no wind in it"
+  ragged          | "it has a different number of points from the first row"
+  malformed       | "expected FROM/SPEED, EAST,NORTH or -"
+  bad_direction   | "a direction has to be from 0 to 360"
+  bad_speed       | "a speed has to be from 0 to 200 m/s"
+}
+
+// Lines and points are counted from 1.
+pub data Invalid { problem: Problem, line: Int? = none, point: Int? = none }
+
+pub Invalid is Shown {
+  fn text(self) -> Text {
+    match (@line, @point) {
+      (some(line), some(point)) => "line {line}, point {point}: {@problem.message}"
+      (some(line), none) => "line {line}: {@problem.message}"
+      (none, _) => @problem.message
+    }
+  }
+}
+
+// Reads a row of points from each line, north first. README.md describes the format.
+pub fn parse(text: Str) -> Grid fails Invalid {
+  var points = List<Vector?>(), columns = 0, rows = 0
+  for index, line in text.trim_prefix("\u{feff}").lines() {
+    var count = 0
+    for word in line.cut('#').0.words() {
+      count += 1
+      point = parse_point(word) catch problem {
+        fail Invalid { problem, line: index + 1, point: count }
+      }
+
+      points.push(point)
+    }
+
+    if count == 0 { continue }
+    if rows > 0 and count != columns { fail Invalid { problem: :ragged, line: index + 1 } }
+    columns = count
+    rows += 1
+  }
+
+  if rows == 0 { fail Invalid { problem: :empty } }
+  Grid { columns, rows, points }
+}
+
+fn parse_point(word: Str) -> Vector? fails Problem {
+  if word == "-" { return none }
+
+  if word.cut('/') is (first, some(second)) {
+    degrees = parse_number(first)
+    speed = parse_number(second)
+    if not (0.0 <= degrees <= 360.0) { fail :bad_direction }
+    if not (0.0 <= speed <= F64(max_speed)) { fail :bad_speed }
+
+    // A forecast says where the wind comes from, clockwise from north.
+    angle = degrees.to_radians()
+    return from_components(-speed * angle.sin(), -speed * angle.cos())
+  }
+
+  (first, some(second)) = word.cut(',') else fail :malformed
+  east = parse_number(first)
+  north = parse_number(second)
+  if not (east.hypot(north) <= F64(max_speed)) { fail :bad_speed }
+  from_components(east, north)
+}
+
+fn parse_number(text: Str) -> F64 fails Problem { text.to_float() else fail :malformed }
+
+// Rounds toward zero, so that a wind just at the calm limit is calm from every direction.
+fn from_components(east: F64, north: F64) -> Vector {
+  Vector { x: to_fixed(east), y: -to_fixed(north) }
+}
+
+fn to_fixed(speed: F64) -> Int {
+  (speed * F64(one)).trunc().to_int() else panic("the speed was checked")
+}
+
+pub fn Grid.missing_count(self) -> Int { @points.count(point => point is none) }
+
+// A grid that's one point wide or high still has one cell that way, with the same wind throughout.
+pub fn Grid.cells_across(self) -> Int { max(@columns - 1, 1) }
+
+pub fn Grid.cells_down(self) -> Int { max(@rows - 1, 1) }
+
+// Returns none if any corner is missing, since the wind inside would be a guess.
+pub fn Grid.cell(self, column: Int, row: Int) -> Cell? {
+  require 0 <= column < @cells_across(), 0 <= row < @cells_down()
+
+  east = min(column + 1, @columns - 1)
+  south = min(row + 1, @rows - 1)
+  Cell {
+    north_west: try @points[row * @columns + column],
+    north_east: try @points[row * @columns + east],
+    south_west: try @points[south * @columns + column],
+    south_east: try @points[south * @columns + east],
+  }
+}
+
+pub fn Cell.at(self, across: Fraction, down: Fraction) -> Vector {
+  Vector {
+    x: blend(@north_west.x, @north_east.x, @south_west.x, @south_east.x, across, down),
+    y: blend(@north_west.y, @north_east.y, @south_west.y, @south_east.y, across, down),
+  }
+}
+
+// Rounds only once, so that in any rectangle the result lies between those at the corners.
+fn blend(a: Int, b: Int, c: Int, d: Int, across: Fraction, down: Fraction) -> Int {
+  north = a * one + (b - a) * across
+  south = c * one + (d - c) * across
+  (north * one + (south - north) * down) >> (2 * fraction_bits)
+}

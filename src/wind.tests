@@ -1,0 +1,53 @@
+fn only_point(text: Str) -> Vector? { parse(text).points[0] }
+
+test "a direction is where the wind comes from, and north is up" {
+  expect only_point("0/2") == Vector { x: 0, y: 2 * one }
+  expect only_point("90/2") == Vector { x: -2 * one, y: 0 }
+  expect only_point("180/2") == Vector { x: 0, y: -2 * one }
+  expect only_point("270/2") == Vector { x: 2 * one, y: 0 }
+  expect only_point("360/2") == only_point("0/2")
+}
+
+test "components say where the wind goes" {
+  expect only_point("1.5,-2") == Vector { x: 3 * one / 2, y: 2 * one }
+}
+
+test "comments, blank lines, tabs, CR LF and a byte-order mark are passed over" {
+  grid = parse("\u{feff}# Tuesday\r\n1,0\t-  2,0 # the coast\r\n\r\n- 0/0 3,0")
+  expect grid.columns == 3 and grid.rows == 2 and grid.missing_count() == 2
+}
+
+test "a mistake is reported with its place" {
+  expect parse("# nothing\n") fails Invalid { problem: :empty, .. }
+  expect parse("- -\n\n-") fails Invalid { problem: :ragged, line: some(3), .. }
+  expect parse("- 361/1") fails Invalid { problem: :bad_direction, line: some(1), point: some(2) }
+  expect parse("-1/1") fails Invalid { problem: :bad_direction, .. }
+  expect parse(each("0/-1", "0/200.1", "9999,9999", "150,150")) fails Invalid {
+    problem: :bad_speed,
+    ..,
+  }
+
+  expect parse(each("5", "N/5", "0/5,5", "1,2,3", "nan,nan", "0/")) fails Invalid {
+    problem: :malformed,
+    ..,
+  }
+}
+
+test "winds between the points are interpolated" {
+  cell = parse("0,0 4,0\n0,-8 4,-16").cell(0, 0) else panic("nothing is missing")
+  expect cell.at(0, 0) == Vector { x: 0, y: 0 }
+  expect cell.at(one, one) == Vector { x: 4 * one, y: 16 * one }
+  expect cell.at(one / 4, one / 2) == Vector { x: one, y: 5 * one }
+}
+
+test "a missing point takes out just the four cells around it" {
+  grid = parse("1,0 1,0 1,0 1,0\n1,0 - 1,0 1,0\n1,0 1,0 1,0 1,0\n1,0 1,0 1,0 1,0")
+  column = each(0..3)
+  row = each(0..3)
+  expect (grid.cell(column, row) is none) == (column < 2 and row < 2)
+}
+
+test "one point is a steady wind" {
+  cell = parse("3,0").cell(0, 0) else panic("nothing is missing")
+  expect cell.at(each(0, one), each(0, one)) == Vector { x: 3 * one, y: 0 }
+}

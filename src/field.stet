@@ -1,0 +1,97 @@
+// The wind at each place on the map. The grid is stretched so that its corners are the map's.
+import ./bitmap { Bitmap, Side }
+import ./fixed { Vector, fraction_bits, one }
+import ./wind { Cell, Fraction, Grid }
+
+// Air that's no faster than calm_speed, which is in fixed point, is calm.
+pub data Field { grid: Grid, width: Side, height: Side, calm_speed: Int }
+
+// The way that moving air goes, and how fast. The speed is above zero.
+pub data Flow { heading: Vector, speed: Int }
+
+// Returns none off the map, and where the air is calm or the data is missing.
+pub fn Field.flow_at(self, position: Vector) -> Flow? {
+  if not (0 <= position.x < @width * one and 0 <= position.y < @height * one) { return none }
+  across = @across(position.x)
+  down = @down(position.y)
+  cell = try @grid.cell(across >> fraction_bits, down >> fraction_bits)
+  wind = cell.at(across % one, down % one)
+  if @is_calm(wind) { return none }
+
+  speed = wind.length_squared().isqrt()
+  Flow { heading: Vector { x: wind.x * one / speed, y: wind.y * one / speed }, speed }
+}
+
+fn Field.is_calm(self, wind: Vector) -> Bool { wind.length_squared() <= @calm_speed * @calm_speed }
+
+// These two convert from pixels to cells, both in fixed point.
+fn Field.across(self, x: Int) -> Int { x * @grid.cells_across() / @width }
+
+fn Field.down(self, y: Int) -> Int { y * @grid.cells_down() / @height }
+
+// The pixels from left and top up to, but not including, right and bottom.
+data Area { left: Int, top: Int, right: Int, bottom: Int }
+
+// Returns a bitmap of the pixels that have calm air or missing data anywhere in their squares.
+// Looking only at their centers would let a streak jump a strip of calm that's under a pixel wide.
+pub fn Field.gaps(self) -> Bitmap {
+  var gaps = Bitmap(@width, @height)
+  cells_across = @grid.cells_across()
+  cells_down = @grid.cells_down()
+  for row in 0..cells_down {
+    for column in 0..cells_across {
+      area = Area {
+        left: column * @width / cells_across,
+        top: row * @height / cells_down,
+        right: ((column + 1) * @width).ceil_div(cells_across),
+        bottom: ((row + 1) * @height).ceil_div(cells_down),
+      }
+
+      if @grid.cell(column, row) is some(cell) {
+        @mark_calm(cell, column, row, area, edit gaps)
+      } else {
+        gaps.fill_box(area.left, area.top, area.right, area.bottom)
+      }
+    }
+  }
+
+  gaps
+}
+
+// Every wind in a rectangle of a cell is a mix of the four at its corners. So those four settle
+// most areas at once, and only an area on the edge of the calm has to be split.
+fn Field.mark_calm(self, cell: Cell, column: Int, row: Int, area: Area, edit gaps: Bitmap) {
+  west = within_cell(@across(area.left * one), column)
+  east = within_cell(@across(area.right * one), column)
+  north = within_cell(@down(area.top * one), row)
+  south = within_cell(@down(area.bottom * one), row)
+  corners = [cell.at(west, north), cell.at(east, north), cell.at(west, south), cell.at(east, south)]
+  if not @is_calm(slowest_between(corners)) { return }
+
+  width = area.right - area.left
+  height = area.bottom - area.top
+  if (width == 1 and height == 1) or corners.all(wind => @is_calm(wind)) {
+    gaps.fill_box(area.left, area.top, area.right, area.bottom)
+  } else if width > height {
+    middle = area.left + width / 2
+    @mark_calm(cell, column, row, Area { ..area, right: middle }, edit gaps)
+    @mark_calm(cell, column, row, Area { ..area, left: middle }, edit gaps)
+  } else {
+    middle = area.top + height / 2
+    @mark_calm(cell, column, row, Area { ..area, bottom: middle }, edit gaps)
+    @mark_calm(cell, column, row, Area { ..area, top: middle }, edit gaps)
+  }
+}
+
+// A pixel can straddle two cells, and each of them looks only at its own part.
+fn within_cell(cells: Int, index: Int) -> Fraction { (cells - index * one).clamp(0, one) }
+
+// Returns a wind that's no faster than any mix of these: the slowest in the box that holds them.
+fn slowest_between(winds: [Vector; 4]) -> Vector {
+  [a, b, c, d] = winds
+  Vector { x: nearest_zero(a.x, b.x, c.x, d.x), y: nearest_zero(a.y, b.y, c.y, d.y) }
+}
+
+fn nearest_zero(a: Int, b: Int, c: Int, d: Int) -> Int {
+  0.clamp(min(min(a, b), min(c, d)), max(max(a, b), max(c, d)))
+}

@@ -1,0 +1,31 @@
+// The sizes of a streak's parts. Tracing uses them to find room, and drawing to fill it. Speeds and
+// the distances that are returned are in fixed point.
+import ./bitmap { Side }
+import ./fixed { half, one }
+import ./wind
+
+pub type Speed = Int where 1 <= it <= wind.max_speed * one
+
+// A streak is width pixels wide at top_speed, and up to length pixels long before its arrowhead.
+pub data Pen { width: Side, length: Side, top_speed: Speed }
+
+// Half of a streak's width before it's tapered. The width rises evenly from one pixel in still air.
+pub fn Pen.radius(self, speed: Size) -> Int {
+  half + (@width - 1) * half * min(speed, @top_speed) / @top_speed
+}
+
+// How far each barb of an arrowhead is from the middle of the streak.
+pub fn Pen.barb(self, speed: Size) -> Int { 2 * one + @radius(speed) * 5 / 4 }
+
+// The distance between a streak's points. It grows with the width, so that a thick streak bends no
+// more tightly for its size than a thin one, and takes no longer to draw for its area.
+pub fn Pen.step(self) -> Int { max(2 * one, @width * one / 3) }
+
+// An arrowhead's tip is this far ahead of the streak's last point, and its barbs this far behind.
+// Both are multiples of Pen.barb.
+pub const tip_lead = 2 * one
+pub const barb_lag = one * 2 / 5
+
+// Smoothing puts ink on pixels whose centers are up to half a pixel outside a shape. The rest of
+// this allows for rounding.
+pub const fringe = half + one / 16

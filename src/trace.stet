@@ -1,0 +1,95 @@
+// Follows the wind both ways from a seed, in fixed point, for as long as there's room to draw.
+import ./field { Field, Flow }
+import ./fixed { Vector, one }
+import ./occupancy { Occupancy }
+import ./pen { Pen, fringe, tip_lead }
+
+pub data Point { position: Vector, flow: Flow }
+
+// The points run downwind, and the arrowhead is drawn at the last, along its heading.
+pub data Streak { points: List<Point> } where points.size >= 2
+
+pub fn Streak.head(self) -> Point { @points[@points.size - 1] }
+
+// These are the cosines of 10 and 15 degrees.
+const sharpest_turn = one * 985 / 1000
+const arrow_tolerance = one * 966 / 1000
+
+table Way  | sign: Int {
+  upwind   | -1
+  downwind | 1
+}
+
+pub data Tracer { field: read Field, occupancy: read Occupancy, pen: Pen }
+
+// Returns none if the seed has no room, or if its streak would be too short to read.
+pub fn Tracer.trace(self, position: Vector) -> Streak? {
+  seed = Point { position, flow: try @field.flow_at(position) }
+
+  // A streak starts only where it has more room than it needs, so that it doesn't end as soon as
+  // it leans toward a neighbor.
+  if not @occupancy.has_room(position, seed_radius(@pen, seed.flow.speed)) { return none }
+
+  most_steps = max(@pen.length * one / @pen.step(), 2)
+  var points = List<Point>()
+  @follow(seed, :upwind, most_steps / 2, edit points)
+  points.reverse()
+  steps_left = most_steps - points.size
+  points.push(seed)
+  @follow(seed, :downwind, steps_left, edit points)
+
+  fewest_steps = (4 * @pen.barb(seed.flow.speed) / @pen.step()).clamp(1, most_steps / 2)
+  while points.size > fewest_steps {
+    if @can_have_arrowhead(points[points.size - 1]) { return Streak { points } }
+    points.pop()
+  }
+
+  none
+}
+
+// The clear space that a seed needs, which is the circle through an arrowhead's barbs.
+pub fn seed_radius(pen: Pen, speed: Size) -> Int { pen.barb(speed) * 11 / 10 + fringe }
+
+fn Tracer.follow(self, seed: Point, way: Way, most_steps: Int, edit points: List<Point>) {
+  var point = seed
+  for _ in 0..most_steps {
+    point = @step_from(point, way) else return
+
+    // Turning under a quarter of the way round, each side of the seed, a streak can't meet itself.
+    if point.flow.heading.dot(seed.flow.heading) <= 0 { return }
+    points.push(point)
+  }
+}
+
+// Takes one step by the midpoint method, which doesn't drift outward on a curve as Euler's does.
+fn Tracer.step_from(self, from: Point, way: Way) -> Point? {
+  step = @pen.step()
+  halfway = try @field.flow_at(from.position.plus(from.flow.heading.times(way.sign * step / 2)))
+  position = from.position.plus(halfway.heading.times(way.sign * step))
+  flow = try @field.flow_at(position)
+  if halfway.heading.dot(from.flow.heading) < sharpest_turn { return none }
+  if flow.heading.dot(from.flow.heading) < sharpest_turn { return none }
+
+  // This circle holds all of the step's ink, so that a streak can't hop over a thin obstacle.
+  middle = from.position.plus(halfway.heading.times(way.sign * step / 2))
+  radius = @pen.radius(max(from.flow.speed, flow.speed)) + step / 2 + fringe
+  if not @occupancy.has_room(middle, radius) { return none }
+  Point { position, flow }
+}
+
+// An arrowhead is straight, so the wind has to agree with it all the way to its tip. Two circles
+// hold its ink: one through its barbs, and a smaller one around its front.
+fn Tracer.can_have_arrowhead(self, point: Point) -> Bool {
+  barb = @pen.barb(point.flow.speed)
+  heading = point.flow.heading
+  front = point.position.plus(heading.times(barb * 13 / 10))
+  tip = point.position.plus(heading.times(barb * tip_lead / one))
+  @occupancy.has_room(point.position, seed_radius(@pen, point.flow.speed))
+    and @occupancy.has_room(front, barb * 3 / 4 + fringe)
+    and @blows_along(front, heading)
+    and @blows_along(tip, heading)
+}
+
+fn Tracer.blows_along(self, position: Vector, heading: Vector) -> Bool {
+  @field.flow_at(position) is some(flow) and flow.heading.dot(heading) >= arrow_tolerance
+}

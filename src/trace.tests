@@ -1,0 +1,58 @@
+import ./bitmap { Bitmap }
+import ./forecasts { field_of }
+
+const usual_pen = Pen { width: 6, length: 100, top_speed: 10 * one }
+
+// Traces from a pixel's corner, on a map of 200 by 200 with an optional wall one pixel thick.
+fn traced(forecast: Str, x: Int, y: Int, wall: Int? = none, pen: Pen = usual_pen) -> Streak? {
+  field = field_of(forecast, 200, 200)
+  var obstacles = field.gaps()
+  if wall is some(column) { obstacles.fill_box(column, 0, column + 1, 200) }
+  occupancy = Occupancy(obstacles, 8)
+  Tracer { field, occupancy, pen }.trace(Vector { x: x * one, y: y * one })
+}
+
+test "in a steady wind, a streak is straight, runs downwind and has its full length" {
+  streak = traced("270/5", 100, 80) else panic("there's room")
+  expect streak.points.map(point => point.position)
+    == List.filled_by(51, i => Vector { x: (50 + 2 * i) * one, y: 80 * one })
+}
+
+test "a streak stops short of a wall, with room for its arrowhead" {
+  streak = traced("270/5", 100, 80, wall: 120) else panic("there's room")
+  tip = streak.head().position.x + 2 * usual_pen.barb(5 * one)
+  expect 116 * one < tip < 120 * one
+}
+
+test "a streak ends at calm air and at missing data" {
+  calm = traced("5,0 5,0 0,0 5,0 5,0", 60, 80) else panic("there's room")
+  expect 80 * one < calm.head().position.x < 95 * one
+  missing = traced("5,0 5,0 5,0 - 5,0", 60, 80) else panic("there's room")
+  expect 80 * one < missing.head().position.x < 100 * one
+}
+
+test "no streak starts in calm air, in missing data, on an obstacle or in too small a space" {
+  expect traced("270/0.4", 100, 100) is none
+  expect traced("-", 100, 100) is none
+  expect traced("270/5", 100, 100, wall: 102) is none
+  expect traced("270/5", 10, 100, wall: 22) is none
+}
+
+test "in a whirl, a streak keeps to its circle and stops before it meets itself" {
+  whirl = "-9,-9 -9,9\n9,-9 9,9"
+  streak =
+    traced(whirl, 160, 100, pen: Pen { ..usual_pen, length: 5000 }) else panic("there's room")
+  for point in streak.points {
+    distance = point.position.plus(Vector { x: -100 * one, y: -100 * one }).length_squared().isqrt()
+    expect (distance - 60 * one).abs() < one / 20
+  }
+
+  // Half of the circle is 94 steps. It turns counterclockwise, so it ends at the top.
+  expect 90 <= streak.points.size <= 96
+  expect streak.head().position.y < 42 * one
+}
+
+test "a streak doesn't cross a line where two winds meet" {
+  streak = traced("9,0 9,0 -9,0 -9,0", 60, 100) else panic("there's room")
+  expect streak.points.all(point => point.position.x < 100 * one)
+}

@@ -1,4 +1,3 @@
-import ./bitmap { Bitmap }
 import ./forecasts { field_of }
 
 const usual_pen = Pen { width: 6, length: 100, top_speed: 10 * one }

@@ -1,0 +1,76 @@
+import ./field { Flow }
+import ./inked { pixels_of }
+
+const wide_pen = Pen { width: 11, length: 100, top_speed: 10 * one }
+
+// A straight streak of 60 pixels, whose last point is at (100, 100). At 0 degrees it goes right.
+fn straight(degrees: Int, speed: Int) -> Streak {
+  angle = F64(degrees).to_radians()
+  heading = Vector {
+    x: (angle.cos() * F64(one)).to_int_clamped(),
+    y: (angle.sin() * F64(one)).to_int_clamped(),
+  }
+
+  end = Vector { x: 100 * one, y: 100 * one }
+  flow = Flow { heading, speed: speed * one }
+  Streak {
+    points: List.filled_by(21, i => Point {
+      position: end.plus(heading.times(3 * (i - 20) * one)),
+      flow,
+    }),
+  }
+}
+
+fn ink_of(streak: Streak) -> Ink {
+  var brush = Brush()
+  brush.ink(streak, wide_pen)
+}
+
+// How many pixels' worth of ink there is in a column.
+fn thickness(ink: Ink, column: Int) -> F64 {
+  var total = 0
+  for (x, _), coverage in pixels_of(ink) {
+    if x == column { total += coverage }
+  }
+
+  F64(total) / 255.0
+}
+
+test "just behind its arrowhead, a streak's width shows the speed" {
+  (speed, width) = each((1, 2.0), (5, 6.0), (10, 11.0), (25, 11.0))
+  expect (thickness(ink_of(straight(0, speed)), 95) - width).abs() < 0.1
+}
+
+test "a streak widens smoothly from nothing at its tail" {
+  ink = ink_of(straight(0, 10))
+  expect thickness(ink, 39) == 0.0 and 0.0 < thickness(ink, 40) < 0.5
+  for x in 41..95 { expect 0.0 < thickness(ink, x) - thickness(ink, x - 1) < 0.6 }
+}
+
+test "the arrowhead is wider than the body, and narrows to a point downwind" {
+  degrees = each(0..24) * 15
+  angle = F64(degrees).to_radians()
+
+  // The barbs are 8.875 pixels out, and the tip is twice as far ahead.
+  var widest = 0.0, furthest = 0.0
+  for (x, y), _ in pixels_of(ink_of(straight(degrees, 10))) {
+    (right, down) = (F64(x) - 99.5, F64(y) - 99.5)
+    ahead = right * angle.cos() + down * angle.sin()
+    aside = (down * angle.cos() - right * angle.sin()).abs()
+    if ahead > 4.0 { expect aside < (17.75 - ahead) / 2.4 + 0.6 }
+    (widest, furthest) = (max(widest, aside), max(furthest, ahead))
+  }
+
+  expect 8.0 < widest < 9.4 and 16.5 < furthest < 18.3
+}
+
+test "the middle of a streak is solid, right through its arrowhead" {
+  pixels = pixels_of(ink_of(straight(0, 10)))
+  for x in 50..114 { expect pixels.get((x, 100)) == 255 }
+}
+
+test "a brush carries nothing over from one streak to the next" {
+  var brush = Brush()
+  _ = brush.ink(straight(40, 10), wide_pen)
+  expect brush.ink(straight(200, 3), wide_pen) == ink_of(straight(200, 3))
+}

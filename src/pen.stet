@@ -6,7 +6,7 @@ import ./wind
 
 pub type Speed = Int where 1 <= it <= wind.max_speed * one
 
-// A streak is width pixels wide at top_speed, and up to length pixels long before its arrowhead.
+// A streak is width pixels wide at top_speed, and about length pixels long before its arrowhead.
 pub data Pen { width: Side, length: Side, top_speed: Speed }
 
 // Half of a streak's width before it's tapered. The width rises evenly from one pixel in still air.

@@ -30,15 +30,21 @@ pub fn Tracer.trace(self, position: Vector) -> Streak? {
   // it leans toward a neighbor.
   if not @occupancy.has_room(position, seed_radius(@pen, seed.flow.speed)) { return none }
 
-  most_steps = max(@pen.length * one / @pen.step(), 2)
-  var points = List<Point>()
-  @follow(seed, :upwind, most_steps / 2, edit points)
-  points.reverse()
-  steps_left = most_steps - points.size
-  points.push(seed)
-  @follow(seed, :downwind, steps_left, edit points)
+  step = @pen.step()
+  barb = @pen.barb(seed.flow.speed)
+  usual_steps = max(@pen.length * one / step, 2)
+  fewest_steps = (4 * barb / step).clamp(1, usual_steps / 2)
 
-  fewest_steps = (4 * @pen.barb(seed.flow.speed) / @pen.step()).clamp(1, most_steps / 2)
+  // A stretch this short couldn't hold another streak with its arrowhead and its spacing.
+  sliver = 8 * barb + min(@occupancy.spacing, @pen.length / 4) * one
+  spare_steps = min(sliver / step, usual_steps)
+
+  var points = @follow(seed, :upwind, usual_steps / 2, spare_steps)
+  points.reverse()
+  steps_left = usual_steps - min(points.size, usual_steps / 2)
+  points.push(seed)
+  points.append(@follow(seed, :downwind, steps_left, spare_steps))
+
   while points.size > fewest_steps {
     if @can_have_arrowhead(points[points.size - 1]) { return Streak { points } }
     points.pop()
@@ -50,15 +56,20 @@ pub fn Tracer.trace(self, position: Vector) -> Streak? {
 // The clear space that a seed needs, which is the circle through an arrowhead's barbs.
 pub fn seed_radius(pen: Pen, speed: Size) -> Int { pen.barb(speed) * 11 / 10 + fringe }
 
-fn Tracer.follow(self, seed: Point, way: Way, most_steps: Int, edit points: List<Point>) {
-  var point = seed
-  for _ in 0..most_steps {
-    point = @step_from(point, way) else return
+// Returns the points after the seed. If the room ends within spare_steps of the usual length, the
+// streak runs on to that end, and leaves no hole that's too small to fill.
+fn Tracer.follow(self, seed: Point, way: Way, steps: Size, spare_steps: Size) -> List<Point> {
+  var point = seed, points = List<Point>()
+  for _ in 0..steps + spare_steps {
+    point = @step_from(point, way) else return points
 
     // Turning under a quarter of the way round, each side of the seed, a streak can't meet itself.
-    if point.flow.heading.dot(seed.flow.heading) <= 0 { return }
+    if point.flow.heading.dot(seed.flow.heading) <= 0 { return points }
     points.push(point)
   }
+
+  points.truncate(steps)
+  points
 }
 
 // Takes one step by the midpoint method, which doesn't drift outward on a curve as Euler's does.

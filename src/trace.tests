@@ -12,9 +12,14 @@ fn traced(forecast: Str, x: Int, y: Int, wall: Int? = none, pen: Pen = usual_pen
 }
 
 test "in a steady wind, a streak is straight, runs downwind and has its full length" {
-  streak = traced("270/5", 100, 80) else panic("there's room")
+  streak = traced("270/5", 100, 80, pen: Pen { ..usual_pen, length: 80 }) else panic("there's room")
   expect streak.points.map(point => point.position)
-    == List.filled_by(51, i => Vector { x: (50 + 2 * i) * one, y: 80 * one })
+    == List.filled_by(41, i => Vector { x: (60 + 2 * i) * one, y: 80 * one })
+}
+
+test "a streak runs on over a stretch that's too short for another" {
+  streak = traced("270/5", 70, 80) else panic("there's room")
+  expect streak.points[0].position.x < 5 * one and streak.head().position.x == 120 * one
 }
 
 test "a streak stops short of a wall, with room for its arrowhead" {

@@ -1,0 +1,42 @@
+// Fills the map with evenly spaced streaks. Each one offers seeds just outside its margin, so that
+// its neighbors run beside it, and a sweep of the map starts again wherever those don't reach.
+import ./field { Field }
+import ./fixed { Vector, half, one }
+import ./occupancy { Occupancy }
+import ./pen { Pen }
+import ./stroke { Brush, Ink }
+import ./trace { Streak, Tracer, seed_radius }
+
+// Passes each streak and its ink to draw.
+pub fn place_streaks(field: Field, take occupancy: Occupancy, pen: Pen, draw: fn(Streak, Ink)) {
+  var brush = Brush(), seeds = Deque<Vector>()
+  spacing = occupancy.spacing
+  stride = max(min(spacing / 2, 4 * pen.width), pen.step() / one)
+  for y in 0..field.height by stride {
+    for x in 0..field.width by stride {
+      seeds.push_back(Vector { x: x * one + half, y: y * one + half })
+      while seeds.pop_front() is some(seed) {
+        streak = Tracer { field, occupancy, pen }.trace(seed) else continue
+        ink = brush.ink(streak, pen)
+        if not occupancy.reserve(ink.spans) { panic("a streak's ink left the room that it found") }
+        draw(streak, ink)
+        add_seeds_beside(streak, pen, spacing, edit seeds)
+      }
+    }
+  }
+}
+
+// The seeds nearest the head come first. The streaks that grow from them are centered there, which
+// staggers the arrowheads and keeps them from lining up in rows.
+fn add_seeds_beside(streak: Streak, pen: Pen, spacing: Int, edit seeds: Deque<Vector>) {
+  for index, point in reverse streak.points {
+    if (streak.points.size - 1 - index) % 4 != 0 { continue }
+
+    // The extra pixels allow for the smoothed edge, and for measuring from the edges of pixels.
+    speed = point.flow.speed
+    distance = pen.barb(speed) + (spacing + 2) * one + seed_radius(pen, speed)
+    for side in [distance, -distance] {
+      seeds.push_back(point.position.plus(point.flow.heading.sideways().times(side)))
+    }
+  }
+}

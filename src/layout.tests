@@ -1,0 +1,124 @@
+// These tests check the rules in NOTES.md on the ink itself, without using the occupancy bitmap.
+import ./forecasts { Forecast, field_of }
+import ./inked { pixels_of }
+import ./labels { Label }
+
+const width = 120
+const height = 90
+
+type Spacing = Int where 1 <= it <= 9
+type Width = Int where 1 <= it <= 12
+type Length = Int where 1 <= it <= 150
+type Corner = i32 where -5 <= it <= 100
+type Extent = i32 where 1 <= it <= 30
+
+data Placed { streak: Streak, pixels: Map<(Int, Int), u8> }
+
+fn placed(forecast: Str, spacing: Spacing, pen: Pen, names: [Label] = []) -> List<Placed> {
+  field = field_of(forecast, width, height)
+  var obstacles = field.gaps(), all = List<Placed>()
+  labels.mark(names, 2, edit obstacles)
+  place_streaks(field, Occupancy(obstacles, spacing), pen, (streak, ink) => {
+    all.push(Placed { streak, pixels: pixels_of(ink) })
+  })
+
+  all
+}
+
+fn pen_of(stroke_width: Width, length: Length) -> Pen {
+  Pen { width: stroke_width, length, top_speed: 10 * one }
+}
+
+// Returns which streak is on each pixel, or -1.
+fn owners_of(all: [Placed]) -> List<Int> {
+  var owners = List.filled(width * height, -1)
+  for index, each_placed in all {
+    for (x, y), _ in each_placed.pixels {
+      expect 0 <= x < width and 0 <= y < height and owners[y * width + x] == -1
+      owners[y * width + x] = index
+    }
+  }
+
+  owners
+}
+
+test "separate streaks never come closer than the spacing" (
+  forecast: Forecast,
+  spacing: Spacing,
+  stroke_width: Width,
+  length: Length,
+) {
+  set_time_limit(120s)
+  owners = owners_of(placed(forecast.text(), spacing, pen_of(stroke_width, length)))
+  for at, owner in owners {
+    if owner < 0 { continue }
+    (x, y) = (at % width, at / width)
+    for other_y in y..min(y + spacing + 2, height) {
+      for other_x in max(x - spacing - 1, 0)..min(x + spacing + 2, width) {
+        other = owners[other_y * width + other_x]
+        if other < 0 or other == owner { continue }
+        (across, down) = (max((other_x - x).abs() - 1, 0), max(other_y - y - 1, 0))
+        expect across * across + down * down >= spacing * spacing
+      }
+    }
+  }
+}
+
+test "no ink is on calm air, missing data, a label or its padding" (
+  forecast: Forecast,
+  spacing: Spacing,
+  stroke_width: Width,
+  town: (Corner, Corner, Extent, Extent),
+) {
+  set_time_limit(120s)
+  label = Label { x: town.0, y: town.1, width: town.2, height: town.3 }
+  for each_placed in placed(forecast.text(), spacing, pen_of(stroke_width, 80), [label]) {
+    for (x, y), _ in each_placed.pixels {
+      expect not forecast.has_gap_in(x, y, width, height)
+      expect not (-2 <= x - label.x < label.width + 2 and -2 <= y - label.y < label.height + 2)
+    }
+  }
+}
+
+test "every arrowhead points downwind" (forecast: Forecast, stroke_width: Width, length: Length) {
+  set_time_limit(120s)
+  for each_placed in placed(forecast.text(), 3, pen_of(stroke_width, length)) {
+    head = each_placed.streak.head()
+    (x, y) = (F64(head.position.x) / F64(one), F64(head.position.y) / F64(one))
+    (right, down) = forecast.wind_at(x / F64(width), y / F64(height)) else panic("it's on a gap")
+    speed = right.hypot(down)
+
+    // Going the way that the model's wind blows, there's ink all the way to a tip.
+    arrow_length = 4.0 + 1.25 * (1.0 + F64(stroke_width - 1) * min(speed, 10.0) / 10.0)
+    for share in [0.2, 0.5, 0.7] {
+      column = (x + right / speed * arrow_length * share).floor().to_int_clamped()
+      row = (y + down / speed * arrow_length * share).floor().to_int_clamped()
+      expect each_placed.pixels.has((column, row))
+    }
+
+    // And the body comes from behind it.
+    tail = each_placed.streak.points[each_placed.streak.points.size - 2].position
+    expect F64(head.position.x - tail.x) * right + F64(head.position.y - tail.y) * down > 0.0
+  }
+}
+
+// A layout that drew nothing would pass every test above.
+test "a steady wind fills the map evenly" {
+  degrees = each(0, 30, 90, 135, 200, 270)
+  owners = owners_of(placed("{degrees}/4", 4, pen_of(3, 40)))
+  for top in 0..=height - 20 by 5 {
+    for left in 0..=width - 20 by 5 {
+      expect (20 * 20).any_below(i => owners[(top + i / 20) * width + left + i % 20] >= 0)
+    }
+  }
+}
+
+test "air that's cut off by missing data still gets its streaks" {
+  all = placed("0/5 0/5 0/5 - 0/5 0/5 0/5", 4, pen_of(3, 40))
+  expect all.any(each_placed => each_placed.streak.head().position.x < 40 * one)
+  expect all.any(each_placed => each_placed.streak.head().position.x > 80 * one)
+}
+
+test "calm air and missing data get no streaks" {
+  expect placed(each("0/0", "123/0.5", "-", "9,0 -"), 4, pen_of(3, 40)).is_empty()
+}

@@ -1,0 +1,9 @@
+import ./occupancy { Span }
+
+test "ink changes only its own pixels, each by its coverage" {
+  var picture = Picture { width: 3, height: 2, rgb: List.filled(18, u8(200)) }
+  spans: List<Span> = [Span { y: 0, left: 1, right: 3 }, Span { y: 1, left: 0, right: 1 }]
+  picture.paint(Ink { spans, coverage: [255, 51, 255] }, [0, 100, 250])
+  expect picture.rgb[..9] == [200, 200, 200, 0, 100, 250, 160, 180, 210]
+  expect picture.rgb[9..] == [0, 100, 250, 200, 200, 200, 200, 200, 200]
+}

@@ -1,5 +1,6 @@
 // Fills the map with evenly spaced streaks. Each one offers seeds just outside its margin, so that
 // its neighbors run beside it, and a sweep of the map starts again wherever those don't reach.
+import random
 import ./field { Field }
 import ./fixed { Vector, half, one }
 import ./occupancy { Occupancy }
@@ -9,14 +10,15 @@ import ./trace { Streak, Tracer, seed_radius }
 
 // Passes each streak and its ink to draw.
 pub fn place_streaks(field: Field, take occupancy: Occupancy, pen: Pen, draw: fn(Streak, Ink)) {
-  var brush = Brush(), seeds = Deque<Vector>()
+  var brush = Brush(), seeds = Deque<Vector>(), lengths = random.new(1)
   spacing = occupancy.spacing
   stride = max(min(spacing / 2, 4 * pen.width), pen.step() / one)
   for y in 0..field.height by stride {
     for x in 0..field.width by stride {
       seeds.push_back(Vector { x: x * one + half, y: y * one + half })
       while seeds.pop_front() is some(seed) {
-        streak = Tracer { field, occupancy, pen }.trace(seed) else continue
+        streak =
+          Tracer { field, occupancy, pen: varied(pen, edit lengths) }.trace(seed) else continue
         ink = brush.ink(streak, pen)
         if not occupancy.reserve(ink.spans) { panic("a streak's ink left the room that it found") }
         draw(streak, ink)
@@ -26,8 +28,13 @@ pub fn place_streaks(field: Field, take occupancy: Occupancy, pen: Pen, draw: fn
   }
 }
 
-// The seeds nearest the head come first. The streaks that grow from them are centered there, which
-// staggers the arrowheads and keeps them from lining up in rows.
+// Streaks of one length line up in bands, which look like weather fronts. The numbers are the same
+// in every run, so the same forecast always gives the same picture.
+fn varied(pen: Pen, edit lengths: random.Rng) -> Pen {
+  Pen { ..pen, length: pen.length - lengths.below(pen.length / 2 + 1) }
+}
+
+// The seeds nearest the head come first, so that a neighbor is centered there and not side by side.
 fn add_seeds_beside(streak: Streak, pen: Pen, spacing: Int, edit seeds: Deque<Vector>) {
   for index, point in reverse streak.points {
     if (streak.points.size - 1 - index) % 4 != 0 { continue }

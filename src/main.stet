@@ -37,15 +37,15 @@ Rgb is Shown {
 data Options {
   wind: cli.FileOrDash,
   map: cli.File,
-  out: cli.FileOrDash,  // the PNG file to write, or - for standard output
+  out: cli.FileOrDash,  // the PNG file to write
   labels: cli.File?,  // a CSV file of the town names' rectangles: x, y, width and height
   padding: u16 = 4,  // pixels left clear around each label
   spacing: Side = 7,  // the fewest clear pixels between two streaks
-  length: Side = 110,  // a streak's usual length, in pixels
-  width: Side = 7,  // a streak's width at the top speed, in pixels
+  length: Side = 150,  // streaks are usually from half this many pixels long, up to this
+  width: Side = 6,  // a streak's width at the top speed, in pixels
   top_speed: Speed = 10.0,  // the m/s at which streaks stop getting wider
   calm: Speed = 0.5,  // the m/s up to which air is calm, and gets no streaks
-  color: Rgb = Rgb { color: [0x17, 0x3a, 0x6b] },  // the streaks' color, as RRGGBB
+  color: Rgb = Rgb { color: [0x17, 0x3a, 0x6b] },  // the streaks' color
 } where calm < top_speed, "--top-speed has to be above --calm"
 
 Options is cli.Cli {

@@ -39,11 +39,17 @@ pub fn Tracer.trace(self, position: Vector) -> Streak? {
   sliver = 8 * barb + min(@occupancy.spacing, @pen.length / 4) * one
   spare_steps = min(sliver / step, usual_steps)
 
-  var points = @follow(seed, :upwind, usual_steps / 2, spare_steps)
+  // Each side of the seed gets half of the length, and whatever the other side can't use.
+  share = usual_steps / 2
+  var ahead = @follow(seed, :downwind, share, spare_steps)
+  var points = @follow(seed, :upwind, usual_steps - min(ahead.size, share), spare_steps)
+  if points.size < share and ahead.size == share {
+    ahead = @follow(seed, :downwind, usual_steps - points.size, spare_steps)
+  }
+
   points.reverse()
-  steps_left = usual_steps - min(points.size, usual_steps / 2)
   points.push(seed)
-  points.append(@follow(seed, :downwind, steps_left, spare_steps))
+  points.append(ahead)
 
   while points.size > fewest_steps {
     if @can_have_arrowhead(points[points.size - 1]) { return Streak { points } }

@@ -22,6 +22,11 @@ test "a streak runs on over a stretch that's too short for another" {
   expect streak.points[0].position.x < 5 * one and streak.head().position.x == 120 * one
 }
 
+test "a streak that's blocked on one side of its seed makes up its length on the other" {
+  streak = traced("270/5", each(10, 190), 80) else panic("there's room")
+  expect 46 <= streak.points.size <= 51
+}
+
 test "a streak stops short of a wall, with room for its arrowhead" {
   streak = traced("270/5", 100, 80, wall: 120) else panic("there's room")
   tip = streak.head().position.x + 2 * usual_pen.barb(5 * one)

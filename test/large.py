@@ -1,0 +1,39 @@
+#!/usr/bin/env python3
+"""Runs the built program on large maps and grids, and with each option at its limits."""
+import math
+import os
+import subprocess
+
+import pngs
+
+SIDE = 32767
+
+
+def draw(width, height, forecast, *options):
+    pngs.write("map.png", width, [b"\xf0\xe6\xc8" * width] * height)
+    command = [os.environ["PROGRAM"], "-", "map.png", "-o", "out.png", *options]
+    run = subprocess.run(command, input=forecast.encode(), stderr=subprocess.PIPE, timeout=120)
+    assert run.returncode == 0, (width, height, options, run.stderr)
+    assert pngs.unpack("out.png")[:2] == (width, height)
+    return b"no streaks" not in run.stderr
+
+
+def swirls(columns, rows):
+    def point(x, y):
+        return f"{4 + 7 * math.sin(y / 23):.1f},{7 * math.cos(x / 31):.1f}"
+
+    return "\n".join(" ".join(point(x, y) for x in range(columns)) for y in range(rows))
+
+
+# The whole world at a quarter of a degree, on an 8K map and on one that's coarser than the grid.
+world = swirls(1440, 721)
+assert draw(7680, 4320, world)
+assert draw(720, 360, world)
+
+assert draw(SIDE, 100, "270/200", "--length", str(SIDE), "--top-speed", "200")
+assert draw(100, SIDE, "0/0.001", "--calm", "0", "--top-speed", "0.000001", "--length", "1")
+assert draw(2000, 2000, "45/9", "--spacing", str(SIDE), "--length", str(SIDE))
+assert draw(2000, 2000, "45/9", "--width", "200", "--length", str(SIDE))
+assert draw(1000, 1000, swirls(90, 90), "--spacing", "1", "--width", "1", "--length", "1")
+assert not draw(2000, 2000, "45/9", "--width", str(SIDE))
+assert not draw(1, 1, "45/9")

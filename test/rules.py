@@ -1,0 +1,104 @@
+#!/usr/bin/env python3
+"""Checks the rules in NOTES.md on the pixels that the built program writes."""
+import math
+import os
+import random
+import subprocess
+
+import pngs
+
+WIDTH, HEIGHT = 320, 240
+pngs.write("white.png", WIDTH, [b"\xff" * 3 * WIDTH] * HEIGHT)
+
+
+def draw(forecast, *options, background="white.png"):
+    command = [os.environ["PROGRAM"], "-", background, "-o", "out.png", "--color", "000000", *options]
+    subprocess.run(command, input=forecast.encode(), check=True, stderr=subprocess.DEVNULL)
+    return pngs.read("out.png")
+
+
+def ink_of(rows):
+    """Returns how much of each inked pixel is covered, from 0 to 1."""
+    levels = (((x, y), row[3 * x]) for y, row in enumerate(rows) for x in range(WIDTH))
+    return {pixel: 1 - level / 255 for pixel, level in levels if level != 255}
+
+
+def streaks_of(ink):
+    """Splits the ink into groups of pixels that touch."""
+    left, streaks = set(ink), []
+    while left:
+        streak = [left.pop()]
+        for x, y in streak:
+            touching = {(x + i, y + j) for i in (-1, 0, 1) for j in (-1, 0, 1)} & left
+            left -= touching
+            streak.extend(touching)
+        streaks.append(streak)
+    return streaks
+
+
+def streaks_keep_their_spacing():
+    for spacing in (1, 4, 11):
+        streaks = streaks_of(ink_of(draw("9,3 2,-8 -4,1\n5,9 7,0 1,6", "--spacing", str(spacing))))
+        assert len(streaks) > 20
+        owners = {pixel: index for index, streak in enumerate(streaks) for pixel in streak}
+        too_close = [
+            (i, j)
+            for i in range(-spacing - 1, spacing + 2)
+            for j in range(spacing + 2)
+            if math.hypot(max(abs(i) - 1, 0), max(j - 1, 0)) < spacing
+        ]
+        for (x, y), owner in owners.items():
+            assert all(owners.get((x + i, y + j), owner) == owner for i, j in too_close), (x, y)
+
+
+def arrowheads_point_downwind():
+    for degrees in range(0, 360, 45):
+        # A wind from the north, at 0 degrees, blows down the picture.
+        right, down = -math.sin(math.radians(degrees)), math.cos(math.radians(degrees))
+        streaks = streaks_of(ink_of(draw(f"{degrees}/10")))
+        assert len(streaks) > 10
+        for streak in streaks:
+            places = [(x * right + y * down, y * right - x * down) for x, y in streak]
+            tip, middle = max(places)
+            barb = max(places, key=lambda place: abs(place[1] - middle))
+            assert abs(barb[1] - middle) > 4 and 9 < tip - barb[0] < 16, (degrees, streak[0])
+            assert abs(min(places)[1] - middle) < 2, "the tail is straight behind the tip"
+
+
+def gaps_and_labels_stay_clear():
+    with open("towns.csv", "w") as file:
+        file.write("name,x,y,width,height\nAshby,20,100,30,10\n")
+
+    # The points are 40 pixels apart. The air is calm at x = 120, and missing from 200 to 280.
+    ink = ink_of(draw("8,0 8,0 8,0 0,0 8,0 8,0 - 8,0 8,0", "--labels", "towns.csv"))
+    columns = {x for x, _ in ink}
+    assert not columns & {*range(117, 123), *range(200, 280)}
+    assert columns >= {10, 105, 135, 190, 300}
+    assert not any(16 <= x < 54 and 96 <= y < 114 for x, y in ink)
+
+
+def width_shows_speed():
+    def ink_per_length(speed):
+        ink = ink_of(draw(f"270/{speed}"))
+        length = sum(len({x for x, _ in streak}) for streak in streaks_of(ink))
+        return sum(ink.values()) / length
+
+    widths = [ink_per_length(speed) for speed in (1, 3, 6, 10)]
+    assert all(faster > 1.3 * slower for slower, faster in zip(widths, widths[1:])), widths
+
+
+def the_rest_of_the_map_is_unchanged():
+    rng = random.Random(1)
+    noise = [bytes(rng.choices(range(0, 256, 15), k=3 * WIDTH)) for _ in range(HEIGHT)]
+    pngs.write("noise.png", WIDTH, noise)
+    ink = ink_of(draw("200/7"))
+    for y, row in enumerate(draw("200/7", background="noise.png")):
+        for i, level in enumerate(row):
+            assert level == round(noise[y][i] * (1 - ink.get((i // 3, y), 0))), (i // 3, y)
+
+
+streaks_keep_their_spacing()
+arrowheads_point_downwind()
+gaps_and_labels_stay_clear()
+width_shows_speed()
+the_rest_of_the_map_is_unchanged()

@@ -18,8 +18,13 @@ pub fn Field.flow_at(self, position: Vector) -> Flow? {
   wind = cell.at(across % one, down % one)
   if @is_calm(wind) { return none }
 
-  speed = wind.length_squared().isqrt()
-  Flow { heading: Vector { x: wind.x * one / speed, y: wind.y * one / speed }, speed }
+  // The wind is scaled up to 30 bits first, or a faint one's length would be mostly rounding.
+  squared = wind.length_squared()
+  shift = (60 - squared.bit_width()) / 2
+  length = (squared << (2 * shift)).isqrt()
+  scale = one << shift
+  heading = Vector { x: wind.x * scale / length, y: wind.y * scale / length }
+  Flow { heading, speed: length >> shift }
 }
 
 fn Field.is_calm(self, wind: Vector) -> Bool { wind.length_squared() <= @calm_speed * @calm_speed }

@@ -69,3 +69,14 @@ test "a wind just at the limit is calm from every direction" {
   expect field_of("{degrees}/0.5", 1, 1).gaps().is_set(0, 0)
   expect not field_of("{degrees}/0.51", 1, 1).gaps().is_set(0, 0)
 }
+
+// A longer heading would take a step, or an arrowhead, outside the room that was found for it.
+test "a heading's length is 1, even in the faintest wind" {
+  field = Field {
+    ..field_of(each("0.00002,0.00002", "0.001,-0.0004", "141,141"), 1, 1),
+    calm_speed: 0,
+  }
+
+  flow = field.flow_at(Vector { x: 0, y: 0 }) else panic("the air is moving")
+  expect one - 2 <= flow.heading.length_squared().isqrt() <= one
+}

@@ -14,8 +14,18 @@ pub fn parse(text: Str) -> List<Label> {
   csv.decode<Label>(text, ',', csv.RecordOptions { trim_cells: true })
 }
 
+spec fn is_near(label: Label, x: Int, y: Int, padding: Int) -> Bool {
+  -padding <= x - label.x < label.width + padding
+    and -padding <= y - label.y < label.height + padding
+}
+
 // Sets the pixels of each label, and those within the padding on every side.
 pub fn mark(labels: [Label], padding: u16, edit obstacles: Bitmap) {
+  claim every x: Int, y: Int {
+    obstacles.is_set(x, y)
+      == ((old obstacles).is_set(x, y) or any label in labels { is_near(label, x, y, padding) })
+  }
+
   for label in labels {
     left = Int(label.x) - padding
     top = Int(label.y) - padding

@@ -80,6 +80,9 @@ fn run(options: Options) {
 
 // Returns the number of streaks.
 fn draw_wind(take grid: Grid, towns: [Label], options: Options, edit picture: Picture) -> Int {
+  // Only ink that the occupancy bitmap has just accepted goes on the map.
+  claim before Picture.paint(_, ink, _) { last Occupancy.reserve(spans: ink.spans) returned true }
+
   calm_speed = to_fixed(options.calm)
   field = Field { grid, width: picture.width, height: picture.height, calm_speed }
   pen = Pen { width: options.width, length: options.length, top_speed: to_fixed(options.top_speed) }

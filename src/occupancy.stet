@@ -6,22 +6,58 @@ import ./fixed { Vector, fraction_bits, half }
 // The pixels of row y, from left up to, but not including, right.
 pub data Span { y: i32, left: i32, right: i32 }
 
+// The spacing is measured between the nearest edges of two pixels, and not their centers, so it's
+// the clear space that a reader sees. The pixels are across and down from each other.
+spec fn are_too_close(across: Int, down: Int, spacing: Int) -> Bool {
+  gap(across) * gap(across) + gap(down) * gap(down) < spacing * spacing
+}
+
+spec fn gap(offset: Int) -> Int { max(max(offset, -offset) - 1, 0) }
+
+// Whether a pixel is too close to any of a span's.
+spec fn crowds(span: Span, x: Int, y: Int, spacing: Int) -> Bool {
+  any inked in span.left..span.right { are_too_close(x - inked, y - span.y, spacing) }
+}
+
 // reach[n] is how far a pixel's margin extends sideways, n rows above or below it.
-pub type Occupancy { taken: Bitmap, pub readonly spacing: Side, reach: List<Side> }
+pub type Occupancy {
+  taken: Bitmap,
+  pub readonly spacing: Side,
+  reach: List<Side>,
+  obstacles: ProofOnly<Bitmap>,
+  inked: ProofOnly<List<Span>> = proof_only([]),
+}
+  claim is_wide_enough(@reach, @spacing)
+  claim every x: Int, y: Int {
+    if @obstacles.is_set(x, y) { @taken.is_set(x, y) }
+  }
+  claim every span in @inked { has_margin(@taken, span, @spacing) }
+
+spec fn is_wide_enough(reach: [Side], spacing: Int) -> Bool {
+  reach.size == spacing + 1
+    and every rows, sideways in reach { not are_too_close(sideways + 1, rows, spacing) }
+}
+
+spec fn has_margin(taken: Bitmap, span: Span, spacing: Int) -> Bool {
+  every x: Int, y: Int {
+    if crowds(span, x, y, spacing) { taken.is_set(x, y) }
+  }
+}
 
 // No ink will be allowed on the pixels that are set in obstacles.
 pub fn Occupancy.new(take obstacles: Bitmap, spacing: Side) -> Occupancy {
+  claim result.spacing == spacing and result.obstacles == old obstacles
+
   reach = List.filled_by(spacing + 1, rows => margin_reach(rows, spacing))
-  Occupancy { taken: obstacles, spacing, reach }
+  Occupancy { obstacles: proof_only(obstacles), taken: obstacles, spacing, reach }
 }
 
-// The spacing is measured between the nearest edges of two pixels, and not their centers, so it's
-// the clear space that a reader sees.
 fn margin_reach(rows: Int, spacing: Side) -> Side {
   require 0 <= rows <= spacing
+  claim are_too_close(result, rows, spacing) and not are_too_close(result + 1, rows, spacing)
 
-  gap = max(rows - 1, 0)
-  (spacing * spacing - gap * gap - 1).isqrt() + 1
+  rows_between = max(rows - 1, 0)
+  (spacing * spacing - rows_between * rows_between - 1).isqrt() + 1
 }
 
 // Whether every pixel whose center is in a circle is free. The circle is in fixed point.
@@ -43,17 +79,44 @@ pub fn first_pixel_from(position: Int) -> Int { (position + half - 1) >> fractio
 // Takes one streak's pixels and the margin around them. If any of those pixels isn't free, it takes
 // nothing and returns false.
 pub fn Occupancy.reserve(edit self, spans: [Span]) -> Bool {
+  claim result == every span in spans {
+    every x in span.left..span.right { not (old @taken).is_set(x, span.y) }
+  }
+
+  claim @inked == if result { old @inked + spans } else { old @inked }
+  claim @spacing == old @spacing and @obstacles == old @obstacles
+
+  // No pixel of a streak that's accepted is on an obstacle, or too close to an earlier streak.
+  claim if result {
+    every span in spans {
+      every x in span.left..span.right {
+        not @obstacles.is_set(x, span.y)
+          and every earlier in old @inked { not crowds(earlier, x, span.y, @spacing) }
+      }
+    }
+  }
+
   for span in spans {
     if not @taken.is_clear(span.y, span.left, span.right) { return false }
   }
 
   for span in spans { stamp(edit @taken, span, @reach) }
-
+  @inked = proof_only(@inked + spans)
   true
 }
 
 fn stamp(edit taken: Bitmap, span: Span, reach: [Side]) {
+  proved require reach.size >= 2 and is_wide_enough(reach, reach.size - 1)
+  claim has_margin(taken, span, reach.size - 1)
+  claim every x: Int, y: Int {
+    if (old taken).is_set(x, y) { taken.is_set(x, y) }
+  }
+
   for rows in 1 - reach.size..reach.size {
+    invariant every x: Int, y: Int {
+      if y - span.y < rows and crowds(span, x, y, reach.size - 1) { taken.is_set(x, y) }
+    }
+
     sideways = reach[rows.abs()]
     taken.fill(span.y + rows, span.left - sideways, span.right + sideways)
   }

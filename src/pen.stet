@@ -11,7 +11,15 @@ pub data Pen { width: Side, length: Side, top_speed: Speed }
 
 // Half of a streak's width before it's tapered. The width rises evenly from one pixel in still air.
 pub fn Pen.radius(self, speed: Size) -> Int {
+  claim if speed == 0 { 2 * result == one }
+  claim if speed >= @top_speed { 2 * result == @width * one }
+
   half + (@width - 1) * half * min(speed, @top_speed) / @top_speed
+}
+
+pub proof fn faster_is_never_narrower(pen: Pen, slower: Size, faster: Size) {
+  require slower <= faster
+  claim pen.radius(slower) <= pen.radius(faster)
 }
 
 // How far each barb of an arrowhead is from the middle of the streak.

@@ -18,3 +18,21 @@
 5. Faster wind is never drawn narrower than slower wind, at the same place along a streak.
 6. Where there's no streak, the map is unchanged.
 7. A bad input is refused with a reason, and a failed run damages no file.
+
+## Other rules
+- The spacing is measured between the nearest edges of two pixels. It's a minimum: streaks that run
+  side by side are further apart, to leave room for their arrowheads.
+- A missing point blanks all four grid cells around it.
+- A pixel is calm if the air is calm anywhere in it. Where opposite winds meet, the interpolated air
+  between them is calm.
+- The width scale doesn't adapt to the forecast, so pictures of different days can be compared.
+- A speed over 200 m/s is refused, since it's a code such as 9999 and not a wind.
+- A streak also ends at the map's edge, at a sharp bend, and once it has turned a right angle from
+  its seed. So the very middle of an eddy may be blank, and so may a space too small for a streak.
+- A streak may run past `--length` to fill a stretch that's too short for another. Length says
+  nothing about speed.
+- The result is 8-bit RGB. Transparent parts of the map become white, and its color profile and
+  other metadata are dropped.
+- A picture with no streaks is still written, with a warning.
+- The output may not be one of the input files.
+- The same inputs always give the same picture.

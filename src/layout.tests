@@ -102,6 +102,39 @@ test "every arrowhead points downwind" (forecast: Forecast, stroke_width: Width,
   }
 }
 
+// The way that the model's wind blows at a place, in radians.
+fn bearing_at(forecast: Forecast, x: F64, y: F64) -> F64 {
+  (right, down) = forecast.wind_at(x / F64(width), y / F64(height)) else panic("it's on a gap")
+  down.atan2(right)
+}
+
+fn are_within(degrees: F64, a: F64, b: F64) -> Bool { (a - b).cos() >= degrees.to_radians().cos() }
+
+fn in_pixels(position: Vector) -> (F64, F64) {
+  (F64(position.x) / F64(one), F64(position.y) / F64(one))
+}
+
+// The extra tenths of a degree allow for fixed point, in the slowest wind.
+test "the wind turns at most 10 degrees in a step, and 15 from an arrowhead's base to its tip" (
+  forecast: Forecast,
+  stroke_width: Width,
+  length: Length,
+) {
+  set_time_limit(120s)
+  pen = pen_of(stroke_width, length)
+  for each_placed in placed(forecast.text(), 1, pen) {
+    places = each_placed.streak.points.map(point => in_pixels(point.position))
+    bearings = places.map(((x, y)) => bearing_at(forecast, x, y))
+    for i in 1..bearings.size { expect are_within(10.2, bearings[i - 1], bearings[i]) }
+
+    (x, y) = places[places.size - 1]
+    bearing = bearings[bearings.size - 1]
+    reach = 2.0 * F64(pen.barb(each_placed.streak.head().flow.speed)) / F64(one)
+    at_tip = bearing_at(forecast, x + reach * bearing.cos(), y + reach * bearing.sin())
+    expect are_within(15.2, bearing, at_tip)
+  }
+}
+
 // A layout that drew nothing would pass every test above.
 test "a steady wind fills the map evenly" {
   degrees = each(0, 30, 90, 135, 200, 270)

@@ -65,3 +65,34 @@ test "a streak doesn't cross a line where two winds meet" {
   streak = traced("9,0 9,0 -9,0 -9,0", 60, 100) else panic("there's room")
   expect streak.points.all(point => point.position.x < 100 * one)
 }
+
+// A west wind with a point for each pixel, which veers by some degrees from one column to another.
+fn veering(degrees: Int, first: Int, last: Int = 200) -> Text {
+  List.filled_by(201, x => "{if first <= x <= last { 270 + degrees } else { 270 }}/5").join(" ")
+}
+
+test "a streak follows a bend of 9 degrees in one step, and ends at one of 11 or more" {
+  degrees = each(9, 11, 45, 80) * each(-1, 1)
+  ahead = traced(veering(degrees, 100), 80, 100) else panic("there's room")
+  expect (ahead.head().position.x > 99 * one) == (degrees.abs() == 9)
+  behind = traced(veering(degrees, 0, 100), 120, 100) else panic("there's room")
+  expect (behind.points[0].position.x < 101 * one) == (degrees.abs() == 9)
+}
+
+test "a streak ends at a sharp bend that lies between two of its points" {
+  degrees = each(9, 11, 45)
+  streak = traced(veering(degrees, 101, 101), 120, 100) else panic("there's room")
+  expect (streak.points[0].position.x == 102 * one) == (degrees > 9)
+}
+
+// At 5 m/s, the tip is 8.4 pixels ahead of the last point, and the points are 2 apart.
+test "an arrowhead reaches into wind that's 14 degrees off, and backs away from 16 or more" {
+  degrees = each(14, 16, 45, 89) * each(-1, 1)
+  streak = traced(veering(degrees, 100), 80, 100) else panic("there's room")
+  expect streak.head().position.x == one * if degrees.abs() == 14 { 98 } else { 90 }
+}
+
+test "an arrowhead backs away from a crosswind under its middle, though its tip is past it" {
+  streak = traced(veering(45, 100, 104), 80, 100) else panic("there's room")
+  expect streak.head().position.x == 90 * one
+}

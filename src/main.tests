@@ -57,6 +57,42 @@ test "the options change the picture" with scenarios {
   })
 }
 
+// The model is built from plain numbers, so an option that's limited, swapped or dropped on its way
+// to the layout gives another picture.
+test "each option and each default reaches the layout as it is" with scenarios {
+  usual = Pen { width: 6, length: 150, top_speed: 10 * one }
+  (arguments, pen, spacing, padding, calm_speed) = each(
+    ("", usual, 7, 4, one / 2),
+    ("--length 1 --spacing 1", Pen { ..usual, length: 1 }, 1, 4, one / 2),
+    ("--length 30 --padding 0 --calm 0", Pen { ..usual, length: 30 }, 7, 0, 0),
+    ("--length 140 --width 1", Pen { ..usual, length: 140, width: 1 }, 7, 4, one / 2),
+    (
+      "--length 400 --top-speed 4",
+      Pen { width: 6, length: 400, top_speed: 4 * one },
+      7,
+      4,
+      one / 2,
+    ),
+    ("--width 14 --top-speed 30", Pen { ..usual, width: 14, top_speed: 30 * one }, 7, 4, one / 2),
+    ("--spacing 20 --padding 13 --calm 2.25", usual, 20, 13, 9 * one / 4),
+  )
+
+  forecast = "9,1 7,0 1,0 0,0"
+  blank = Picture { width: 400, height: 60, rgb: paper.repeat(400 * 60) }
+  field = Field { grid: wind.parse(forecast), width: 400, height: 60, calm_speed }
+  var expected = copy blank, obstacles = field.gaps()
+  obstacles.fill_box(40 - padding, 25 - padding, 52 + padding, 31 + padding)
+  layout.place_streaks(field, Occupancy(obstacles, spacing), pen, (_, ink) => {
+    expected.paint(ink, [0x17, 0x3a, 0x6b])
+  })
+
+  expect expected != blank
+  with_tool(() => {
+    write_file("map", encode(blank))
+    expect drawn("- map --labels towns {arguments}", forecast) == expected
+  })
+}
+
 test "it warns when blank map may not be calm" with scenarios {
   with_tool(() => {
     expect run_command("wind map -o out") == CommandResult {}

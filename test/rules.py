@@ -87,6 +87,16 @@ def width_shows_speed():
     assert all(faster > 1.3 * slower for slower, faster in zip(widths, widths[1:])), widths
 
 
+def streaks_have_the_chosen_length():
+    for length in (20, 40, 80):
+        streaks = streaks_of(ink_of(draw("270/10", "--width", "1", "--length", str(length))))
+
+        # An arrowhead is 5 pixels long. Each end may run on over a stretch of up to 28.
+        bodies = sorted(max(streak)[0] - min(streak)[0] + 1 - 5 for streak in streaks)
+        assert length / 2 <= bodies[len(bodies) // 2] <= length, (length, bodies)
+        assert bodies[-1] <= length + 2 * min(length, 28), (length, bodies)
+
+
 def the_rest_of_the_map_is_unchanged():
     rng = random.Random(1)
     noise = [bytes(rng.choices(range(0, 256, 15), k=3 * WIDTH)) for _ in range(HEIGHT)]
@@ -101,4 +111,5 @@ streaks_keep_their_spacing()
 arrowheads_point_downwind()
 gaps_and_labels_stay_clear()
 width_shows_speed()
+streaks_have_the_chosen_length()
 the_rest_of_the_map_is_unchanged()

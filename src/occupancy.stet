@@ -6,6 +6,10 @@ import ./fixed { Vector, fraction_bits, half }
 // The pixels of row y, from left up to, but not including, right.
 pub data Span { y: i32, left: i32, right: i32 }
 
+pub spec fn has_pixel(spans: [Span], x: Int, y: Int) -> Bool {
+  any span in spans { span.y == y and span.left <= x < span.right }
+}
+
 // The spacing is measured between the nearest edges of two pixels, and not their centers, so it's
 // the clear space that a reader sees. The pixels are across and down from each other.
 spec fn are_too_close(across: Int, down: Int, spacing: Int) -> Bool {

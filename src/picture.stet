@@ -1,5 +1,6 @@
 // A picture in memory, and painting ink onto it.
 import ./bitmap { Side }
+import ./occupancy { has_pixel }
 import ./stroke { Ink }
 
 // Red, green and blue.
@@ -8,12 +9,30 @@ pub type Color = [u8; 3]
 // The pixels are in rows from the top, with three bytes each.
 pub data Picture { width: Side, height: Side, rgb: List<u8> } where rgb.size == 3 * width * height
 
+// Whether a pixel has another color than it had.
+pub spec fn is_changed(was: Picture, now: Picture, x: Int, y: Int) -> Bool {
+  at = 3 * (y * was.width + x)
+  0 <= x < was.width and any byte in at..at + 3 { now.rgb.get(byte) != was.rgb.get(byte) }
+}
+
 pub fn Picture.paint(edit self, ink: Ink, color: Color) {
+  claim @width == old @width and @height == old @height
+
+  // Ink changes no pixels but its own.
+  claim every x: Int, y: Int {
+    if is_changed(old self, self, x, y) { has_pixel(ink.spans, x, y) }
+  }
+
   var done = 0
   for span in ink.spans {
-    start = 3 * (span.y * @width + span.left)
+    invariant @width == old @width and @height == old @height
+    invariant every x: Int, y: Int {
+      if is_changed(old self, self, x, y) { has_pixel(ink.spans, x, y) }
+    }
+
+    edit row = @rgb[3 * @width * span.y..][..3 * @width]
     count = Int(span.right) - span.left
-    paint_run(edit @rgb[start..start + 3 * count], ink.coverage[done..done + count], color)
+    paint_run(edit row[3 * Int(span.left)..][..3 * count], ink.coverage[done..done + count], color)
     done += count
   }
 }
@@ -30,5 +49,9 @@ fn paint_run(edit rgb: [u8], coverage: [u8], color: Color) {
 
 // Mixes in share parts in 255 of over, to the nearest level.
 pub fn blend(under: u8, over: u8, share: u8) -> u8 {
+  claim min(under, over) <= result <= max(under, over)
+  claim if share == 0 { result == under }
+  claim if share == 255 { result == over }
+
   u8((Int(under) * (255 - share) + Int(over) * share + 127) / 255)
 }

@@ -1,13 +1,34 @@
 // The wind at each place on the map. The grid is stretched so that its corners are the map's.
 import ./bitmap { Bitmap, Side }
 import ./fixed { Vector, fraction_bits, one }
-import ./wind { Cell, Fraction, Grid }
+import ./wind { Cell, Fraction, Grid, Wind, corners_bound_a_rectangle }
+
+part proofs/field
 
 // Air that's no faster than calm_speed, which is in fixed point, is calm.
 pub data Field { grid: Grid, width: Side, height: Side, calm_speed: Int }
 
 // The way that moving air goes, and how fast. The speed is above zero.
 pub data Flow { heading: Vector, speed: Int }
+
+// The forecast's wind at a position on the map, or none if it's missing.
+pub spec fn Field.wind_at(self, position: Vector) -> Wind? {
+  @grid.wind_at(
+    position.x * @grid.cells_across() / @width,
+    position.y * @grid.cells_down() / @height,
+  )
+}
+
+pub spec fn Field.is_on_map(self, position: Vector) -> Bool {
+  0 <= position.x < @width * one and 0 <= position.y < @height * one
+}
+
+// Whether a position is on the map, and has neither missing data nor calm air.
+pub spec fn Field.is_windy(self, position: Vector) -> Bool {
+  @is_on_map(position)
+    and @wind_at(position) is some(wind)
+    and wind.x * wind.x + wind.y * wind.y > @calm_speed * @calm_speed
+}
 
 // Returns none off the map, and where the air is calm or the data is missing.
 pub fn Field.flow_at(self, position: Vector) -> Flow? {
@@ -37,19 +58,43 @@ fn Field.down(self, y: Int) -> Int { y * @grid.cells_down() / @height }
 // The pixels from left and top up to, but not including, right and bottom.
 data Area { left: Int, top: Int, right: Int, bottom: Int }
 
+// Unless there's wind at a position, its pixel is marked as a gap.
+spec fn Field.is_covered(self, position: Vector, gaps: Bitmap) -> Bool {
+  @is_windy(position) or gaps.is_set(position.x >> fraction_bits, position.y >> fraction_bits)
+}
+
 // Returns a bitmap of the pixels that have calm air or missing data anywhere in their squares.
 // Looking only at their centers would let a streak jump a strip of calm that's under a pixel wide.
 pub fn Field.gaps(self) -> Bitmap {
+  claim result.width == @width and result.height == @height
+  claim every position: Vector { @is_covered(position, result) }
+
   var gaps = Bitmap(@width, @height)
   cells_across = @grid.cells_across()
   cells_down = @grid.cells_down()
   for row in 0..cells_down {
+    invariant gaps.width == @width and gaps.height == @height
+    invariant every position: Vector {
+      if @row_of(position) < row { @is_covered(position, gaps) }
+    }
+
     for column in 0..cells_across {
+      invariant gaps.width == @width and gaps.height == @height
+      invariant every position: Vector {
+        if @row_of(position) < row or (@row_of(position) == row and @column_of(position) < column) {
+          @is_covered(position, gaps)
+        }
+      }
+
       area = Area {
         left: column * @width / cells_across,
         top: row * @height / cells_down,
         right: ((column + 1) * @width).ceil_div(cells_across),
         bottom: ((row + 1) * @height).ceil_div(cells_down),
+      }
+
+      prove every position: Vector {
+        if @is_in_cell(position, column, row) { area.holds(position) }
       }
 
       if @grid.cell(column, row) is some(cell) {
@@ -66,12 +111,39 @@ pub fn Field.gaps(self) -> Bitmap {
 // Every wind in a rectangle of a cell is a mix of the four at its corners. So those four settle
 // most areas at once, and only an area on the edge of the calm has to be split.
 fn Field.mark_calm(self, cell: Cell, column: Int, row: Int, area: Area, edit gaps: Bitmap) {
+  proved require @grid.corners(column, row) == cell
+  claim gaps.width == old gaps.width and gaps.height == old gaps.height
+  claim every x: Int, y: Int {
+    if (old gaps).is_set(x, y) { gaps.is_set(x, y) }
+  }
+
+  claim every position: Vector {
+    if area.holds(position) and @is_in_cell(position, column, row) { @is_covered(position, gaps) }
+  }
+
   west = within_cell(@across(area.left * one), column)
   east = within_cell(@across(area.right * one), column)
   north = within_cell(@down(area.top * one), row)
   south = within_cell(@down(area.bottom * one), row)
   corners = [cell.at(west, north), cell.at(east, north), cell.at(west, south), cell.at(east, south)]
-  if not @is_calm(slowest_between(corners)) { return }
+  slowest = slowest_between(corners)
+  if not @is_calm(slowest) {
+    prove every position: Vector {
+      if area.holds(position) and @is_in_cell(position, column, row) { @is_windy(position) }
+    } by {
+      across = position.x * @grid.cells_across() / @width % one
+      down = position.y * @grid.cells_down() / @height % one
+      keeps_order(area.left * one, position.x, area.right * one, @grid.cells_across(), @width)
+      keeps_order(area.top * one, position.y, area.bottom * one, @grid.cells_down(), @height)
+      prove west <= across <= east and north <= down <= south
+      corners_bound_a_rectangle(cell, west, across, east, north, down, south)
+      wind = cell.mix(across, down)
+      prove slowest.x * slowest.x <= wind.x * wind.x
+      prove slowest.y * slowest.y <= wind.y * wind.y
+    }
+
+    return
+  }
 
   width = area.right - area.left
   height = area.bottom - area.top

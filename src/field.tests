@@ -49,6 +49,22 @@ test "every pixel with calm air or missing data is a gap" (
   }
 }
 
+// The claim on gaps would allow it to mark every pixel. Here a component changes by at most 24 m/s
+// in the 48 pixels of a cell, so a pixel's center is at most 0.71 m/s faster than the rest of it.
+test "a pixel that's well clear of calm air and missing data isn't a gap" (forecast: Forecast) {
+  set_time_limit(120s)
+  (width, height) = (48 * max(forecast.columns - 1, 1), 48 * max(forecast.rows - 1, 1))
+  gaps = field_of(forecast.text(), width, height).gaps()
+  for y in 0..height {
+    for x in 0..width {
+      if not gaps.is_set(x, y) { continue }
+      (right, down) =
+        forecast.wind_at((F64(x) + 0.5) / F64(width), (F64(y) + 0.5) / F64(height)) else continue
+      expect right.hypot(down) < 1.21
+    }
+  }
+}
+
 test "moving air isn't a gap" {
   // The wind reaches 0.5 m/s at x = 2.5.
   expect drawn(field_of("0,0 2,0", 10, 1).gaps()) == ["###......."]

@@ -1,6 +1,8 @@
 // The forecast: a grid of winds, read from text, with the winds between its points interpolated.
 import ./fixed { Vector, fraction_bits, one }
 
+part proofs/wind
+
 // No wind on Earth is this fast, so a larger number is a code such as 9999, and not a speed.
 pub const max_speed = 200
 
@@ -96,9 +98,46 @@ pub fn Grid.cells_across(self) -> Int { max(@columns - 1, 1) }
 
 pub fn Grid.cells_down(self) -> Int { max(@rows - 1, 1) }
 
+// A wind in a claim, where numbers have no limits.
+pub spec data Wind { x: Int, y: Int }
+
+// What the forecast says at a place, which is measured in cells and in fixed point.
+pub spec fn Grid.wind_at(self, across: Int, down: Int) -> Wind? {
+  cell = try @corners(across / one, down / one)
+  cell.mix(across % one, down % one)
+}
+
+pub spec fn Grid.corners(self, column: Int, row: Int) -> Cell? {
+  Cell {
+    north_west: try @point(column, row),
+    north_east: try @point(column + 1, row),
+    south_west: try @point(column, row + 1),
+    south_east: try @point(column + 1, row + 1),
+  }
+}
+
+spec fn Grid.point(self, column: Int, row: Int) -> Vector? {
+  try @points.get(min(row, @rows - 1) * @columns + min(column, @columns - 1))
+}
+
+pub spec fn Cell.mix(self, across: Int, down: Int) -> Wind {
+  Wind {
+    x: weighted(@north_west.x, @north_east.x, @south_west.x, @south_east.x, across, down),
+    y: weighted(@north_west.y, @north_east.y, @south_west.y, @south_east.y, across, down),
+  }
+}
+
+// Each corner counts for more the nearer it is.
+spec fn weighted(a: Int, b: Int, c: Int, d: Int, across: Int, down: Int) -> Int {
+  between(between(a, b, across), between(c, d, across), down) >> (2 * fraction_bits)
+}
+
+spec fn between(from: Int, to: Int, share: Int) -> Int { from * (one - share) + to * share }
+
 // Returns none if any corner is missing, since the wind inside would be a guess.
 pub fn Grid.cell(self, column: Int, row: Int) -> Cell? {
   require 0 <= column < @cells_across(), 0 <= row < @cells_down()
+  claim result == @corners(column, row)
 
   east = min(column + 1, @columns - 1)
   south = min(row + 1, @rows - 1)
@@ -111,6 +150,8 @@ pub fn Grid.cell(self, column: Int, row: Int) -> Cell? {
 }
 
 pub fn Cell.at(self, across: Fraction, down: Fraction) -> Vector {
+  claim Wind { x: result.x, y: result.y } == @mix(across, down)
+
   Vector {
     x: blend(@north_west.x, @north_east.x, @south_west.x, @south_east.x, across, down),
     y: blend(@north_west.y, @north_east.y, @south_west.y, @south_east.y, across, down),
@@ -119,6 +160,8 @@ pub fn Cell.at(self, across: Fraction, down: Fraction) -> Vector {
 
 // Rounds only once, so that in any rectangle the result lies between those at the corners.
 fn blend(a: Int, b: Int, c: Int, d: Int, across: Fraction, down: Fraction) -> Int {
+  claim result == weighted(a, b, c, d, across, down)
+
   north = a * one + (b - a) * across
   south = c * one + (d - c) * across
   (north * one + (south - north) * down) >> (2 * fraction_bits)

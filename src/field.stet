@@ -30,8 +30,32 @@ pub spec fn Field.is_windy(self, position: Vector) -> Bool {
     and wind.x * wind.x + wind.y * wind.y > @calm_speed * @calm_speed
 }
 
+// Whether a heading goes the way that the forecast's wind does, to a hundredth of a degree.
+pub spec fn Field.is_downwind(self, position: Vector, heading: Vector) -> Bool {
+  @is_windy(position)
+    and heading.is_heading()
+    and @wind_at(position) is some(wind)
+    and is_along(heading, wind)
+}
+
+spec fn is_along(heading: Vector, wind: Wind) -> Bool {
+  ahead = heading.x * wind.x + heading.y * wind.y
+  aside = heading.x * wind.y - heading.y * wind.x
+  -ahead < 10_000 * aside < ahead
+}
+
+spec fn has_speed(wind: Wind, speed: Int) -> Bool {
+  speed > 0 and speed * speed <= wind.x * wind.x + wind.y * wind.y < (speed + 1) * (speed + 1)
+}
+
 // Returns none off the map, and where the air is calm or the data is missing.
 pub fn Field.flow_at(self, position: Vector) -> Flow? {
+  claim (result is not none) == @is_windy(position)
+  claim if result is some(flow) { @is_downwind(position, flow.heading) }
+  claim if result is some(flow) {
+    @wind_at(position) is some(wind) and has_speed(wind, flow.speed)
+  }
+
   if not (0 <= position.x < @width * one and 0 <= position.y < @height * one) { return none }
   across = @across(position.x)
   down = @down(position.y)
@@ -39,12 +63,23 @@ pub fn Field.flow_at(self, position: Vector) -> Flow? {
   wind = cell.at(across % one, down % one)
   if @is_calm(wind) { return none }
 
+  flow_of(wind)
+}
+
+fn flow_of(wind: Vector) -> Flow {
+  proved require wind.x != 0 or wind.y != 0
+  claim result.heading.is_heading() and is_along(result.heading, Wind { x: wind.x, y: wind.y })
+  claim has_speed(Wind { x: wind.x, y: wind.y }, result.speed)
+
   // The wind is scaled up to 30 bits first, or a faint one's length would be mostly rounding.
   squared = wind.length_squared()
   shift = (60 - squared.bit_width()) / 2
   length = (squared << (2 * shift)).isqrt()
   scale = one << shift
   heading = Vector { x: wind.x * scale / length, y: wind.y * scale / length }
+  prove length >= 1 << 29
+  proof rounding_keeps_the_heading(Wind { x: wind.x, y: wind.y }, 1 << shift, length, heading)
+  proof a_root_scales_down(squared, 1 << shift, length)
   Flow { heading, speed: length >> shift }
 }
 

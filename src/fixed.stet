@@ -20,3 +20,8 @@ pub fn Vector.length_squared(self) -> Int { @x * @x + @y * @y }
 
 // Returns the vector turned a quarter of the way round.
 pub fn Vector.sideways(self) -> Vector { Vector { x: -@y, y: @x } }
+
+// Whether its length is 1, but for rounding.
+pub spec fn Vector.is_heading(self) -> Bool {
+  (one - 3) * (one - 3) <= @x * @x + @y * @y <= (one + 1) * (one + 1)
+}

@@ -1,4 +1,4 @@
-// Where a position lies in the grid, for the proof that no gap is missed.
+// For the proofs that no gap is missed, and that rounding doesn't spoil a flow.
 part of field
 
 spec fn Area.holds(self, position: Vector) -> Bool {
@@ -20,4 +20,63 @@ spec fn Field.is_in_cell(self, position: Vector, column: Int, row: Int) -> Bool 
 proof fn keeps_order(low: Int, at: Int, high: Int, cells: Int, pixels: Int) {
   require low <= at <= high, cells >= 1, pixels >= 1
   claim low * cells / pixels <= at * cells / pixels <= high * cells / pixels
+}
+
+proof fn rounding_keeps_the_heading(wind: Wind, gain: Int, length: Int, heading: Vector) {
+  require gain >= 1, length >= 1 << 29
+  require length * length
+    <= (wind.x * wind.x + wind.y * wind.y) * (gain * gain)
+    < (length + 1) * (length + 1)
+  require heading.x == wind.x * (one * gain) / length, heading.y == wind.y * (one * gain) / length
+  claim heading.is_heading() and is_along(heading, wind)
+
+  (x, y) = (wind.x * gain, wind.y * gain)
+  rounding_a_component(x, length, heading.x)
+  rounding_a_component(y, length, heading.y)
+  area = length * length
+  prove area <= x * x + y * y and 100_000 * (x * x + y * y) <= 100_001 * area
+  size = heading.x * heading.x + heading.y * heading.y
+  prove (one - 3) * (one - 3) * area <= size * area <= (one + 1) * (one + 1) * area
+  prove heading.is_heading()
+  (lost_x, lost_y) = (x * one - heading.x * length, y * one - heading.y * length)
+  product_is_within(lost_x, x, length)
+  product_is_within(lost_x, y, length)
+  product_is_within(lost_y, x, length)
+  product_is_within(lost_y, y, length)
+  ahead = heading.x * wind.x + heading.y * wind.y
+  aside = heading.x * wind.y - heading.y * wind.x
+  factor = gain * length
+  prove factor > 0
+  prove ahead * factor >= (one - 2) * area
+  prove -2 * area <= aside * factor <= 2 * area
+  scaling_keeps_order(ahead, 10_000 * aside, factor)
+  scaling_keeps_order(10_000 * aside, -ahead, factor)
+}
+
+proof fn rounding_a_component(part: Int, length: Int, rounded: Int) {
+  require length >= 1, part * part < (length + 1) * (length + 1), rounded == part * one / length
+  claim -length <= part <= length
+  claim -length <= part * one - rounded * length <= length
+  claim 0
+    <= part * part * one * one - rounded * rounded * length * length
+    <= 2 * one * length * length
+}
+
+proof fn product_is_within(a: Int, b: Int, most: Int) {
+  require -most <= a <= most, -most <= b <= most
+  claim -most * most <= a * b <= most * most
+}
+
+proof fn a_root_scales_down(squared: Int, gain: Int, length: Int) {
+  require gain >= 1,
+    length >= 0,
+    length * length <= squared * (gain * gain) < (length + 1) * (length + 1)
+
+  spec root = length / gain
+  claim root * root <= squared < (root + 1) * (root + 1)
+
+  product_grows(root * gain, root * gain, length, length)
+  product_grows(length + 1, length + 1, (root + 1) * gain, (root + 1) * gain)
+  scaling_keeps_order(root * root, squared, gain * gain)
+  scaling_keeps_order((root + 1) * (root + 1), squared, gain * gain)
 }

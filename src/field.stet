@@ -9,7 +9,7 @@ part proofs/field
 pub data Field { grid: Grid, width: Side, height: Side, calm_speed: Int }
 
 // The way that moving air goes, and how fast. The speed is above zero.
-pub data Flow { heading: Vector, speed: Int }
+pub data Flow { heading: Vector, speed: Size }
 
 // The forecast's wind at a position on the map, or none if it's missing.
 pub spec fn Field.wind_at(self, position: Vector) -> Wind? {

@@ -6,10 +6,16 @@ import ./fixed { Vector, half, one }
 import ./occupancy { Occupancy }
 import ./pen { Pen }
 import ./stroke { Brush, Ink }
-import ./trace { Streak, Tracer, seed_radius }
+import ./trace { Streak, Tracer, follows_wind, points_downwind, seed_radius }
 
 // Passes each streak and its ink to draw.
 pub fn place_streaks(field: Field, take occupancy: Occupancy, pen: Pen, draw: fn(Streak, Ink)) {
+  claim before Brush.ink(_, streak, drawn_with) {
+    drawn_with == pen
+      and follows_wind(streak.points, field)
+      and points_downwind(streak.head(), field, pen)
+  }
+
   var brush = Brush(), seeds = Deque<Vector>(), lengths = random.new(1)
   spacing = occupancy.spacing
   stride = max(min(spacing / 2, 4 * pen.width), pen.step() / one)

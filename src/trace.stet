@@ -22,8 +22,41 @@ table Way  | sign: Int {
 
 pub data Tracer { field: read Field, occupancy: read Occupancy, pen: Pen }
 
+// An arrowhead lies along the wind at its base, and within 15 degrees of the wind at its tip.
+pub spec fn points_downwind(head: Point, field: Field, pen: Pen) -> Bool {
+  heading = head.flow.heading
+  field.is_downwind(head.position, heading) and any tip: Vector, at_tip: Vector {
+    is_ahead(tip, head.position, heading, pen.barb(head.flow.speed) * tip_lead / one)
+      and field.is_downwind(tip, at_tip)
+      and cosine_is_at_least(9659, heading, at_tip)
+  }
+}
+
+// Each point has the forecast's heading, and that turns by at most 10 degrees from one to the next.
+pub spec fn follows_wind(points: [Point], field: Field) -> Bool {
+  (every point in points { field.is_downwind(point.position, point.flow.heading) })
+    and every i in 1..points.size { is_gentle(points[i - 1], points[i]) }
+}
+
+spec fn is_gentle(a: Point, b: Point) -> Bool {
+  cosine_is_at_least(9848, a.flow.heading, b.flow.heading)
+}
+
+// The cosine is in ten-thousandths. The rules give their own, so that loosening one of the
+// constants above breaks a proof.
+spec fn cosine_is_at_least(cosine: Int, a: Vector, b: Vector) -> Bool {
+  10_000 * (a.x * b.x + a.y * b.y) >= cosine * one * one
+}
+
+spec fn is_ahead(place: Vector, from: Vector, heading: Vector, distance: Int) -> Bool {
+  place.x == from.x + heading.x * distance / one and place.y == from.y + heading.y * distance / one
+}
+
 // Returns none if the seed has no room, or if its streak would be too short to read.
 pub fn Tracer.trace(self, position: Vector) -> Streak? {
+  claim if result is some(streak) { points_downwind(streak.head(), @field, @pen) }
+  claim if result is some(streak) { follows_wind(streak.points, @field) }
+
   seed = Point { position, flow: try @field.flow_at(position) }
 
   // A streak starts only where it has more room than it needs, so that it doesn't end as soon as
@@ -52,6 +85,8 @@ pub fn Tracer.trace(self, position: Vector) -> Streak? {
   points.append(ahead)
 
   while points.size > fewest_steps {
+    invariant follows_wind(points, @field)
+
     if @can_have_arrowhead(points[points.size - 1]) { return Streak { points } }
     points.pop()
   }
@@ -65,8 +100,13 @@ pub fn seed_radius(pen: Pen, speed: Size) -> Int { pen.barb(speed) * 11 / 10 + f
 // Returns the points after the seed. If the room ends within spare_steps of the usual length, the
 // streak runs on to that end, and leaves no hole that's too small to fill.
 fn Tracer.follow(self, seed: Point, way: Way, steps: Size, spare_steps: Size) -> List<Point> {
+  proved require @field.is_downwind(seed.position, seed.flow.heading)
+  claim follows_wind([seed] + result, @field)
+
   var point = seed, points = List<Point>()
   for _ in 0..steps + spare_steps {
+    invariant follows_wind([seed] + points, @field) and point == ([seed] + points)[points.size]
+
     point = @step_from(point, way) else return points
 
     // Turning under a quarter of the way round, each side of the seed, a streak can't meet itself.
@@ -80,6 +120,10 @@ fn Tracer.follow(self, seed: Point, way: Way, steps: Size, spare_steps: Size) ->
 
 // Takes one step by the midpoint method, which doesn't drift outward on a curve as Euler's does.
 fn Tracer.step_from(self, from: Point, way: Way) -> Point? {
+  claim if result is some(to) {
+    @field.is_downwind(to.position, to.flow.heading) and is_gentle(from, to)
+  }
+
   step = @pen.step()
   halfway = try @field.flow_at(from.position.plus(from.flow.heading.times(way.sign * step / 2)))
   position = from.position.plus(halfway.heading.times(way.sign * step))
@@ -97,6 +141,9 @@ fn Tracer.step_from(self, from: Point, way: Way) -> Point? {
 // An arrowhead is straight, so the wind has to agree with it all the way to its tip. Two circles
 // hold its ink: one through its barbs, and a smaller one around its front.
 fn Tracer.can_have_arrowhead(self, point: Point) -> Bool {
+  proved require @field.is_downwind(point.position, point.flow.heading)
+  claim if result { points_downwind(point, @field, @pen) }
+
   barb = @pen.barb(point.flow.speed)
   heading = point.flow.heading
   front = point.position.plus(heading.times(barb * 13 / 10))

@@ -30,6 +30,15 @@ pub spec fn Field.is_windy(self, position: Vector) -> Bool {
     and wind.x * wind.x + wind.y * wind.y > @calm_speed * @calm_speed
 }
 
+// Whether there's calm air or missing data anywhere in a pixel, or it's off the map.
+pub spec fn Field.has_gap_in(self, x: Int, y: Int) -> Bool {
+  any position: Vector {
+    position.x >> fraction_bits == x
+      and position.y >> fraction_bits == y
+      and not @is_windy(position)
+  }
+}
+
 // Whether a heading goes the way that the forecast's wind does, to a hundredth of a degree.
 pub spec fn Field.is_downwind(self, position: Vector, heading: Vector) -> Bool {
   @is_windy(position)
@@ -102,7 +111,9 @@ spec fn Field.is_covered(self, position: Vector, gaps: Bitmap) -> Bool {
 // Looking only at their centers would let a streak jump a strip of calm that's under a pixel wide.
 pub fn Field.gaps(self) -> Bitmap {
   claim result.width == @width and result.height == @height
-  claim every position: Vector { @is_covered(position, result) }
+  claim every x: Int, y: Int {
+    if @has_gap_in(x, y) { result.is_set(x, y) }
+  }
 
   var gaps = Bitmap(@width, @height)
   cells_across = @grid.cells_across()

@@ -14,7 +14,7 @@ pub fn parse(text: Str) -> List<Label> {
   csv.decode<Label>(text, ',', csv.RecordOptions { trim_cells: true })
 }
 
-spec fn is_near(label: Label, x: Int, y: Int, padding: Int) -> Bool {
+pub spec fn is_near(label: Label, x: Int, y: Int, padding: Int) -> Bool {
   -padding <= x - label.x < label.width + padding
     and -padding <= y - label.y < label.height + padding
 }

@@ -3,26 +3,27 @@
 import random
 import ./field { Field }
 import ./fixed { Vector, half, one }
-import ./occupancy { Occupancy }
+import ./occupancy { Occupancy, has_pixel }
 import ./pen { Pen }
+import ./picture { Picture }
 import ./stroke { Brush, Ink }
-import ./trace { Streak, Tracer, follows_wind, points_downwind, seed_radius }
+import ./trace { Streak, Tracer, seed_radius }
 
 // Passes each streak and its ink to draw.
 pub fn place_streaks(field: Field, take occupancy: Occupancy, pen: Pen, draw: fn(Streak, Ink)) {
-  claim before Brush.ink(_, streak, drawn_with) {
-    drawn_with == pen
-      and follows_wind(streak.points, field)
-      and points_downwind(streak.head(), field, pen)
-  }
-
   var brush = Brush(), seeds = Deque<Vector>(), lengths = random.new(1)
   spacing = occupancy.spacing
   stride = max(min(spacing / 2, 4 * pen.width), pen.step() / one)
   for y in 0..field.height by stride {
+    invariant has_kept_track(old occupancy, occupancy)
+
     for x in 0..field.width by stride {
+      invariant has_kept_track(old occupancy, occupancy)
+
       seeds.push_back(Vector { x: x * one + half, y: y * one + half })
       while seeds.pop_front() is some(seed) {
+        invariant has_kept_track(old occupancy, occupancy)
+
         streak =
           Tracer { field, occupancy, pen: varied(pen, edit lengths) }.trace(seed) else continue
         ink = brush.ink(streak, pen)
@@ -32,6 +33,17 @@ pub fn place_streaks(field: Field, take occupancy: Occupancy, pen: Pen, draw: fn
       }
     }
   }
+}
+
+// The obstacles and the spacing are as they were given, and no painted ink has been forgotten.
+spec fn has_kept_track(first: Occupancy, now: Occupancy) -> Bool {
+  now.obstacles == first.obstacles
+    and now.spacing == first.spacing
+    and every Picture.paint(_, ink, _) returned _ {
+      every x: Int, y: Int {
+        if has_pixel(ink.spans, x, y) { has_pixel(now.inked, x, y) }
+      }
+    }
 }
 
 // Streaks of one length line up in bands, which look like weather fronts. The numbers are the same

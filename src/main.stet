@@ -10,11 +10,13 @@ import ./field { Field }
 import ./fixed { one }
 import ./labels { Label }
 import ./layout
-import ./occupancy { Occupancy }
+import ./occupancy { Occupancy, are_spaced, has_pixel }
 import ./pen { Pen }
-import ./picture { Color, Picture }
+import ./picture { Color, Picture, is_changed }
 import ./png/decode { decode }
 import ./png/encode { encode }
+import ./stroke { Brush }
+import ./trace { follows_wind, points_downwind }
 import ./wind { Grid }
 
 type Speed = F64 where 0.0 <= it <= F64(wind.max_speed), "has to be from 0 to 200 m/s"
@@ -78,17 +80,64 @@ fn run(options: Options) {
   }
 }
 
+// Whether a pixel has calm air or missing data in it, or is on a label or its padding.
+spec fn is_reserved(field: Field, towns: [Label], padding: Int, x: Int, y: Int) -> Bool {
+  field.has_gap_in(x, y) or any town in towns { labels.is_near(town, x, y, padding) }
+}
+
 // Returns the number of streaks.
 fn draw_wind(take grid: Grid, towns: [Label], options: Options, edit picture: Picture) -> Int {
   // Only ink that the occupancy bitmap has just accepted goes on the map.
   claim before Picture.paint(_, ink, _) { last Occupancy.reserve(spans: ink.spans) returned true }
+
+  spec forecast = Field {
+    grid: old grid,
+    width: old picture.width,
+    height: old picture.height,
+    calm_speed: to_fixed(options.calm),
+  }
+
+  // Calm air, missing data and town names are left as they were.
+  claim every x: Int, y: Int {
+    if is_changed(old picture, picture, x, y) {
+      not is_reserved(forecast, towns, options.padding, x, y)
+    }
+  }
+
+  // So is every other pixel that has no streak on it.
+  claim every x: Int, y: Int {
+    if is_changed(old picture, picture, x, y) {
+      any Picture.paint(_, ink, _) returned _ { has_pixel(ink.spans, x, y) }
+    }
+  }
+
+  // Each streak keeps the chosen spacing from all those before it.
+  claim before Picture.paint(_, ink, _) {
+    every Picture.paint(_, earlier, _) returned _ {
+      are_spaced(earlier.spans, ink.spans, options.spacing)
+    }
+  }
+
+  // Each is drawn from a path that follows the forecast, and whose arrowhead points downwind.
+  claim before Picture.paint(_, ink, _) {
+    last Brush.ink(_, streak, used) returned drawn
+      and drawn == ink
+      and follows_wind(streak.points, forecast)
+      and points_downwind(streak.head(), forecast, used)
+  }
 
   calm_speed = to_fixed(options.calm)
   field = Field { grid, width: picture.width, height: picture.height, calm_speed }
   pen = Pen { width: options.width, length: options.length, top_speed: to_fixed(options.top_speed) }
   var obstacles = field.gaps(), count = 0
   labels.mark(towns, options.padding, edit obstacles)
+  spec marked = obstacles
   layout.place_streaks(field, Occupancy(obstacles, options.spacing), pen, (_, ink) => {
+    invariant picture.width == old picture.width
+    invariant every x: Int, y: Int {
+      if is_changed(old picture, picture, x, y) { not marked.is_set(x, y) }
+    }
+
     picture.paint(ink, options.color.color)
     count += 1
   })

@@ -23,13 +23,22 @@ spec fn crowds(span: Span, x: Int, y: Int, spacing: Int) -> Bool {
   any inked in span.left..span.right { are_too_close(x - inked, y - span.y, spacing) }
 }
 
+// Whether no pixel of one streak is too close to any pixel of another.
+pub spec fn are_spaced(earlier: [Span], later: [Span], spacing: Int) -> Bool {
+  every x: Int, y: Int, other_x: Int, other_y: Int {
+    if has_pixel(later, x, y) and has_pixel(earlier, other_x, other_y) {
+      not are_too_close(x - other_x, y - other_y, spacing)
+    }
+  }
+}
+
 // reach[n] is how far a pixel's margin extends sideways, n rows above or below it.
 pub type Occupancy {
   taken: Bitmap,
   pub readonly spacing: Side,
   reach: List<Side>,
-  obstacles: ProofOnly<Bitmap>,
-  inked: ProofOnly<List<Span>> = proof_only([]),
+  pub readonly obstacles: ProofOnly<Bitmap>,
+  pub readonly inked: ProofOnly<List<Span>> = proof_only([]),
 }
   claim is_wide_enough(@reach, @spacing)
   claim every x: Int, y: Int {
@@ -50,7 +59,7 @@ spec fn has_margin(taken: Bitmap, span: Span, spacing: Int) -> Bool {
 
 // No ink will be allowed on the pixels that are set in obstacles.
 pub fn Occupancy.new(take obstacles: Bitmap, spacing: Side) -> Occupancy {
-  claim result.spacing == spacing and result.obstacles == old obstacles
+  claim result.spacing == spacing and result.obstacles == old obstacles and result.inked == []
 
   reach = List.filled_by(spacing + 1, rows => margin_reach(rows, spacing))
   Occupancy { obstacles: proof_only(obstacles), taken: obstacles, spacing, reach }
@@ -99,6 +108,8 @@ pub fn Occupancy.reserve(edit self, spans: [Span]) -> Bool {
       }
     }
   }
+
+  claim if result { are_spaced(old @inked, spans, @spacing) }
 
   for span in spans {
     if not @taken.is_clear(span.y, span.left, span.right) { return false }

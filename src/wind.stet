@@ -94,9 +94,17 @@ fn to_fixed(speed: F64) -> Int {
 pub fn Grid.missing_count(self) -> Int { @points.count(point => point is none) }
 
 // A grid that's one point wide or high still has one cell that way, with the same wind throughout.
-pub fn Grid.cells_across(self) -> Int { max(@columns - 1, 1) }
+pub fn Grid.cells_across(self) -> Int {
+  claim result == if @columns == 1 { 1 } else { @columns - 1 }
 
-pub fn Grid.cells_down(self) -> Int { max(@rows - 1, 1) }
+  max(@columns - 1, 1)
+}
+
+pub fn Grid.cells_down(self) -> Int {
+  claim result == if @rows == 1 { 1 } else { @rows - 1 }
+
+  max(@rows - 1, 1)
+}
 
 // A wind in a claim, where numbers have no limits.
 pub spec data Wind { x: Int, y: Int }

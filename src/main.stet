@@ -57,6 +57,28 @@ Options is cli.Cli {
 type Failure = bad_input(Text) | write_failed(Text)
 
 fn run(options: Options) {
+  // The wind, the labels and the options that are drawn are those that were given.
+  claim before draw_wind(forecast, reserved, chosen, _) {
+    identical(chosen, options)
+      and last read_grid returned given
+      and given == forecast
+      and (options.labels is none or (last read_labels returned names and names == reserved))
+  }
+
+  // The picture is encoded just as it was drawn.
+  claim before encode(saved) {
+    any draw_wind(_, _, _, drawn) returned _ { drawn == saved }
+  }
+
+  claim draw_wind.calls.size <= 1
+  claim never uses Picture.paint except [draw_wind]
+
+  // Nothing is written until every input has been accepted, and found not to be the output.
+  claim never uses files except [files.read, io.is_same_file, io.save_or_print]
+  claim before io.save_or_print(_, _) {
+    refuse_to_overwrite_inputs returned _ and read_map returned _ and draw_wind returned _
+  }
+
   refuse_to_overwrite_inputs(options)
   grid = read_grid(options.wind)
   towns = if options.labels is some(file) { read_labels(file) } else { [] }

@@ -1,7 +1,7 @@
 // Where there's still room for ink. Each streak stamps a margin around itself into a bitmap, so a
 // later one keeps its distance by testing bits, and never looks at an earlier one's path.
-import ./bitmap { Bitmap, Side }
-import ./fixed { Vector, fraction_bits, half }
+import ./bitmap { Bitmap, Side, max_side }
+import ./circle { Circle }
 
 // The pixels of row y, from left up to, but not including, right.
 pub data Span { y: i32, left: i32, right: i32 }
@@ -73,21 +73,28 @@ fn margin_reach(rows: Int, spacing: Side) -> Side {
   (spacing * spacing - rows_between * rows_between - 1).isqrt() + 1
 }
 
-// Whether every pixel whose center is in a circle is free. The circle is in fixed point.
-pub fn Occupancy.has_room(self, center: Vector, radius: Int) -> Bool {
-  for y in first_pixel_from(center.y - radius)..first_pixel_from(center.y + radius + 1) {
-    down = (y << fraction_bits) + half - center.y
-    across = (radius * radius - down * down).isqrt()
-    left = first_pixel_from(center.x - across)
-    right = first_pixel_from(center.x + across + 1)
+// Whether a pixel is on the map, and clear of the obstacles and of every streak's margin.
+pub spec fn Occupancy.is_free(self, x: Int, y: Int) -> Bool {
+  0 <= x < max_side and 0 <= y < max_side and not @taken.is_set(x, y)
+}
+
+pub spec fn Occupancy.is_all_free(self, circle: Circle) -> Bool {
+  every x: Int, y: Int {
+    if circle.holds(x, y) { @is_free(x, y) }
+  }
+}
+
+pub fn Occupancy.has_room(self, circle: Circle) -> Bool {
+  claim result == @is_all_free(circle)
+
+  (top, bottom) = circle.rows()
+  for y in top..bottom {
+    (left, right) = circle.columns(y)
     if not @taken.is_clear(y, left, right) { return false }
   }
 
   true
 }
-
-// Returns the first pixel whose center is at or after a position.
-pub fn first_pixel_from(position: Int) -> Int { (position + half - 1) >> fraction_bits }
 
 // Takes one streak's pixels and the margin around them. If any of those pixels isn't free, it takes
 // nothing and returns false.

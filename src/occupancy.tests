@@ -1,4 +1,4 @@
-import ./fixed { one }
+import ./fixed { Vector, half, one }
 
 type Coordinate = i32 where 0 <= it < 30
 type Spacing = Int where 1 <= it <= 12
@@ -64,5 +64,5 @@ test "a circle has room unless it holds the center of an obstacle or a pixel off
     }
   }
 
-  expect Occupancy(obstacles, 1).has_room(Vector { x, y }, radius) == has_room
+  expect Occupancy(obstacles, 1).has_room(Circle { center: Vector { x, y }, radius }) == has_room
 }

@@ -1,8 +1,11 @@
 // Follows the wind both ways from a seed, in fixed point, for as long as there's room to draw.
+import ./circle { Circle }
 import ./field { Field, Flow }
-import ./fixed { Vector, one }
+import ./fixed { Vector, half, one }
 import ./occupancy { Occupancy }
 import ./pen { Pen, fringe, tip_lead }
+
+part proofs/trace
 
 pub data Point { position: Vector, flow: Flow }
 
@@ -10,6 +13,34 @@ pub data Point { position: Vector, flow: Flow }
 pub data Streak { points: List<Point> } where points.size >= 2
 
 pub fn Streak.head(self) -> Point { @points[@points.size - 1] }
+
+// This circle holds all of a step's ink, so that a streak can't hop over a thin obstacle.
+pub fn step_room(from: Point, to: Point, pen: Pen) -> Circle {
+  Circle {
+    center: from.position.plus(to.position).times(half),
+    radius: pen.radius(max(from.flow.speed, to.flow.speed)) + pen.step() / 2 + fringe,
+  }
+}
+
+// Two circles hold an arrowhead's ink: one through its barbs, and a smaller one around its front.
+pub fn barbs_room(head: Point, pen: Pen) -> Circle {
+  Circle { center: head.position, radius: seed_radius(pen, head.flow.speed) }
+}
+
+pub fn front_room(head: Point, pen: Pen) -> Circle {
+  barb = pen.barb(head.flow.speed)
+  Circle {
+    center: head.position.plus(head.flow.heading.times(barb * 13 / 10)),
+    radius: barb * 3 / 4 + fringe,
+  }
+}
+
+// A streak's room is all of those circles, which make a narrow strip along its path.
+pub spec fn Streak.has_in_room(self, pen: Pen, x: Int, y: Int) -> Bool {
+  barbs_room(@head(), pen).holds(x, y)
+    or front_room(@head(), pen).holds(x, y)
+    or any i in 1..@points.size { step_room(@points[i - 1], @points[i], pen).holds(x, y) }
+}
 
 // These are the cosines of 10 and 15 degrees.
 const sharpest_turn = one * 985 / 1000
@@ -56,12 +87,17 @@ spec fn is_ahead(place: Vector, from: Vector, heading: Vector, distance: Int) ->
 pub fn Tracer.trace(self, position: Vector) -> Streak? {
   claim if result is some(streak) { points_downwind(streak.head(), @field, @pen) }
   claim if result is some(streak) { follows_wind(streak.points, @field) }
+  claim if result is some(streak) {
+    every x: Int, y: Int {
+      if streak.has_in_room(@pen, x, y) { @occupancy.is_free(x, y) }
+    }
+  }
 
   seed = Point { position, flow: try @field.flow_at(position) }
 
   // A streak starts only where it has more room than it needs, so that it doesn't end as soon as
   // it leans toward a neighbor.
-  if not @occupancy.has_room(position, seed_radius(@pen, seed.flow.speed)) { return none }
+  if not @occupancy.has_room(barbs_room(seed, @pen)) { return none }
 
   step = @pen.step()
   barb = @pen.barb(seed.flow.speed)
@@ -80,12 +116,14 @@ pub fn Tracer.trace(self, position: Vector) -> Streak? {
     ahead = @follow(seed, :downwind, usual_steps - points.size, spare_steps)
   }
 
+  spec halves = (points, ahead)
   points.reverse()
   points.push(seed)
   points.append(ahead)
+  proof halves_join(self, halves.0, seed, halves.1, points)
 
   while points.size > fewest_steps {
-    invariant follows_wind(points, @field)
+    invariant @is_path(points)
 
     if @can_have_arrowhead(points[points.size - 1]) { return Streak { points } }
     points.pop()
@@ -101,17 +139,20 @@ pub fn seed_radius(pen: Pen, speed: Size) -> Int { pen.barb(speed) * 11 / 10 + f
 // streak runs on to that end, and leaves no hole that's too small to fill.
 fn Tracer.follow(self, seed: Point, way: Way, steps: Size, spare_steps: Size) -> List<Point> {
   proved require @field.is_downwind(seed.position, seed.flow.heading)
-  claim follows_wind([seed] + result, @field)
+  claim @leads_from(seed, result)
 
   var point = seed, points = List<Point>()
   for _ in 0..steps + spare_steps {
-    invariant follows_wind([seed] + points, @field) and point == ([seed] + points)[points.size]
+    invariant @leads_from(seed, points) and point == (points.last() else seed)
+    invariant @field.is_downwind(point.position, point.flow.heading)
 
     point = @step_from(point, way) else return points
 
     // Turning under a quarter of the way round, each side of the seed, a streak can't meet itself.
     if point.flow.heading.dot(seed.flow.heading) <= 0 { return points }
+    spec earlier = points
     points.push(point)
+    proof a_path_grows(self, seed, earlier, point, points)
   }
 
   points.truncate(steps)
@@ -120,9 +161,8 @@ fn Tracer.follow(self, seed: Point, way: Way, steps: Size, spare_steps: Size) ->
 
 // Takes one step by the midpoint method, which doesn't drift outward on a curve as Euler's does.
 fn Tracer.step_from(self, from: Point, way: Way) -> Point? {
-  claim if result is some(to) {
-    @field.is_downwind(to.position, to.flow.heading) and is_gentle(from, to)
-  }
+  proved require @field.is_downwind(from.position, from.flow.heading)
+  claim if result is some(to) { @are_linked(from, to) }
 
   step = @pen.step()
   halfway = try @field.flow_at(from.position.plus(from.flow.heading.times(way.sign * step / 2)))
@@ -131,26 +171,23 @@ fn Tracer.step_from(self, from: Point, way: Way) -> Point? {
   if halfway.heading.dot(from.flow.heading) < sharpest_turn { return none }
   if flow.heading.dot(from.flow.heading) < sharpest_turn { return none }
 
-  // This circle holds all of the step's ink, so that a streak can't hop over a thin obstacle.
-  middle = from.position.plus(halfway.heading.times(way.sign * step / 2))
-  radius = @pen.radius(max(from.flow.speed, flow.speed)) + step / 2 + fringe
-  if not @occupancy.has_room(middle, radius) { return none }
-  Point { position, flow }
+  next = Point { position, flow }
+  if not @occupancy.has_room(step_room(from, next, @pen)) { return none }
+  next
 }
 
-// An arrowhead is straight, so the wind has to agree with it all the way to its tip. Two circles
-// hold its ink: one through its barbs, and a smaller one around its front.
+// An arrowhead is straight, so the wind has to agree with it all the way to its tip.
 fn Tracer.can_have_arrowhead(self, point: Point) -> Bool {
   proved require @field.is_downwind(point.position, point.flow.heading)
   claim if result { points_downwind(point, @field, @pen) }
 
   barb = @pen.barb(point.flow.speed)
   heading = point.flow.heading
-  front = point.position.plus(heading.times(barb * 13 / 10))
+  front = front_room(point, @pen)
   tip = point.position.plus(heading.times(barb * tip_lead / one))
-  @occupancy.has_room(point.position, seed_radius(@pen, point.flow.speed))
-    and @occupancy.has_room(front, barb * 3 / 4 + fringe)
-    and @blows_along(front, heading)
+  @occupancy.has_room(barbs_room(point, @pen))
+    and @occupancy.has_room(front)
+    and @blows_along(front.center, heading)
     and @blows_along(tip, heading)
 }
 

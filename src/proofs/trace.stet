@@ -1,0 +1,61 @@
+// What holds of each step holds all along a streak, though half of it is traced backward.
+part of trace
+
+spec fn Tracer.is_step(self, from: Point, to: Point) -> Bool {
+  @field.is_downwind(to.position, to.flow.heading)
+    and is_gentle(from, to)
+    and @occupancy.is_all_free(step_room(from, to, @pen))
+}
+
+spec fn Tracer.are_linked(self, a: Point, b: Point) -> Bool {
+  opaque
+  @is_step(a, b) and @is_step(b, a)
+}
+
+spec fn Tracer.leads_from(self, seed: Point, points: [Point]) -> Bool {
+  (points.is_empty() or @are_linked(seed, points[0])) and @is_path(points)
+}
+
+spec fn Tracer.is_path(self, points: [Point]) -> Bool {
+  every i in 1..points.size { @are_linked(points[i - 1], points[i]) }
+}
+
+proof fn a_path_grows(tracer: Tracer, seed: Point, points: [Point], next: Point, grown: [Point]) {
+  require grown == points + [next]
+  require tracer.leads_from(seed, points), tracer.are_linked(points.last() else seed, next)
+  claim tracer.leads_from(seed, grown)
+
+  prove every i in 0..points.size { identical(grown[i], points[i]) }
+  prove identical(grown[points.size], next)
+  prove tracer.are_linked(seed, grown[0]) by { cases points.is_empty() }
+  prove every i in 1..grown.size { tracer.are_linked(grown[i - 1], grown[i]) } by {
+    prove grown[i - 1] == points[i - 1]
+    if i < points.size {
+      prove tracer.are_linked(points[i - 1], points[i])
+    } else {
+      prove tracer.are_linked(points[i - 1], next)
+    }
+  }
+}
+
+proof fn links_go_both_ways(tracer: Tracer, a: Point, b: Point) {
+  require tracer.are_linked(a, b)
+  claim tracer.are_linked(b, a)
+}
+
+proof fn halves_join(tracer: Tracer, behind: [Point], seed: Point, ahead: [Point], whole: [Point]) {
+  require tracer.leads_from(seed, behind), tracer.leads_from(seed, ahead)
+  require whole == behind.reversed() + [seed] + ahead
+  claim tracer.is_path(whole)
+
+  prove every i in 1..whole.size { tracer.are_linked(whole[i - 1], whole[i]) } by {
+    if i <= behind.size {
+      at = behind.size - i
+      prove whole[i - 1] == behind[at] and whole[i] == if at == 0 { seed } else { behind[at - 1] }
+      links_go_both_ways(tracer, whole[i], whole[i - 1])
+    } else {
+      at = i - behind.size - 1
+      prove whole[i] == ahead[at] and whole[i - 1] == if at == 0 { seed } else { ahead[at - 1] }
+    }
+  }
+}

@@ -7,10 +7,13 @@ import ./occupancy { Occupancy, has_pixel }
 import ./pen { Pen }
 import ./picture { Picture }
 import ./stroke { Brush, Ink }
-import ./trace { Streak, Tracer, seed_radius }
+import ./trace { Streak, Tracer, room_ignores_length, seed_radius }
 
 // Passes each streak and its ink to draw.
 pub fn place_streaks(field: Field, take occupancy: Occupancy, pen: Pen, draw: fn(Streak, Ink)) {
+  // A traced streak's ink always fits.
+  claim every Occupancy.reserve(_, _) returned is_accepted { is_accepted }
+
   var brush = Brush(), seeds = Deque<Vector>(), lengths = random.new(1)
   spacing = occupancy.spacing
   stride = max(min(spacing / 2, 4 * pen.width), pen.step() / one)
@@ -24,9 +27,20 @@ pub fn place_streaks(field: Field, take occupancy: Occupancy, pen: Pen, draw: fn
       while seeds.pop_front() is some(seed) {
         invariant has_kept_track(old occupancy, occupancy)
 
-        streak =
-          Tracer { field, occupancy, pen: varied(pen, edit lengths) }.trace(seed) else continue
+        shortened = varied(pen, edit lengths)
+        streak = Tracer { field, occupancy, pen: shortened }.trace(seed) else continue
+        proof room_ignores_length(streak, pen, shortened)
         ink = brush.ink(streak, pen)
+        prove every column: Int, row: Int {
+          if has_pixel(ink.spans, column, row) { occupancy.is_free(column, row) }
+        }
+
+        prove every span in ink.spans {
+          every column in span.left..span.right {
+            has_pixel(ink.spans, column, span.y) and occupancy.is_free(column, span.y)
+          }
+        }
+
         if not occupancy.reserve(ink.spans) { panic("a streak's ink left the room that it found") }
         draw(streak, ink)
         add_seeds_beside(streak, pen, spacing, edit seeds)

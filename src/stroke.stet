@@ -1,9 +1,12 @@
 // Turns a streak into ink: a smooth body that tapers to nothing at its tail, and an arrowhead.
 import vectors { Vec2, vec2 }
+import ./circle { Circle }
 import ./fixed { Vector, one }
-import ./occupancy { Span }
+import ./occupancy { Span, has_pixel }
 import ./pen { Pen, barb_lag, tip_lead }
-import ./trace { Point, Streak }
+import ./trace { Point, Streak, barbs_room, front_room, seed_radius, step_room }
+
+part proofs/stroke
 
 // For each pixel of the spans in turn, coverage says how much of it is inked, from 1 to 255.
 pub data Ink { spans: List<Span> = [], coverage: List<u8> = [] }
@@ -11,25 +14,52 @@ pub data Ink { spans: List<Span> = [], coverage: List<u8> = [] }
 // The columns of one row of a Brush that may have been drawn on.
 data Touched { left: Int, right: Int }
 
+type Width = Int where it >= 1
+
 // Scratch space for the box around one streak. Its cells are all zero between streaks, so a long
 // diagonal streak costs only as much as its ink.
-pub type Brush { cells: List<u8> = [], rows: List<Touched> = [], width: Int = 0, corner: Vector }
+pub type Brush {
+  cells: List<u8> = [],
+  rows: List<Touched> = [],
+  left: i32 = 0,
+  top: i32 = 0,
+  width: Width = 1,
+}
 
-pub fn Brush.new() -> Brush { Brush { corner: Vector { x: 0, y: 0 } } }
+pub spec fn Brush.is_clean(self) -> Bool {
+  every cell in @cells { cell == 0 }
+}
+
+pub fn Brush.new() -> Brush { Brush {} }
 
 pub fn Brush.ink(edit self, streak: Streak, pen: Pen) -> Ink {
+  proved require @is_clean()
+  claim @is_clean()
+
+  // Ink goes only where the tracer found room for it.
+  claim every x: Int, y: Int {
+    if has_pixel(result.spans, x, y) { streak.has_in_room(pen, x, y) }
+  }
+
   @frame(streak, pen)
   steps = streak.points.size - 1
-  var from = @local(streak.points[0].position), from_radius = 0.0
-  for index in 1..=steps {
+  var from = to_pixels(streak.points[0].position), from_radius = 0.0
+  for index in 1..streak.points.size {
+    invariant @is_tracked()
+    invariant every x: Int, y: Int {
+      if @has_ink(x, y) { streak.has_in_room(pen, x, y) }
+    }
+
     point = streak.points[index]
-    to = @local(point.position)
+    to = to_pixels(point.position)
     to_radius = to_float(pen.radius(point.flow.speed)) * taper(F64(index) / F64(steps))
-    @draw_step(from, from_radius, to, to_radius)
+    @draw_step(step_room(streak.points[index - 1], point, pen), from, from_radius, to, to_radius)
     (from, from_radius) = (to, to_radius)
   }
 
-  @draw_arrowhead(streak.head(), pen)
+  head = streak.head()
+  @draw_arrowhead(barbs_room(head, pen), head, pen)
+  @draw_arrowhead(front_room(head, pen), head, pen)
   @lift()
 }
 
@@ -38,32 +68,45 @@ fn taper(along: F64) -> F64 { along * (2.0 - along) }
 
 fn to_float(fixed: Int) -> F64 { F64(fixed) / F64(one) }
 
-// Moves the scratch space over a streak, with room on every side for the largest arrowhead.
+// Moves the scratch space over a streak's room, whose largest circle is an arrowhead's.
 fn Brush.frame(edit self, streak: Streak, pen: Pen) {
-  var low = streak.head().position, high = streak.head().position
+  claim if (old self).is_clean() { @is_clean() }
+
+  front = front_room(streak.head(), pen).center
+  var low = front, high = front
   for point in streak.points {
     low = Vector { x: min(low.x, point.position.x), y: min(low.y, point.position.y) }
     high = Vector { x: max(high.x, point.position.x), y: max(high.y, point.position.y) }
   }
 
-  border = pen.barb(pen.top_speed) * tip_lead / one + 2 * one
-  @corner = Vector { x: (low.x - border).round_down(one), y: (low.y - border).round_down(one) }
-  @width = (high.x + border - @corner.x).ceil_div(one)
-  height = (high.y + border - @corner.y).ceil_div(one)
+  border = seed_radius(pen, pen.top_speed)
+  @left = i32((low.x - border).floor_div(one))
+  @top = i32((low.y - border).floor_div(one))
+  @width = (high.x + border).ceil_div(one) - @left
+  height = (high.y + border).ceil_div(one) - @top
   @cells.grow_to(@width * height, 0)
   @rows.clear()
   @rows.grow_to(height, Touched { left: @width, right: 0 })
 }
 
-// Returns a position in the scratch space, where the centers of pixels are at whole numbers.
-fn Brush.local(self, position: Vector) -> Vec2<F64> {
-  vec2(to_float(position.x - @corner.x) - 0.5, to_float(position.y - @corner.y) - 0.5)
+// Returns a position in pixels, with their centers at whole numbers.
+fn to_pixels(position: Vector) -> Vec2<F64> {
+  vec2(to_float(position.x) - 0.5, to_float(position.y) - 0.5)
 }
 
-fn Brush.draw_step(edit self, from: Vec2<F64>, from_radius: F64, to: Vec2<F64>, to_radius: F64) {
+fn Brush.draw_step(
+  edit self,
+  room: Circle,
+  from: Vec2<F64>,
+  from_radius: F64,
+  to: Vec2<F64>,
+  to_radius: F64,
+) {
+  claim @has_drawn_within(old self, room)
+
   step = to - from
   per_length = step / step.dot(step)
-  @shade(from.min(to), from.max(to), max(from_radius, to_radius), pixel => {
+  @shade(room, pixel => {
     along = (pixel - from).dot(per_length).clamp(0.0, 1.0)
     distance = (pixel - from - step * along).length()
     radius = from_radius + (to_radius - from_radius) * along
@@ -75,19 +118,18 @@ fn Brush.draw_step(edit self, from: Vec2<F64>, from_radius: F64, to: Vec2<F64>, 
 
 // The arrowhead is a dart, whose barbs sweep back from the streak's last point. It's worked out
 // with x along the wind and y away from the middle, where its two halves look the same.
-fn Brush.draw_arrowhead(edit self, head: Point, pen: Pen) {
+fn Brush.draw_arrowhead(edit self, room: Circle, head: Point, pen: Pen) {
+  claim @has_drawn_within(old self, room)
+
   size = to_float(pen.barb(head.flow.speed))
-  base = @local(head.position)
+  base = to_pixels(head.position)
   forward = vec2(to_float(head.flow.heading.x), to_float(head.flow.heading.y))
   across = vec2(-forward.y, forward.x)
   notch = vec2(0.0, 0.0)
   tip = vec2(size * to_float(tip_lead), 0.0)
   barb = vec2(-size * to_float(barb_lag), size)
 
-  front = base + forward * tip.x
-  left = base + forward * barb.x - across * barb.y
-  right = base + forward * barb.x + across * barb.y
-  @shade(front.min(left).min(right), front.max(left).max(right), 0.0, pixel => {
+  @shade(room, pixel => {
     place = vec2((pixel - base).dot(forward), (pixel - base).dot(across).abs())
     distance = min(distance_to(place, tip, barb), distance_to(place, barb, notch))
     is_inside = is_left_of(place, tip, barb) and is_left_of(place, barb, notch)
@@ -105,52 +147,91 @@ fn is_left_of(place: Vec2<F64>, from: Vec2<F64>, to: Vec2<F64>) -> Bool {
   (to.x - from.x) * (place.y - from.y) > (to.y - from.y) * (place.x - from.x)
 }
 
-// Draws a shape that lies within a radius of a box. Where shapes overlap, a pixel keeps the larger
-// coverage, so that the joints don't show.
-inline fn Brush.shade(
-  edit self,
-  low: Vec2<F64>,
-  high: Vec2<F64>,
-  radius: F64,
-  coverage_at: fn(Vec2<F64>) -> F64,
-) {
-  left = first_pixel_from(low.x - radius - 0.5)
-  right = first_pixel_from(high.x + radius + 0.5)
-  for y in first_pixel_from(low.y - radius - 0.5)..first_pixel_from(high.y + radius + 0.5) {
-    edit touched = @rows[y]
-    touched = Touched { left: min(touched.left, left), right: max(touched.right, right) }
-    edit row = @cells[y * @width..(y + 1) * @width]
-    for x in left..right {
-      coverage = coverage_at(vec2(F64(x), F64(y)))
-      row[x] = max(row[x], u8((coverage * 255.0 + 0.5).to_int_clamped(0, 255)))
-    }
+// Draws the part of a shape that's in one circle of a streak's room. Where shapes overlap, a pixel
+// keeps the larger coverage, so that the joints don't show.
+inline fn Brush.shade(edit self, room: Circle, coverage_at: fn(Vec2<F64>) -> F64) {
+  claim @has_drawn_within(old self, room)
+
+  (top, bottom) = room.rows()
+  for y in top..bottom {
+    invariant @has_drawn_within(old self, room)
+
+    (left, right) = room.columns(y)
+    @shade_run(y, left, right, coverage_at)
   }
 }
 
-fn first_pixel_from(position: F64) -> Int {
-  position.ceil().to_int() else panic("a streak is on the map")
+inline fn Brush.shade_run(
+  edit self,
+  y: Int,
+  left: Int,
+  right: Int,
+  coverage_at: fn(Vec2<F64>) -> F64,
+) {
+  claim if (old self).is_tracked() { @is_tracked() }
+  claim every x: Int, other_y: Int {
+    if @has_ink(x, other_y) {
+      (old self).has_ink(x, other_y) or (other_y == y and left <= x < right)
+    }
+  }
+
+  (start, end) = (left - @left, right - @left)
+  edit touched = @rows[y - @top]
+  touched = Touched { left: min(touched.left, start), right: max(touched.right, end) }
+  edit row = @cells[(y - @top) * @width..][..@width]
+  for offset, edit cell in row[start..end] {
+    coverage = coverage_at(vec2(F64(left + offset), F64(y)))
+    cell = max(cell, u8((coverage * 255.0 + 0.5).to_int_clamped(0, 255)))
+  }
 }
 
 // Collects what's been drawn, and leaves the scratch space clean.
 fn Brush.lift(edit self) -> Ink {
-  var ink = Ink {}
-  left = @corner.x / one
-  top = @corner.y / one
-  for y, touched in @rows {
-    edit row = @cells[y * @width..(y + 1) * @width]
-    var x = touched.left
-    while x < touched.right {
-      start = x
-      while x < touched.right and row[x] != 0 { x += 1 }
-      if x > start {
-        ink.spans.push(Span { y: i32(top + y), left: i32(left + start), right: i32(left + x) })
-        ink.coverage.extend(row[start..x])
-        row[start..x].fill(0)
-      }
-
-      x += 1
-    }
+  proved require @is_tracked()
+  claim @is_clean()
+  claim every x: Int, y: Int {
+    if has_pixel(result.spans, x, y) { (old self).has_ink(x, y) }
   }
 
+  var ink = Ink {}
+  for index, touched in @rows {
+    invariant every x: Int, y: Int {
+      if has_pixel(ink.spans, x, y) { (old self).has_ink(x, y) }
+    }
+
+    invariant every x: Int, y: Int {
+      if @has_ink(x, y) { (old self).has_ink(x, y) and y >= @top + index }
+    }
+
+    lift_row(edit @cells[index * @width..][..@width], touched, @left, @top + index, edit ink)
+  }
+
+  proof no_ink_is_clean(self)
   ink
+}
+
+// The row's first cell is the map's pixel at left and y.
+fn lift_row(edit row: [u8], touched: Touched, left: Int, y: Int, edit ink: Ink) {
+  claim has_lifted(old row, row, left, y, old ink.spans, ink.spans)
+  claim every at in 0..row.size {
+    if touched.left <= at < touched.right { row[at] == 0 }
+  }
+
+  var x = touched.left
+  while x < touched.right {
+    invariant has_lifted(old row, row, left, y, old ink.spans, ink.spans)
+    invariant every at in 0..row.size {
+      if touched.left <= at < min(x, touched.right) { row[at] == 0 }
+    }
+
+    start = x
+    while x < touched.right and row[x] != 0 { x += 1 }
+    if x > start {
+      ink.spans.push(Span { y: i32(y), left: i32(left + start), right: i32(left + x) })
+      ink.coverage.extend(row[start..x])
+      row[start..x].fill(0)
+    }
+
+    x += 1
+  }
 }

@@ -74,3 +74,42 @@ test "a brush carries nothing over from one streak to the next" {
   _ = brush.ink(straight(40, 10), wide_pen)
   expect brush.ink(straight(200, 3), wide_pen) == ink_of(straight(200, 3))
 }
+
+type PenWidth = Int where 1 <= it <= 30
+type Speed = Int where 1 <= it <= 12 * one
+
+// The brush draws only in a streak's room, so a shape that outgrew its circles would be clipped.
+test "a step and an arrowhead look the same when they're given more room" (
+  width: PenWidth,
+  degrees: u16,
+  offset: (u16, u16),
+  speeds: (Speed, Speed),
+) {
+  set_time_limit(120s)
+  pen = Pen { ..wide_pen, width }
+  heading = straight(degrees, 1).head().flow.heading
+  start = Vector { x: offset.0, y: offset.1 }
+  from = Point { position: start, flow: Flow { heading, speed: speeds.0 } }
+  to = Point {
+    position: start.plus(heading.times(pen.step())),
+    flow: Flow { heading, speed: speeds.1 },
+  }
+
+  plenty = Circle { center: to.position, radius: 3 * pen.barb(pen.top_speed) }
+  var brush = Brush()
+  brush.frame(Streak { points: [from, to] }, Pen { ..pen, width: 4 * width + 20 })
+
+  var steps = List<Ink>()
+  for room in [step_room(from, to, pen), plenty] {
+    (from_radius, to_radius) = (to_float(pen.radius(speeds.0)), to_float(pen.radius(speeds.1)))
+    brush.draw_step(room, to_pixels(start), from_radius, to_pixels(to.position), to_radius)
+    steps.push(brush.lift())
+  }
+
+  expect steps[0] == steps[1] and not steps[0].spans.is_empty()
+
+  brush.draw_arrowhead(plenty, to, pen)
+  whole = brush.lift()
+  for room in [barbs_room(to, pen), front_room(to, pen)] { brush.draw_arrowhead(room, to, pen) }
+  expect brush.lift() == whole and not whole.spans.is_empty()
+}

@@ -93,6 +93,8 @@ pub fn Tracer.trace(self, position: Vector) -> Streak? {
     }
   }
 
+  // Most seeds fall on a pixel that's taken, which is quicker to find out than the wind there.
+  if not @occupancy.has_room(Circle { center: position, radius: 0 }) { return none }
   seed = Point { position, flow: try @field.flow_at(position) }
 
   // A streak starts only where it has more room than it needs, so that it doesn't end as soon as

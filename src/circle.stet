@@ -8,7 +8,9 @@ pub spec fn Circle.holds(self, x: Int, y: Int) -> Bool {
 }
 
 pub spec fn is_within(across: Int, down: Int, distance: Int) -> Bool {
-  claim if result and distance >= 0 { -distance <= down <= distance }
+  claim if result and distance >= 0 {
+    -distance <= across <= distance and -distance <= down <= distance
+  }
 
   across * across + down * down <= distance * distance
 }

@@ -15,6 +15,9 @@ pub fn Vector.times(self, factor: Int) -> Vector {
 
 pub fn Vector.dot(self, other: Vector) -> Int { (@x * other.x + @y * other.y) / one }
 
+// Whether both parts fit in 16.16, so that sums and products of them can't overflow.
+pub fn Vector.fits(self) -> Bool { -(1 << 31) <= @x < 1 << 31 and -(1 << 31) <= @y < 1 << 31 }
+
 // This has 32 bits after the point.
 pub fn Vector.length_squared(self) -> Int { @x * @x + @y * @y }
 

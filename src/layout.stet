@@ -1,6 +1,7 @@
 // Fills the map with evenly spaced streaks. Each one offers seeds just outside its margin, so that
 // its neighbors run beside it, and a sweep of the map starts again wherever those don't reach.
 import random
+import ./crossing
 import ./field { Field }
 import ./fixed { Vector, half, one }
 import ./occupancy { Occupancy, has_pixel }
@@ -31,6 +32,7 @@ pub fn place_streaks(field: Field, take occupancy: Occupancy, pen: Pen, draw: fn
         streak = Tracer { field, occupancy, pen: shortened }.trace(seed) else continue
         proof room_ignores_length(streak, pen, shortened)
         ink = brush.ink(streak, pen)
+        proof crossing.nothing_is_crossed(streak, pen, ink.spans, occupancy.obstacles)
         prove every column: Int, row: Int {
           if has_pixel(ink.spans, column, row) { occupancy.is_free(column, row) }
         }

@@ -14,10 +14,16 @@ type Extent = i32 where 1 <= it <= 30
 
 data Placed { streak: Streak, pixels: Map<(Int, Int), u8> }
 
-fn placed(forecast: Str, spacing: Spacing, pen: Pen, names: [Label] = []) -> List<Placed> {
+fn placed(
+  forecast: Str,
+  spacing: Spacing,
+  pen: Pen,
+  names: [Label] = [],
+  padding: u16 = 2,
+) -> List<Placed> {
   field = field_of(forecast, width, height)
   var obstacles = field.gaps(), all = List<Placed>()
-  labels.mark(names, 2, edit obstacles)
+  labels.mark(names, padding, edit obstacles)
   place_streaks(field, Occupancy(obstacles, spacing), pen, (streak, ink) => {
     all.push(Placed { streak, pixels: pixels_of(ink) })
   })
@@ -78,6 +84,28 @@ test "no ink is on calm air, missing data, a label or its padding" (
       expect not (-2 <= x - label.x < label.width + 2 and -2 <= y - label.y < label.height + 2)
     }
   }
+}
+
+// The wall is one pixel thin. Where it slopes, its pixels touch only at their corners.
+test "no streak has ink on both sides of a thin wall" {
+  set_time_limit(120s)
+  slope = each(0, 1, -1)
+  wall = List.filled_by(height, y => Label {
+    x: i32(60 + slope * (y - 45)),
+    y: i32(y),
+    width: 1,
+    height: 1,
+  })
+
+  pen = pen_of(each(1, 12), 150)
+  var reached = Set<Int>()
+  for each_placed in placed(each("270/1", "225/1", "135/1", "80/9"), 1, pen, wall, padding: 0) {
+    sides = Set.of(each_placed.pixels.keys().map(((x, y)) => (x - wall[y].x).sign()))
+    expect sides.size == 1
+    reached.add_all(sides)
+  }
+
+  expect reached == Set.of([-1, 1])
 }
 
 test "every arrowhead points downwind" (forecast: Forecast, stroke_width: Width, length: Length) {

@@ -5,7 +5,8 @@ import cli
 import codec
 import io
 import system
-import ./bitmap { Side }
+import ./bitmap { Bitmap, Side }
+import ./crossing { is_border, is_on_both_sides, is_on_path }
 import ./field { Field }
 import ./fixed { one }
 import ./labels { Label }
@@ -104,7 +105,18 @@ fn run(options: Options) {
 
 // Whether a pixel has calm air or missing data in it, or is on a label or its padding.
 spec fn is_reserved(field: Field, towns: [Label], padding: Int, x: Int, y: Int) -> Bool {
+  opaque
   field.has_gap_in(x, y) or any town in towns { labels.is_near(town, x, y, padding) }
+}
+
+// Whether reserved pixels lie all along the border between two sides, even in a line one pixel
+// thin.
+spec fn is_walled_off(field: Field, towns: [Label], padding: Int, side: Bitmap) -> Bool {
+  every x: Int, y: Int, next_x: Int, next_y: Int {
+    if is_border(side, x, y, next_x, next_y) {
+      is_reserved(field, towns, padding, x, y) or is_reserved(field, towns, padding, next_x, next_y)
+    }
+  }
 }
 
 // Returns the number of streaks.
@@ -148,12 +160,36 @@ fn draw_wind(take grid: Grid, towns: [Label], options: Options, edit picture: Pi
       and points_downwind(streak.head(), forecast, used)
   }
 
+  // No streak has ink on both sides of a wall of calm air, missing data or town names.
+  claim before Picture.paint(_, ink, _) {
+    every side: Bitmap {
+      if is_walled_off(forecast, towns, options.padding, side) {
+        not is_on_both_sides(ink.spans, side)
+      }
+    }
+  }
+
+  // Nor does its path hop over a patch that's too small to be a wall.
+  claim before Picture.paint(_, _, _) {
+    last Brush.ink(_, streak, _) returned _ and every x: Int, y: Int {
+      if is_on_path(streak, x, y) { not is_reserved(forecast, towns, options.padding, x, y) }
+    }
+  }
+
   calm_speed = to_fixed(options.calm)
   field = Field { grid, width: picture.width, height: picture.height, calm_speed }
   pen = Pen { width: options.width, length: options.length, top_speed: to_fixed(options.top_speed) }
   var obstacles = field.gaps(), count = 0
   labels.mark(towns, options.padding, edit obstacles)
   spec marked = obstacles
+  prove every x: Int, y: Int {
+    if is_reserved(forecast, towns, options.padding, x, y) { marked.is_set(x, y) }
+  }
+
+  prove every side: Bitmap {
+    if is_walled_off(forecast, towns, options.padding, side) { crossing.is_blocked(side, marked) }
+  }
+
   layout.place_streaks(field, Occupancy(obstacles, options.spacing), pen, (_, ink) => {
     invariant picture.width == old picture.width
     invariant every x: Int, y: Int {

@@ -11,6 +11,7 @@ pub data Pen { width: Side, length: Side, top_speed: Speed }
 
 // Half of a streak's width before it's tapered. The width rises evenly from one pixel in still air.
 pub fn Pen.radius(self, speed: Size) -> Int {
+  claim one <= 2 * result <= @width * one
   claim if speed == 0 { 2 * result == one }
   claim if speed >= @top_speed { 2 * result == @width * one }
 

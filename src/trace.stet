@@ -1,5 +1,5 @@
 // Follows the wind both ways from a seed, in fixed point, for as long as there's room to draw.
-import ./circle { Circle }
+import ./circle { Circle, is_within }
 import ./field { Field, Flow }
 import ./fixed { Vector, half, one }
 import ./occupancy { Occupancy }
@@ -7,7 +7,7 @@ import ./pen { Pen, fringe, tip_lead }
 
 part proofs/trace
 
-pub data Point { position: Vector, flow: Flow }
+pub data Point { position: Vector, flow: Flow } where position.fits(), flow.heading.fits()
 
 // The points run downwind, and the arrowhead is drawn at the last, along its heading.
 pub data Streak { points: List<Point> } where points.size >= 2
@@ -37,9 +37,19 @@ pub fn front_room(head: Point, pen: Pen) -> Circle {
 
 // A streak's room is all of those circles, which make a narrow strip along its path.
 pub spec fn Streak.has_in_room(self, pen: Pen, x: Int, y: Int) -> Bool {
+  opaque
   barbs_room(@head(), pen).holds(x, y)
     or front_room(@head(), pen).holds(x, y)
     or any i in 1..@points.size { step_room(@points[i - 1], @points[i], pen).holds(x, y) }
+}
+
+pub spec fn Streak.has_short_steps(self, pen: Pen) -> Bool {
+  every i in 1..@points.size { is_one_step(@points[i - 1], @points[i], pen) }
+}
+
+// The quarter of a pixel allows for rounding, with the widest pen.
+pub spec fn is_one_step(from: Point, to: Point, pen: Pen) -> Bool {
+  is_within(to.position.x - from.position.x, to.position.y - from.position.y, pen.step() + one / 4)
 }
 
 // These are the cosines of 10 and 15 degrees.
@@ -86,7 +96,10 @@ spec fn is_ahead(place: Vector, from: Vector, heading: Vector, distance: Int) ->
 // Returns none if the seed has no room, or if its streak would be too short to read.
 pub fn Tracer.trace(self, position: Vector) -> Streak? {
   claim if result is some(streak) { points_downwind(streak.head(), @field, @pen) }
-  claim if result is some(streak) { follows_wind(streak.points, @field) }
+  claim if result is some(streak) {
+    follows_wind(streak.points, @field) and streak.has_short_steps(@pen)
+  }
+
   claim if result is some(streak) {
     every x: Int, y: Int {
       if streak.has_in_room(@pen, x, y) { @occupancy.is_free(x, y) }
@@ -174,6 +187,7 @@ fn Tracer.step_from(self, from: Point, way: Way) -> Point? {
   if flow.heading.dot(from.flow.heading) < sharpest_turn { return none }
 
   next = Point { position, flow }
+  proof a_step_is_short(halfway.heading, way.sign * step, step)
   if not @occupancy.has_room(step_room(from, next, @pen)) { return none }
   next
 }

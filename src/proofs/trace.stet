@@ -4,6 +4,7 @@ part of trace
 spec fn Tracer.is_step(self, from: Point, to: Point) -> Bool {
   @field.is_downwind(to.position, to.flow.heading)
     and is_gentle(from, to)
+    and is_one_step(from, to, @pen)
     and @occupancy.is_all_free(step_room(from, to, @pen))
 }
 
@@ -62,7 +63,26 @@ proof fn halves_join(tracer: Tracer, behind: [Point], seed: Point, ahead: [Point
 
 pub proof fn room_ignores_length(streak: Streak, pen: Pen, other: Pen) {
   require pen.width == other.width, pen.top_speed == other.top_speed
+  claim streak.has_short_steps(pen) == streak.has_short_steps(other)
   claim every x: Int, y: Int {
     if streak.has_in_room(pen, x, y) { streak.has_in_room(other, x, y) }
   }
 }
+
+proof fn a_step_is_short(heading: Vector, move: Int, step: Int) {
+  require heading.is_heading(), move == step or move == -step, 0 <= step <= one * one / 4
+  claim is_within(heading.x * move / one, heading.y * move / one, step + one / 4)
+
+  rounding_shortens(heading.x * move)
+  rounding_shortens(heading.y * move)
+  product_grows(
+    heading.x * heading.x + heading.y * heading.y,
+    move * move,
+    (one + 1) * (one + 1),
+    step * step,
+  )
+  (exact, most) = ((one + 1) * step, one * (step + one / 4))
+  product_grows(exact, exact, most, most)
+}
+
+proof fn rounding_shortens(n: Int) { claim (n / one) * (n / one) * one * one <= n * n }

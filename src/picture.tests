@@ -7,3 +7,24 @@ test "ink changes only its own pixels, each by its coverage" {
   expect picture.rgb[..9] == [200, 200, 200, 0, 100, 250, 160, 180, 210]
   expect picture.rgb[9..] == [0, 100, 250, 200, 200, 200, 200, 200, 200]
 }
+
+test "each span takes up the coverage where the last one left off" (
+  coverage: [u8; 5],
+  under: u8,
+  color: Color,
+) {
+  var picture = Picture { width: 3, height: 2, rgb: List.filled(18, under) }
+  spans: List<Span> = [
+    Span { y: 0, left: 0, right: 1 },
+    Span { y: 0, left: 2, right: 3 },
+    Span { y: 1, left: 0, right: 3 },
+  ]
+  picture.paint(Ink { spans, coverage: coverage[..] }, color)
+  for index, pixel in [0, 2, 3, 4, 5] {
+    share = F64(coverage[index]) / 255.0
+    for channel, over in color {
+      expect F64(picture.rgb[3 * pixel + channel])
+        == (F64(under) * (1.0 - share) + F64(over) * share).round()
+    }
+  }
+}

@@ -41,6 +41,10 @@ pub fn Brush.ink(edit self, streak: Streak, pen: Pen) -> Ink {
     if has_pixel(result.spans, x, y) { streak.has_in_room(pen, x, y) }
   }
 
+  // There's always an arrowhead, and it's given the last point's place and heading.
+  claim Brush.draw_arrowhead called
+  claim before Brush.draw_arrowhead(_, _, base, used) { base == streak.head() and used == pen }
+
   @frame(streak, pen)
   steps = streak.points.size - 1
   var from = to_pixels(streak.points[0].position), from_radius = 0.0

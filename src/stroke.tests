@@ -41,6 +41,23 @@ test "just behind its arrowhead, a streak's width shows the speed" {
   expect (thickness(ink_of(straight(0, speed)), 95) - width).abs() < 0.1
 }
 
+test "where the wind changes along a streak, each part has the width of its own speed" {
+  (first, second) = each((2, 10), (10, 2))
+  (before, after) = (straight(0, first), straight(0, second))
+  ink = ink_of(Streak { points: before.points[..11] + after.points[11..] })
+  for x in 41..64 { expect thickness(ink, x) == thickness(ink_of(before), x) }
+  for x in 76..120 { expect thickness(ink, x) == thickness(ink_of(after), x) }
+}
+
+test "faster wind is never drawn narrower, at the same place along a streak" {
+  degrees = each(0, 30, 225)
+  speed = each(1..12)
+  faster = pixels_of(ink_of(straight(degrees, speed + 1)))
+  for pixel, coverage in pixels_of(ink_of(straight(degrees, speed))) {
+    expect faster.get(pixel) is some(more) and more >= coverage
+  }
+}
+
 test "a streak widens smoothly from nothing at its tail" {
   ink = ink_of(straight(0, 10))
   expect thickness(ink, 39) == 0.0 and 0.0 < thickness(ink, 40) < 0.5

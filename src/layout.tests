@@ -174,6 +174,29 @@ test "a steady wind fills the map evenly" {
   }
 }
 
+// Each row of streaks is seeded beside the last: 3.1 pixels out to a barb, then the spacing and 2
+// more, then the 4 that a seed needs.
+test "in a steady wind, rows of streaks are evenly spaced, and no further apart than they need be" {
+  spacing = each(1, 4, 9)
+
+  // A row runs right across the map. At a small spacing, short streaks also fit between their
+  // tails.
+  heads = placed("270/4", spacing, Pen { ..pen_of(3, 150), length: 1000 })
+    .map(each_placed => in_pixels(each_placed.streak.head().position))
+  var rows = heads.filter(((x, _)) => x > 100.0).map(((_, y)) => y)
+  rows.sort()
+  expect rows.size >= 5
+  for i in 1..rows.size {
+    expect (rows[i] - rows[i - 1] - F64(spacing) - 9.1).abs() < 0.1
+  }
+}
+
+test "lengths vary from half of the chosen one up to all of it" {
+  var lengths = random.new(1), seen = Set<Int>()
+  for _ in 0..500 { seen.add(varied(pen_of(3, 20), edit lengths).length) }
+  expect seen == Set.of(List.filled_by(11, i => 10 + i))
+}
+
 test "air that's cut off by missing data still gets its streaks" {
   all = placed("0/5 0/5 0/5 - 0/5 0/5 0/5", 4, pen_of(3, 40))
   expect all.any(each_placed => each_placed.streak.head().position.x < 40 * one)

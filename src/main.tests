@@ -93,6 +93,15 @@ test "each option and each default reaches the layout as it is" with scenarios {
   })
 }
 
+// The claims take --calm as to_fixed gives it, and none of these is exact in fixed point.
+test "a wind just at --calm is calm, and one just over it isn't" with scenarios {
+  calm = each("0.1", "0.3", "2.7")
+  with_tool(() => {
+    expect drawn("- map --calm {calm}", "225/{calm}") == blank_map
+    expect drawn("- map --calm {calm}", "225/{calm}001") != blank_map
+  })
+}
+
 test "it warns when blank map may not be calm" with scenarios {
   with_tool(() => {
     expect run_command("wind map -o out") == CommandResult {}
@@ -110,6 +119,9 @@ test "a bad input is refused with its reason, and nothing is written" with scena
     expect run_command("map map -o out") == refusal("map: it isn't UTF-8 text")
     expect run_command("- map -o out", input: "0/1\n0/9999")
       == refusal("-: line 2, point 1: a speed has to be from 0 to 200 m/s")
+    expect run_command("- map -o out", input: "# Noon") == refusal("-: there's no wind in it")
+    expect run_command("- map -o out", input: "0/1\n0/1 0/1")
+      == refusal("-: line 2: it has a different number of points from the first row")
     expect run_command("wind map --labels flat -o out")
       == refusal("flat: height: has to be at least 1, on line 2")
     for option in ["--spacing 0", "--width 0", "--calm 10", "--calm -1", "--color red"] {

@@ -62,6 +62,8 @@ test "a bad file is refused with its reason" {
   expect decode(file_of((1, 1), [8, 0, 0], [5, 0])) fails :damaged
   expect decode(file_of((32_767, 32_767), [8, 0, 0], [0, 0])) fails :damaged
   expect decode(file_of((32_768, 1), [8, 0, 0], [0, 0])) fails :too_large
+  expect decode(file_of((1, 32_768), [8, 0, 0], [0, 0])) fails :too_large
+  expect decode(file_of((1, 1), [8, 5, 0], [0, 0])) fails :damaged
   expect two_pixels(8, 0, [0, 0], [("NEWS", [])]) fails :unsupported
   expect two_pixels(8, 0, [0, 0], [("tEXt", [])]).size == 6
 }

@@ -125,7 +125,6 @@ pub fn Field.gaps(self) -> Bitmap {
     }
 
     for column in 0..cells_across {
-      invariant gaps.width == @width and gaps.height == @height
       invariant every position: Vector {
         if @row_of(position) < row or (@row_of(position) == row and @column_of(position) < column) {
           @is_covered(position, gaps)
@@ -181,7 +180,6 @@ fn Field.mark_calm(self, cell: Cell, column: Int, row: Int, area: Area, edit gap
       down = position.y * @grid.cells_down() / @height % one
       keeps_order(area.left * one, position.x, area.right * one, @grid.cells_across(), @width)
       keeps_order(area.top * one, position.y, area.bottom * one, @grid.cells_down(), @height)
-      prove west <= across <= east and north <= down <= south
       corners_bound_a_rectangle(cell, west, across, east, north, down, south)
       wind = cell.mix(across, down)
       prove slowest.x * slowest.x <= wind.x * wind.x

@@ -26,8 +26,6 @@ pub fn place_streaks(field: Field, take occupancy: Occupancy, pen: Pen, draw: fn
 
       seeds.push_back(Vector { x: x * one + half, y: y * one + half })
       while seeds.pop_front() is some(seed) {
-        invariant has_kept_track(old occupancy, occupancy)
-
         shortened = varied(pen, edit lengths)
         streak = Tracer { field, occupancy, pen: shortened }.trace(seed) else continue
         proof room_ignores_length(streak, pen, shortened)

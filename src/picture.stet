@@ -25,11 +25,6 @@ pub fn Picture.paint(edit self, ink: Ink, color: Color) {
 
   var done = 0
   for span in ink.spans {
-    invariant @width == old @width and @height == old @height
-    invariant every x: Int, y: Int {
-      if is_changed(old self, self, x, y) { has_pixel(ink.spans, x, y) }
-    }
-
     edit row = @rgb[3 * @width * span.y..][..3 * @width]
     count = Int(span.right) - span.left
     paint_run(edit row[3 * Int(span.left)..][..3 * count], ink.coverage[done..done + count], color)

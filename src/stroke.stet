@@ -49,7 +49,6 @@ pub fn Brush.ink(edit self, streak: Streak, pen: Pen) -> Ink {
   steps = streak.points.size - 1
   var from = to_pixels(streak.points[0].position), from_radius = 0.0
   for index in 1..streak.points.size {
-    invariant @is_tracked()
     invariant every x: Int, y: Int {
       if @has_ink(x, y) { streak.has_in_room(pen, x, y) }
     }
@@ -158,8 +157,6 @@ inline fn Brush.shade(edit self, room: Circle, coverage_at: fn(Vec2<F64>) -> F64
 
   (top, bottom) = room.rows()
   for y in top..bottom {
-    invariant @has_drawn_within(old self, room)
-
     (left, right) = room.columns(y)
     @shade_run(y, left, right, coverage_at)
   }
@@ -200,10 +197,6 @@ fn Brush.lift(edit self) -> Ink {
   var ink = Ink {}
   for index, touched in @rows {
     invariant every x: Int, y: Int {
-      if has_pixel(ink.spans, x, y) { (old self).has_ink(x, y) }
-    }
-
-    invariant every x: Int, y: Int {
       if @has_ink(x, y) { (old self).has_ink(x, y) and y >= @top + index }
     }
 
@@ -223,11 +216,6 @@ fn lift_row(edit row: [u8], touched: Touched, left: Int, y: Int, edit ink: Ink) 
 
   var x = touched.left
   while x < touched.right {
-    invariant has_lifted(old row, row, left, y, old ink.spans, ink.spans)
-    invariant every at in 0..row.size {
-      if touched.left <= at < min(x, touched.right) { row[at] == 0 }
-    }
-
     start = x
     while x < touched.right and row[x] != 0 { x += 1 }
     if x > start {

@@ -165,9 +165,7 @@ fn Tracer.follow(self, seed: Point, way: Way, steps: Size, spare_steps: Size) ->
 
     // Turning under a quarter of the way round, each side of the seed, a streak can't meet itself.
     if point.flow.heading.dot(seed.flow.heading) <= 0 { return points }
-    spec earlier = points
     points.push(point)
-    proof a_path_grows(self, seed, earlier, point, points)
   }
 
   points.truncate(steps)

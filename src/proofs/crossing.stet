@@ -91,6 +91,7 @@ proof fn an_arrowhead_keeps_to_one_side(head: Point, pen: Pen, side: Bitmap) {
   claim keeps_to(barbs_room(head, pen), side, side_at(side, head.position))
   claim keeps_to(front_room(head, pen), side, side_at(side, head.position))
 
+  // Each circle is on one side, and a pixel that they share makes it the same side.
   a_circle_keeps_to_one_side(barbs_room(head, pen), side)
   a_circle_keeps_to_one_side(front_room(head, pen), side)
   an_arrowheads_circles_meet(head, pen)
@@ -177,7 +178,6 @@ proof fn an_arrowheads_circles_meet(head: Point, pen: Pen) {
   Vector { x: across, y: down } = head.flow.heading
   x = (head.position.x + across * barb / one) >> fraction_bits
   y = (head.position.y + down * barb / one) >> fraction_bits
-  scaling(across, down, one + 1, barb, barb)
   holds_nearby(barbs_room(head, pen), x, y, across * barb, down * barb, (one + 1) * barb)
   scaling(across, down, one + 1, -back, back)
   holds_nearby(front_room(head, pen), x, y, across * -back, down * -back, (one + 1) * back)
@@ -211,9 +211,6 @@ proof fn holds_nearby(circle: Circle, x: Int, y: Int, across: Int, down: Int, di
 proof fn a_square_fits(across: Int, down: Int, most: Int, distance: Int) {
   require -most <= across <= most, -most <= down <= most, is_within(most, most, distance)
   claim is_within(across, down, distance)
-
-  prove across * across <= most * most
-  prove down * down <= most * most
 }
 
 proof fn scaling(across: Int, down: Int, distance: Int, factor: Int, most: Int) {
@@ -229,5 +226,4 @@ proof fn triangle(a: Int, b: Int, first: Int, c: Int, d: Int, second: Int) {
 
   product_grows(a * a + b * b, c * c + d * d, first * first, second * second)
   prove is_within(a * d - b * c, a * c + b * d, first * second)
-  prove a * c + b * d <= first * second
 }

@@ -34,19 +34,11 @@ proof fn rounding_keeps_the_heading(wind: Wind, gain: Int, length: Int, heading:
   rounding_a_component(x, length, heading.x)
   rounding_a_component(y, length, heading.y)
   area = length * length
-  prove area <= x * x + y * y and 100_000 * (x * x + y * y) <= 100_001 * area
-  size = heading.x * heading.x + heading.y * heading.y
-  prove (one - 3) * (one - 3) * area <= size * area <= (one + 1) * (one + 1) * area
-  prove heading.is_heading()
   (lost_x, lost_y) = (x * one - heading.x * length, y * one - heading.y * length)
-  product_is_within(lost_x, x, length)
   product_is_within(lost_x, y, length)
-  product_is_within(lost_y, x, length)
-  product_is_within(lost_y, y, length)
   ahead = heading.x * wind.x + heading.y * wind.y
   aside = heading.x * wind.y - heading.y * wind.x
   factor = gain * length
-  prove factor > 0
   prove ahead * factor >= (one - 2) * area
   prove -2 * area <= aside * factor <= 2 * area
   scaling_keeps_order(ahead, 10_000 * aside, factor)

@@ -21,44 +21,12 @@ spec fn Tracer.is_path(self, points: [Point]) -> Bool {
   every i in 1..points.size { @are_linked(points[i - 1], points[i]) }
 }
 
-proof fn a_path_grows(tracer: Tracer, seed: Point, points: [Point], next: Point, grown: [Point]) {
-  require grown == points + [next]
-  require tracer.leads_from(seed, points), tracer.are_linked(points.last() else seed, next)
-  claim tracer.leads_from(seed, grown)
-
-  prove every i in 0..points.size { identical(grown[i], points[i]) }
-  prove identical(grown[points.size], next)
-  prove tracer.are_linked(seed, grown[0]) by { cases points.is_empty() }
-  prove every i in 1..grown.size { tracer.are_linked(grown[i - 1], grown[i]) } by {
-    prove grown[i - 1] == points[i - 1]
-    if i < points.size {
-      prove tracer.are_linked(points[i - 1], points[i])
-    } else {
-      prove tracer.are_linked(points[i - 1], next)
-    }
-  }
-}
-
-proof fn links_go_both_ways(tracer: Tracer, a: Point, b: Point) {
-  require tracer.are_linked(a, b)
-  claim tracer.are_linked(b, a)
-}
-
 proof fn halves_join(tracer: Tracer, behind: [Point], seed: Point, ahead: [Point], whole: [Point]) {
   require tracer.leads_from(seed, behind), tracer.leads_from(seed, ahead)
   require whole == behind.reversed() + [seed] + ahead
   claim tracer.is_path(whole)
 
-  prove every i in 1..whole.size { tracer.are_linked(whole[i - 1], whole[i]) } by {
-    if i <= behind.size {
-      at = behind.size - i
-      prove whole[i - 1] == behind[at] and whole[i] == if at == 0 { seed } else { behind[at - 1] }
-      links_go_both_ways(tracer, whole[i], whole[i - 1])
-    } else {
-      at = i - behind.size - 1
-      prove whole[i] == ahead[at] and whole[i - 1] == if at == 0 { seed } else { ahead[at - 1] }
-    }
-  }
+  prove every i in 1..whole.size { tracer.are_linked(whole[i - 1], whole[i]) }
 }
 
 pub proof fn room_ignores_length(streak: Streak, pen: Pen, other: Pen) {
@@ -75,14 +43,6 @@ proof fn a_step_is_short(heading: Vector, move: Int, step: Int) {
 
   rounding_shortens(heading.x * move)
   rounding_shortens(heading.y * move)
-  product_grows(
-    heading.x * heading.x + heading.y * heading.y,
-    move * move,
-    (one + 1) * (one + 1),
-    step * step,
-  )
-  (exact, most) = ((one + 1) * step, one * (step + one / 4))
-  product_grows(exact, exact, most, most)
 }
 
 proof fn rounding_shortens(n: Int) { claim (n / one) * (n / one) * one * one <= n * n }

@@ -24,11 +24,16 @@
   side by side are further apart, to leave room for their arrowheads.
 - A missing point blanks all four grid cells around it.
 - A pixel is calm if the air is calm anywhere in it. Where opposite winds meet, the interpolated air
-  between them is calm.
+  between them is calm. A pixel in which the wind turns sharply, or is very nearly calm, may be left
+  blank too.
+- An arrowhead lies along the wind at its base. A streak is cut back until the wind under the
+  arrowhead's front and at its tip is within 15 degrees of that.
+- Pixels of calm air, missing data or labels that touch only at their corners still stop a streak.
 - The width scale doesn't adapt to the forecast, so pictures of different days can be compared.
 - A speed over 200 m/s is refused, since it's a code such as 9999 and not a wind.
-- A streak also ends at the map's edge, at a sharp bend, and once it has turned a right angle from
-  its seed. So the very middle of an eddy may be blank, and so may a space too small for a streak.
+- A streak also ends at the map's edge, at a bend of over 10 degrees in one step, and once it has
+  turned a right angle from its seed. So the very middle of an eddy may be blank, and so may a space
+  too small for a streak.
 - A streak may run past `--length` to fill a stretch that's too short for another. Length says
   nothing about speed.
 - The result is 8-bit RGB. Transparent parts of the map become white, and its color profile and

@@ -41,25 +41,53 @@ map's corners, and the wind between points is interpolated. `#` starts a comment
 ## How it works
 
 `field` and `labels` mark calm air, missing data and names in a `bitmap`. `layout` picks a seed, and
-`trace` follows the wind from it in 16.16 fixed point until the bitmap shows no room. `stroke` turns
-that path into ink, and `occupancy` stamps a margin around the ink for later streaks to run into.
+`trace` follows the wind from it in 16.16 fixed point until the bitmap shows no room. A streak's
+room is a chain of overlapping circles. `stroke` draws inside those, and `occupancy` stamps a margin
+around the ink for later streaks to run into. `crossing` and src/proofs/ hold only proofs.
 
 On four cores, the example takes 0.04 s. A grid of a million points takes 2 s and 240 MB on an 8K
 map, and a minute and 8 GB on the largest.
 
 ## What's proved
 
-- Ink is painted only once the occupancy bitmap has accepted it. The bitmap never accepts a pixel
-  that's closer than the spacing to ink that it accepted earlier, or that was marked as an obstacle.
-- Marking the labels sets exactly their rectangles and padding.
-- The bitmap tests and sets exactly the pixels that it's asked to.
-- The width that's chosen for a faster wind is never less than for a slower one.
+These hold of the picture that's handed to the PNG writer, for any options and for the grid, labels
+and map as they were read. The claims are on `run` and `draw_wind` in src/main.stet.
 
-**Checked as it runs:** that each traced streak's ink is accepted. If one weren't, the program would
-stop without writing a picture.
+- **Spacing.** No pixel of one streak is closer than `--spacing` to any pixel of another.
+- **Downwind.** Each arrowhead's heading is the forecast's at its base, to a hundredth of a degree,
+  and within about 15 degrees of the forecast's at its tip.
+- **Bends.** The wind turns by at most about 10 degrees from one of a streak's points to the next.
+- **Not on.** No pixel is changed that has calm air or missing data anywhere in it, or that's on a
+  label or its padding.
+- **Not across.** The line that joins a streak's points passes through none of those pixels. Where
+  they make a wall, even a diagonal one that's one pixel thin, no streak has ink on both sides of
+  it, counting its arrowhead.
+- **The rest of the map.** A pixel is changed only if a streak has ink on it.
+- **Bad input.** Nothing is written until every input has been read and accepted.
 
-**Only tested:** that arrowheads point downwind; finding the calm air and missing data; that those,
-the labels and the spacing are passed to the bitmap; that streaks fill the map evenly, taper and
-have the chosen width; that painting touches only the ink's own pixels; and reading and writing the
-files. test/rules.py checks the spacing, arrowheads, gaps, labels and widths again on the pixels of
-finished pictures.
+It's also proved that a traced streak's ink always fits the room that was found for it, that the
+speed found at a position is the interpolated wind's, and that the width chosen for a faster wind
+is never less than for a slower one.
+
+### Where the proofs stop
+
+- Positions and winds are in fixed point, so "anywhere" means to 1/65,536 of a pixel.
+- The wind's direction is proved at a streak's points and its arrowhead's tip. A grid that's nearly
+  as fine as the map can turn between them. The points are 2 pixels apart, or a third of `--width`
+  if that's more.
+- Shapes are shaded in floating point. The proofs say where ink may go, and which heading an
+  arrowhead is given. That the ink looks like an arrow with that heading is only tested.
+- A picture with no streaks would keep every rule above. Nor is it proved that a run finishes: sums
+  and indexes are checked as it runs, and a failed check would stop it without saving a picture.
+
+### What's only tested
+
+- That streaks fill the map evenly, and that windy pixels aren't taken for calm.
+- That they're smooth, taper, trail behind their arrowheads, and have the chosen length, width and
+  color.
+- Reading the options and the files, which includes turning compass directions and `--calm` into
+  fixed point, and deciding what to refuse.
+- Writing the PNG, and that a failed run damages no file.
+
+test/rules.py checks the spacing, arrowheads, gaps, labels, widths and lengths again on the pixels
+of finished pictures.

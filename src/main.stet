@@ -58,9 +58,10 @@ Options is cli.Cli {
 type Failure = bad_input(Text) | write_failed(Text)
 
 fn run(options: Options) {
-  // The wind, the labels and the options that are drawn are those that were given.
-  claim before draw_wind(forecast, reserved, chosen, _) {
+  // The wind, the labels, the options and the map that are drawn are those that were given.
+  claim before draw_wind(forecast, reserved, chosen, background) {
     identical(chosen, options)
+      and (last read_map returned decoded and decoded == background)
       and last read_grid returned given
       and given == forecast
       and (options.labels is none or (last read_labels returned names and names == reserved))

@@ -65,9 +65,9 @@ and map as they were read. The claims are on `run` and `draw_wind` in src/main.s
 - **The rest of the map.** A pixel is changed only if a streak has ink on it.
 - **Bad input.** Nothing is written until every input has been read and accepted.
 
-It's also proved that a traced streak's ink always fits the room that was found for it, that the
-speed found at a position is the interpolated wind's, and that the width chosen for a faster wind
-is never less than for a slower one.
+It's also proved that a traced streak's ink always fits the room that was found for it, that each
+of its points has the forecast's speed there, and that the width chosen for a faster wind is never
+less than for a slower one.
 
 ### Where the proofs stop
 

@@ -47,6 +47,13 @@ pub spec fn Field.is_downwind(self, position: Vector, heading: Vector) -> Bool {
     and is_along(heading, wind)
 }
 
+// Whether a flow has the forecast's direction and speed.
+pub spec fn Field.has_flow(self, position: Vector, flow: Flow) -> Bool {
+  @is_downwind(position, flow.heading)
+    and @wind_at(position) is some(wind)
+    and has_speed(wind, flow.speed)
+}
+
 spec fn is_along(heading: Vector, wind: Wind) -> Bool {
   ahead = heading.x * wind.x + heading.y * wind.y
   aside = heading.x * wind.y - heading.y * wind.x
@@ -60,10 +67,7 @@ spec fn has_speed(wind: Wind, speed: Int) -> Bool {
 // Returns none off the map, and where the air is calm or the data is missing.
 pub fn Field.flow_at(self, position: Vector) -> Flow? {
   claim (result is not none) == @is_windy(position)
-  claim if result is some(flow) { @is_downwind(position, flow.heading) }
-  claim if result is some(flow) {
-    @wind_at(position) is some(wind) and has_speed(wind, flow.speed)
-  }
+  claim if result is some(flow) { @has_flow(position, flow) }
 
   if not (0 <= position.x < @width * one and 0 <= position.y < @height * one) { return none }
   across = @across(position.x)

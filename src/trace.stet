@@ -73,9 +73,9 @@ pub spec fn points_downwind(head: Point, field: Field, pen: Pen) -> Bool {
   }
 }
 
-// Each point has the forecast's heading, and that turns by at most 10 degrees from one to the next.
+// Each point has the forecast's flow, and that turns by at most 10 degrees from one to the next.
 pub spec fn follows_wind(points: [Point], field: Field) -> Bool {
-  (every point in points { field.is_downwind(point.position, point.flow.heading) })
+  (every point in points { field.has_flow(point.position, point.flow) })
     and every i in 1..points.size { is_gentle(points[i - 1], points[i]) }
 }
 
@@ -153,13 +153,13 @@ pub fn seed_radius(pen: Pen, speed: Size) -> Int { pen.barb(speed) * 11 / 10 + f
 // Returns the points after the seed. If the room ends within spare_steps of the usual length, the
 // streak runs on to that end, and leaves no hole that's too small to fill.
 fn Tracer.follow(self, seed: Point, way: Way, steps: Size, spare_steps: Size) -> List<Point> {
-  proved require @field.is_downwind(seed.position, seed.flow.heading)
+  proved require @field.has_flow(seed.position, seed.flow)
   claim @leads_from(seed, result)
 
   var point = seed, points = List<Point>()
   for _ in 0..steps + spare_steps {
     invariant @leads_from(seed, points) and point == (points.last() else seed)
-    invariant @field.is_downwind(point.position, point.flow.heading)
+    invariant @field.has_flow(point.position, point.flow)
 
     point = @step_from(point, way) else return points
 
@@ -174,7 +174,7 @@ fn Tracer.follow(self, seed: Point, way: Way, steps: Size, spare_steps: Size) ->
 
 // Takes one step by the midpoint method, which doesn't drift outward on a curve as Euler's does.
 fn Tracer.step_from(self, from: Point, way: Way) -> Point? {
-  proved require @field.is_downwind(from.position, from.flow.heading)
+  proved require @field.has_flow(from.position, from.flow)
   claim if result is some(to) { @are_linked(from, to) }
 
   step = @pen.step()
@@ -192,7 +192,7 @@ fn Tracer.step_from(self, from: Point, way: Way) -> Point? {
 
 // An arrowhead is straight, so the wind has to agree with it all the way to its tip.
 fn Tracer.can_have_arrowhead(self, point: Point) -> Bool {
-  proved require @field.is_downwind(point.position, point.flow.heading)
+  proved require @field.has_flow(point.position, point.flow)
   claim if result { points_downwind(point, @field, @pen) }
 
   barb = @pen.barb(point.flow.speed)

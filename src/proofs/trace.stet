@@ -2,7 +2,7 @@
 part of trace
 
 spec fn Tracer.is_step(self, from: Point, to: Point) -> Bool {
-  @field.is_downwind(to.position, to.flow.heading)
+  @field.has_flow(to.position, to.flow)
     and is_gentle(from, to)
     and is_one_step(from, to, @pen)
     and @occupancy.is_all_free(step_room(from, to, @pen))

@@ -206,3 +206,20 @@ test "air that's cut off by missing data still gets its streaks" {
 test "calm air and missing data get no streaks" {
   expect placed(each("0/0", "123/0.5", "-", "9,0 -"), 4, pen_of(3, 40)).is_empty()
 }
+
+// How many pixels' worth of ink a streak has in each column of the map.
+fn Placed.thicknesses(self) -> List<F64> {
+  var totals = List.filled(width, 0.0)
+  for (x, _), coverage in @pixels { totals[x] += F64(coverage) / 255.0 }
+  totals
+}
+
+test "where a strong wind drops to a breath, an arrowhead's barbs still stand out" {
+  all = placed("{"270/10 ".repeat(40)} {"270/0.6 ".repeat(4)} 0/0", 4, pen_of(each(6, 12), 150))
+  expect not all.is_empty()
+  for each_placed in all {
+    base = each_placed.streak.head().position.x / one
+    thicknesses = each_placed.thicknesses()
+    expect thicknesses[base] > thicknesses[base - 4] + 1.0
+  }
+}

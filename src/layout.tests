@@ -223,3 +223,35 @@ test "where a strong wind drops to a breath, an arrowhead's barbs still stand ou
     expect thicknesses[base] > thicknesses[base - 4] + 1.0
   }
 }
+
+// A row of points, in bands that each have one of these winds. They're a few pixels wide.
+fn bands_of(winds: [Text], seed: u16) -> Text {
+  var rng = random.new(seed), row = ""
+  for _ in 0..12 {
+    row.add("{winds[rng.below(winds.size)]} ".repeat(1 + rng.below(12)))
+  }
+
+  row
+}
+
+test "in any gusts, an arrowhead is wider than the body behind it" (
+  seed: u16,
+  degrees: u16,
+  stroke_width: Width,
+  length: Length,
+) {
+  set_time_limit(120s)
+  pen = Pen { ..pen_of(1, length), width: stroke_width * each(1, 3) }
+  forecast = bands_of([0.6, 3.0, 6.0, 12.0].map(speed => "{degrees % 360}/{speed}"), seed)
+  for each_placed in placed(forecast, 1, pen) {
+    head = each_placed.streak.head()
+    barb = pen.barb(head.flow.speed)
+
+    // Just behind the barbs, there's no solid ink as far out as they reach.
+    neck = head.position.plus(head.flow.heading.times(-barb))
+    for side in [barb, -barb] {
+      beside = neck.plus(head.flow.heading.sideways().times(side))
+      expect each_placed.pixels.get((beside.x / one, beside.y / one)) != 255
+    }
+  }
+}

@@ -28,6 +28,8 @@
   blank too.
 - An arrowhead lies along the wind at its base. A streak is cut back until the wind under the
   arrowhead's front and at its tip is within 15 degrees of that.
+- Where the wind drops quickly, a streak is cut back until its barbs stand out from the body behind
+  them.
 - Pixels of calm air, missing data or labels that touch only at their corners still stop a streak.
 - The width scale doesn't adapt to the forecast, so pictures of different days can be compared.
 - A speed over 200 m/s is refused, since it's a code such as 9999 and not a wind.

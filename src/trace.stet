@@ -140,7 +140,10 @@ pub fn Tracer.trace(self, position: Vector) -> Streak? {
   while points.size > fewest_steps {
     invariant @is_path(points)
 
-    if @can_have_arrowhead(points[points.size - 1]) { return Streak { points } }
+    if barbs_stand_out(points, @pen) and @can_have_arrowhead(points[points.size - 1]) {
+      return Streak { points }
+    }
+
     points.pop()
   }
 
@@ -188,6 +191,22 @@ fn Tracer.step_from(self, from: Point, way: Way) -> Point? {
   proof a_step_is_short(halfway.heading, way.sign * step, step)
   if not @occupancy.has_room(step_room(from, next, @pen)) { return none }
   next
+}
+
+// An arrowhead is sized for the wind at its base. Where that has just dropped, the body would cover
+// it, and leave a teardrop that seems to point upwind.
+fn barbs_stand_out(points: [Point], pen: Pen) -> Bool {
+  barb = pen.barb(points[points.size - 1].flow.speed)
+  steps_in_a_width = (pen.width * one).ceil_div(pen.step())
+
+  // A part of the body counts if it's in the last step, or within its own width of the base.
+  for steps_back in 1..min(points.size, steps_in_a_width + 1) {
+    radius = pen.radius(points[points.size - 1 - steps_back].flow.speed)
+    is_near = steps_back == 1 or steps_back * pen.step() <= 2 * radius
+    if is_near and radius + one > barb { return false }
+  }
+
+  true
 }
 
 // An arrowhead is straight, so the wind has to agree with it all the way to its tip.

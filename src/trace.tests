@@ -96,3 +96,18 @@ test "an arrowhead backs away from a crosswind under its middle, though its tip 
   streak = traced(veering(45, 100, 104), 80, 100) else panic("there's room")
   expect streak.head().position.x == 90 * one
 }
+
+test "an arrowhead backs away from a headwind just ahead of its base" {
+  headwind = "330/10 30/10 90/10 90/10 30/10 330/10"
+  forecast = "{"270/10 ".repeat(101)} {headwind} {"270/10 ".repeat(94)}"
+  streak = traced(forecast, 80, 100) else panic("there's room")
+  expect streak.head().position.x == 88 * one
+}
+
+// This pen's points are 10 pixels apart.
+test "a wide streak ends at a crosswind anywhere between two of its points" {
+  column = each(101..110)
+  pen = Pen { ..usual_pen, width: 30 }
+  streak = traced(veering(80, column, column), 130, 100, pen: pen) else panic("there's room")
+  expect streak.points[0].position.x == 110 * one
+}

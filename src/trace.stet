@@ -63,24 +63,48 @@ table Way  | sign: Int {
 
 pub data Tracer { field: read Field, occupancy: read Occupancy, pen: Pen }
 
-// An arrowhead lies along the wind at its base, and within 15 degrees of the wind at its tip.
+// An arrowhead lies along the wind at its base, and within 15 degrees of it from there to its tip.
 pub spec fn points_downwind(head: Point, field: Field, pen: Pen) -> Bool {
   heading = head.flow.heading
-  field.is_downwind(head.position, heading) and any tip: Vector, at_tip: Vector {
-    is_ahead(tip, head.position, heading, pen.barb(head.flow.speed) * tip_lead / one)
-      and field.is_downwind(tip, at_tip)
-      and cosine_is_at_least(9659, heading, at_tip)
+  length = pen.barb(head.flow.speed) * tip_lead / one
+  field.is_downwind(head.position, heading)
+    and agrees_up_to(field, head, heading, length, 9659)
+    and agrees_at(field, head, heading, length, 9659)
+}
+
+// Each point has the forecast's flow, and that turns by at most 10 degrees on the way to the next.
+pub spec fn follows_wind(points: [Point], field: Field) -> Bool {
+  (every point in points { field.has_flow(point.position, point.flow) })
+    and every i in 1..points.size { is_gentle(field, points[i - 1], points[i]) }
+}
+
+spec fn is_gentle(field: Field, a: Point, b: Point) -> Bool {
+  cosine_is_at_least(9848, a.flow.heading, b.flow.heading)
+    and (agrees_between(field, a, b) or agrees_between(field, b, a))
+}
+
+spec fn agrees_between(field: Field, from: Point, to: Point) -> Bool {
+  opaque
+  any direction: Vector, length: Int {
+    direction.is_heading()
+      and length > 0
+      and is_ahead(to.position, from.position, direction, length)
+      and agrees_up_to(field, from, direction, length, 9848)
   }
 }
 
-// Each point has the forecast's flow, and that turns by at most 10 degrees from one to the next.
-pub spec fn follows_wind(points: [Point], field: Field) -> Bool {
-  (every point in points { field.has_flow(point.position, point.flow) })
-    and every i in 1..points.size { is_gentle(points[i - 1], points[i]) }
+// Whether the forecast keeps close to a point's heading, at each pixel of a line that starts there.
+spec fn agrees_up_to(field: Field, from: Point, direction: Vector, end: Int, cosine: Int) -> Bool {
+  every pixels in 1..end.ceil_div(one) { agrees_at(field, from, direction, pixels * one, cosine) }
 }
 
-spec fn is_gentle(a: Point, b: Point) -> Bool {
-  cosine_is_at_least(9848, a.flow.heading, b.flow.heading)
+spec fn agrees_at(field: Field, from: Point, direction: Vector, along: Int, cosine: Int) -> Bool {
+  opaque
+  any place: Vector, heading: Vector {
+    is_ahead(place, from.position, direction, along)
+      and field.is_downwind(place, heading)
+      and cosine_is_at_least(cosine, from.flow.heading, heading)
+  }
 }
 
 // The cosine is in ten-thousandths. The rules give their own, so that loosening one of the

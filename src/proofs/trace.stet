@@ -3,7 +3,7 @@ part of trace
 
 spec fn Tracer.is_step(self, from: Point, to: Point) -> Bool {
   @field.has_flow(to.position, to.flow)
-    and is_gentle(from, to)
+    and is_gentle(@field, from, to)
     and is_one_step(from, to, @pen)
     and @occupancy.is_all_free(step_room(from, to, @pen))
 }

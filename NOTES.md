@@ -28,6 +28,7 @@
   blank too.
 - An arrowhead lies along the wind at its base. A streak is cut back until the wind under the
   arrowhead's front and at its tip is within 15 degrees of that.
+- Neither a streak nor its arrowhead has its middle line drawn over wind that's over 30 degrees off.
 - Where the wind drops quickly, a streak is cut back until its barbs stand out from the body behind
   them.
 - Pixels of calm air, missing data or labels that touch only at their corners still stop a streak.

@@ -55,8 +55,9 @@ and map as they were read. The claims are on `run` and `draw_wind` in src/main.s
 
 - **Spacing.** No pixel of one streak is closer than `--spacing` to any pixel of another.
 - **Downwind.** Each arrowhead's heading is the forecast's at its base, to a hundredth of a degree,
-  and within about 15 degrees of the forecast's at its tip.
+  within about 15 degrees of the forecast's at its tip, and within about 30 in between.
 - **Bends.** The wind turns by at most about 10 degrees from one of a streak's points to the next.
+  In between, it's within about 30 degrees of the wind at one of them.
 - **Not on.** No pixel is changed that has calm air or missing data anywhere in it, or that's on a
   label or its padding.
 - **Not across.** The line that joins a streak's points passes through none of those pixels. Where
@@ -72,9 +73,10 @@ less than for a slower one.
 ### Where the proofs stop
 
 - Positions and winds are in fixed point, so "anywhere" means to 1/65,536 of a pixel.
-- The wind's direction is proved at a streak's points and its arrowhead's tip. A grid that's nearly
-  as fine as the map can turn between them. The points are 2 pixels apart, or a third of `--width`
-  if that's more.
+- The wind's direction is proved once in each pixel's length of a streak's middle line. It may differ
+  to either side, even under the barbs, and a grid that's finer than the map can turn in between.
+- The speed is taken only at a streak's points. They're 2 pixels apart, or a third of `--width` if
+  that's more.
 - Shapes are shaded in floating point. The proofs say where ink may go, and which heading an
   arrowhead is given. That the ink looks like an arrow with that heading is only tested.
 - A picture with no streaks would keep every rule above. Nor is it proved that a run finishes: sums

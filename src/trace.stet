@@ -52,9 +52,10 @@ pub spec fn is_one_step(from: Point, to: Point, pen: Pen) -> Bool {
   is_within(to.position.x - from.position.x, to.position.y - from.position.y, pen.step() + one / 4)
 }
 
-// These are the cosines of 10 and 15 degrees.
+// These are the cosines of 10, 15 and 30 degrees.
 const sharpest_turn = one * 985 / 1000
 const arrow_tolerance = one * 966 / 1000
+const ripple_tolerance = one * 866 / 1000
 
 table Way  | sign: Int {
   upwind   | -1
@@ -63,16 +64,18 @@ table Way  | sign: Int {
 
 pub data Tracer { field: read Field, occupancy: read Occupancy, pen: Pen }
 
-// An arrowhead lies along the wind at its base, and within 15 degrees of it from there to its tip.
+// An arrowhead lies along the wind at its base, within 15 degrees of the wind at its tip, and
+// within 30 of the wind in between.
 pub spec fn points_downwind(head: Point, field: Field, pen: Pen) -> Bool {
   heading = head.flow.heading
   length = pen.barb(head.flow.speed) * tip_lead / one
   field.is_downwind(head.position, heading)
-    and agrees_up_to(field, head, heading, length, 9659)
     and agrees_at(field, head, heading, length, 9659)
+    and agrees_up_to(field, head, heading, length)
 }
 
-// Each point has the forecast's flow, and that turns by at most 10 degrees on the way to the next.
+// Each point has the forecast's flow, and that turns by at most 10 degrees from one to the next.
+// In between, it strays by at most 30.
 pub spec fn follows_wind(points: [Point], field: Field) -> Bool {
   (every point in points { field.has_flow(point.position, point.flow) })
     and every i in 1..points.size { is_gentle(field, points[i - 1], points[i]) }
@@ -89,13 +92,13 @@ spec fn agrees_between(field: Field, from: Point, to: Point) -> Bool {
     direction.is_heading()
       and length > 0
       and is_ahead(to.position, from.position, direction, length)
-      and agrees_up_to(field, from, direction, length, 9848)
+      and agrees_up_to(field, from, direction, length)
   }
 }
 
-// Whether the forecast keeps close to a point's heading, at each pixel of a line that starts there.
-spec fn agrees_up_to(field: Field, from: Point, direction: Vector, end: Int, cosine: Int) -> Bool {
-  every pixels in 1..end.ceil_div(one) { agrees_at(field, from, direction, pixels * one, cosine) }
+// Whether the forecast is within 30 degrees of a point's heading, at each pixel of a line from it.
+spec fn agrees_up_to(field: Field, from: Point, direction: Vector, end: Int) -> Bool {
+  every pixels in 1..end.ceil_div(one) { agrees_at(field, from, direction, pixels * one, 8659) }
 }
 
 spec fn agrees_at(field: Field, from: Point, direction: Vector, along: Int, cosine: Int) -> Bool {
@@ -206,13 +209,16 @@ fn Tracer.step_from(self, from: Point, way: Way) -> Point? {
 
   step = @pen.step()
   halfway = try @field.flow_at(from.position.plus(from.flow.heading.times(way.sign * step / 2)))
-  position = from.position.plus(halfway.heading.times(way.sign * step))
+  direction = halfway.heading.times(way.sign * one)
+  position = from.position.plus(direction.times(step))
   flow = try @field.flow_at(position)
   if halfway.heading.dot(from.flow.heading) < sharpest_turn { return none }
   if flow.heading.dot(from.flow.heading) < sharpest_turn { return none }
+  if not @is_steady(from, direction, step) { return none }
 
   next = Point { position, flow }
-  proof a_step_is_short(halfway.heading, way.sign * step, step)
+  proof a_step_is_short(direction, step)
+  proof a_line_joins(@field, from, next, direction, step)
   if not @occupancy.has_room(step_room(from, next, @pen)) { return none }
   next
 }
@@ -238,16 +244,32 @@ fn Tracer.can_have_arrowhead(self, point: Point) -> Bool {
   proved require @field.has_flow(point.position, point.flow)
   claim if result { points_downwind(point, @field, @pen) }
 
-  barb = @pen.barb(point.flow.speed)
   heading = point.flow.heading
   front = front_room(point, @pen)
-  tip = point.position.plus(heading.times(barb * tip_lead / one))
+  length = @pen.barb(point.flow.speed) * tip_lead / one
   @occupancy.has_room(barbs_room(point, @pen))
     and @occupancy.has_room(front)
-    and @blows_along(front.center, heading)
-    and @blows_along(tip, heading)
+    and @blows_along(front.center, heading, arrow_tolerance)
+    and @blows_along(point.position.plus(heading.times(length)), heading, arrow_tolerance)
+    and @is_steady(point, heading, length)
 }
 
-fn Tracer.blows_along(self, position: Vector, heading: Vector) -> Bool {
-  @field.flow_at(position) is some(flow) and flow.heading.dot(heading) >= arrow_tolerance
+// A grid may be as fine as the map, so this looks for a crosswind at each pixel of a line. It lets
+// ripples pass, or a noisy forecast would be left blank, and look calm.
+fn Tracer.is_steady(self, from: Point, direction: Vector, length: Int) -> Bool {
+  claim if result { agrees_up_to(@field, from, direction, length) }
+
+  for pixels in 1..length.ceil_div(one) {
+    invariant agrees_up_to(@field, from, direction, pixels * one)
+
+    place = from.position.plus(direction.times(pixels * one))
+    if not @blows_along(place, from.flow.heading, ripple_tolerance) { return false }
+    prove agrees_at(@field, from, direction, pixels * one, 8659)
+  }
+
+  true
+}
+
+fn Tracer.blows_along(self, position: Vector, heading: Vector, tolerance: Int) -> Bool {
+  @field.flow_at(position) is some(flow) and flow.heading.dot(heading) >= tolerance
 }

@@ -106,8 +106,15 @@ test "an arrowhead backs away from a headwind just ahead of its base" {
 
 // This pen's points are 10 pixels apart.
 test "a wide streak ends at a crosswind anywhere between two of its points" {
+  degrees = each(31, 80)
   column = each(101..110)
   pen = Pen { ..usual_pen, width: 30 }
-  streak = traced(veering(80, column, column), 130, 100, pen: pen) else panic("there's room")
+  streak = traced(veering(degrees, column, column), 130, 100, pen: pen) else panic("there's room")
   expect streak.points[0].position.x == 110 * one
+}
+
+test "a wide streak runs on over a ripple of 29 degrees" {
+  pen = Pen { ..usual_pen, width: 30 }
+  streak = traced(veering(29, 102, 103), 130, 100, pen: pen) else panic("there's room")
+  expect streak.points[0].position.x < 100 * one
 }

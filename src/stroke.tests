@@ -64,6 +64,33 @@ test "a streak widens smoothly from nothing at its tail" {
   for x in 41..95 { expect 0.0 < thickness(ink, x) - thickness(ink, x - 1) < 0.6 }
 }
 
+// Draws a streak in a steady west wind. Returns the most that its body is thinner in one column
+// than on average in two that are equally far to each side.
+fn deepest_dent(width: Int, steps: Int, speed: Int) -> F64 {
+  pen = Pen { ..wide_pen, width }
+  flow = Flow { heading: Vector { x: one, y: 0 }, speed }
+  points =
+    List.filled_by(steps + 1, i => Point { position: Vector { x: i * pen.step(), y: 0 }, flow })
+
+  neck = max((steps * pen.step() - pen.barb(speed) / 2) / one - 1, 0)
+  var brush = Brush(), columns = List.filled(neck, 0.0), deepest = 0.0
+  for (x, _), coverage in pixels_of(brush.ink(Streak { points }, pen)) {
+    if 0 <= x < neck { columns[x] += F64(coverage) / 255.0 }
+  }
+
+  for x in 0..neck {
+    for apart in 1..min(x + 1, neck - x) {
+      deepest = max(deepest, (columns[x - apart] + columns[x + apart]) / 2.0 - columns[x])
+    }
+  }
+
+  deepest
+}
+
+test "a short, wide streak has no notches at its points" {
+  expect deepest_dent(30, 4, 10 * one) < 0.25
+}
+
 test "the arrowhead is wider than the body, and narrows to a point downwind" {
   degrees = each(0..24) * 15
   angle = F64(degrees).to_radians()

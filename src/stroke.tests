@@ -121,6 +121,16 @@ test "a brush carries nothing over from one streak to the next" {
 
 type PenWidth = Int where 1 <= it <= 30
 type Speed = Int where 1 <= it <= 12 * one
+type StepCount = Int where 2 <= it <= 12
+
+test "in a steady wind, no streak's outline has a dent" (
+  width: PenWidth,
+  steps: StepCount,
+  speed: Speed,
+) {
+  set_time_limit(120s)
+  expect deepest_dent(width, steps, speed) < 0.25
+}
 
 // The brush draws only in a streak's room, so a shape that outgrew its circles would be clipped.
 test "a step and an arrowhead look the same when they're given more room" (

@@ -109,8 +109,17 @@ fn Brush.draw_step(
 
   step = to - from
   per_length = step / step.dot(step)
+  per_side = vec2(-per_length.y, per_length.x)
+
+  // A step is swept by a circle that grows as it moves. So the one that comes nearest to a pixel
+  // isn't level with it, but toward the wider end. If one end holds the other, there are no sides.
+  growth = (to_radius - from_radius) / step.length()
+  has_sides = growth.abs() < 1.0
+  wider_end = if growth > 0.0 { 1.0 } else { 0.0 }
+  lean = if has_sides { growth / (1.0 - growth * growth).sqrt() } else { 0.0 }
   @shade(room, pixel => {
-    along = (pixel - from).dot(per_length).clamp(0.0, 1.0)
+    nearest = (pixel - from).dot(per_length) + (pixel - from).dot(per_side).abs() * lean
+    along = if has_sides { nearest.clamp(0.0, 1.0) } else { wider_end }
     distance = (pixel - from - step * along).length()
     radius = from_radius + (to_radius - from_radius) * along
 

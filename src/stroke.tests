@@ -121,7 +121,7 @@ test "a brush carries nothing over from one streak to the next" {
 
 type PenWidth = Int where 1 <= it <= 30
 type Speed = Int where 1 <= it <= 12 * one
-type StepCount = Int where 2 <= it <= 12
+type StepCount = Int where 1 <= it <= 12
 
 test "in a steady wind, no streak's outline has a dent" (
   width: PenWidth,

@@ -42,5 +42,6 @@
 - The result is 8-bit RGB. Transparent parts of the map become white, and its color profile and
   other metadata are dropped.
 - A picture with no streaks is still written, with a warning.
-- The output may not be one of the input files.
+- The file that `--out` names may not be one of the inputs, even one that's given by `< FILE`. Where
+  the shell sends `-o -` isn't checked.
 - The same inputs always give the same picture.

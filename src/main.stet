@@ -211,6 +211,13 @@ fn to_fixed(speed: Speed) -> Int {
 
 fn refuse_to_overwrite_inputs(options: Options) {
   out = options.out.path() else return
+  if options.wind.file() is none and Stdin.stat_file() is :ok(redirected) {
+    existing = io.stat(out) catch e { fail Failure.bad_input("{e}") }
+    if existing is some(stat) and stat.is_same_file(redirected) {
+      fail Failure.bad_input("--out would overwrite the file on standard input")
+    }
+  }
+
   for input in [options.wind.file(), options.map, options.labels] {
     file = input else continue
     is_same = io.is_same_file(out, file.path()) catch e { fail Failure.bad_input("{e}") }

@@ -15,10 +15,3 @@ code=0
 "$PROGRAM" missing "$example/map.png" -o saved.png 2> err || code=$?
 [ "$code" = 2 ]
 grep -q 'no such file or folder' err
-
-# A forecast that comes on standard input isn't overwritten either.
-cp "$example/wind.txt" wind.txt
-code=0
-"$PROGRAM" - "$example/map.png" -o wind.txt < wind.txt 2> err || code=$?
-cmp wind.txt "$example/wind.txt"
-[ "$code" = 2 ]

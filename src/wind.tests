@@ -17,6 +17,8 @@ test "comments, blank lines, tabs, CR LF and a byte-order mark are passed over" 
   expect grid.columns == 3 and grid.rows == 2 and grid.missing_count() == 2
 }
 
+test "a CR by itself ends a row" { expect parse("270/5 270/5\r180/5 180/5\r").rows == 2 }
+
 test "a mistake is reported with its place" {
   expect parse("# nothing\n") fails Invalid { problem: :empty, .. }
   expect parse("- -\n\n-") fails Invalid { problem: :ragged, line: some(3), .. }

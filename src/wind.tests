@@ -1,3 +1,5 @@
+import ./forecasts { Forecast }
+
 fn only_point(text: Str) -> Vector? { parse(text).points[0] }
 
 test "a direction is where the wind comes from, and north is up" {
@@ -19,9 +21,21 @@ test "comments, blank lines, tabs, CR LF and a byte-order mark are passed over" 
 
 test "a CR by itself ends a row" { expect parse("270/5 270/5\r180/5 180/5\r").rows == 2 }
 
+test "a grid is the same however its lines end" (forecast: Forecast) {
+  text = forecast.text().replace("\n", each("", "# noon") + each("\n", "\r\n", "\r"))
+  grid = parse(text)
+  expect (grid.columns, grid.rows) == (forecast.columns, forecast.rows)
+  expect grid == parse(forecast.text())
+}
+
 test "a mistake is reported with its place" {
   expect parse("# nothing\n") fails Invalid { problem: :empty, .. }
-  expect parse("- -\n\n-") fails Invalid { problem: :ragged, line: some(3), .. }
+  expect parse("- -{each("\n", "\r\n", "\r").repeat(2)}-") fails Invalid {
+    problem: :ragged,
+    line: some(3),
+    ..,
+  }
+
   expect parse("- 361/1") fails Invalid { problem: :bad_direction, line: some(1), point: some(2) }
   expect parse("-1/1") fails Invalid { problem: :bad_direction, .. }
   expect parse(each("0/-1", "0/200.1", "9999,9999", "150,150")) fails Invalid {

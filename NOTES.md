@@ -22,6 +22,7 @@
 ## Other rules
 - The spacing is measured between the nearest edges of two pixels. It's a minimum: streaks that run
   side by side are further apart, to leave room for their arrowheads.
+- A line of the grid ends with LF, CR LF or CR.
 - A missing point blanks all four grid cells around it.
 - A pixel is calm if the air is calm anywhere in it. Where opposite winds meet, the interpolated air
   between them is calm. A pixel in which the wind turns sharply, or is very nearly calm, may be left

@@ -38,7 +38,8 @@ pub Invalid is Shown {
 // Reads a row of points from each line, north first. README.md describes the format.
 pub fn parse(text: Str) -> Grid fails Invalid {
   var points = List<Vector?>(), columns = 0, rows = 0
-  for index, line in text.trim_prefix("\u{feff}").lines() {
+  plain = text.trim_prefix("\u{feff}").replace("\r\n", "\n").replace("\r", "\n")
+  for index, line in plain.lines() {
     var count = 0
     for word in line.cut('#').0.words() {
       count += 1

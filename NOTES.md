@@ -4,6 +4,17 @@
 - **Should missing data look different from calm air?** The spec only says that streaks end at
   both, so both are blank map. A grower could take a hole in the forecast for still air, so the
   command warns when a grid has missing points. It doesn't shade them.
+- **Should wind that's too rough to draw look different from calm air?** A streak ends at a sharp
+  bend, so a strong wind that keeps changing direction within a few pixels gets few streaks or none.
+  There's a warning only if the whole picture has none. Such places could get lone arrowheads, or be
+  shaded.
+- **Should a grid state its size?** It doesn't, so one that was cut off after a whole row is
+  stretched over the map, and shows its winds in the wrong places. A first line with the size would
+  catch that, but every grid would need one.
+- **Are there other codes for missing data?** Only `-` is one, and speeds over 200 m/s are refused.
+  So `-99,-99` or `0/99` is drawn as a wind, and looks like any other at the top speed.
+- **Does "downwind" cover an arrowhead's whole width?** Only its middle line is checked, so beside a
+  sharp front a barb can lie over another wind. Checking all of it would leave more blank map there.
 - **Who draws the town names?** They're taken to be printed on the map already. A file of
   rectangles says where they are.
 - **Which file formats?** The spec names none. The grid is plain text, the labels are CSV, and the
@@ -38,6 +49,7 @@
 - A streak also ends at the map's edge, at a bend of over 10 degrees in one step, and once it has
   turned a right angle from its seed. So the very middle of an eddy may be blank, and so may a space
   too small for a streak.
+- A streak that's shorter than it is wide has a round tail.
 - A streak may run past `--length` to fill a stretch that's too short for another. Length says
   nothing about speed.
 - The result is 8-bit RGB. Transparent parts of the map become white, and its color profile and
@@ -45,4 +57,5 @@
 - A picture with no streaks is still written, with a warning.
 - The file that `--out` names may not be one of the inputs, even one that's given by `< FILE`. Where
   the shell sends `-o -` isn't checked.
+- If an option is given twice, the last one counts. So only one file of labels is read.
 - The same inputs always give the same picture.

@@ -20,7 +20,8 @@ town names are left clear.
 | `--calm` | 0.5 | The m/s up to which air is calm |
 | `--color` | 173a6b | The streaks' color |
 
-It exits with 2 for a bad option or input, and with 3 if the picture couldn't be written.
+It exits with 2 for a bad option or input, and with 3 if the picture couldn't be written. With
+`-o -`, a pipe that closes early ends it with 141.
 
 ## Inputs
 
@@ -85,11 +86,11 @@ less than for a slower one.
 ### What's only tested
 
 - That streaks fill the map evenly, and that windy pixels aren't taken for calm.
-- That they're smooth, taper, trail behind their arrowheads, and have the chosen length, width and
-  color.
+- That they're smooth, taper, trail behind their arrowheads without hiding them, and have the chosen
+  length, width and color.
 - Reading the options and the files, which includes turning compass directions and `--calm` into
   fixed point, and deciding what to refuse.
-- Writing the PNG, and that a failed run damages no file.
+- Writing the PNG, that it never replaces an input, and that a failed run damages no file.
 
 test/rules.py checks the spacing, arrowheads, gaps, labels, widths and lengths again on the pixels
 of finished pictures.

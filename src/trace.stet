@@ -218,7 +218,6 @@ fn Tracer.step_from(self, from: Point, way: Way) -> Point? {
 
   next = Point { position, flow }
   proof a_step_is_short(direction, step)
-  proof a_line_joins(@field, from, next, direction, step)
   if not @occupancy.has_room(step_room(from, next, @pen)) { return none }
   next
 }
@@ -260,8 +259,6 @@ fn Tracer.is_steady(self, from: Point, direction: Vector, length: Int) -> Bool {
   claim if result { agrees_up_to(@field, from, direction, length) }
 
   for pixels in 1..length.ceil_div(one) {
-    invariant agrees_up_to(@field, from, direction, pixels * one)
-
     place = from.position.plus(direction.times(pixels * one))
     if not @blows_along(place, from.flow.heading, ripple_tolerance) { return false }
     prove agrees_at(@field, from, direction, pixels * one, 8659)

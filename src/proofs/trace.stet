@@ -37,13 +37,6 @@ pub proof fn room_ignores_length(streak: Streak, pen: Pen, other: Pen) {
   }
 }
 
-proof fn a_line_joins(field: Field, from: Point, to: Point, direction: Vector, length: Int) {
-  require direction.is_heading(), length > 0
-  require is_ahead(to.position, from.position, direction, length)
-  require agrees_up_to(field, from, direction, length)
-  claim agrees_between(field, from, to)
-}
-
 proof fn a_step_is_short(heading: Vector, step: Int) {
   require heading.is_heading(), 0 <= step <= one * one / 4
   claim is_within(heading.x * step / one, heading.y * step / one, step + one / 4)

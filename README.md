@@ -74,8 +74,8 @@ less than for a slower one.
 ### Where the proofs stop
 
 - Positions and winds are in fixed point, so "anywhere" means to 1/65,536 of a pixel.
-- The wind's direction is proved once in each pixel's length of a streak's middle line. It may differ
-  to either side, even under the barbs, and a grid that's finer than the map can turn in between.
+- The wind's direction is proved once in each pixel's length of a streak's middle line. It may
+  differ to either side, even under the barbs, and a grid as fine as the map can turn in between.
 - The speed is taken only at a streak's points. They're 2 pixels apart, or a third of `--width` if
   that's more.
 - Shapes are shaded in floating point. The proofs say where ink may go, and which heading an

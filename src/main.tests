@@ -151,3 +151,50 @@ test "whatever fails, the output is the old file or the whole new one" with scen
     check_all_or_nothing("wind map -o out")
   })
 }
+
+const white: Color = [255, 255, 255]
+const navy: Color = [0x17, 0x3a, 0x6b]
+
+const missing_warning =
+  "wind-streaks: the forecast is missing 1 point, so some places are unknown (cross-hatched)\n"
+
+fn white_map(width: Side, height: Side) -> Picture {
+  Picture { width, height, rgb: white.repeat(width * height) }
+}
+
+// Returns the picture and the warnings.
+fn drawn_on(map: Picture, forecast: Str, options: Str = "") -> (Picture, Text) {
+  write_file("map", encode(map))
+  outcome = run_command("- map -o out {options}", input: forecast)
+  expect outcome.exit_code == 0
+  (decode(read_file_bytes("out") else panic("nothing was saved")), outcome.stderr)
+}
+
+fn Picture.count_in(self, color: Color, left: Int, top: Int, right: Int, bottom: Int) -> Int {
+  var count = 0
+  for y in top..bottom {
+    for x in left..right { count += Int(@color_at(x, y) == color) }
+  }
+
+  count
+}
+
+test "missing data is cross-hatched" with scenarios {
+  with_tool(() => {
+    (picture, warnings) = drawn_on(white_map(960, 640), "270/5 270/5 -")
+    expect [(480, 0), (481, 1), (486, 6)].all(((x, y)) => picture.color_at(x, y) == navy)
+    expect picture.color_at(481, 0) == white
+    expect picture.count_in(navy, 480, 0, 960, 640) == 46_920
+    expect picture.count_in(white, 480, 0, 960, 640) == 480 * 640 - 46_920
+    expect warnings == missing_warning
+  })
+}
+
+test "hatching leaves a label and its padding clear" with scenarios {
+  with_tool(() => {
+    write_file("towns", "x,y,width,height\n600,300,60,20\n")
+    (picture, _) = drawn_on(white_map(960, 640), "270/5 270/5 -", "--labels towns")
+    expect picture.count_in(white, 596, 296, 664, 324) == 68 * 28
+    expect picture.color_at(588, 300) == navy
+  })
+}

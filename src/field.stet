@@ -39,6 +39,20 @@ pub spec fn Field.has_gap_in(self, x: Int, y: Int) -> Bool {
   }
 }
 
+// Whether any part of a pixel is in a cell of the grid that has a missing corner.
+pub spec fn Field.has_missing_in(self, x: Int, y: Int) -> Bool {
+  any column: Int, row: Int {
+    overlaps(x, @width, column, @grid.cells_across())
+      and overlaps(y, @height, row, @grid.cells_down())
+      and @grid.corners(column, row) is none
+  }
+}
+
+// A side of the map is divided evenly into pixels, and also into cells.
+spec fn overlaps(pixel: Int, pixels: Int, cell: Int, cells: Int) -> Bool {
+  0 <= cell < cells and pixel * cells < (cell + 1) * pixels and cell * pixels < (pixel + 1) * cells
+}
+
 // Whether a heading goes the way that the forecast's wind does, to a hundredth of a degree.
 pub spec fn Field.is_downwind(self, position: Vector, heading: Vector) -> Bool {
   @is_windy(position)

@@ -63,3 +63,11 @@ pub fn Forecast.has_gap_in(self, x: Int, y: Int, width: Int, height: Int) -> Boo
     right.hypot(down) < 0.499
   }))
 }
+
+// With at most three cells each way, every cell that overlaps a pixel has one of these places.
+pub fn Forecast.has_missing_in(self, x: Int, y: Int, width: Int, height: Int) -> Bool {
+  parts = [0.01, 0.5, 0.99]
+  parts.any(i => parts.any(j => {
+    @wind_at((F64(x) + i) / F64(width), (F64(y) + j) / F64(height)) is none
+  }))
+}

@@ -11,6 +11,7 @@ import ./field { Field }
 import ./fixed { one }
 import ./labels { Label }
 import ./layout
+import ./marks { is_on_hatch }
 import ./occupancy { Occupancy, are_spaced, has_pixel }
 import ./pen { Pen }
 import ./picture { Color, Picture, is_changed }
@@ -104,10 +105,18 @@ fn run(options: Options) {
   }
 }
 
+spec fn is_labeled(towns: [Label], padding: Int, x: Int, y: Int) -> Bool {
+  any town in towns { labels.is_near(town, x, y, padding) }
+}
+
+spec fn is_hatched(field: Field, towns: [Label], padding: Int, x: Int, y: Int) -> Bool {
+  is_on_hatch(x, y) and field.has_missing_in(x, y) and not is_labeled(towns, padding, x, y)
+}
+
 // Whether a pixel has calm air or missing data in it, or is on a label or its padding.
 spec fn is_reserved(field: Field, towns: [Label], padding: Int, x: Int, y: Int) -> Bool {
   opaque
-  field.has_gap_in(x, y) or any town in towns { labels.is_near(town, x, y, padding) }
+  field.has_gap_in(x, y) or is_labeled(towns, padding, x, y)
 }
 
 // Whether reserved pixels lie all along the border between two sides, even in a line one pixel
@@ -143,6 +152,13 @@ fn draw_wind(take grid: Grid, towns: [Label], options: Options, edit picture: Pi
   claim every x: Int, y: Int {
     if is_changed(old picture, picture, x, y) {
       any Picture.paint(_, ink, _) returned _ { has_pixel(ink.spans, x, y) }
+    }
+  }
+
+  // Missing data never passes for still air.
+  claim every x: Int, y: Int {
+    if is_hatched(forecast, towns, options.padding, x, y) {
+      picture.has_color(x, y, options.color.color)
     }
   }
 

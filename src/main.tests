@@ -2,6 +2,7 @@
 import server/scenarios {
   CommandResult, check_all_or_nothing, read_file_bytes, run_command, write_file,
 }
+import ./forecasts { Forecast }
 
 const paper: Color = [240, 230, 200]
 const blank_map = Picture { width: 90, height: 60, rgb: paper.repeat(90 * 60) }
@@ -196,5 +197,42 @@ test "hatching leaves a label and its padding clear" with scenarios {
     (picture, _) = drawn_on(white_map(960, 640), "270/5 270/5 -", "--labels towns")
     expect picture.count_in(white, 596, 296, 664, 324) == 68 * 28
     expect picture.color_at(588, 300) == navy
+  })
+}
+
+type MapSide = Int where 1 <= it <= 70
+type Corner = i32 where -5 <= it <= 60
+type Extent = i32 where 1 <= it <= 20
+type PointIndex = u8 where it < 16
+
+fn is_padded(town: Label, x: Int, y: Int) -> Bool {
+  -4 <= x - town.x < town.width + 4 and -4 <= y - town.y < town.height + 4
+}
+
+test "all missing data is hatched, and calm air and labels never are" (
+  winds: Forecast,
+  missing: PointIndex,
+  width: MapSide,
+  height: MapSide,
+  place: (Corner, Corner, Extent, Extent),
+) with scenarios {
+  set_time_limit(120s)
+  forecast = Forecast { ..winds, missing }
+  town = Label { x: place.0, y: place.1, width: place.2, height: place.3 }
+  with_tool(() => {
+    write_file("towns", "x,y,width,height\n{town.x},{town.y},{town.width},{town.height}\n")
+    (picture, _) = drawn_on(white_map(width, height), forecast.text(), "--labels towns")
+    for y in 0..height {
+      for x in 0..width {
+        if is_padded(town, x, y) {
+          expect picture.color_at(x, y) == white
+        } else if forecast.has_missing_in(x, y, width, height) {
+          is_on_line = x % 12 == y % 12 or x % 12 + y % 12 == 12
+          expect picture.color_at(x, y) == if is_on_line { navy } else { white }
+        } else if forecast.has_gap_in(x, y, width, height) {
+          expect picture.color_at(x, y) == white
+        }
+      }
+    }
   })
 }

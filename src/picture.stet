@@ -15,6 +15,10 @@ pub spec fn is_changed(was: Picture, now: Picture, x: Int, y: Int) -> Bool {
   0 <= x < was.width and any byte in at..at + 3 { now.rgb.get(byte) != was.rgb.get(byte) }
 }
 
+pub spec fn Picture.has_color(self, x: Int, y: Int, color: Color) -> Bool {
+  every channel in 0..3 { @rgb.get(3 * (y * @width + x) + channel) == color[channel] }
+}
+
 pub fn Picture.paint(edit self, ink: Ink, color: Color) {
   claim @width == old @width and @height == old @height
 

@@ -1,9 +1,6 @@
 # Notes
 
 ## Open questions
-- **Should missing data look different from calm air?** The spec only says that streaks end at
-  both, so both are blank map. A grower could take a hole in the forecast for still air, so the
-  command warns when a grid has missing points. It doesn't shade them.
 - **Should wind that's too rough to draw look different from calm air?** A streak ends at a sharp
   bend, so a strong wind that keeps changing direction within a few pixels gets few streaks or none.
   There's a warning only if the whole picture has none. Such places could get lone arrowheads, or be
@@ -27,14 +24,17 @@
 3. No streak is drawn on or across calm air or missing data.
 4. No streak is drawn on or across a town name, or the space around it.
 5. Faster wind is never drawn narrower than slower wind, at the same place along a streak.
-6. Where there's no streak, the map is unchanged.
+6. Where there's no streak or mark, the map is unchanged.
 7. A bad input is refused with a reason, and a failed run damages no file.
+8. Missing data is cross-hatched, and nothing else is.
+9. Labels, their padding, and pixels that have calm air and no missing data are never changed.
 
 ## Other rules
 - The spacing is measured between the nearest edges of two pixels. It's a minimum: streaks that run
   side by side are further apart, to leave room for their arrowheads.
 - A line of the grid ends with LF, CR LF or CR.
-- A missing point blanks all four grid cells around it.
+- A missing point makes all four grid cells around it unknown. A pixel that only touches their edge
+  has no missing data in it.
 - A pixel is calm if the air is calm anywhere in it. Where opposite winds meet, the interpolated air
   between them is calm. A pixel in which the wind turns sharply, or is very nearly calm, may be left
   blank too.

@@ -1,8 +1,8 @@
 # Wind Drawn as Streaks
 
 Draws a forecast's wind on a map, as evenly spaced, tapered streaks. Each ends in an arrowhead that
-points downwind, and is wider where the wind is faster. Calm air, missing data and the space around
-town names are left clear.
+points downwind, and is wider where the wind is faster. Calm air and the space around town names
+are left clear.
 
     stet build
     tmp/main example/wind.txt example/map.png --labels example/towns.csv -o tmp/wind.png
@@ -18,10 +18,19 @@ town names are left clear.
 | `--width` | 6 | A streak's width at the top speed. It falls evenly to 1 pixel at no speed |
 | `--top-speed` | 10 | The m/s at which streaks stop getting wider |
 | `--calm` | 0.5 | The m/s up to which air is calm |
-| `--color` | 173a6b | The streaks' color |
+| `--color` | 173a6b | The color of the streaks and marks |
 
 It exits with 2 for a bad option or input, and with 3 if the picture couldn't be written. With
 `-o -`, a pipe that closes early ends it with 141.
+
+## Marks
+
+Blank map reads as still air, so a place that has no streaks for another reason is marked, and the
+command warns of it. Marks are exactly `--color`, and never go on a label or its padding. They move
+no streak, and `--spacing` doesn't apply to them.
+
+- **Cross-hatching: the wind is unknown.** A pixel with missing data anywhere in it is marked if
+  x + y or x − y is a multiple of 12, counting from 0 at the top left.
 
 ## Inputs
 
@@ -44,7 +53,8 @@ map's corners, and the wind between points is interpolated. `#` starts a comment
 `field` and `labels` mark calm air, missing data and names in a `bitmap`. `layout` picks a seed, and
 `trace` follows the wind from it in 16.16 fixed point until the bitmap shows no room. A streak's
 room is a chain of overlapping circles. `stroke` draws inside those, and `occupancy` stamps a margin
-around the ink for later streaks to run into. `crossing` and src/proofs/ hold only proofs.
+around the ink for later streaks to run into. Then `marks` works out which pixels to mark.
+`crossing` and src/proofs/ hold only proofs.
 
 On four cores, the example takes 0.04 s. A grid of a million points takes 2 s and 240 MB on an 8K
 map, and a minute and 8 GB on the largest.
@@ -52,19 +62,21 @@ map, and a minute and 8 GB on the largest.
 ## What's proved
 
 These hold of the picture that's handed to the PNG writer, for any options and for the grid, labels
-and map as they were read. The claims are on `run` and `draw_wind` in src/main.stet.
+and map as they were read. The claims are on `run`, `draw_wind` and `draw_streaks` in
+src/main.stet.
 
 - **Spacing.** No pixel of one streak is closer than `--spacing` to any pixel of another.
 - **Downwind.** Each arrowhead's heading is the forecast's at its base, to a hundredth of a degree,
   within about 15 degrees of the forecast's at its tip, and within about 30 in between.
 - **Bends.** The wind turns by at most about 10 degrees from one of a streak's points to the next.
   In between, it's within about 30 degrees of the wind at one of them.
-- **Not on.** No pixel is changed that has calm air or missing data anywhere in it, or that's on a
-  label or its padding.
+- **Not on.** No streak changes a pixel that has calm air or missing data anywhere in it, or that's
+  on a label or its padding. The only change to any of those is the hatching on missing data.
 - **Not across.** The line that joins a streak's points passes through none of those pixels. Where
   they make a wall, even a diagonal one that's one pixel thin, no streak has ink on both sides of
   it, counting its arrowhead.
-- **The rest of the map.** A pixel is changed only if a streak has ink on it.
+- **Hatching.** Every pixel that should be hatched, as given under Marks, ends up `--color`.
+- **The rest of the map.** A pixel is changed only if a streak has ink on it, or it should be marked.
 - **Bad input.** Nothing is written until every input has been read and accepted.
 
 It's also proved that a traced streak's ink always fits the room that was found for it, that each

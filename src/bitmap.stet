@@ -6,11 +6,19 @@ pub const max_side = 32_767
 
 pub type Side = Int where 1 <= it <= max_side
 
+// Whether one place comes before another, going row by row.
+pub spec fn is_before(x: Int, y: Int, other_x: Int, other_y: Int) -> Bool {
+  y < other_y or (y == other_y and x < other_x)
+}
+
 // Each row follows the last with no padding, lowest bit first.
 pub type Bitmap { pub readonly width: Side, pub readonly height: Side, words: List<u64> }
   claim @width * @height <= 64 * @words.size
 
 pub fn Bitmap.new(width: Side, height: Side) -> Bitmap {
+  claim result.width == width and result.height == height
+  claim every x: Int, y: Int { not result.has(x, y) }
+
   Bitmap { width, height, words: List.filled((width * height).ceil_div(64), u64(0)) }
 }
 
@@ -18,6 +26,11 @@ pub fn Bitmap.new(width: Side, height: Side) -> Bitmap {
 pub fn Bitmap.is_set(self, x: Int, y: Int) -> Bool {
   if not (0 <= x < @width and 0 <= y < @height) { return true }
   has_bit(@words, y * @width + x)
+}
+
+// Whether a pixel is on the map, and is set.
+pub spec fn Bitmap.has(self, x: Int, y: Int) -> Bool {
+  0 <= x < @width and 0 <= y < @height and @is_set(x, y)
 }
 
 // Whether no pixel of row y is set, from left up to right.

@@ -1,5 +1,5 @@
 // The wind at each place on the map. The grid is stretched so that its corners are the map's.
-import ./bitmap { Bitmap, Side }
+import ./bitmap { Bitmap, Side, is_before }
 import ./fixed { Vector, fraction_bits, one }
 import ./wind { Cell, Fraction, Grid, Wind, corners_bound_a_rectangle }
 
@@ -42,10 +42,14 @@ pub spec fn Field.has_gap_in(self, x: Int, y: Int) -> Bool {
 // Whether any part of a pixel is in a cell of the grid that has a missing corner.
 pub spec fn Field.has_missing_in(self, x: Int, y: Int) -> Bool {
   any column: Int, row: Int {
-    overlaps(x, @width, column, @grid.cells_across())
-      and overlaps(y, @height, row, @grid.cells_down())
-      and @grid.corners(column, row) is none
+    @grid.corners(column, row) is none and @is_in(x, y, column, row)
   }
+}
+
+spec fn Field.is_in(self, x: Int, y: Int, column: Int, row: Int) -> Bool {
+  opaque
+  overlaps(x, @width, column, @grid.cells_across())
+    and overlaps(y, @height, row, @grid.cells_down())
 }
 
 // A side of the map is divided evenly into pixels, and also into cells.
@@ -120,6 +124,52 @@ fn Field.down(self, y: Int) -> Int { y * @grid.cells_down() / @height }
 // The pixels from left and top up to, but not including, right and bottom.
 data Area { left: Int, top: Int, right: Int, bottom: Int }
 
+// Returns the pixels that are in a cell, wholly or partly.
+fn Field.area_of(self, column: Int, row: Int) -> Area {
+  require 0 <= column < @grid.cells_across(), 0 <= row < @grid.cells_down()
+  claim every x: Int, y: Int { result.has(x, y) == @is_in(x, y, column, row) }
+  claim every position: Vector {
+    if @is_in_cell(position, column, row) { result.holds(position) }
+  } by {
+    a_position_is_in_its_cell(position.x, @width, @grid.cells_across())
+    a_position_is_in_its_cell(position.y, @height, @grid.cells_down())
+  }
+
+  Area {
+    left: column * @width / @grid.cells_across(),
+    top: row * @height / @grid.cells_down(),
+    right: ((column + 1) * @width).ceil_div(@grid.cells_across()),
+    bottom: ((row + 1) * @height).ceil_div(@grid.cells_down()),
+  }
+}
+
+// Returns a bitmap of the pixels that have missing data anywhere in their squares.
+pub fn Field.missing(self) -> Bitmap {
+  claim result.width == @width and result.height == @height
+  claim every x: Int, y: Int { result.has(x, y) == @has_missing_in(x, y) }
+
+  var missing = Bitmap(@width, @height), filled = Area { left: 0, top: 0, right: 0, bottom: 0 }
+  for row in 0..@grid.cells_down() {
+    invariant @is_found_up_to(missing, filled, 0, row)
+
+    for column in 0..@grid.cells_across() {
+      invariant @is_found_up_to(missing, filled, column, row)
+
+      if @grid.cell(column, row) is not none { continue }
+
+      // In a grid that's finer than the map, many cells in turn have the same pixels.
+      area = @area_of(column, row)
+      if area != filled {
+        missing.fill_box(area.left, area.top, area.right, area.bottom)
+      }
+
+      filled = area
+    }
+  }
+
+  missing
+}
+
 // Unless there's wind at a position, its pixel is marked as a gap.
 spec fn Field.is_covered(self, position: Vector, gaps: Bitmap) -> Bool {
   @is_windy(position) or gaps.is_set(position.x >> fraction_bits, position.y >> fraction_bits)
@@ -136,6 +186,15 @@ pub fn Field.gaps(self) -> Bitmap {
   var gaps = Bitmap(@width, @height)
   cells_across = @grid.cells_across()
   cells_down = @grid.cells_down()
+  prove every position: Vector {
+    if @is_on_map(position) {
+      0 <= @column_of(position) < cells_across and 0 <= @row_of(position) < cells_down
+    }
+  } by {
+    a_position_is_in_its_cell(position.x, @width, cells_across)
+    a_position_is_in_its_cell(position.y, @height, cells_down)
+  }
+
   for row in 0..cells_down {
     invariant gaps.width == @width and gaps.height == @height
     invariant every position: Vector {
@@ -149,17 +208,7 @@ pub fn Field.gaps(self) -> Bitmap {
         }
       }
 
-      area = Area {
-        left: column * @width / cells_across,
-        top: row * @height / cells_down,
-        right: ((column + 1) * @width).ceil_div(cells_across),
-        bottom: ((row + 1) * @height).ceil_div(cells_down),
-      }
-
-      prove every position: Vector {
-        if @is_in_cell(position, column, row) { area.holds(position) }
-      }
-
+      area = @area_of(column, row)
       if @grid.cell(column, row) is some(cell) {
         @mark_calm(cell, column, row, area, edit gaps)
       } else {

@@ -80,6 +80,13 @@ test "a grid that's finer than the map loses no gap" {
   expect drawn(field_of("5,0 5,0 5,0 5,0 5,0 5,0 5,0 - 5,0 5,0", 3, 1).gaps()) == ["..#"]
 }
 
+test "a pixel is missing if any part of it is, and not if it only touches missing data" {
+  expect drawn(field_of("0,0 0,0 -", 4, 1).missing()) == ["..##"]
+  expect drawn(field_of("0,0 0,0 -", 5, 1).missing()) == ["..###"]
+  expect drawn(field_of("-\n0,0\n0,0", 1, 4).missing()) == ["#", "#", ".", "."]
+  expect drawn(field_of("- 5,0 5,0 5,0 5,0 5,0 5,0 - 5,0 -", 3, 1).missing()) == ["#.#"]
+}
+
 test "a wind just at the limit is calm from every direction" {
   degrees = each(0..360)
   expect field_of("{degrees}/0.5", 1, 1).gaps().is_set(0, 0)

@@ -4,28 +4,41 @@ import random
 import ./crossing
 import ./field { Field }
 import ./fixed { Vector, half, one }
-import ./occupancy { Occupancy, has_pixel }
+import ./occupancy { Occupancy, are_spaced, has_pixel }
 import ./pen { Pen }
-import ./picture { Picture }
+import ./picture { Color, Picture, is_changed }
 import ./stroke { Brush, Ink }
 import ./trace { Streak, Tracer, room_ignores_length, seed_radius }
 
-// Passes each streak and its ink to draw.
-pub fn place_streaks(field: Field, take occupancy: Occupancy, pen: Pen, draw: fn(Streak, Ink)) {
+// Paints each streak, and passes it and its ink to on_painted.
+pub fn place_streaks(
+  field: Field,
+  edit occupancy: Occupancy,
+  pen: Pen,
+  color: Color,
+  edit picture: Picture,
+  on_painted: fn(Streak, Ink),
+) {
   // A traced streak's ink always fits.
   claim every Occupancy.reserve(_, _) returned is_accepted { is_accepted }
+  claim has_kept_track(old occupancy, occupancy), has_only_ink(old picture, picture, occupancy)
 
   var brush = Brush(), seeds = Deque<Vector>(), lengths = random.new(1)
   spacing = occupancy.spacing
   stride = max(min(spacing / 2, 4 * pen.width), pen.step() / one)
-  for y in 0..field.height by stride {
+  for down in 0..field.height.ceil_div(stride) {
     invariant has_kept_track(old occupancy, occupancy)
+    invariant has_only_ink(old picture, picture, occupancy)
 
-    for x in 0..field.width by stride {
+    for across in 0..field.width.ceil_div(stride) {
       invariant has_kept_track(old occupancy, occupancy)
+      invariant has_only_ink(old picture, picture, occupancy)
 
-      seeds.push_back(Vector { x: x * one + half, y: y * one + half })
+      seeds.push_back(Vector { x: across * stride * one + half, y: down * stride * one + half })
       while seeds.pop_front() is some(seed) {
+        invariant has_kept_track(old occupancy, occupancy)
+        invariant has_only_ink(old picture, picture, occupancy)
+
         shortened = varied(pen, edit lengths)
         streak = Tracer { field, occupancy, pen: shortened }.trace(seed) else continue
         proof room_ignores_length(streak, pen, shortened)
@@ -42,22 +55,37 @@ pub fn place_streaks(field: Field, take occupancy: Occupancy, pen: Pen, draw: fn
         }
 
         if not occupancy.reserve(ink.spans) { panic("a streak's ink left the room that it found") }
-        draw(streak, ink)
+        prove every Picture.paint(_, earlier, _) returned _ {
+          are_spaced(earlier.spans, ink.spans, spacing)
+        }
+
+        picture.paint(ink, color)
+        on_painted(streak, ink)
         add_seeds_beside(streak, pen, spacing, edit seeds)
       }
     }
   }
 }
 
-// The obstacles and the spacing are as they were given, and no painted ink has been forgotten.
+// The obstacles and the spacing are as they were given, and it has gained just the painted ink.
 spec fn has_kept_track(first: Occupancy, now: Occupancy) -> Bool {
-  now.obstacles == first.obstacles
-    and now.spacing == first.spacing
-    and every Picture.paint(_, ink, _) returned _ {
-      every x: Int, y: Int {
-        if has_pixel(ink.spans, x, y) { has_pixel(now.inked, x, y) }
-      }
+  now.obstacles == first.obstacles and now.spacing == first.spacing and every x: Int, y: Int {
+    has_pixel(now.inked, x, y) == (has_pixel(first.inked, x, y) or is_inked(x, y))
+  }
+}
+
+// The picture has changed only under ink, and never on an obstacle.
+spec fn has_only_ink(first: Picture, now: Picture, occupancy: Occupancy) -> Bool {
+  now.width == first.width and now.height == first.height and every x: Int, y: Int {
+    if is_changed(first, now, x, y) {
+      has_pixel(occupancy.inked, x, y) and not occupancy.obstacles.is_set(x, y)
     }
+  }
+}
+
+// Whether a streak that's been painted has ink on a pixel.
+pub spec fn is_inked(x: Int, y: Int) -> Bool {
+  any Picture.paint(_, ink, _) returned _ { has_pixel(ink.spans, x, y) }
 }
 
 // Streaks of one length line up in bands, which look like weather fronts. The numbers are the same

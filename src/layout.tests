@@ -24,7 +24,9 @@ fn placed(
   field = field_of(forecast, width, height)
   var obstacles = field.gaps(), all = List<Placed>()
   labels.mark(names, padding, edit obstacles)
-  place_streaks(field, Occupancy(obstacles, spacing), pen, (streak, ink) => {
+  var occupancy = Occupancy(obstacles, spacing)
+  var picture = Picture { width, height, rgb: List.filled(3 * width * height, u8(255)) }
+  place_streaks(field, edit occupancy, pen, [0, 0, 0], edit picture, (streak, ink) => {
     all.push(Placed { streak, pixels: pixels_of(ink) })
   })
 

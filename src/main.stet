@@ -10,7 +10,7 @@ import ./crossing { is_border, is_on_both_sides, is_on_path }
 import ./field { Field }
 import ./fixed { one }
 import ./labels { Label }
-import ./layout
+import ./layout { is_inked }
 import ./marks { is_on_hatch }
 import ./occupancy { Occupancy, are_spaced, has_pixel }
 import ./pen { Pen }
@@ -49,7 +49,7 @@ data Options {
   width: Side = 6,  // a streak's width at the top speed, in pixels
   top_speed: Speed = 10.0,  // the m/s at which streaks stop getting wider
   calm: Speed = 0.5,  // the m/s up to which air is calm, and gets no streaks
-  color: Rgb = Rgb { color: [0x17, 0x3a, 0x6b] },  // the streaks' color
+  color: Rgb = Rgb { color: [0x17, 0x3a, 0x6b] },  // the color of the streaks and marks
 } where calm < top_speed, "--top-speed has to be above --calm"
 
 Options is cli.Cli {
@@ -75,6 +75,7 @@ fn run(options: Options) {
 
   claim draw_wind.calls.size <= 1
   claim never uses Picture.paint except [draw_wind]
+  claim never uses Picture.mark except [draw_wind]
 
   // Nothing is written until every input has been accepted, and found not to be the output.
   claim never uses files except [files.read, io.is_same_file, io.save_or_print]
@@ -93,10 +94,9 @@ fn run(options: Options) {
     fail Failure.write_failed("{e}")
   }
 
-  // Blank map looks like still air, so say when it might not be.
   if missing > 0 {
     warn(
-      "the forecast is missing {missing.with_noun("point")}, so some blank areas may not be calm"
+      "the forecast is missing {missing.with_noun("point")}, so some places are unknown (cross-hatched)"
     )
   }
 
@@ -129,11 +129,8 @@ spec fn is_walled_off(field: Field, towns: [Label], padding: Int, side: Bitmap) 
   }
 }
 
-// Returns the number of streaks.
+// Draws the streaks and then the marks. Returns the number of streaks.
 fn draw_wind(take grid: Grid, towns: [Label], options: Options, edit picture: Picture) -> Int {
-  // Only ink that the occupancy bitmap has just accepted goes on the map.
-  claim before Picture.paint(_, ink, _) { last Occupancy.reserve(spans: ink.spans) returned true }
-
   spec forecast = Field {
     grid: old grid,
     width: old picture.width,
@@ -141,17 +138,25 @@ fn draw_wind(take grid: Grid, towns: [Label], options: Options, edit picture: Pi
     calm_speed: to_fixed(options.calm),
   }
 
-  // Calm air, missing data and town names are left as they were.
+  // The streaks are all drawn in one go, from what was given.
+  claim draw_streaks.calls.size <= 1
+  claim never uses Picture.paint except [draw_streaks]
+  claim before draw_streaks(field, reserved, chosen, _) {
+    field == forecast and reserved == towns and identical(chosen, options)
+  }
+
+  // Calm air, missing data and town names are left as they were, but for the hatching.
   claim every x: Int, y: Int {
     if is_changed(old picture, picture, x, y) {
-      not is_reserved(forecast, towns, options.padding, x, y)
+      is_hatched(forecast, towns, options.padding, x, y)
+        or not is_reserved(forecast, towns, options.padding, x, y)
     }
   }
 
   // So is every other pixel that has no streak on it.
   claim every x: Int, y: Int {
     if is_changed(old picture, picture, x, y) {
-      any Picture.paint(_, ink, _) returned _ { has_pixel(ink.spans, x, y) }
+      is_hatched(forecast, towns, options.padding, x, y) or is_inked(x, y)
     }
   }
 
@@ -160,6 +165,35 @@ fn draw_wind(take grid: Grid, towns: [Label], options: Options, edit picture: Pi
     if is_hatched(forecast, towns, options.padding, x, y) {
       picture.has_color(x, y, options.color.color)
     }
+  }
+
+  calm_speed = to_fixed(options.calm)
+  field = Field { grid, width: picture.width, height: picture.height, calm_speed }
+  count = draw_streaks(field, towns, options, edit picture)
+
+  var labeled = Bitmap(field.width, field.height)
+  labels.mark(towns, options.padding, edit labeled)
+  picture.mark(marks.hatching(field.missing(), labeled), options.color.color)
+  count
+}
+
+// Returns the number of streaks.
+fn draw_streaks(field: Field, towns: [Label], options: Options, edit picture: Picture) -> Int {
+  claim picture.width == old picture.width and picture.height == old picture.height
+
+  // Only ink that the occupancy bitmap has just accepted goes on the map.
+  claim before Picture.paint(_, ink, _) { last Occupancy.reserve(spans: ink.spans) returned true }
+
+  // Calm air, missing data and town names are left as they were.
+  claim every x: Int, y: Int {
+    if is_changed(old picture, picture, x, y) {
+      not is_reserved(field, towns, options.padding, x, y)
+    }
+  }
+
+  // So is every other pixel that has no streak on it.
+  claim every x: Int, y: Int {
+    if is_changed(old picture, picture, x, y) { is_inked(x, y) }
   }
 
   // Each streak keeps the chosen spacing from all those before it.
@@ -173,14 +207,14 @@ fn draw_wind(take grid: Grid, towns: [Label], options: Options, edit picture: Pi
   claim before Picture.paint(_, ink, _) {
     last Brush.ink(_, streak, used) returned drawn
       and drawn == ink
-      and follows_wind(streak.points, forecast)
-      and points_downwind(streak.head(), forecast, used)
+      and follows_wind(streak.points, field)
+      and points_downwind(streak.head(), field, used)
   }
 
   // No streak has ink on both sides of a wall of calm air, missing data or town names.
   claim before Picture.paint(_, ink, _) {
     every side: Bitmap {
-      if is_walled_off(forecast, towns, options.padding, side) {
+      if is_walled_off(field, towns, options.padding, side) {
         not is_on_both_sides(ink.spans, side)
       }
     }
@@ -189,33 +223,30 @@ fn draw_wind(take grid: Grid, towns: [Label], options: Options, edit picture: Pi
   // Nor does its path hop over a patch that's too small to be a wall.
   claim before Picture.paint(_, _, _) {
     last Brush.ink(_, streak, _) returned _ and every x: Int, y: Int {
-      if is_on_path(streak, x, y) { not is_reserved(forecast, towns, options.padding, x, y) }
+      if is_on_path(streak, x, y) { not is_reserved(field, towns, options.padding, x, y) }
     }
   }
 
-  calm_speed = to_fixed(options.calm)
-  field = Field { grid, width: picture.width, height: picture.height, calm_speed }
   pen = Pen { width: options.width, length: options.length, top_speed: to_fixed(options.top_speed) }
   var obstacles = field.gaps(), count = 0
   labels.mark(towns, options.padding, edit obstacles)
   spec marked = obstacles
   prove every x: Int, y: Int {
-    if is_reserved(forecast, towns, options.padding, x, y) { marked.is_set(x, y) }
+    if is_reserved(field, towns, options.padding, x, y) { marked.is_set(x, y) }
   }
 
   prove every side: Bitmap {
-    if is_walled_off(forecast, towns, options.padding, side) { crossing.is_blocked(side, marked) }
+    if is_walled_off(field, towns, options.padding, side) { crossing.is_blocked(side, marked) }
   }
 
-  layout.place_streaks(field, Occupancy(obstacles, options.spacing), pen, (_, ink) => {
-    invariant picture.width == old picture.width
-    invariant every x: Int, y: Int {
-      if is_changed(old picture, picture, x, y) { not marked.is_set(x, y) }
-    }
-
-    picture.paint(ink, options.color.color)
+  var occupancy = Occupancy(obstacles, options.spacing)
+  layout.place_streaks(field, edit occupancy, pen, options.color.color, edit picture, (_, _) => {
     count += 1
   })
+
+  prove every x: Int, y: Int {
+    if is_changed(old picture, picture, x, y) { not marked.is_set(x, y) }
+  }
 
   count
 }

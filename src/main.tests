@@ -83,10 +83,8 @@ test "each option and each default reaches the layout as it is" with scenarios {
   field = Field { grid: wind.parse(forecast), width: 400, height: 60, calm_speed }
   var expected = copy blank, obstacles = field.gaps()
   obstacles.fill_box(40 - padding, 25 - padding, 52 + padding, 31 + padding)
-  layout.place_streaks(field, Occupancy(obstacles, spacing), pen, (_, ink) => {
-    expected.paint(ink, [0x17, 0x3a, 0x6b])
-  })
-
+  var occupancy = Occupancy(obstacles, spacing)
+  layout.place_streaks(field, edit occupancy, pen, navy, edit expected, (_, _) => {})
   expect expected != blank
   with_tool(() => {
     write_file("map", encode(blank))
@@ -106,8 +104,7 @@ test "a wind just at --calm is calm, and one just over it isn't" with scenarios 
 test "it warns when blank map may not be calm" with scenarios {
   with_tool(() => {
     expect run_command("wind map -o out") == CommandResult {}
-    expect run_command("- map -o out", input: "0/5 0/5 -").stderr
-      == "wind-streaks: the forecast is missing 1 point, so some blank areas may not be calm\n"
+    expect run_command("- map -o out", input: "0/5 0/5 -").stderr == missing_warning
     expect run_command("- map -o out", input: "0/0").stderr.contains("no streaks were drawn")
   })
 }

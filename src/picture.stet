@@ -1,5 +1,5 @@
-// A picture in memory, and painting ink onto it.
-import ./bitmap { Side }
+// A picture in memory, and painting ink and marks onto it.
+import ./bitmap { Bitmap, Side, is_before }
 import ./occupancy { has_pixel }
 import ./stroke { Ink }
 
@@ -11,6 +11,7 @@ pub data Picture { width: Side, height: Side, rgb: List<u8> } where rgb.size == 
 
 // Whether a pixel has another color than it had.
 pub spec fn is_changed(was: Picture, now: Picture, x: Int, y: Int) -> Bool {
+  opaque
   at = 3 * (y * was.width + x)
   0 <= x < was.width and any byte in at..at + 3 { now.rgb.get(byte) != was.rgb.get(byte) }
 }
@@ -34,6 +35,55 @@ pub fn Picture.paint(edit self, ink: Ink, color: Color) {
     paint_run(edit row[3 * Int(span.left)..][..3 * count], ink.coverage[done..done + count], color)
     done += count
   }
+}
+
+// Gives exactly this color to the pixels that are set.
+pub fn Picture.mark(edit self, pixels: Bitmap, color: Color) {
+  require pixels.width == @width, pixels.height == @height
+  claim @width == old @width and @height == old @height
+  claim every x: Int, y: Int {
+    if pixels.has(x, y) { @has_color(x, y, color) } else { not is_changed(old self, self, x, y) }
+  }
+
+  for y in 0..@height {
+    invariant @width == old @width and @height == old @height
+    invariant @is_marked_up_to(old self, pixels, color, 0, y)
+
+    if pixels.is_clear(y, 0, @width) { continue }
+    for x in 0..@width {
+      invariant @width == old @width and @height == old @height
+      invariant @is_marked_up_to(old self, pixels, color, x, y)
+
+      if pixels.is_set(x, y) { @set_color(x, y, color) }
+    }
+  }
+}
+
+spec fn Picture.is_marked_up_to(
+  self,
+  was: Picture,
+  pixels: Bitmap,
+  color: Color,
+  end_x: Int,
+  end_y: Int,
+) -> Bool {
+  every x: Int, y: Int {
+    if pixels.has(x, y) and is_before(x, y, end_x, end_y) {
+      @has_color(x, y, color)
+    } else {
+      not is_changed(was, self, x, y)
+    }
+  }
+}
+
+fn Picture.set_color(edit self, x: Int, y: Int, color: Color) {
+  require 0 <= x < @width, 0 <= y < @height
+  claim @width == old @width and @height == old @height and @has_color(x, y, color)
+  claim every other_x: Int, other_y: Int {
+    if is_changed(old self, self, other_x, other_y) { other_x == x and other_y == y }
+  }
+
+  for channel in 0..3 { @rgb[3 * (y * @width + x) + channel] = color[channel] }
 }
 
 fn paint_run(edit rgb: [u8], coverage: [u8], color: Color) {

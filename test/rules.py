@@ -71,7 +71,9 @@ def gaps_and_labels_stay_clear():
 
     # The points are 40 pixels apart. The air is calm at x = 120, and missing from 200 to 280.
     ink = ink_of(draw("8,0 8,0 8,0 0,0 8,0 8,0 - 8,0 8,0", "--labels", "towns.csv"))
-    columns = {x for x, _ in ink}
+    hatching = {(x, y) for x in range(200, 280) for y in range(HEIGHT) if 0 in ((x + y) % 12, (x - y) % 12)}
+    assert all(ink.get(pixel) == 1 for pixel in hatching)
+    columns = {x for x, _ in ink.keys() - hatching}
     assert not columns & {*range(117, 123), *range(200, 280)}
     assert columns >= {10, 105, 135, 190, 300}
     assert not any(16 <= x < 54 and 96 <= y < 114 for x, y in ink)

@@ -5,6 +5,33 @@ spec fn Area.holds(self, position: Vector) -> Bool {
   @left * one <= position.x < @right * one and @top * one <= position.y < @bottom * one
 }
 
+spec fn Area.has(self, x: Int, y: Int) -> Bool { @left <= x < @right and @top <= y < @bottom }
+
+// The bitmap has only missing data, and that includes all of it in the cells before this one.
+spec fn Field.is_found_up_to(
+  self,
+  missing: Bitmap,
+  filled: Area,
+  end_column: Int,
+  end_row: Int,
+) -> Bool {
+  missing.width == @width
+    and missing.height == @height
+    and (every x: Int, y: Int {
+      if filled.has(x, y) { missing.has(x, y) }
+    })
+    and (every x: Int, y: Int {
+      if missing.has(x, y) { @has_missing_in(x, y) }
+    })
+    and every x: Int, y: Int, column: Int, row: Int {
+      if is_before(column, row, end_column, end_row)
+          and @grid.corners(column, row) is none
+          and @is_in(x, y, column, row) {
+        missing.has(x, y)
+      }
+    }
+}
+
 spec fn Field.column_of(self, position: Vector) -> Int {
   position.x * @grid.cells_across() / @width / one
 }
@@ -15,6 +42,31 @@ spec fn Field.row_of(self, position: Vector) -> Int {
 
 spec fn Field.is_in_cell(self, position: Vector, column: Int, row: Int) -> Bool {
   @is_on_map(position) and @column_of(position) == column and @row_of(position) == row
+}
+
+// The forecast's wind is known all over a pixel that has no missing data in it.
+pub proof fn no_unknown_place_is_left_out(field: Field, position: Vector) {
+  require field.is_on_map(position), field.wind_at(position) is none
+  claim field.has_missing_in(position.x >> fraction_bits, position.y >> fraction_bits)
+
+  a_position_is_in_its_cell(position.x, field.width, field.grid.cells_across())
+  a_position_is_in_its_cell(position.y, field.height, field.grid.cells_down())
+  prove field.is_in(
+    position.x >> fraction_bits,
+    position.y >> fraction_bits,
+    field.column_of(position),
+    field.row_of(position),
+  )
+}
+
+proof fn a_position_is_in_its_cell(at: Int, pixels: Int, cells: Int) {
+  require 0 <= at < pixels * one, cells >= 1
+
+  spec cell = at * cells / pixels / one
+  claim overlaps(at >> fraction_bits, pixels, cell, cells)
+  claim cell * pixels / cells * one <= at < ((cell + 1) * pixels).ceil_div(cells) * one
+
+  prove cell * pixels * one <= at * cells < (cell + 1) * pixels * one
 }
 
 proof fn keeps_order(low: Int, at: Int, high: Int, cells: Int, pixels: Int) {

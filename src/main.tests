@@ -233,3 +233,40 @@ test "all missing data is hatched, and calm air and labels never are" (
     }
   })
 }
+
+const dots_warning = "wind-streaks: some wind couldn't be drawn as streaks (dotted)\n"
+
+const no_streaks_warning =
+  "wind-streaks: no streaks were drawn: the air is calm or missing, or there's no room for one\n"
+
+test "wind that's too rough for streaks is dotted" with scenarios {
+  with_tool(() => {
+    forecast = "270/8 ".repeat(121) + "240/8 300/8 ".repeat(60)
+    (picture, warnings) = drawn_on(white_map(960, 640), forecast)
+    expect picture.color_at(800, 320) == navy and picture.color_at(801, 321) == navy
+    expect picture.color_at(802, 320) == white
+    expect warnings == dots_warning
+
+    // The west half has no dot, which is a square of four pixels with white all round it.
+    for y in 8..640 by 8 {
+      for x in 8..480 by 8 {
+        expect not (picture.color_at(x, y) == navy
+          and picture.count_in(white, x - 1, y - 1, x + 3, y + 3) == 12)
+      }
+    }
+  })
+}
+
+test "wind that has no room for a streak is dotted" with scenarios {
+  with_tool(() => {
+    (picture, warnings) = drawn_on(white_map(3, 3), "270/5")
+    expect picture.count_in(navy, 0, 0, 2, 2) == 4 and picture.count_in(white, 0, 0, 3, 3) == 5
+    expect warnings == dots_warning + no_streaks_warning
+  })
+}
+
+test "calm air isn't dotted" with scenarios {
+  with_tool(() => {
+    expect drawn_on(white_map(960, 640), "0/0") == (white_map(960, 640), no_streaks_warning)
+  })
+}

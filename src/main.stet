@@ -11,7 +11,7 @@ import ./field { Field }
 import ./fixed { one }
 import ./labels { Label }
 import ./layout { is_inked }
-import ./marks { is_on_hatch }
+import ./marks { is_on_dot, is_on_hatch }
 import ./occupancy { Occupancy, are_spaced, has_pixel }
 import ./pen { Pen }
 import ./picture { Color, Picture, is_changed }
@@ -113,6 +113,17 @@ spec fn is_hatched(field: Field, towns: [Label], padding: Int, x: Int, y: Int) -
   is_on_hatch(x, y) and field.has_missing_in(x, y) and not is_labeled(towns, padding, x, y)
 }
 
+// The gaps are the pixels that are taken for calm or missing, and all of those off the map.
+spec fn is_dotted(gaps: Bitmap, towns: [Label], options: Options, x: Int, y: Int) -> Bool {
+  reach = 2 * (options.spacing + options.width) + 8
+  is_on_dot(x, y)
+    and not gaps.is_set(x, y)
+    and not is_labeled(towns, options.padding, x, y)
+    and not any ink_x: Int, ink_y: Int {
+      is_inked(ink_x, ink_y) and -reach <= ink_x - x <= reach and -reach <= ink_y - y <= reach
+    }
+}
+
 // Whether a pixel has calm air or missing data in it, or is on a label or its padding.
 spec fn is_reserved(field: Field, towns: [Label], padding: Int, x: Int, y: Int) -> Bool {
   opaque
@@ -163,6 +174,13 @@ fn draw_wind(take grid: Grid, towns: [Label], options: Options, edit picture: Pi
   // Missing data never passes for still air.
   claim every x: Int, y: Int {
     if is_hatched(forecast, towns, options.padding, x, y) {
+      picture.has_color(x, y, options.color.color)
+    }
+  }
+
+  // Nor does wind that got no streaks.
+  claim every x: Int, y: Int {
+    if is_dotted(forecast.gaps(), towns, options, x, y) {
       picture.has_color(x, y, options.color.color)
     }
   }

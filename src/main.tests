@@ -2,7 +2,9 @@
 import server/scenarios {
   CommandResult, check_all_or_nothing, read_file_bytes, run_command, write_file,
 }
-import ./forecasts { Forecast }
+import random
+import ./forecasts { Forecast, field_of }
+import ./inked { pixels_of }
 
 const paper: Color = [240, 230, 200]
 const blank_map = Picture { width: 90, height: 60, rgb: paper.repeat(90 * 60) }
@@ -268,5 +270,84 @@ test "wind that has no room for a streak is dotted" with scenarios {
 test "calm air isn't dotted" with scenarios {
   with_tool(() => {
     expect drawn_on(white_map(960, 640), "0/0") == (white_map(960, 640), no_streaks_warning)
+  })
+}
+
+// A plain model of a picture that has no missing data. It also returns whether it has any dots.
+fn streaks_and_dots(
+  take map: Picture,
+  field: Field,
+  obstacles: Bitmap,
+  spacing: Side,
+  pen: Pen,
+) -> (Picture, Bool) {
+  var picture = map, occupancy = Occupancy(obstacles, spacing), inked = List<(Int, Int)>()
+  layout.place_streaks(field, edit occupancy, pen, navy, edit picture, (_, ink) => {
+    inked.append(pixels_of(ink).keys())
+  })
+
+  reach = 2 * (spacing + pen.width) + 8
+  var has_dots = false
+  for y in 0..picture.height {
+    if y % 8 > 1 { continue }
+    nearby = inked.filter(((_, ink_y)) => (ink_y - y).abs() <= reach)
+    for x in 0..picture.width {
+      if x % 8 > 1 or obstacles.is_set(x, y) { continue }
+      if nearby.any(((ink_x, _)) => (ink_x - x).abs() <= reach) { continue }
+      for channel in 0..3 {
+        picture.rgb[3 * (y * picture.width + x) + channel] = navy[channel]
+      }
+
+      has_dots = true
+    }
+  }
+
+  (picture, has_dots)
+}
+
+// 40 by 30 points, in blocks of 10 by 10 that are each steady, calm or too rough for a streak.
+fn patchwork(seed: u16) -> Text {
+  var rng = random.new(seed), text = ""
+  for _ in 0..3 {
+    var row = ""
+    for _ in 0..4 {
+      steady = "{rng.below(360)}/{1 + rng.below(12)} "
+      row.add(match rng.below(4) {
+        0 => steady.repeat(10)
+        1 => "0/0 ".repeat(10)
+        else => "220/8 320/8 ".repeat(5)
+      })
+    }
+
+    text.add("{row}\n".repeat(10))
+  }
+
+  text
+}
+
+type Small = Int where 1 <= it <= 6
+
+test "all wind that's out of every streak's reach is dotted, and nothing else is" (
+  seed: u16,
+  extra_width: MapSide,
+  extra_height: MapSide,
+  spacing: Small,
+  stroke_width: Small,
+  place: (Corner, Corner, Extent, Extent),
+) with scenarios {
+  set_time_limit(120s)
+  map = white_map(60 + extra_width, 40 + extra_height)
+  field = field_of(patchwork(seed), map.width, map.height)
+  (x, y, width, height) = place
+  var obstacles = field.gaps()
+  obstacles.fill_box(x - 4, y - 4, x + width + 4, y + height + 4)
+  pen = Pen { width: stroke_width, length: 150, top_speed: 10 * one }
+  (expected, has_dots) = streaks_and_dots(map, field, obstacles, spacing, pen)
+  with_tool(() => {
+    write_file("towns", "x,y,width,height\n{x},{y},{width},{height}\n")
+    options = "--labels towns --spacing {spacing} --width {stroke_width}"
+    (picture, warnings) = drawn_on(map, patchwork(seed), options)
+    expect picture == expected
+    expect warnings.contains(dots_warning) == has_dots
   })
 }

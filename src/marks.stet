@@ -3,6 +3,8 @@ import ./bitmap { Bitmap, is_before }
 
 pub spec fn is_on_hatch(x: Int, y: Int) -> Bool { (x + y) % 12 == 0 or (x - y) % 12 == 0 }
 
+pub spec fn is_on_dot(x: Int, y: Int) -> Bool { x % 8 < 2 and y % 8 < 2 }
+
 spec fn needs_hatch(missing: Bitmap, labeled: Bitmap, x: Int, y: Int) -> Bool {
   is_on_hatch(x, y) and missing.has(x, y) and not labeled.is_set(x, y)
 }

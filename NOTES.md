@@ -1,10 +1,6 @@
 # Notes
 
 ## Open questions
-- **Should wind that's too rough to draw look different from calm air?** A streak ends at a sharp
-  bend, so a strong wind that keeps changing direction within a few pixels gets few streaks or none.
-  There's a warning only if the whole picture has none. Such places could get lone arrowheads, or be
-  shaded.
 - **Should a grid state its size?** It doesn't, so one that was cut off after a whole row is
   stretched over the map, and shows its winds in the wrong places. A first line with the size would
   catch that, but every grid would need one.
@@ -26,7 +22,8 @@
 5. Faster wind is never drawn narrower than slower wind, at the same place along a streak.
 6. Where there's no streak or mark, the map is unchanged.
 7. A bad input is refused with a reason, and a failed run damages no file.
-8. Missing data is cross-hatched, and nothing else is.
+8. Missing data is cross-hatched, and wind that's out of every streak's reach is dotted. Hatching is
+   only on missing data, and dots only on moving air.
 9. Labels, their padding, and pixels that have calm air and no missing data are never changed.
 
 ## Other rules
@@ -37,7 +34,7 @@
   has no missing data in it.
 - A pixel is calm if the air is calm anywhere in it. Where opposite winds meet, the interpolated air
   between them is calm. A pixel in which the wind turns sharply, or is very nearly calm, may be left
-  blank too.
+  blank too, with neither streaks nor dots.
 - An arrowhead lies along the wind at its base. A streak is cut back until the wind under the
   arrowhead's front and at its tip is within 15 degrees of that.
 - Neither a streak nor its arrowhead has its middle line drawn over wind that's over 30 degrees off.
@@ -47,14 +44,15 @@
 - The width scale doesn't adapt to the forecast, so pictures of different days can be compared.
 - A speed over 200 m/s is refused, since it's a code such as 9999 and not a wind.
 - A streak also ends at the map's edge, at a bend of over 10 degrees in one step, and once it has
-  turned a right angle from its seed. So the very middle of an eddy may be blank, and so may a space
-  too small for a streak.
+  turned a right angle from its seed. So the very middle of an eddy may have none, and so may a
+  space too small for one.
 - A streak that's shorter than it is wide has a round tail.
 - A streak may run past `--length` to fill a stretch that's too short for another. Length says
   nothing about speed.
 - The result is 8-bit RGB. Transparent parts of the map become white, and its color profile and
   other metadata are dropped.
-- A picture with no streaks is still written, with a warning.
+- A picture with no streaks is still written, with a warning. That comes after the warnings of
+  missing data and of dots.
 - The file that `--out` names may not be one of the inputs, even one that's given by `< FILE`. Where
   the shell sends `-o -` isn't checked.
 - If an option is given twice, the last one counts. So only one file of labels is read.

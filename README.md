@@ -31,6 +31,14 @@ no streak, and `--spacing` doesn't apply to them.
 
 - **Cross-hatching: the wind is unknown.** A pixel with missing data anywhere in it is marked if
   x + y or x − y is a multiple of 12, counting from 0 at the top left.
+- **Dots: the air is moving, but got no streaks.** It may keep changing direction, or there may be no
+  room. Dots are 2 pixels square and 8 apart. They go on the pixels that have no calm air or missing
+  data, and no streak's ink within reach both across and down. The reach is
+  2 × (`--spacing` + `--width`) + 8 pixels, which is 34 by default.
+
+So blank map can still be windy within that reach of a streak, around a label, or where the wind is
+nearly calm or turns sharply inside one pixel. And a patch that's only a few pixels wide can fall
+between the lines or the dots.
 
 ## Inputs
 
@@ -75,7 +83,9 @@ src/main.stet.
 - **Not across.** The line that joins a streak's points passes through none of those pixels. Where
   they make a wall, even a diagonal one that's one pixel thin, no streak has ink on both sides of
   it, counting its arrowhead.
-- **Hatching.** Every pixel that should be hatched, as given under Marks, ends up `--color`.
+- **Marks.** Every pixel that should be hatched or dotted, as given under Marks, ends up `--color`.
+  For the dots, that's among the pixels that weren't taken for calm or missing. That no clearly
+  windy pixel is taken for those is only tested.
 - **The rest of the map.** A pixel is changed only if a streak has ink on it, or it should be marked.
 - **Bad input.** Nothing is written until every input has been read and accepted.
 
@@ -98,7 +108,8 @@ less than for a slower one.
 ### What's only tested
 
 - That streaks fill the map evenly, and that windy pixels aren't taken for calm.
-- That they're smooth, taper, trail behind their arrowheads without hiding them, and have the chosen
+- That the warnings are printed.
+- That streaks are smooth, taper, trail behind their arrowheads without hiding them, and have the chosen
   length, width and color.
 - Reading the options and the files, which includes turning compass directions and `--calm` into
   fixed point, and deciding what to refuse.

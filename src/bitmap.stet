@@ -42,6 +42,16 @@ pub fn Bitmap.is_clear(self, y: Int, left: Int, right: Int) -> Bool {
   are_bits_clear(@words, y * @width + left, y * @width + right)
 }
 
+pub fn Bitmap.is_empty(self) -> Bool {
+  claim result == every x: Int, y: Int { not @has(x, y) }
+
+  for y in 0..@height {
+    if not @is_clear(y, 0, @width) { return false }
+  }
+
+  true
+}
+
 // Sets the pixels of row y, from left up to right.
 pub fn Bitmap.fill(edit self, y: Int, left: Int, right: Int) {
   claim @width == old @width and @height == old @height

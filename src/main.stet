@@ -89,7 +89,7 @@ fn run(options: Options) {
   var picture = read_map(options.map)
 
   missing = grid.missing_count()
-  streak_count = draw_wind(grid, towns, options, edit picture)
+  summary = draw_wind(grid, towns, options, edit picture)
   io.save_or_print(options.out.path(), add => add(encode(picture))) catch e {
     fail Failure.write_failed("{e}")
   }
@@ -100,7 +100,8 @@ fn run(options: Options) {
     )
   }
 
-  if streak_count == 0 {
+  if summary.has_dots { warn("some wind couldn't be drawn as streaks (dotted)") }
+  if summary.streak_count == 0 {
     warn("no streaks were drawn: the air is calm or missing, or there's no room for one")
   }
 }
@@ -140,8 +141,10 @@ spec fn is_walled_off(field: Field, towns: [Label], padding: Int, side: Bitmap) 
   }
 }
 
-// Draws the streaks and then the marks. Returns the number of streaks.
-fn draw_wind(take grid: Grid, towns: [Label], options: Options, edit picture: Picture) -> Int {
+data Summary { streak_count: Int, has_dots: Bool }
+
+// Draws the streaks and then the marks.
+fn draw_wind(take grid: Grid, towns: [Label], options: Options, edit picture: Picture) -> Summary {
   spec forecast = Field {
     grid: old grid,
     width: old picture.width,
@@ -164,10 +167,12 @@ fn draw_wind(take grid: Grid, towns: [Label], options: Options, edit picture: Pi
     }
   }
 
-  // So is every other pixel that has no streak on it.
+  // So is every other pixel that has no streak or dot on it.
   claim every x: Int, y: Int {
     if is_changed(old picture, picture, x, y) {
-      is_hatched(forecast, towns, options.padding, x, y) or is_inked(x, y)
+      is_hatched(forecast, towns, options.padding, x, y)
+        or is_inked(x, y)
+        or is_dotted(forecast.gaps(), towns, options, x, y)
     }
   }
 
@@ -185,19 +190,35 @@ fn draw_wind(take grid: Grid, towns: [Label], options: Options, edit picture: Pi
     }
   }
 
+  claim result.has_dots == any x: Int, y: Int { is_dotted(forecast.gaps(), towns, options, x, y) }
+
   calm_speed = to_fixed(options.calm)
   field = Field { grid, width: picture.width, height: picture.height, calm_speed }
-  count = draw_streaks(field, towns, options, edit picture)
+  (streak_count, occupancy) = draw_streaks(field, towns, options, edit picture)
 
   var labeled = Bitmap(field.width, field.height)
   labels.mark(towns, options.padding, edit labeled)
   picture.mark(marks.hatching(field.missing(), labeled), options.color.color)
-  count
+
+  dots = marks.dots(occupancy.obstacles, occupancy.inked, 2 * (options.spacing + options.width) + 8)
+  picture.mark(dots, options.color.color)
+  Summary { streak_count, has_dots: not dots.is_empty() }
 }
 
-// Returns the number of streaks.
-fn draw_streaks(field: Field, towns: [Label], options: Options, edit picture: Picture) -> Int {
+// Returns the number of streaks, and where they and the obstacles are.
+fn draw_streaks(
+  field: Field,
+  towns: [Label],
+  options: Options,
+  edit picture: Picture,
+) -> (Int, Occupancy) {
   claim picture.width == old picture.width and picture.height == old picture.height
+  claim result.1.obstacles.width == field.width and result.1.obstacles.height == field.height
+  claim every x: Int, y: Int { has_pixel(result.1.inked, x, y) == is_inked(x, y) }
+  claim every x: Int, y: Int {
+    result.1.obstacles.is_set(x, y)
+      == (field.gaps().is_set(x, y) or is_labeled(towns, options.padding, x, y))
+  }
 
   // Only ink that the occupancy bitmap has just accepted goes on the map.
   claim before Picture.paint(_, ink, _) { last Occupancy.reserve(spans: ink.spans) returned true }
@@ -266,7 +287,7 @@ fn draw_streaks(field: Field, towns: [Label], options: Options, edit picture: Pi
     if is_changed(old picture, picture, x, y) { not marked.is_set(x, y) }
   }
 
-  count
+  (count, occupancy)
 }
 
 // Rounds up, so that a wind just at the calm limit is calm.

@@ -83,10 +83,9 @@ test "each option and each default reaches the layout as it is" with scenarios {
   forecast = "9,1 7,0 1,0 0,0"
   blank = Picture { width: 400, height: 60, rgb: paper.repeat(400 * 60) }
   field = Field { grid: wind.parse(forecast), width: 400, height: 60, calm_speed }
-  var expected = copy blank, obstacles = field.gaps()
+  var obstacles = field.gaps()
   obstacles.fill_box(40 - padding, 25 - padding, 52 + padding, 31 + padding)
-  var occupancy = Occupancy(obstacles, spacing)
-  layout.place_streaks(field, edit occupancy, pen, navy, edit expected, (_, _) => {})
+  (expected, _) = streaks_and_dots(blank, field, obstacles, spacing, pen)
   expect expected != blank
   with_tool(() => {
     write_file("map", encode(blank))

@@ -1,5 +1,6 @@
 // Blank map reads as still air. These marks go where there are no streaks for some other reason.
-import ./bitmap { Bitmap, is_before }
+import ./bitmap { Bitmap, Side, is_before }
+import ./occupancy { Span, has_pixel }
 
 pub spec fn is_on_hatch(x: Int, y: Int) -> Bool { (x + y) % 12 == 0 or (x - y) % 12 == 0 }
 
@@ -37,4 +38,124 @@ pub fn hatching(missing: Bitmap, labeled: Bitmap) -> Bitmap {
   }
 
   hatched
+}
+
+// Whether there's ink within reach of a pixel, both across and down.
+pub spec fn is_near(ink: [Span], reach: Int, x: Int, y: Int) -> Bool {
+  any ink_x: Int, ink_y: Int {
+    has_pixel(ink, ink_x, ink_y) and -reach <= ink_x - x <= reach and -reach <= ink_y - y <= reach
+  }
+}
+
+// Returns the pixels of the dots. It spreads the ink across and then down, so that a long reach
+// takes hardly longer than a short one.
+pub fn dots(obstacles: Bitmap, ink: [Span], reach: Size) -> Bitmap {
+  proved require every x: Int, y: Int {
+    if has_pixel(ink, x, y) { 0 <= y < obstacles.height }
+  }
+
+  claim result.width == obstacles.width and result.height == obstacles.height
+  claim every x: Int, y: Int {
+    result.has(x, y)
+      == (is_on_dot(x, y) and not obstacles.is_set(x, y) and not is_near(ink, reach, x, y))
+  }
+
+  beside = spread_across(ink, reach, obstacles.width, obstacles.height)
+  prove every x: Int, y: Int, row: Int {
+    if beside.has(x, row) and -reach <= row - y <= reach { is_near(ink, reach, x, y) }
+  } by {
+    beside_is_near(ink, reach, x, y, row)
+  }
+
+  var dotted = Bitmap(obstacles.width, obstacles.height)
+  for x in 0..obstacles.width {
+    invariant dotted.width == obstacles.width and dotted.height == obstacles.height
+    invariant every column: Int, row: Int {
+      dotted.has(column, row) == (column < x and needs_dot(obstacles, beside, reach, column, row))
+    }
+
+    if x % 8 < 2 { dot_column(x, obstacles, beside, reach, edit dotted) }
+  }
+
+  dotted
+}
+
+// Returns the pixels that have ink within reach in their own row.
+fn spread_across(ink: [Span], reach: Size, width: Side, height: Side) -> Bitmap {
+  claim result.width == width and result.height == height
+  claim every x in 0..width {
+    every y in 0..height { result.is_set(x, y) == is_beside(ink, reach, x, y) }
+  }
+
+  var beside = Bitmap(width, height)
+  for index, span in ink {
+    invariant beside.width == width and beside.height == height
+    invariant every x in 0..width {
+      every y in 0..height { beside.is_set(x, y) == is_beside(ink[..index], reach, x, y) }
+    }
+
+    if span.left < span.right { beside.fill(span.y, span.left - reach, span.right + reach) }
+  }
+
+  beside
+}
+
+spec fn is_beside(ink: [Span], reach: Int, x: Int, y: Int) -> Bool {
+  any span in ink {
+    span.y == y and span.left < span.right and span.left - reach <= x < span.right + reach
+  }
+}
+
+proof fn beside_is_near(ink: [Span], reach: Size, x: Int, y: Int, row: Int) {
+  require is_beside(ink, reach, x, row), -reach <= row - y <= reach
+  claim is_near(ink, reach, x, y)
+
+  prove every span in ink {
+    if span.left < span.right {
+      has_pixel(ink, min(max(x, span.left), span.right - 1), span.y)
+    }
+  }
+}
+
+spec fn needs_dot(obstacles: Bitmap, beside: Bitmap, reach: Int, x: Int, y: Int) -> Bool {
+  is_on_dot(x, y)
+    and not obstacles.is_set(x, y)
+    and not any row: Int { beside.has(x, row) and -reach <= row - y <= reach }
+}
+
+fn dot_column(x: Int, obstacles: Bitmap, beside: Bitmap, reach: Size, edit dotted: Bitmap) {
+  proved require 0 <= x < obstacles.width, x % 8 < 2
+  proved require beside.width == obstacles.width, beside.height == obstacles.height
+  proved require dotted.width == obstacles.width, dotted.height == obstacles.height
+  claim dotted.width == obstacles.width and dotted.height == obstacles.height
+  claim every column: Int, row: Int {
+    dotted.has(column, row)
+      == ((old dotted).has(column, row)
+        or (column == x and needs_dot(obstacles, beside, reach, x, row)))
+  }
+
+  // This moves down to the first row that's set in beside, and isn't out of reach above y.
+  var next = 0
+  for y in 0..obstacles.height {
+    invariant dotted.width == obstacles.width and dotted.height == obstacles.height
+    invariant every row in y - reach..next { not beside.has(x, row) }
+    invariant every column: Int, row: Int {
+      dotted.has(column, row)
+        == ((old dotted).has(column, row)
+          or (column == x and row < y and needs_dot(obstacles, beside, reach, x, row)))
+    }
+
+    if y % 8 >= 2 or obstacles.is_set(x, y) { continue }
+    next = max(next, y - reach)
+    while next < beside.height and not beside.is_set(x, next) {
+      invariant every row in y - reach..next { not beside.has(x, row) }
+
+      next += 1
+    }
+
+    is_out_of_reach = next >= beside.height or next > y + reach
+    prove if not is_out_of_reach { beside.has(x, next) }
+    prove is_out_of_reach == needs_dot(obstacles, beside, reach, x, y)
+    if is_out_of_reach { dotted.fill(y, x, x + 1) }
+  }
 }

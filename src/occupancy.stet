@@ -37,12 +37,15 @@ pub type Occupancy {
   taken: Bitmap,
   pub readonly spacing: Side,
   reach: List<Side>,
-  pub readonly obstacles: ProofOnly<Bitmap>,
-  pub readonly inked: ProofOnly<List<Span>> = proof_only([]),
+  pub readonly obstacles: Bitmap,
+  pub readonly inked: List<Span> = [],
 }
   claim is_wide_enough(@reach, @spacing)
   claim every x: Int, y: Int {
     if @obstacles.is_set(x, y) { @taken.is_set(x, y) }
+  }
+  claim every x: Int, y: Int {
+    if has_pixel(@inked, x, y) { not @obstacles.is_set(x, y) }
   }
   claim every span in @inked { has_margin(@taken, span, @spacing) }
 
@@ -62,7 +65,7 @@ pub fn Occupancy.new(take obstacles: Bitmap, spacing: Side) -> Occupancy {
   claim result.spacing == spacing and result.obstacles == old obstacles and result.inked == []
 
   reach = List.filled_by(spacing + 1, rows => margin_reach(rows, spacing))
-  Occupancy { obstacles: proof_only(obstacles), taken: obstacles, spacing, reach }
+  Occupancy { taken: obstacles, obstacles, spacing, reach }
 }
 
 fn margin_reach(rows: Int, spacing: Side) -> Side {
@@ -123,7 +126,7 @@ pub fn Occupancy.reserve(edit self, spans: [Span]) -> Bool {
   }
 
   for span in spans { stamp(edit @taken, span, @reach) }
-  @inked = proof_only(@inked + spans)
+  @inked.extend(spans)
   true
 }
 

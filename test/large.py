@@ -36,4 +36,5 @@ assert draw(2000, 2000, "45/9", "--spacing", str(SIDE), "--length", str(SIDE))
 assert draw(2000, 2000, "45/9", "--width", "200", "--length", str(SIDE))
 assert draw(1000, 1000, swirls(90, 90), "--spacing", "1", "--width", "1", "--length", "1")
 assert not draw(2000, 2000, "45/9", "--width", str(SIDE))
+assert not draw(7680, 4320, "240/8 300/8 - 240/8 300/8 " * 500, "--spacing", str(SIDE), "--width", str(SIDE))
 assert not draw(1, 1, "45/9")

@@ -350,3 +350,23 @@ test "all wind that's out of every streak's reach is dotted, and nothing else is
     expect warnings.contains(dots_warning) == has_dots
   })
 }
+
+// The map is read after the grid, so a complaint about it means that the grid was accepted.
+fn outcome_of(forecast: Str) -> CommandResult {
+  write_file("wind.txt", forecast)
+  write_file("map.png", "not a picture\n")
+  run_command("wind.txt map.png -o out.png")
+}
+
+const bad_map = "map.png: it isn't a PNG file"
+
+test "a code for missing data isn't taken for a wind" with scenarios {
+  too_fast = "a speed has to be from 0 to 90 m/s (write - for missing data)"
+  with_tool(() => {
+    expect outcome_of("270/3 -99,-99\n") == refusal("wind.txt: line 1, point 2: {too_fast}")
+    expect outcome_of("270/3 0/99\n") == refusal("wind.txt: line 1, point 2: {too_fast}")
+    expect outcome_of("270/3 270/3\n0/90.1 270/3\n")
+      == refusal("wind.txt: line 2, point 1: {too_fast}")
+    expect outcome_of("0/90 54,-72\n") == refusal(bad_map)
+  })
+}

@@ -67,3 +67,36 @@ test "one point is a steady wind" {
   cell = parse("3,0").cell(0, 0) else panic("nothing is missing")
   expect cell.at(each(0, one), each(0, one)) == Vector { x: 3 * one, y: 0 }
 }
+
+type Tenths = Int where -1100 <= it <= 1100
+type Degrees = Int where 0 <= it <= 360
+
+test "a point is accepted just if it's at most 90 m/s, in either form" (
+  a: Tenths,
+  b: Tenths,
+  degrees: Degrees,
+) {
+  (point, is_wind) =
+    each(("{degrees}/{a}e-1", 0 <= a <= 900), ("{a}e-1,{b}e-1", a * a + b * b <= 900 * 900))
+  if is_wind {
+    expect parse("- -\n{point} -").missing_count() == 3
+  } else {
+    expect parse("- -\n{point} -") fails Invalid {
+      problem: :bad_speed,
+      line: some(2),
+      point: some(1),
+    }
+  }
+}
+
+// Turning by the angle of a 3-4-5 triangle gives each pair of decimals whose speed is exactly 90.
+test "exactly 90 m/s is accepted, however its components round" {
+  var east = 90, north = 0
+  for places in 1..=16 {
+    (east, north) = (6 * east - 8 * north, 8 * east + 6 * north)
+    expect parse("{east}e-{places},{north}e-{places} {north}e-{places},{east}e-{places}").columns
+      == 2
+  }
+
+  expect parse(each("0/90.000001", "54,72.000001")) fails Invalid { problem: :bad_speed, .. }
+}

@@ -4,8 +4,6 @@
 - **Should a grid state its size?** It doesn't, so one that was cut off after a whole row is
   stretched over the map, and shows its winds in the wrong places. A first line with the size would
   catch that, but every grid would need one.
-- **Are there other codes for missing data?** Only `-` is one, and speeds over 200 m/s are refused.
-  So `-99,-99` or `0/99` is drawn as a wind, and looks like any other at the top speed.
 - **Does "downwind" cover an arrowhead's whole width?** Only its middle line is checked, so beside a
   sharp front a barb can lie over another wind. Checking all of it would leave more blank map there.
 - **Who draws the town names?** They're taken to be printed on the map already. A file of
@@ -42,7 +40,7 @@
   them.
 - Pixels of calm air, missing data or labels that touch only at their corners still stop a streak.
 - The width scale doesn't adapt to the forecast, so pictures of different days can be compared.
-- A speed over 200 m/s is refused, since it's a code such as 9999 and not a wind.
+- `--calm` and `--top-speed` go up to 200 m/s, though a grid's speeds stop at 90.
 - A streak also ends at the map's edge, at a bend of over 10 degrees in one step, and once it has
   turned a right angle from its seed. So the very middle of an eddy may have none, and so may a
   space too small for one.

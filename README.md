@@ -51,6 +51,9 @@ map's corners, and the wind between points is interpolated. `#` starts a comment
 | `3,-4` | 3 m/s toward the east and 4 toward the south: a weather model's u and v |
 | `-` | Missing |
 
+A point over 90 m/s is refused, since it's a code for missing data and not a wind. **A smaller code
+passes as wind,** such as `-9,-9`, so write `-` in its place.
+
 **The map** is a PNG of any kind, with north at the top, up to 32,767 pixels each way.
 
 **The labels** say where the names are printed on the map. The columns `x`, `y`, `width` and

@@ -96,7 +96,7 @@ test "a wind just at the limit is calm from every direction" {
 // A longer heading would take a step, or an arrowhead, outside the room that was found for it.
 test "a heading's length is 1, even in the faintest wind" {
   field = Field {
-    ..field_of(each("0.00002,0.00002", "0.001,-0.0004", "141,141"), 1, 1),
+    ..field_of(each("0.00002,0.00002", "0.001,-0.0004", "63.6,63.6"), 1, 1),
     calm_speed: 0,
   }
 

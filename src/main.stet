@@ -13,7 +13,7 @@ import ./labels { Label }
 import ./layout { is_inked }
 import ./marks { is_on_dot, is_on_hatch }
 import ./occupancy { Occupancy, are_spaced, has_pixel }
-import ./pen { Pen }
+import ./pen { Pen, max_top_speed }
 import ./picture { Color, Picture, is_changed }
 import ./png/decode { decode }
 import ./png/encode { encode }
@@ -21,7 +21,7 @@ import ./stroke { Brush }
 import ./trace { follows_wind, points_downwind }
 import ./wind { Grid }
 
-type Speed = F64 where 0.0 <= it <= F64(wind.max_speed), "has to be from 0 to 200 m/s"
+type Speed = F64 where 0.0 <= it <= F64(max_top_speed), "has to be from 0 to 200 m/s"
 
 data Rgb { color: Color }
 

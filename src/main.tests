@@ -116,8 +116,9 @@ test "a bad input is refused with its reason, and nothing is written" with scena
     expect run_command("x map -o out") == refusal(`"x": no such file or folder`)
     expect run_command("wind towns -o out") == refusal("towns: it isn't a PNG file")
     expect run_command("map map -o out") == refusal("map: it isn't UTF-8 text")
-    expect run_command("- map -o out", input: "0/1\n0/9999")
-      == refusal("-: line 2, point 1: a speed has to be from 0 to 200 m/s")
+    expect run_command("- map -o out", input: "0/1\n0/9999") == refusal(
+      "-: line 2, point 1: a speed has to be from 0 to 90 m/s (write - for missing data)"
+    )
     expect run_command("- map -o out", input: "# Noon") == refusal("-: there's no wind in it")
     expect run_command("- map -o out", input: "0/1\n0/1 0/1")
       == refusal("-: line 2: it has a different number of points from the first row")
@@ -368,5 +369,12 @@ test "a code for missing data isn't taken for a wind" with scenarios {
     expect outcome_of("270/3 270/3\n0/90.1 270/3\n")
       == refusal("wind.txt: line 2, point 1: {too_fast}")
     expect outcome_of("0/90 54,-72\n") == refusal(bad_map)
+  })
+}
+
+test "the options' speeds go up to 200 m/s, though a grid's don't" with scenarios {
+  with_tool(() => {
+    expect drawn("wind map --calm 199 --top-speed 200") == blank_map
+    expect run_command("wind map -o out --top-speed 200.1").exit_code == 2
   })
 }

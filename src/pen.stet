@@ -2,9 +2,11 @@
 // the distances that are returned are in fixed point.
 import ./bitmap { Side }
 import ./fixed { half, one }
-import ./wind
 
-pub type Speed = Int where 1 <= it <= wind.max_speed * one
+// In m/s.
+pub const max_top_speed = 200
+
+pub type Speed = Int where 1 <= it <= max_top_speed * one
 
 // A streak is width pixels wide at top_speed, and about length pixels long before its arrowhead.
 pub data Pen { width: Side, length: Side, top_speed: Speed }

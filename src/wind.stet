@@ -3,8 +3,8 @@ import ./fixed { Vector, fraction_bits, one }
 
 part proofs/wind
 
-// No wind on Earth is this fast, so a larger number is a code such as 9999, and not a speed.
-pub const max_speed = 200
+// A larger number is taken to be a code for missing data, such as 99 or 9999, and not a speed.
+const max_speed = 90
 
 pub type Grid { pub readonly columns: Size, pub readonly rows: Size, points: List<Vector?> }
   where columns >= 1, rows >= 1
@@ -19,7 +19,7 @@ pub table Problem | message: Str {
   ragged          | "it has a different number of points from the first row"
   malformed       | "expected FROM/SPEED, EAST,NORTH or -"
   bad_direction   | "a direction has to be from 0 to 360"
-  bad_speed       | "a speed has to be from 0 to 200 m/s"
+  bad_speed       | "a speed has to be from 0 to 90 m/s (write - for missing data)"
 }
 
 // Lines and points are counted from 1.

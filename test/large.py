@@ -30,7 +30,7 @@ world = swirls(1440, 721)
 assert draw(7680, 4320, world)
 assert draw(720, 360, world)
 
-assert draw(SIDE, 100, "270/200", "--length", str(SIDE), "--top-speed", "200")
+assert draw(SIDE, 100, "270/90", "--length", str(SIDE), "--top-speed", "200")
 assert draw(100, SIDE, "0/0.001", "--calm", "0", "--top-speed", "0.000001", "--length", "1")
 assert draw(2000, 2000, "45/9", "--spacing", str(SIDE), "--length", str(SIDE))
 assert draw(2000, 2000, "45/9", "--width", "200", "--length", str(SIDE))

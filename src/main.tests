@@ -378,3 +378,28 @@ test "the options' speeds go up to 200 m/s, though a grid's don't" with scenario
     expect run_command("wind map -o out --top-speed 200.1").exit_code == 2
   })
 }
+
+test "a grid that disagrees with its size line is refused" with scenarios {
+  with_tool(() => {
+    expect outcome_of("size 2 3\n270/3 270/4\n260/3 260/4\n")
+      == refusal("wind.txt: expected 2 by 3 points, found 2 by 2")
+    expect outcome_of("size 2 3\n270/3 270/4 270/5\n260/3 260/4 260/5\n")
+      == refusal("wind.txt: expected 2 by 3 points, found 3 by 2")
+    expect outcome_of(
+      "# 06:00\r\n\r\nsize 3 2 # columns, rows\r\n270/3 270/4 -\r\n260/3 260/4 1,2\r\n"
+    ) == refusal(bad_map)
+  })
+}
+
+test "a bad size line is refused with its line number" with scenarios {
+  misplaced = "a grid can have only one size line, before its points"
+  malformed = "expected size COLUMNS ROWS, with two whole numbers of 1 or more"
+  with_tool(() => {
+    expect outcome_of("270/3 270/4\nsize 2 1\n") == refusal("wind.txt: line 2: {misplaced}")
+    expect outcome_of("size 1 1\nsize 1 1\n270/3\n") == refusal("wind.txt: line 2: {misplaced}")
+    for numbers in ["0 1", "1 0", "", "1", "1 1 1", "-1 1", "+1 1", "1.0 1", "1 x", "1 # 1"] {
+      expect outcome_of("# 06:00\nsize {numbers}\n270/3\n")
+        == refusal("wind.txt: line 2: {malformed}")
+    }
+  })
+}

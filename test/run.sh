@@ -15,3 +15,10 @@ code=0
 "$PROGRAM" missing "$example/map.png" -o saved.png 2> err || code=$?
 [ "$code" = 2 ]
 grep -q 'no such file or folder' err
+
+# The example's last four rows are lost.
+code=0
+head -n -4 "$example/wind.txt" | "$PROGRAM" - "$example/map.png" -o cut.png 2> err || code=$?
+[ "$code" = 2 ]
+[ ! -e cut.png ]
+grep -q 'expected 13 by 9 points, found 13 by 5' err

@@ -1,4 +1,4 @@
-import ./forecasts { Forecast }
+import ./forecasts { Count, Forecast }
 
 fn only_point(text: Str) -> Vector? { parse(text).points[0] }
 
@@ -99,4 +99,43 @@ test "exactly 90 m/s is accepted, however its components round" {
   }
 
   expect parse(each("0/90.000001", "54,72.000001")) fails Invalid { problem: :bad_speed, .. }
+}
+
+test "a grid is accepted just if its size line is right, and is then read as without one" (
+  forecast: Forecast,
+  columns: Count,
+  rows: Count,
+) {
+  text = "{each("", "\u{feff}# noon\n\n  ")}size {columns}\t{rows}{each("", "# both")}\n{forecast.text()}"
+  if (columns, rows) == (forecast.columns, forecast.rows) {
+    expect parse(text) == parse(forecast.text())
+  } else {
+    expect complaint_about(text)
+      == "expected {columns} by {rows} points, found {forecast.columns} by {forecast.rows}"
+  }
+}
+
+fn complaint_about(text: Str) -> Text {
+  _ = parse(text) catch e { return "{e}" }
+  "it was accepted"
+}
+
+test "wherever a grid with a size line is cut off, it's refused or has all of its points" (
+  forecast: Forecast,
+) {
+  text = "size {forecast.columns} {forecast.rows}\n{forecast.text()}"
+  for end in 0..=text.size {
+    grid = parse(text[..end]) catch _ {
+      expect end < text.trim().size
+      continue
+    }
+
+    expect (grid.columns, grid.rows) == (forecast.columns, forecast.rows)
+  }
+}
+
+test "a bad point, a ragged row and no wind are reported before a wrong size" {
+  expect parse("size 5 5\n- x") fails Invalid { problem: :malformed, line: some(2), .. }
+  expect parse("size 1 1\n- -\n-") fails Invalid { problem: :ragged, line: some(3), .. }
+  expect parse("size 5 5\n") fails Invalid { problem: :empty, .. }
 }

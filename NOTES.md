@@ -1,20 +1,14 @@
 # Notes
 
 ## Open questions
-- **Should a grid state its size?** It doesn't, so one that was cut off after a whole row is
-  stretched over the map, and shows its winds in the wrong places. A first line with the size would
-  catch that, but every grid would need one.
-- **Does "downwind" cover an arrowhead's whole width?** Only its middle line is checked, so beside a
-  sharp front a barb can lie over another wind. Checking all of it would leave more blank map there.
-- **Who draws the town names?** They're taken to be printed on the map already. A file of
-  rectangles says where they are.
-- **Which file formats?** The spec names none. The grid is plain text, the labels are CSV, and the
-  map and the result are PNG.
+- **Should a small hole in the forecast always show?** The hatching's lines are 12 pixels apart, so
+  missing data that's only a few pixels wide can fall between them, and look calm. That takes a grid
+  that's nearly as fine as the map. The warning still says "cross-hatched".
 
 ## Rules that must always hold
 1. Separate streaks never come closer than the chosen pixel spacing. That counts every pixel with
    any ink on it, arrowheads included.
-2. Every arrowhead points downwind.
+2. Every arrowhead points downwind, along its middle line.
 3. No streak is drawn on or across calm air or missing data.
 4. No streak is drawn on or across a town name, or the space around it.
 5. Faster wind is never drawn narrower than slower wind, at the same place along a streak.
@@ -23,11 +17,14 @@
 8. Missing data is cross-hatched, and wind that's out of every streak's reach is dotted. Hatching is
    only on missing data, and dots only on moving air.
 9. Labels, their padding, and pixels that have calm air and no missing data are never changed.
+10. A grid that disagrees with its size line is never drawn.
 
 ## Other rules
 - The spacing is measured between the nearest edges of two pixels. It's a minimum: streaks that run
   side by side are further apart, to leave room for their arrowheads.
 - A line of the grid ends with LF, CR LF or CR.
+- A size line's numbers are plain digits, so `+13` and `13.0` are refused with the line's number. So
+  is a second size line, and a number that's too large for 64 bits.
 - A missing point makes all four grid cells around it unknown. A pixel that only touches their edge
   has no missing data in it.
 - A pixel is calm if the air is calm anywhere in it. Where opposite winds meet, the interpolated air

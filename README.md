@@ -54,9 +54,14 @@ map's corners, and the wind between points is interpolated. `#` starts a comment
 A point over 90 m/s is refused, since it's a code for missing data and not a wind. **A smaller code
 passes as wind,** such as `-9,-9`, so write `-` in its place.
 
+A grid may begin with `size COLUMNS ROWS`, as in `size 13 9`, and is then refused if its points
+differ from that. Only blank lines and comments may come before it. **A cut is caught only with a
+size line:** without one, a grid that has lost whole rows is stretched over the map. Even with one,
+a cut inside the very last point can pass, as `250/2` for `250/2.7`.
+
 **The map** is a PNG of any kind, with north at the top, up to 32,767 pixels each way.
 
-**The labels** say where the names are printed on the map. The columns `x`, `y`, `width` and
+**The labels** say where the names are already printed on the map. The columns `x`, `y`, `width` and
 `height` are in pixels from its top left corner, and any others are ignored.
 
 ## How it works
@@ -74,7 +79,7 @@ map, and a minute and 8 GB on the largest.
 
 These hold of the picture that's handed to the PNG writer, for any options and for the grid, labels
 and map as they were read. The claims are on `run`, `draw_wind` and `draw_streaks` in
-src/main.stet.
+src/main.stet, and on `parse` in src/wind.stet.
 
 - **Spacing.** No pixel of one streak is closer than `--spacing` to any pixel of another.
 - **Downwind.** Each arrowhead's heading is the forecast's at its base, to a hundredth of a degree,
@@ -90,7 +95,9 @@ src/main.stet.
   For the dots, that's among the pixels that weren't taken for calm or missing. That no clearly
   windy pixel is taken for those is only tested.
 - **The rest of the map.** A pixel is changed only if a streak has ink on it, or it should be marked.
-- **Bad input.** Nothing is written until every input has been read and accepted.
+- **Bad input.** Nothing is written until every input has been read and accepted. A grid is accepted
+  only if it has the size that was read from its size line. Finding and reading that line is only
+  tested.
 
 It's also proved that a traced streak's ink always fits the room that was found for it, that each
 of its points has the forecast's speed there, and that the width chosen for a faster wind is never

@@ -1,5 +1,6 @@
 # A made-up forecast: a sea breeze, an eddy north of Millton, and still air around Thorn.
 # Each point is the direction that the wind comes from, and its speed in m/s.
+size 13 9
 270/9.5  263/9.0  257/8.5  254/8.0  254/7.1  264/5.3  287/2.9  331/0.8  162/0.7  233/1.3  285/2.4  305/3.3  -
 267/9.5  261/9.0  256/8.6  254/8.0  260/6.9  285/5.3  326/4.4  001/2.4  156/1.5  195/2.9  249/2.4  296/3.0  308/3.1
 264/9.5  258/9.1  254/8.6  255/8.0  265/7.1  293/6.9  316/7.9  309/5.9  247/4.4  223/5.5  243/3.9  285/3.1  301/2.9

@@ -322,6 +322,8 @@ fn read_text(path: Path?, name: Str) -> Text {
 }
 
 fn read_grid(file: cli.FileOrDash) -> Grid {
+  claim if succeeds { last wind.parse returned parsed and parsed == result }
+
   text = read_text(file.path(), file.text())
   wind.parse(text) catch e { fail Failure.bad_input("{file.text()}: {e}") }
 }

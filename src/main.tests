@@ -397,7 +397,19 @@ test "a bad size line is refused with its line number" with scenarios {
   with_tool(() => {
     expect outcome_of("270/3 270/4\nsize 2 1\n") == refusal("wind.txt: line 2: {misplaced}")
     expect outcome_of("size 1 1\nsize 1 1\n270/3\n") == refusal("wind.txt: line 2: {misplaced}")
-    for numbers in ["0 1", "1 0", "", "1", "1 1 1", "-1 1", "+1 1", "1.0 1", "1 x", "1 # 1"] {
+    for numbers in [
+      "0 1",
+      "1 0",
+      "",
+      "1",
+      "1 1 1",
+      "-1 1",
+      "+1 1",
+      "1.0 1",
+      "1 x",
+      "1 # 1",
+      "1 {"9".repeat(30)}",
+    ] {
       expect outcome_of("# 06:00\nsize {numbers}\n270/3\n")
         == refusal("wind.txt: line 2: {malformed}")
     }

@@ -20,6 +20,8 @@ pub table Problem | message: Str {
   malformed       | "expected FROM/SPEED, EAST,NORTH or -"
   bad_direction   | "a direction has to be from 0 to 360"
   bad_speed       | "a speed has to be from 0 to 90 m/s (write - for missing data)"
+  bad_size        | "expected size COLUMNS ROWS, with two whole numbers of 1 or more"
+  misplaced_size  | "a grid can have only one size line, before its points"
 }
 
 // Lines and points are counted from 1.
@@ -35,13 +37,43 @@ pub Invalid is Shown {
   }
 }
 
+pub data Shape { columns: Int, rows: Int }
+
+pub data WrongSize { expected: Shape, found: Shape }
+
+pub WrongSize is Shown {
+  fn text(self) -> Text {
+    "expected {@expected.columns} by {@expected.rows} points, found {@found.columns} by {@found.rows}"
+  }
+}
+
 // Reads a row of points from each line, north first. README.md describes the format.
-pub fn parse(text: Str) -> Grid fails Invalid {
+pub fn parse(text: Str) -> Grid fails Invalid | WrongSize {
+  // A grid that disagrees with its size line is refused.
+  claim if succeeds {
+    every parse_size(_) returned size {
+      size == Shape { columns: result.columns, rows: result.rows }
+    }
+  }
+
   var points = List<Vector?>(), columns = 0, rows = 0
+  var stated: Shape? = none
   plain = text.trim_prefix("\u{feff}").replace("\r\n", "\n").replace("\r", "\n")
   for index, line in plain.lines() {
+    invariant every parse_size(_) returned size { size == stated and size is not none }
+
+    content = line.cut('#').0
+    if content.words().first() == "size" {
+      if rows > 0 or stated is not none {
+        fail Invalid { problem: :misplaced_size, line: index + 1 }
+      }
+
+      stated = parse_size(content) else fail Invalid { problem: :bad_size, line: index + 1 }
+      continue
+    }
+
     var count = 0
-    for word in line.cut('#').0.words() {
+    for word in content.words() {
       count += 1
       point = parse_point(word) catch problem {
         fail Invalid { problem, line: index + 1, point: count }
@@ -57,7 +89,17 @@ pub fn parse(text: Str) -> Grid fails Invalid {
   }
 
   if rows == 0 { fail Invalid { problem: :empty } }
+  found = Shape { columns, rows }
+  if stated is some(expected) and expected != found { fail WrongSize { expected, found } }
   Grid { columns, rows, points }
+}
+
+fn parse_size(line: Str) -> Shape? {
+  [_, first, second] = line.words().list() else return none
+  columns = try first.parse_digits(10)
+  rows = try second.parse_digits(10)
+  if columns < 1 or rows < 1 { return none }
+  Shape { columns, rows }
 }
 
 fn parse_point(word: Str) -> Vector? fails Problem {

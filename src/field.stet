@@ -186,6 +186,8 @@ pub fn Field.gaps(self) -> Bitmap {
   var gaps = Bitmap(@width, @height)
   cells_across = @grid.cells_across()
   cells_down = @grid.cells_down()
+
+  // Each position is in some cell, so covering the cells row by row covers the map.
   prove every position: Vector {
     if @is_on_map(position) {
       0 <= @column_of(position) < cells_across and 0 <= @row_of(position) < cells_down

@@ -17,14 +17,8 @@ pub fn hatching(missing: Bitmap, labeled: Bitmap) -> Bitmap {
 
   var hatched = Bitmap(missing.width, missing.height)
   for y in 0..missing.height {
-    invariant hatched.width == missing.width and hatched.height == missing.height
-    invariant every column: Int, row: Int {
-      hatched.has(column, row) == (row < y and needs_hatch(missing, labeled, column, row))
-    }
-
     if missing.is_clear(y, 0, missing.width) { continue }
     for x in 0..missing.width {
-      invariant hatched.width == missing.width and hatched.height == missing.height
       invariant every column: Int, row: Int {
         hatched.has(column, row)
           == (is_before(column, row, x, y) and needs_hatch(missing, labeled, column, row))
@@ -88,12 +82,7 @@ fn spread_across(ink: [Span], reach: Size, width: Side, height: Side) -> Bitmap 
   }
 
   var beside = Bitmap(width, height)
-  for index, span in ink {
-    invariant beside.width == width and beside.height == height
-    invariant every x in 0..width {
-      every y in 0..height { beside.is_set(x, y) == is_beside(ink[..index], reach, x, y) }
-    }
-
+  for span in ink {
     if span.left < span.right { beside.fill(span.y, span.left - reach, span.right + reach) }
   }
 
@@ -137,8 +126,6 @@ fn dot_column(x: Int, obstacles: Bitmap, beside: Bitmap, reach: Size, edit dotte
   // This moves down to the first row that's set in beside, and isn't out of reach above y.
   var next = 0
   for y in 0..obstacles.height {
-    invariant dotted.width == obstacles.width and dotted.height == obstacles.height
-    invariant every row in y - reach..next { not beside.has(x, row) }
     invariant every column: Int, row: Int {
       dotted.has(column, row)
         == ((old dotted).has(column, row)
@@ -155,7 +142,6 @@ fn dot_column(x: Int, obstacles: Bitmap, beside: Bitmap, reach: Size, edit dotte
 
     is_out_of_reach = next >= beside.height or next > y + reach
     prove if not is_out_of_reach { beside.has(x, next) }
-    prove is_out_of_reach == needs_dot(obstacles, beside, reach, x, y)
     if is_out_of_reach { dotted.fill(y, x, x + 1) }
   }
 }

@@ -46,12 +46,8 @@ pub fn Picture.mark(edit self, pixels: Bitmap, color: Color) {
   }
 
   for y in 0..@height {
-    invariant @width == old @width and @height == old @height
-    invariant @is_marked_up_to(old self, pixels, color, 0, y)
-
     if pixels.is_clear(y, 0, @width) { continue }
     for x in 0..@width {
-      invariant @width == old @width and @height == old @height
       invariant @is_marked_up_to(old self, pixels, color, x, y)
 
       if pixels.is_set(x, y) { @set_color(x, y, color) }

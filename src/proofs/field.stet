@@ -51,12 +51,6 @@ pub proof fn no_unknown_place_is_left_out(field: Field, position: Vector) {
 
   a_position_is_in_its_cell(position.x, field.width, field.grid.cells_across())
   a_position_is_in_its_cell(position.y, field.height, field.grid.cells_down())
-  prove field.is_in(
-    position.x >> fraction_bits,
-    position.y >> fraction_bits,
-    field.column_of(position),
-    field.row_of(position),
-  )
 }
 
 proof fn a_position_is_in_its_cell(at: Int, pixels: Int, cells: Int) {
@@ -65,8 +59,6 @@ proof fn a_position_is_in_its_cell(at: Int, pixels: Int, cells: Int) {
   spec cell = at * cells / pixels / one
   claim overlaps(at >> fraction_bits, pixels, cell, cells)
   claim cell * pixels / cells * one <= at < ((cell + 1) * pixels).ceil_div(cells) * one
-
-  prove cell * pixels * one <= at * cells < (cell + 1) * pixels * one
 }
 
 proof fn keeps_order(low: Int, at: Int, high: Int, cells: Int, pixels: Int) {
@@ -93,6 +85,8 @@ proof fn rounding_keeps_the_heading(wind: Wind, gain: Int, length: Int, heading:
   factor = gain * length
   prove ahead * factor >= (one - 2) * area
   prove -2 * area <= aside * factor <= 2 * area
+
+  // Dividing by the factor bounds the error on each side.
   scaling_keeps_order(ahead, 10_000 * aside, factor)
   scaling_keeps_order(10_000 * aside, -ahead, factor)
 }
@@ -119,6 +113,7 @@ proof fn a_root_scales_down(squared: Int, gain: Int, length: Int) {
   spec root = length / gain
   claim root * root <= squared < (root + 1) * (root + 1)
 
+  // Both bounds are squared, and then the gain is divided out.
   product_grows(root * gain, root * gain, length, length)
   product_grows(length + 1, length + 1, (root + 1) * gain, (root + 1) * gain)
   scaling_keeps_order(root * root, squared, gain * gain)

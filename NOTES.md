@@ -25,8 +25,7 @@
 - A line of the grid ends with LF, CR LF or CR.
 - A size line's numbers are plain digits, so `+13` and `13.0` are refused with the line's number. So
   is a second size line, and a number that's too large for 64 bits.
-- A missing point makes all four grid cells around it unknown. A pixel that only touches their edge
-  has no missing data in it.
+- A pixel that only touches the edge of an unknown cell has no missing data in it.
 - A pixel is calm if the air is calm anywhere in it. Where opposite winds meet, the interpolated air
   between them is calm. A pixel in which the wind turns sharply, or is very nearly calm, may be left
   blank too, with neither streaks nor dots.

@@ -30,10 +30,11 @@ command warns of it. Marks are exactly `--color`, and never go on a label or its
 no streak, and `--spacing` doesn't apply to them.
 
 - **Cross-hatching: the wind is unknown.** A pixel with missing data anywhere in it is marked if
-  x + y or x − y is a multiple of 12, counting from 0 at the top left.
-- **Dots: the air is moving, but got no streaks.** It may keep changing direction, or there may be no
-  room. Dots are 2 pixels square and 8 apart. They go on the pixels that have no calm air or missing
-  data, and no streak's ink within reach both across and down. The reach is
+  x + y or x − y is a multiple of 12, counting from 0 at the top left. A missing point makes all
+  four grid cells around it unknown.
+- **Dots: the air is moving, but got no streaks.** It may keep changing direction, or there may be
+  no room. Dots are 2 pixels square, one in every 8 each way. They go on the pixels that have no
+  calm air or missing data, and no streak's ink within reach both across and down. The reach is
   2 × (`--spacing` + `--width`) + 8 pixels, which is 34 by default.
 
 So blank map can still be windy within that reach of a streak, around a label, or where the wind is
@@ -94,7 +95,8 @@ src/main.stet, and on `parse` in src/wind.stet.
 - **Marks.** Every pixel that should be hatched or dotted, as given under Marks, ends up `--color`.
   For the dots, that's among the pixels that weren't taken for calm or missing. That no clearly
   windy pixel is taken for those is only tested.
-- **The rest of the map.** A pixel is changed only if a streak has ink on it, or it should be marked.
+- **The rest of the map.** A pixel is changed only if a streak has ink on it, or it should be
+  marked.
 - **Bad input.** Nothing is written until every input has been read and accepted. A grid is accepted
   only if it has the size that was read from its size line. Finding and reading that line is only
   tested.
@@ -112,18 +114,19 @@ less than for a slower one.
   that's more.
 - Shapes are shaded in floating point. The proofs say where ink may go, and which heading an
   arrowhead is given. That the ink looks like an arrow with that heading is only tested.
-- A picture with no streaks would keep every rule above. Nor is it proved that a run finishes: sums
-  and indexes are checked as it runs, and a failed check would stop it without saving a picture.
+- A picture with marks and no streaks would keep every rule above. Nor is it proved that a run
+  finishes: sums and indexes are checked as it runs, and a failed check would stop it without saving
+  a picture.
 
 ### What's only tested
 
 - That streaks fill the map evenly, and that windy pixels aren't taken for calm.
 - That the warnings are printed.
-- That streaks are smooth, taper, trail behind their arrowheads without hiding them, and have the chosen
-  length, width and color.
+- That streaks are smooth, taper, trail behind their arrowheads without hiding them, and have the
+  chosen length, width and color.
 - Reading the options and the files, which includes turning compass directions and `--calm` into
   fixed point, and deciding what to refuse.
 - Writing the PNG, that it never replaces an input, and that a failed run damages no file.
 
 test/rules.py checks the spacing, arrowheads, gaps, labels, widths and lengths again on the pixels
-of finished pictures.
+of finished pictures, and test/example.py checks the first example's.

@@ -1,23 +1,28 @@
 # Notes
 
 ## Open questions
-- **Should a small hole in the forecast always show?** The hatching's lines are 12 pixels apart, so
-  missing data that's only a few pixels wide can fall between them, and look calm. That takes a grid
-  that's nearly as fine as the map. The warning still says "cross-hatched".
+- **May an hour's own size line give it another size than the first hour's?** An hour is refused if
+  it "differs from its size line, or else from the first hour's size". That's taken as two checks in
+  turn, so all hours have one size. A grid of another size may cover other ground.
 
 ## Rules that must always hold
 1. Separate streaks never come closer than the chosen pixel spacing. That counts every pixel with
-   any ink on it, arrowheads included.
+   any ink on it, arrowheads included, and holds between panels and in the legend too.
 2. Every arrowhead points downwind, along its middle line.
 3. No streak is drawn on or across calm air or missing data.
 4. No streak is drawn on or across a town name, or the space around it.
 5. Faster wind is never drawn narrower than slower wind, at the same place along a streak.
-6. Where there's no streak or mark, the map is unchanged.
+6. Where there's no streak, mark or tint, the map is unchanged.
 7. A bad input is refused with a reason, and a failed run damages no file.
-8. Missing data is cross-hatched, and wind that's out of every streak's reach is dotted. Hatching is
-   only on missing data, and dots only on moving air.
+8. Missing data is cross-hatched, and wind that's out of every streak's reach is dotted. On a map,
+   hatching is only on missing data, and dots only on moving air.
 9. Labels, their padding, and pixels that have calm air and no missing data are never changed.
 10. A grid that disagrees with its size line is never drawn.
+11. Tint is never on wind that's out of range, calm or unknown. Rounding may stretch a limit by
+    0.001 m/s. Strong winds that meet never cancel into a place to spray.
+12. Each panel's map is exactly what that hour's grid gives alone, with the same options.
+13. Nothing on a sheet is cut off or overlaps.
+14. The tint is called wind in range, and never safe.
 
 ## Other rules
 - The spacing is measured between the nearest edges of two pixels. It's a minimum: streaks that run
@@ -25,6 +30,9 @@
 - A line of the grid ends with LF, CR LF or CR.
 - A size line's numbers are plain digits, so `+13` and `13.0` are refused with the line's number. So
   is a second size line, and a number that's too large for 64 bits.
+- A time line is one whose first word is `time`, in small letters. A tab inside a title is refused.
+  Titles may repeat, and aren't read as times.
+- Anything before the first time line is reported first, and then the first hour that has a mistake.
 - A pixel that only touches the edge of an unknown cell has no missing data in it.
 - A pixel is calm if the air is calm anywhere in it. Where opposite winds meet, the interpolated air
   between them is calm. A pixel in which the wind turns sharply, or is very nearly calm, may be left
@@ -43,6 +51,12 @@
 - A streak that's shorter than it is wide has a round tail.
 - A streak may run past `--length` to fill a stretch that's too short for another. Length says
   nothing about speed.
+- `--spray-color` does nothing without `--spray`, and nor does `--columns` without time lines.
+- Tint that's hidden under a streak or a mark still counts as tint. Wind that's in range only under
+  labels doesn't, so it gets the warning that the wind is never in range.
+- The legend's speeds are rounded to five decimal places. Its sample streaks ignore `--length`, and
+  are drawn even at a speed that `--calm` makes calm.
+- If `--color` is nearly white, the legend's samples of it are on gray, so that they show.
 - The result is 8-bit RGB. Transparent parts of the map become white, and its color profile and
   other metadata are dropped.
 - A picture with no streaks is still written, with a warning. That comes after the warnings of

@@ -73,6 +73,17 @@ pub fn Bitmap.fill_box(edit self, left: Int, top: Int, right: Int, bottom: Int) 
   for y in max(top, 0)..min(bottom, @height) { @fill(y, left, right) }
 }
 
+// Sets the pixels that are set in another bitmap.
+pub fn Bitmap.add(edit self, other: Bitmap) {
+  require other.width == @width, other.height == @height
+  claim @width == old @width and @height == old @height
+  claim every x: Int, y: Int {
+    @is_set(x, y) == ((old self).is_set(x, y) or other.is_set(x, y))
+  }
+
+  for index, edit word in @words { word |= other.words[index] }
+}
+
 fn has_bit(words: [u64], at: Size) -> Bool { (words[at / 64] >> (at % 64)) & 1 == 1 }
 
 fn are_bits_clear(words: [u64], from: Size, to: Size) -> Bool {

@@ -19,6 +19,13 @@ pub spec fn Field.wind_at(self, position: Vector) -> Wind? {
   )
 }
 
+pub spec fn Field.strength_at(self, position: Vector) -> Int? {
+  @grid.strength_at(
+    position.x * @grid.cells_across() / @width,
+    position.y * @grid.cells_down() / @height,
+  )
+}
+
 pub spec fn Field.is_on_map(self, position: Vector) -> Bool {
   0 <= position.x < @width * one and 0 <= position.y < @height * one
 }
@@ -177,7 +184,9 @@ spec fn Field.is_covered(self, position: Vector, gaps: Bitmap) -> Bool {
 
 // Returns a bitmap of the pixels that have calm air or missing data anywhere in their squares.
 // Looking only at their centers would let a streak jump a strip of calm that's under a pixel wide.
-pub fn Field.gaps(self) -> Bitmap {
+// A pixel's east and south edges are rounded down to a Fraction of a cell, and it looks past them
+// by overreach.
+pub fn Field.gaps(self, overreach: Fraction = 0) -> Bitmap {
   claim result.width == @width and result.height == @height
   claim every x: Int, y: Int {
     if @has_gap_in(x, y) { result.is_set(x, y) }
@@ -212,7 +221,7 @@ pub fn Field.gaps(self) -> Bitmap {
 
       area = @area_of(column, row)
       if @grid.cell(column, row) is some(cell) {
-        @mark_calm(cell, column, row, area, edit gaps)
+        @mark_calm(cell, column, row, area, overreach, edit gaps)
       } else {
         gaps.fill_box(area.left, area.top, area.right, area.bottom)
       }
@@ -224,7 +233,15 @@ pub fn Field.gaps(self) -> Bitmap {
 
 // Every wind in a rectangle of a cell is a mix of the four at its corners. So those four settle
 // most areas at once, and only an area on the edge of the calm has to be split.
-fn Field.mark_calm(self, cell: Cell, column: Int, row: Int, area: Area, edit gaps: Bitmap) {
+fn Field.mark_calm(
+  self,
+  cell: Cell,
+  column: Int,
+  row: Int,
+  area: Area,
+  overreach: Fraction,
+  edit gaps: Bitmap,
+) {
   proved require @grid.corners(column, row) == cell
   claim gaps.width == old gaps.width and gaps.height == old gaps.height
   claim every x: Int, y: Int {
@@ -236,9 +253,9 @@ fn Field.mark_calm(self, cell: Cell, column: Int, row: Int, area: Area, edit gap
   }
 
   west = within_cell(@across(area.left * one), column)
-  east = within_cell(@across(area.right * one), column)
+  east = within_cell(@across(area.right * one) + overreach, column)
   north = within_cell(@down(area.top * one), row)
-  south = within_cell(@down(area.bottom * one), row)
+  south = within_cell(@down(area.bottom * one) + overreach, row)
   corners = [cell.at(west, north), cell.at(east, north), cell.at(west, south), cell.at(east, south)]
   slowest = slowest_between(corners)
   if not @is_calm(slowest) {
@@ -264,12 +281,12 @@ fn Field.mark_calm(self, cell: Cell, column: Int, row: Int, area: Area, edit gap
     gaps.fill_box(area.left, area.top, area.right, area.bottom)
   } else if width > height {
     middle = area.left + width / 2
-    @mark_calm(cell, column, row, Area { ..area, right: middle }, edit gaps)
-    @mark_calm(cell, column, row, Area { ..area, left: middle }, edit gaps)
+    @mark_calm(cell, column, row, Area { ..area, right: middle }, overreach, edit gaps)
+    @mark_calm(cell, column, row, Area { ..area, left: middle }, overreach, edit gaps)
   } else {
     middle = area.top + height / 2
-    @mark_calm(cell, column, row, Area { ..area, bottom: middle }, edit gaps)
-    @mark_calm(cell, column, row, Area { ..area, top: middle }, edit gaps)
+    @mark_calm(cell, column, row, Area { ..area, bottom: middle }, overreach, edit gaps)
+    @mark_calm(cell, column, row, Area { ..area, top: middle }, overreach, edit gaps)
   }
 }
 

@@ -40,19 +40,28 @@ pub fn Forecast.text(self) -> Text {
 
 // Returns the wind to the right and downward, at fractions of the way across and down the map.
 pub fn Forecast.wind_at(self, across: F64, down: F64) -> (F64, F64)? {
+  (right, downward, _) = try @mix_at(across, down)
+  (right, downward)
+}
+
+// Returns the points' speeds, interpolated without their directions.
+pub fn Forecast.strength_at(self, across: F64, down: F64) -> F64? { (try @mix_at(across, down)).2 }
+
+fn Forecast.mix_at(self, across: F64, down: F64) -> (F64, F64, F64)? {
   x = across * F64(@columns - 1)
   y = down * F64(@rows - 1)
   column = x.floor().to_int_clamped()
   row = y.floor().to_int_clamped()
-  var right = 0.0, downward = 0.0
+  var right = 0.0, downward = 0.0, strength = 0.0
   for (i, j) in [(column, row), (column + 1, row), (column, row + 1), (column + 1, row + 1)] {
     (east, north) = try @point(i, j)
     weight = (1.0 - (x - F64(i)).abs()) * (1.0 - (y - F64(j)).abs())
     right += weight * F64(east)
     downward -= weight * F64(north)
+    strength += weight * F64(east * east + north * north).sqrt()
   }
 
-  (right, downward)
+  (right, downward, strength)
 }
 
 // Tries nine places in a pixel of a map. Fixed point is good to about a thousandth of a m/s.

@@ -4,7 +4,10 @@ import ./fixed { Vector, fraction_bits, one }
 part proofs/wind
 
 // A larger number is taken to be a code for missing data, such as 99 or 9999, and not a speed.
-const max_speed = 90
+pub const max_speed = 90
+
+// A speed that's above every wind, in fixed point.
+pub const ceiling = (max_speed + 1) * one
 
 pub type Grid { pub readonly columns: Size, pub readonly rows: Size, points: List<Vector?> }
   where columns >= 1, rows >= 1
@@ -136,6 +139,18 @@ fn to_fixed(speed: F64) -> Int {
 
 pub fn Grid.missing_count(self) -> Int { @points.count(point => point is none) }
 
+// Returns a grid whose winds all blow east, each as fast as this one's is short of the ceiling.
+// They can't cancel each other, so it's slow just where these points' speeds are high.
+pub fn Grid.headroom(self) -> Grid {
+  Grid { columns: @columns, rows: @rows, points: @points.map(headroom_above) }
+}
+
+fn headroom_above(point: Vector?) -> Vector? {
+  wind = try point
+  headroom: Size = ceiling - wind.length_squared().isqrt()
+  Vector { x: headroom, y: 0 }
+}
+
 // A grid that's one point wide or high still has one cell that way, with the same wind throughout.
 pub fn Grid.cells_across(self) -> Int {
   claim result == if @columns == 1 { 1 } else { @columns - 1 }
@@ -157,6 +172,15 @@ pub spec fn Grid.wind_at(self, across: Int, down: Int) -> Wind? {
   cell = try @corners(across / one, down / one)
   cell.mix(across % one, down % one)
 }
+
+// The strength at a place is the points' speeds, interpolated without their directions.
+pub spec fn Grid.strength_at(self, across: Int, down: Int) -> Int? {
+  cell = try @corners(across / one, down / one)
+  Cell { north_west: a, north_east: b, south_west: c, south_east: d } = cell
+  weighted(speed_of(a), speed_of(b), speed_of(c), speed_of(d), across % one, down % one)
+}
+
+spec fn speed_of(wind: Vector) -> Int { (wind.x * wind.x + wind.y * wind.y).isqrt() }
 
 pub spec fn Grid.corners(self, column: Int, row: Int) -> Cell? {
   Cell {

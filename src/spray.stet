@@ -1,0 +1,50 @@
+// Finds where the wind is in the range for spraying.
+import ./bitmap { Bitmap }
+import ./field { Field }
+import ./fixed { Vector, fraction_bits, one }
+import ./wind { ceiling, max_speed }
+
+// In fixed point.
+pub type Limit = Int where 0 <= it <= max_speed * one
+
+pub data Range { low: Limit, high: Limit }
+
+// Each limit is stretched by this much, so that rounding can't put a wind that's just at it
+// outside.
+const slack = 4
+
+// Whether the wind at a position is known, isn't calm, and is in range to under 0.001 m/s.
+spec fn Range.holds_at(self, field: Field, position: Vector) -> Bool {
+  least = max(@low - 16, 0)
+  field.is_windy(position)
+    and field.wind_at(position) is some(wind)
+    and wind.x * wind.x + wind.y * wind.y >= least * least
+    and field.strength_at(position) is some(strength)
+    and strength <= @high + 16
+}
+
+pub spec fn Range.holds_throughout(self, field: Field, x: Int, y: Int) -> Bool {
+  opaque
+  every position: Vector {
+    if position.x >> fraction_bits == x and position.y >> fraction_bits == y {
+      @holds_at(field, position)
+    }
+  }
+}
+
+// Returns the pixels in which the wind is anywhere unknown, calm or out of range.
+pub fn Range.pixels_outside(self, field: Field) -> Bitmap {
+  claim result.width == field.width and result.height == field.height
+  claim every x: Int, y: Int {
+    if not result.is_set(x, y) {
+      @holds_throughout(field, x, y) and not field.has_gap_in(x, y)
+    }
+  }
+
+  // The search for calm air finds both: too little wind, and too little headroom above it.
+  winds = Field { ..field, calm_speed: max(field.calm_speed, @low - slack) }
+  headroom = Field { ..field, grid: field.grid.headroom(), calm_speed: ceiling - @high - slack }
+  var outside = winds.gaps(overreach: 1)
+  outside.add(headroom.gaps(overreach: 1))
+  outside
+}

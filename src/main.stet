@@ -17,9 +17,10 @@ import ./pen { Pen, max_top_speed }
 import ./picture { Color, Picture, is_changed }
 import ./png/decode { decode }
 import ./png/encode { encode }
+import ./spray { Range }
 import ./stroke { Brush }
 import ./trace { follows_wind, points_downwind }
-import ./wind { Grid }
+import ./wind { Grid, max_speed }
 
 type Speed = F64 where 0.0 <= it <= F64(max_top_speed), "has to be from 0 to 200 m/s"
 
@@ -37,6 +38,26 @@ Rgb is Shown {
   fn text(self) -> Text { codec.hex(@color) }
 }
 
+// In m/s.
+data Spray { low: Speed, high: Speed }
+
+Spray is FromText {
+  misfit = "has to be LOW,HIGH: two speeds from 0 to 90 m/s, with LOW below HIGH"
+  fn read(text: Str) -> Spray? {
+    (first, second) = text.cut(',')
+    low = try first.to_float()
+    high = try (try second).to_float()
+    if not (0.0 <= low < high <= F64(max_speed)) { return none }
+    Spray { low, high }
+  }
+}
+
+Spray is Shown {
+  fn text(self) -> Text { "{@low},{@high}" }
+}
+
+fn Spray.range(self) -> Range { Range { low: to_fixed(@low), high: to_fixed(@high) } }
+
 // Draws a forecast's wind on a PNG map, as evenly spaced streaks.
 data Options {
   wind: cli.FileOrDash,
@@ -50,10 +71,17 @@ data Options {
   top_speed: Speed = 10.0,  // the m/s at which streaks stop getting wider
   calm: Speed = 0.5,  // the m/s up to which air is calm, and gets no streaks
   color: Rgb = Rgb { color: [0x17, 0x3a, 0x6b] },  // the color of the streaks and marks
+  spray: Spray?,  // tint the map where the wind is from LOW to HIGH m/s
+  spray_color: Rgb = Rgb { color: [0x00, 0xc8, 0x50] },  // the color of that tint
 } where calm < top_speed, "--top-speed has to be above --calm"
 
 Options is cli.Cli {
-  wind as "WIND", map as "MAP", out as "-o --out", color as "--color RRGGBB"
+  wind as "WIND",
+  map as "MAP",
+  out as "-o --out",
+  color as "--color RRGGBB",
+  spray as "--spray LOW,HIGH",
+  spray_color as "--spray-color RRGGBB"
 }
 
 type Failure = bad_input(Text) | write_failed(Text)
@@ -104,6 +132,10 @@ fn run(options: Options) {
   if summary.streak_count == 0 {
     warn("no streaks were drawn: the air is calm or missing, or there's no room for one")
   }
+
+  if options.spray is not none and not summary.has_tint {
+    warn("the wind is never in the spraying range")
+  }
 }
 
 spec fn is_labeled(towns: [Label], padding: Int, x: Int, y: Int) -> Bool {
@@ -125,6 +157,12 @@ spec fn is_dotted(gaps: Bitmap, towns: [Label], options: Options, x: Int, y: Int
     }
 }
 
+spec fn may_be_tinted(field: Field, towns: [Label], options: Options, x: Int, y: Int) -> Bool {
+  options.spray is some(limits)
+    and limits.range().holds_throughout(field, x, y)
+    and not is_reserved(field, towns, options.padding, x, y)
+}
+
 // Whether a pixel has calm air or missing data in it, or is on a label or its padding.
 spec fn is_reserved(field: Field, towns: [Label], padding: Int, x: Int, y: Int) -> Bool {
   opaque
@@ -141,9 +179,9 @@ spec fn is_walled_off(field: Field, towns: [Label], padding: Int, side: Bitmap) 
   }
 }
 
-data Summary { streak_count: Int, has_dots: Bool }
+data Summary { streak_count: Int, has_dots: Bool, has_tint: Bool }
 
-// Draws the streaks and then the marks.
+// Draws the tint, the streaks and then the marks.
 fn draw_wind(take grid: Grid, towns: [Label], options: Options, edit picture: Picture) -> Summary {
   spec forecast = Field {
     grid: old grid,
@@ -167,12 +205,13 @@ fn draw_wind(take grid: Grid, towns: [Label], options: Options, edit picture: Pi
     }
   }
 
-  // So is every other pixel that has no streak or dot on it.
+  // So is every other pixel that has no streak or dot on it, and isn't in the spraying range.
   claim every x: Int, y: Int {
     if is_changed(old picture, picture, x, y) {
       is_hatched(forecast, towns, options.padding, x, y)
         or is_inked(x, y)
         or is_dotted(forecast.gaps(), towns, options, x, y)
+        or may_be_tinted(forecast, towns, options, x, y)
     }
   }
 
@@ -194,6 +233,7 @@ fn draw_wind(take grid: Grid, towns: [Label], options: Options, edit picture: Pi
 
   calm_speed = to_fixed(options.calm)
   field = Field { grid, width: picture.width, height: picture.height, calm_speed }
+  has_tint = draw_tint(field, towns, options, edit picture)
   (streak_count, occupancy) = draw_streaks(field, towns, options, edit picture)
 
   var labeled = Bitmap(field.width, field.height)
@@ -202,7 +242,22 @@ fn draw_wind(take grid: Grid, towns: [Label], options: Options, edit picture: Pi
 
   dots = marks.dots(occupancy.obstacles, occupancy.inked, 2 * (options.spacing + options.width) + 8)
   picture.mark(dots, options.color.color)
-  Summary { streak_count, has_dots: not dots.is_empty() }
+  Summary { streak_count, has_dots: not dots.is_empty(), has_tint }
+}
+
+// Returns whether any pixel was tinted.
+fn draw_tint(field: Field, towns: [Label], options: Options, edit picture: Picture) -> Bool {
+  claim picture.width == old picture.width and picture.height == old picture.height
+
+  // Tint is never on a town name, or on wind that's out of range, calm or unknown.
+  claim every x: Int, y: Int {
+    if is_changed(old picture, picture, x, y) { may_be_tinted(field, towns, options, x, y) }
+  }
+
+  limits = options.spray else return false
+  var left_out = limits.range().pixels_outside(field)
+  labels.mark(towns, options.padding, edit left_out)
+  picture.tint(left_out, options.spray_color.color)
 }
 
 // Returns the number of streaks, and where they and the obstacles are.

@@ -415,3 +415,109 @@ test "a bad size line is refused with its line number" with scenarios {
     }
   })
 }
+
+const tinted: Color = [0x7f, 0xe3, 0xa7]
+const no_tint_warning = "wind-streaks: the wind is never in the spraying range\n"
+
+// Draws on a white 960 by 640 map, and returns the picture and the warnings.
+fn sprayed(forecast: Str, options: Str = "--spray 1,4.5") -> (Picture, Text) {
+  drawn_on(white_map(960, 640), forecast, options)
+}
+
+// Returns the columns of that map that are tinted. Each has to be tinted all over or not at all.
+fn Picture.tinted_columns(self) -> List<Int> {
+  columns(0, 959).filter(x => {
+    has_tint = @count_in(tinted, x, 0, x + 1, 640) > 0
+    expect has_tint != (@count_in(white, x, 0, x + 1, 640) > 0)
+    has_tint
+  })
+}
+
+fn columns(first: Int, last: Int) -> List<Int> { List.filled_by(last - first + 1, x => first + x) }
+
+test "a steady wind just at a limit tints the whole map" with scenarios {
+  with_tool(() => {
+    (picture, warnings) = sprayed(each("225/4.5", "17/1", "2.7,-3.6"))
+    expect picture.tinted_columns() == columns(0, 959) and warnings == ""
+  })
+}
+
+test "wind that's out of range or calm gets no tint, and a last warning" with scenarios {
+  (forecast, range, earlier) = each(
+    ("225/4.51", "1,4.5", ""),
+    ("17/0.99", "1,4.5", ""),
+    ("270/0.4", "0,4.5", no_streaks_warning),
+  )
+  with_tool(() => {
+    (picture, warnings) = sprayed(forecast, "--spray {range}")
+    expect picture.tinted_columns() == [] and warnings == earlier + no_tint_warning
+  })
+}
+
+test "the tint ends where the wind leaves the range" with scenarios {
+  with_tool(() => {
+    expect sprayed("270/0.2 270/9.8", "--spray 1.005,4.505").0.tinted_columns() == columns(81, 429)
+  })
+}
+
+test "winds that meet are tinted only where neither is strong and they don't cancel"
+    with scenarios {
+  with_tool(() => {
+    expect sprayed("240/5 300/5").0.tinted_columns() == []
+    expect sprayed("270/8 90/8").0.tinted_columns() == []
+
+    // Columns 359 and 600 have exactly 1 m/s at an edge, so they're very nearly out of range.
+    expect sprayed("270/4 90/4").0.tinted_columns().filter(x => x != 359 and x != 600)
+      == columns(0, 358) + columns(601, 959)
+  })
+}
+
+test "labels and missing data aren't tinted, and the tint moves no streak or mark" with scenarios {
+  with_tool(() => {
+    write_file("towns", "x,y,width,height\n200,300,60,20\n")
+    (plain, _) = sprayed("270/3 270/3 -", "--labels towns")
+    (picture, warnings) = sprayed("270/3 270/3 -", "--labels towns --spray 1,4.5")
+    expect warnings == missing_warning
+    for y in 0..640 {
+      for x in 0..960 {
+        (was, now) = (plain.color_at(x, y), picture.color_at(x, y))
+        if 196 <= x <= 263 and 296 <= y <= 323 {
+          expect now == white
+        } else if x >= 480 or was == navy {
+          expect now == was
+        } else if was == white {
+          expect now == tinted
+        }
+      }
+    }
+  })
+}
+
+test "the streaks go on a map that's averaged with --spray-color" (seed: u16, color: Color)
+    with scenarios {
+  set_time_limit(120s)
+  var rng = random.new(seed)
+  map = Picture {
+    width: 320,
+    height: 16,
+    rgb: List.filled_by(3 * 320 * 16, _ => u8(rng.below(256))),
+  }
+
+  averaged = List.filled_by(map.rgb.size, at => u8((Int(map.rgb[at]) + color[at % 3]) >> 1))
+  with_tool(() => {
+    (expected, _) = drawn_on(Picture { ..map, rgb: averaged }, "270/3")
+    (picture, _) = drawn_on(map, "270/3", "--spray 1,4.5 --spray-color {codec.hex(color)}")
+    expect picture.rgb.starts_with(expected.rgb)
+  })
+}
+
+test "a bad range is refused" with scenarios {
+  with_tool(() => {
+    for range in ["4.5,4.5", "5,4", "-1,4", "1,90.01", "4", "1,", ",4", "1,2,3", "nan,4", "1,inf"] {
+      outcome = run_command("wind map -o out --spray {range}")
+      expect outcome.exit_code == 2 and outcome.stderr.contains("--spray")
+    }
+
+    expect read_file_bytes("out") is none
+  })
+}

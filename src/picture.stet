@@ -72,6 +72,34 @@ spec fn Picture.is_marked_up_to(
   }
 }
 
+// Tints every pixel but those that are set, and returns whether there were any.
+pub fn Picture.tint(edit self, left_out: Bitmap, color: Color) -> Bool {
+  require left_out.width == @width, left_out.height == @height
+  claim @width == old @width and @height == old @height
+  claim result == any x: Int, y: Int { not left_out.is_set(x, y) }
+  claim every x: Int, y: Int {
+    if is_changed(old self, self, x, y) { not left_out.is_set(x, y) }
+  }
+
+  var has_tint = false
+  for y in 0..@height {
+    for x in 0..@width {
+      if left_out.is_set(x, y) { continue }
+      at = 3 * (y * @width + x)
+      @set_color(x, y, tinted([@rgb[at], @rgb[at + 1], @rgb[at + 2]], color))
+      has_tint = true
+    }
+  }
+
+  has_tint
+}
+
+fn tinted(under: Color, tint: Color) -> Color {
+  [average(under[0], tint[0]), average(under[1], tint[1]), average(under[2], tint[2])]
+}
+
+fn average(a: u8, b: u8) -> u8 { u8((Int(a) + b) / 2) }
+
 fn Picture.set_color(edit self, x: Int, y: Int, color: Color) {
   require 0 <= x < @width, 0 <= y < @height
   claim @width == old @width and @height == old @height and @has_color(x, y, color)

@@ -51,7 +51,19 @@ pub WrongSize is Shown {
 }
 
 // Reads a row of points from each line, north first. README.md describes the format.
-pub fn parse(text: Str) -> Grid fails Invalid | WrongSize {
+pub fn parse(text: Str) -> Grid fails Invalid | WrongSize { parse_lines(lines_of(text), 1) }
+
+// Returns every line, without its comment.
+pub fn lines_of(text: Str) -> List<Str> {
+  var lines = List<Str>()
+  for piece in text.trim_prefix("\u{feff}").lines() {
+    for line in piece.split('\r') { lines.push(line.cut('#').0) }
+  }
+
+  lines
+}
+
+pub fn parse_lines(lines: [Str], first_line: Int) -> Grid fails Invalid | WrongSize {
   // A grid that disagrees with its size line is refused.
   claim if succeeds {
     every parse_size(_) returned size {
@@ -61,32 +73,27 @@ pub fn parse(text: Str) -> Grid fails Invalid | WrongSize {
 
   var points = List<Vector?>(), columns = 0, rows = 0
   var stated: Shape? = none
-  plain = text.trim_prefix("\u{feff}").replace("\r\n", "\n").replace("\r", "\n")
-  for index, line in plain.lines() {
+  for index, content in lines {
     invariant every parse_size(_) returned size { size == stated and size is not none }
 
-    content = line.cut('#').0
+    line = first_line + index
     if content.words().first() == "size" {
-      if rows > 0 or stated is not none {
-        fail Invalid { problem: :misplaced_size, line: index + 1 }
-      }
+      if rows > 0 or stated is not none { fail Invalid { problem: :misplaced_size, line } }
 
-      stated = parse_size(content) else fail Invalid { problem: :bad_size, line: index + 1 }
+      stated = parse_size(content) else fail Invalid { problem: :bad_size, line }
       continue
     }
 
     var count = 0
     for word in content.words() {
       count += 1
-      point = parse_point(word) catch problem {
-        fail Invalid { problem, line: index + 1, point: count }
-      }
+      point = parse_point(word) catch problem { fail Invalid { problem, line, point: count } }
 
       points.push(point)
     }
 
     if count == 0 { continue }
-    if rows > 0 and count != columns { fail Invalid { problem: :ragged, line: index + 1 } }
+    if rows > 0 and count != columns { fail Invalid { problem: :ragged, line } }
     columns = count
     rows += 1
   }
@@ -136,6 +143,8 @@ fn from_components(east: F64, north: F64) -> Vector {
 fn to_fixed(speed: F64) -> Int {
   (speed * F64(one)).trunc().to_int() else panic("the speed was checked")
 }
+
+pub fn Grid.shape(self) -> Shape { Shape { columns: @columns, rows: @rows } }
 
 pub fn Grid.missing_count(self) -> Int { @points.count(point => point is none) }
 

@@ -6,8 +6,15 @@ import ./stroke { Ink }
 // Red, green and blue.
 pub type Color = [u8; 3]
 
+pub const black: Color = [0, 0, 0]
+pub const white: Color = [255, 255, 255]
+
 // The pixels are in rows from the top, with three bytes each.
 pub data Picture { width: Side, height: Side, rgb: List<u8> } where rgb.size == 3 * width * height
+
+pub fn Picture.filled(width: Side, height: Side, color: Color) -> Picture {
+  Picture { width, height, rgb: color.repeat(width * height) }
+}
 
 // Whether a pixel has another color than it had.
 pub spec fn is_changed(was: Picture, now: Picture, x: Int, y: Int) -> Bool {
@@ -99,6 +106,12 @@ fn tinted(under: Color, tint: Color) -> Color {
 }
 
 fn average(a: u8, b: u8) -> u8 { u8((Int(a) + b) / 2) }
+
+pub fn Picture.fill_box(edit self, left: Int, top: Int, right: Int, bottom: Int, color: Color) {
+  for y in top..bottom {
+    for x in left..right { @set_color(x, y, color) }
+  }
+}
 
 fn Picture.set_color(edit self, x: Int, y: Int, color: Color) {
   require 0 <= x < @width, 0 <= y < @height

@@ -9,6 +9,7 @@ import ./bitmap { Bitmap, Side }
 import ./crossing { is_border, is_on_both_sides, is_on_path }
 import ./field { Field }
 import ./fixed { one }
+import ./hours { Hour }
 import ./labels { Label }
 import ./layout { is_inked }
 import ./marks { is_on_dot, is_on_hatch }
@@ -17,6 +18,7 @@ import ./pen { Pen, max_top_speed }
 import ./picture { Color, Picture, is_changed }
 import ./png/decode { decode }
 import ./png/encode { encode }
+import ./sheet { Count, NoRoom, Sheet }
 import ./spray { Range }
 import ./stroke { Brush }
 import ./trace { follows_wind, points_downwind }
@@ -73,6 +75,7 @@ data Options {
   color: Rgb = Rgb { color: [0x17, 0x3a, 0x6b] },  // the color of the streaks and marks
   spray: Spray?,  // tint the map where the wind is from LOW to HIGH m/s
   spray_color: Rgb = Rgb { color: [0x00, 0xc8, 0x50] },  // the color of that tint
+  columns: Count = 3,  // how many hours go in each row
 } where calm < top_speed, "--top-speed has to be above --calm"
 
 Options is cli.Cli {
@@ -88,54 +91,118 @@ type Failure = bad_input(Text) | write_failed(Text)
 
 fn run(options: Options) {
   // The wind, the labels, the options and the map that are drawn are those that were given.
-  claim before draw_wind(forecast, reserved, chosen, background) {
+  claim before draw_forecast(shown, reserved, chosen, background) {
     identical(chosen, options)
       and (last read_map returned decoded and decoded == background)
-      and last read_grid returned given
-      and given == forecast
+      and last read_forecast returned given
+      and given == shown
       and (options.labels is none or (last read_labels returned names and names == reserved))
   }
 
   // The picture is encoded just as it was drawn.
   claim before encode(saved) {
-    any draw_wind(_, _, _, drawn) returned _ { drawn == saved }
+    any draw_forecast(_, _, _, _) returned drawn { drawn.picture == saved }
   }
 
-  claim draw_wind.calls.size <= 1
+  claim draw_forecast.calls.size <= 1
   claim never uses Picture.paint except [draw_wind]
   claim never uses Picture.mark except [draw_wind]
 
   // Nothing is written until every input has been accepted, and found not to be the output.
   claim never uses files except [files.read, io.is_same_file, io.save_or_print]
   claim before io.save_or_print(_, _) {
-    refuse_to_overwrite_inputs returned _ and read_map returned _ and draw_wind returned _
+    refuse_to_overwrite_inputs returned _ and read_map returned _ and draw_forecast returned _
   }
 
   refuse_to_overwrite_inputs(options)
-  grid = read_grid(options.wind)
+  forecast = read_forecast(options.wind)
   towns = if options.labels is some(file) { read_labels(file) } else { [] }
-  var picture = read_map(options.map)
+  map = read_map(options.map)
 
-  missing = grid.missing_count()
-  summary = draw_wind(grid, towns, options, edit picture)
-  io.save_or_print(options.out.path(), add => add(encode(picture))) catch e {
+  drawing = draw_forecast(forecast, towns, options, map) catch e {
+    fail Failure.bad_input(e.reason)
+  }
+
+  io.save_or_print(options.out.path(), add => add(encode(drawing.picture))) catch e {
     fail Failure.write_failed("{e}")
   }
 
+  for warning in drawing.warnings { warn(warning) }
+  if options.spray is not none and not drawing.has_tint {
+    warn("the wind is never in the spraying range")
+  }
+}
+
+data Drawing { picture: Picture, warnings: List<Text>, has_tint: Bool }
+
+fn draw_forecast(forecast: [Hour], towns: [Label], options: Options, take map: Picture) -> Drawing
+    fails NoRoom {
+  require forecast.size >= 1
+
+  spec is_plain = forecast[0].title is none and options.spray is none
+  spec plan = Sheet(forecast, old map, options.columns, options.spacing)
+
+  // Without time lines or --spray, the picture is just the map with its wind.
+  claim if is_plain {
+    succeeds and result.picture == draw_hour(forecast[0].grid, towns, options, old map).picture
+  }
+
+  // Otherwise each panel's map is exactly what that hour's grid gives alone.
+  claim if succeeds and not is_plain {
+    every index, hour in forecast {
+      result.picture.shows(
+        draw_hour(hour.grid, towns, options, old map).picture,
+        plan.left(index),
+        plan.top(index),
+      )
+    }
+  }
+
+  if forecast[0].title is none and options.spray is none {
+    return draw_hour(forecast[0].grid, towns, options, map)
+  }
+
+  sheet = Sheet(forecast, map, options.columns, options.spacing)
+  var picture = sheet.with_titles(forecast, 0), warnings = List<Text>(), has_tint = false
+  for index, hour in forecast {
+    panel = draw_hour(hour.grid, towns, options, copy map)
+    picture.paste(panel.picture, sheet.left(index), sheet.top(index))
+    has_tint = has_tint or panel.has_tint
+    for warning in panel.warnings {
+      warnings.push(if hour.title is some(title) { "{title}: {warning}" } else { warning })
+    }
+  }
+
+  Drawing { picture, warnings, has_tint }
+}
+
+fn draw_hour(grid: Grid, towns: [Label], options: Options, take map: Picture) -> Drawing {
+  // The picture is what draw_wind makes of these, so that function's claims hold of it.
+  claim draw_wind.calls.size <= 1
+  claim before draw_wind(forecast, reserved, chosen, background) {
+    forecast == grid and reserved == towns and identical(chosen, options) and background == old map
+  }
+
+  claim any draw_wind(_, _, _, drawn) returned _ { drawn == result.picture }
+
+  var picture = map, warnings = List<Text>()
+  missing = grid.missing_count()
+  summary = draw_wind(grid, towns, options, edit picture)
   if missing > 0 {
-    warn(
+    warnings.push(
       "the forecast is missing {missing.with_noun("point")}, so some places are unknown (cross-hatched)"
     )
   }
 
-  if summary.has_dots { warn("some wind couldn't be drawn as streaks (dotted)") }
-  if summary.streak_count == 0 {
-    warn("no streaks were drawn: the air is calm or missing, or there's no room for one")
+  if summary.has_dots {
+    warnings.push("some wind couldn't be drawn as streaks (dotted)")
   }
 
-  if options.spray is not none and not summary.has_tint {
-    warn("the wind is never in the spraying range")
+  if summary.streak_count == 0 {
+    warnings.push("no streaks were drawn: the air is calm or missing, or there's no room for one")
   }
+
+  Drawing { picture, warnings, has_tint: summary.has_tint }
 }
 
 spec fn is_labeled(towns: [Label], padding: Int, x: Int, y: Int) -> Bool {
@@ -376,11 +443,11 @@ fn read_text(path: Path?, name: Str) -> Text {
   read_bytes(path).into_text() else fail Failure.bad_input("{name}: it isn't UTF-8 text")
 }
 
-fn read_grid(file: cli.FileOrDash) -> Grid {
-  claim if succeeds { last wind.parse returned parsed and parsed == result }
+fn read_forecast(file: cli.FileOrDash) -> List<Hour> {
+  claim if succeeds { last hours.parse returned parsed and parsed == result }
 
   text = read_text(file.path(), file.text())
-  wind.parse(text) catch e { fail Failure.bad_input("{file.text()}: {e}") }
+  hours.parse(text) catch e { fail Failure.bad_input("{file.text()}: {e}") }
 }
 
 fn read_labels(file: cli.File) -> List<Label> {

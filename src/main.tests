@@ -3,6 +3,7 @@ import server/scenarios {
   CommandResult, check_all_or_nothing, read_file_bytes, run_command, write_file,
 }
 import random
+import ./font
 import ./forecasts { Forecast, field_of }
 import ./inked { pixels_of }
 
@@ -519,5 +520,140 @@ test "a bad range is refused" with scenarios {
     }
 
     expect read_file_bytes("out") is none
+  })
+}
+
+test "a forecast's hours are accepted, or refused with a line number" with scenarios {
+  with_tool(() => {
+    expect outcome_of(
+      "# Tuesday\r\n\r\ntime Tue 06:00\r\nsize 2 1\r\n270/3 -\r\n\r\ntime  Tuesday 12 January 07:00  # dawn\r\n260/4 1,2\r\n"
+    ) == refusal(bad_map)
+    expect run_command("wind.txt map.png -o out.png --spray 0,90 --spray-color ffcc00 --columns 1")
+      == refusal(bad_map)
+    expect outcome_of("time 06:00\n270/3 270/4\n\ntime 07:00\n270/3 0/99\n") == refusal(
+      "wind.txt: line 5, point 2: a speed has to be from 0 to 90 m/s (write - for missing data)"
+    )
+    expect outcome_of("time 06:00\n270/3 270/4\n260/3 260/4\ntime 07:00\n270/5 270/6\n")
+      == refusal("wind.txt: line 4: expected 2 by 2 points, found 2 by 1")
+    expect outcome_of("time 06:00\n270/3 270/4\ntime 07:00\nsize 3 1\n270/5 270/6\n")
+      == refusal("wind.txt: line 3: expected 3 by 1 points, found 2 by 1")
+    expect outcome_of("time 06:00\n270/3\ntime 07:00\n# not in yet\ntime 08:00\n270/4\n")
+      == refusal("wind.txt: line 3: there's no wind in it")
+    expect outcome_of("270/3\ntime 07:00\n270/4\n") == refusal(
+      "wind.txt: line 2: only blank lines and comments may come before the first time line"
+    )
+    expect outcome_of("# Thursday\n\ntime Thursday 14 January 06:00\n270/3\n")
+      == refusal("wind.txt: line 3: a title has to be 1 to 24 printable ASCII characters")
+    expect read_file_bytes("out.png") is none
+  })
+}
+
+fn Picture.cut_out(self, left: Int, top: Int, width: Side, height: Side) -> Picture {
+  expect left + width <= @width
+  var rgb = List<u8>()
+  for y in top..top + height { rgb.extend(@rgb[3 * (y * @width + left)..][..3 * width]) }
+  Picture { width, height, rgb }
+}
+
+test "four hours go in rows of three, and each warning has its hour's title" with scenarios {
+  set_time_limit(120s)
+  with_tool(() => {
+    (picture, warnings) =
+      sprayed("time 06:00\n0/0\ntime 07:00\n270/3\ntime 08:00\n270/8\ntime 09:00\n-")
+    expect picture.width == 2912
+    for index, (left, top) in [(0, 32), (976, 32), (1952, 32), (0, 720)] {
+      panel = picture.cut_out(left, top, 960, 640)
+      expect panel == sprayed(["0/0", "270/3", "270/8", "-"][index]).0.cut_out(0, 0, 960, 640)
+      expect panel.tinted_columns().size == if index == 1 { 960 } else { 0 }
+    }
+
+    expect picture.cut_out(960, 672, 1952, 704) == white_map(1952, 704)
+    expect warnings
+      == titled(no_streaks_warning, "06:00") + titled(missing_warning + no_streaks_warning, "09:00")
+  })
+}
+
+fn titled(warnings: Str, title: Str) -> Text {
+  warnings.replace("wind-streaks: ", "wind-streaks: {title}: ")
+}
+
+test "the gaps are as wide as a larger --spacing" with scenarios {
+  with_tool(() => {
+    (picture, warnings) = sprayed("time a\n270/3\ntime b\n0/8", "--spacing 20")
+    expect picture.width == 1940 and warnings == ""
+    expect picture.cut_out(0, 32, 960, 640) == sprayed("270/3", "--spacing 20").0
+    expect picture.cut_out(980, 32, 960, 640) == sprayed("0/8", "--spacing 20").0
+  })
+}
+
+test "each panel is its title over what its grid gives alone, and the rest is white" (
+  winds: [Forecast; 6],
+  count: Small,
+  per_row: Small,
+  spacing: Extent,
+) with scenarios {
+  set_time_limit(120s)
+  map = Picture { width: 320, height: 20, rgb: paper.repeat(320 * 20) }
+  grids = winds[..count].map(hour => Forecast { ..hour, columns: winds[0].columns, rows: 1 }.text())
+  options = "--labels towns --spray 2,7 --spacing {spacing} --columns {per_row}"
+  gap = max(Int(spacing), 16)
+  var forecast = ""
+  for index, grid in grids { forecast.add("time Tue {index}:00\n{grid}") }
+  with_tool(() => {
+    write_file("towns", "x,y,width,height\n300,5,60,40\n")
+    (sheet, warnings) = drawn_on(map, forecast, options)
+    expect sheet.width == min(count, per_row) * (320 + gap) - gap
+
+    var expected = white_map(sheet.width, count.ceil_div(per_row) * (52 + gap))
+    var left = 0, top = 0, hours_warnings = "", last_warning = no_tint_warning
+    for index, grid in grids {
+      (alone, its_warnings) = drawn_on(map, grid, options)
+      font.write("Tue {index}:00", left + 8, top + 9, edit expected)
+      expected.paste(alone.cut_out(0, 0, 320, 20), left, top + 32)
+      hours_warnings.add(titled(its_warnings.trim_suffix(no_tint_warning), "Tue {index}:00"))
+      if not its_warnings.ends_with(no_tint_warning) { last_warning = "" }
+      left += 320 + gap
+      if left > sheet.width { (left, top) = (0, top + 52 + gap) }
+    }
+
+    expect sheet.rgb.starts_with(expected.rgb)
+    expect warnings == hours_warnings + last_warning
+  })
+}
+
+test "a sheet that's too large is refused, and the old file stays" with scenarios {
+  (count, per_row, size) = each((34, 34, "33,168 by "), (48, 1, "960 by 33,"))
+  with_tool(() => {
+    write_file("map", encode(white_map(960, 640)))
+    write_file("out", "yesterday's picture")
+    outcome = run_command(
+      "- map -o out --spray 1,4.5 --columns {per_row}",
+      input: "time a\n270/3\n".repeat(count),
+    )
+    expect outcome.exit_code == 2 and outcome.stderr.contains("the picture would be {size}")
+    expect scenarios.read_file("out") == "yesterday's picture"
+  })
+}
+
+test "a title has to fit its own map, and any fits one that's 320 wide" with scenarios {
+  title = "W".repeat(24)
+  forecast = "time {title}\n0/3\ntime b\n0/3"
+  with_tool(() => {
+    write_file("map", encode(white_map(301, 20)))
+    expect run_command("- map -o out", input: forecast)
+      == refusal("the title \"{title}\" doesn't fit: it needs a map 302 pixels wide")
+    expect read_file_bytes("out") is none
+    expect drawn_on(white_map(320, 20), forecast, "--columns 1").0.width == 320
+  })
+}
+
+test "--columns is 1 or more" with scenarios {
+  with_tool(() => {
+    expect run_command("wind map -o out --columns 0").exit_code == 2
+    expect drawn_on(
+      white_map(320, 9),
+      "time a\n-\ntime b\n-",
+      "--columns {Int.max_value()}",
+    ).0.width == 656
   })
 }

@@ -107,6 +107,35 @@ fn tinted(under: Color, tint: Color) -> Color {
 
 fn average(a: u8, b: u8) -> u8 { u8((Int(a) + b) / 2) }
 
+// One byte of a row, which has three for each pixel.
+pub spec fn Picture.level(self, at: Int, y: Int) -> u8? { @rgb.get(3 * @width * y + at) }
+
+// Whether all of another picture is on this one, with its top left corner here.
+pub spec fn Picture.shows(self, part: Picture, left: Int, top: Int) -> Bool {
+  0 <= left <= @width - part.width and 0 <= top <= @height - part.height and every at: Int, y: Int {
+    if part.covers(at - 3 * left, y - top) { @level(at, y) == part.level(at - 3 * left, y - top) }
+  }
+}
+
+pub spec fn Picture.covers(self, at: Int, y: Int) -> Bool {
+  0 <= at < 3 * @width and 0 <= y < @height
+}
+
+pub fn Picture.paste(edit self, part: Picture, left: Int, top: Int) {
+  require 0 <= left <= @width - part.width, 0 <= top <= @height - part.height
+  claim @width == old @width and @height == old @height and @shows(part, left, top)
+  claim every at: Int, y: Int {
+    if @covers(at, y) and not part.covers(at - 3 * left, y - top) {
+      @level(at, y) == (old self).level(at, y)
+    }
+  }
+
+  size = 3 * part.width
+  for y in 0..part.height {
+    @rgb[3 * @width * (top + y) + 3 * left..][..size].copy_from(part.rgb[size * y..][..size])
+  }
+}
+
 pub fn Picture.fill_box(edit self, left: Int, top: Int, right: Int, bottom: Int, color: Color) {
   for y in top..bottom {
     for x in left..right { @set_color(x, y, color) }

@@ -12,6 +12,7 @@ import ./fixed { one }
 import ./hours { Hour }
 import ./labels { Label }
 import ./layout { is_inked }
+import ./legend { Legend, Tint }
 import ./marks { is_on_dot, is_on_hatch }
 import ./occupancy { Occupancy, are_spaced, has_pixel }
 import ./pen { Pen, max_top_speed }
@@ -87,6 +88,25 @@ Options is cli.Cli {
   spray_color as "--spray-color RRGGBB"
 }
 
+fn Options.pen(self) -> Pen {
+  Pen { width: @width, length: @length, top_speed: to_fixed(@top_speed) }
+}
+
+fn Options.legend(self) -> Legend {
+  Legend {
+    pen: @pen(),
+    spacing: @spacing,
+    color: @color.color,
+    top_speed: @top_speed,
+    calm: @calm,
+    tint: @spray.map(limits => Tint {
+      low: limits.low,
+      high: limits.high,
+      color: @spray_color.color,
+    }),
+  }
+}
+
 type Failure = bad_input(Text) | write_failed(Text)
 
 fn run(options: Options) {
@@ -105,8 +125,8 @@ fn run(options: Options) {
   }
 
   claim draw_forecast.calls.size <= 1
-  claim never uses Picture.paint except [draw_wind]
-  claim never uses Picture.mark except [draw_wind]
+  claim never uses Picture.paint except [draw_wind, Legend.draw]
+  claim never uses Picture.mark except [draw_wind, Legend.draw]
 
   // Nothing is written until every input has been accepted, and found not to be the output.
   claim never uses files except [files.read, io.is_same_file, io.save_or_print]
@@ -163,7 +183,11 @@ fn draw_forecast(forecast: [Hour], towns: [Label], options: Options, take map: P
   }
 
   sheet = Sheet(forecast, map, options.columns, options.spacing)
-  var picture = sheet.with_titles(forecast, 0), warnings = List<Text>(), has_tint = false
+  legend = options.legend()
+  var picture = sheet.with_titles(forecast, legend.height(sheet.width()))
+  legend.draw(sheet.legend_top(), edit picture)
+
+  var warnings = List<Text>(), has_tint = false
   for index, hour in forecast {
     panel = draw_hour(hour.grid, towns, options, copy map)
     picture.paste(panel.picture, sheet.left(index), sheet.top(index))
@@ -388,7 +412,7 @@ fn draw_streaks(
     }
   }
 
-  pen = Pen { width: options.width, length: options.length, top_speed: to_fixed(options.top_speed) }
+  pen = options.pen()
   var obstacles = field.gaps(), count = 0
   labels.mark(towns, options.padding, edit obstacles)
   spec marked = obstacles

@@ -440,6 +440,8 @@ test "a steady wind just at a limit tints the whole map" with scenarios {
   with_tool(() => {
     (picture, warnings) = sprayed(each("225/4.5", "17/1", "2.7,-3.6"))
     expect picture.tinted_columns() == columns(0, 959) and warnings == ""
+    expect picture.width == 960 and picture.cut_out(0, 640, 960, 16) == white_map(960, 16)
+    expect picture.count_in(tinted, 0, 656, 960, picture.height) > 0
   })
 }
 
@@ -655,5 +657,54 @@ test "--columns is 1 or more" with scenarios {
       "time a\n-\ntime b\n-",
       "--columns {Int.max_value()}",
     ).0.width == 656
+  })
+}
+
+test "one legend goes a gap below the panels, and shows this run's options" with scenarios {
+  usual = Legend {
+    pen: Pen { width: 6, length: 150, top_speed: 10 * one },
+    spacing: 20,
+    color: navy,
+    top_speed: 10.0,
+    calm: 0.5,
+    tint: none,
+  }
+
+  chosen = Legend {
+    pen: Pen { width: 11, length: 150, top_speed: 6 * one },
+    spacing: 7,
+    color: [0xaa, 0x22, 0x00],
+    top_speed: 6.0,
+    calm: 0.3,
+    tint: Tint { low: 1.5, high: 4.0, color: [0xff, 0xcc, 0x00] },
+  }
+
+  (forecast, options, legend, top) = each(
+    ("time a\n270/3\ntime b\n0/8", "--spacing 20", usual, 32 + 640 + 20),
+    (
+      "270/3",
+      "--width 11 --top-speed 6 --color aa2200 --calm 0.3 --spray 1.5,4 --spray-color ffcc00",
+      chosen,
+      656,
+    ),
+  )
+
+  with_tool(() => {
+    (picture, _) = sprayed(forecast, options)
+    var expected = white_map(picture.width, legend.height(picture.width))
+    legend.draw(0, edit expected)
+    expect picture.cut_out(0, top, picture.width, picture.height - top) == expected
+  })
+}
+
+test "a legend that doesn't fit is refused" with scenarios {
+  too_narrow = refusal("the legend doesn't fit: it needs a wider map, or a smaller --width")
+  with_tool(() => {
+    expect run_command("wind map -o out --spray 1,4") == too_narrow
+    write_file("map", encode(white_map(320, 9)))
+    expect run_command("wind map -o out --spray 1,4 --width 32767") == too_narrow
+    too_high = run_command("wind map -o out --spray 1,4 --spacing 11000")
+    expect too_high.exit_code == 2 and too_high.stderr.contains("can't be over 32,767")
+    expect read_file_bytes("out") is none
   })
 }

@@ -101,7 +101,7 @@ pub fn Picture.tint(edit self, left_out: Bitmap, color: Color) -> Bool {
   has_tint
 }
 
-fn tinted(under: Color, tint: Color) -> Color {
+pub fn tinted(under: Color, tint: Color) -> Color {
   [average(under[0], tint[0]), average(under[1], tint[1]), average(under[2], tint[2])]
 }
 

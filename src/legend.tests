@@ -1,0 +1,114 @@
+import ./picture { black }
+
+const red: Color = [255, 0, 0]
+
+const usual = Legend {
+  pen: Pen { width: 6, length: 150, top_speed: 10 * one },
+  spacing: 7,
+  color: red,
+  top_speed: 10.0,
+  calm: 0.5,
+  tint: Tint { low: 1.0, high: 4.5, color: [0x00, 0xc8, 0x50] },
+}
+
+fn drawn(legend: Legend, width: Side) -> Picture {
+  var picture = Picture.filled(width, legend.height(width), white)
+  legend.draw(0, edit picture)
+  picture
+}
+
+fn Picture.count_of(self, color: Color) -> Int { @rgb.chunks(3).filter(rgb => rgb == color).size }
+
+test "it gives this run's speeds, and the range only if there is one" {
+  expect usual.entries().map(entry => entry.1) == [
+    "2.5 m/s",
+    "5 m/s",
+    "10 m/s or more",
+    "Wind unknown",
+    "Wind that couldn't be drawn as streaks",
+    "Calm, up to 0.5 m/s (away from streaks and names)",
+    "Wind in range: 1 to 4.5 m/s",
+  ]
+  expect Legend { ..usual, tint: none }.entries() == usual.entries()[..6]
+}
+
+test "the marks, blank map and tint look as they do on a white map" {
+  [hatching, dots, blank, tint] =
+    usual.entries()[3..].map(entry => usual.picture_of(entry.0)) else panic("there are four")
+  for index, color in hatching.rgb.chunks(3).list() {
+    (x, y) = (index % hatching.width, index / hatching.width)
+    expect color == if (x + y) % 12 == 0 or (x - y) % 12 == 0 { red } else { white }
+    expect dots.rgb[3 * index..][..3] == if x % 8 < 2 and y % 8 < 2 { red } else { white }
+  }
+
+  inside = (blank.width - 2) * (blank.height - 2)
+  expect blank.count_of(white) == inside and tint.count_of([0x7f, 0xe3, 0xa7]) == inside
+}
+
+test "white ink still shows" {
+  sample = Legend { ..usual, color: white }.picture_of(each(:streak(5 * one), :hatching, :dots))
+  expect sample.count_of(white) > 0 and sample.count_of(gray) > 0
+}
+
+// Returns the first three runs of rows that have red ink: each one's top, and the row below it.
+fn streak_rows(picture: Picture) -> List<(Int, Int)> {
+  var runs = List<(Int, Int)>()
+  for y, row in picture.rgb.chunks(3 * picture.width).list() {
+    if not row.chunks(3).any(rgb => rgb[0] > rgb[1]) { continue }
+    if edit runs.last() is some(run) and run.1 == y { run.1 = y + 1 } else { runs.push((y, y + 1)) }
+  }
+
+  runs.truncate(3)
+  runs
+}
+
+test "each sample streak is as wide as that speed is on the map" {
+  legend = Legend { ..usual, pen: Pen { ..usual.pen, width: 21 } }
+  picture = drawn(legend, 320)
+
+  // This column is behind the barbs, where the taper leaves 98% of the width.
+  x = margin + inset + 55
+  for index, (top, bottom) in streak_rows(picture) {
+    var ink = 0.0
+    for y in top..bottom { ink += 1.0 - F64(picture.rgb[3 * (y * 320 + x) + 1]) / 255.0 }
+    expect (ink - 0.98 * [6.0, 11.0, 21.0][index]).abs() < 0.2
+  }
+}
+
+type Upto60 = Int where 1 <= it <= 60
+type SheetWidth = Int where 1 <= it <= 700
+
+test "it's refused, or has all of its letters, and streaks that are whole and spaced" (
+  stroke_width: Upto60,
+  spacing: Upto60,
+  width: SheetWidth,
+) {
+  set_time_limit(120s)
+  legend = Legend { ..usual, pen: Pen { ..usual.pen, width: stroke_width }, spacing }
+  picture = drawn(legend, width) catch _ {
+    expect width < 200 + 4 * stroke_width
+    return
+  }
+
+  words = legend.entries().map(entry => entry.1).join("")
+  var line = Picture.filled(font.width_of(words), letter_height, white)
+  font.write(words, 0, 0, edit line)
+  expect picture.count_of(black) == line.count_of(black)
+
+  [a, b, c] = streak_rows(picture) else panic("there are three")
+  expect b.0 - a.1 >= spacing and c.0 - b.1 >= spacing
+  for (sample, _) in legend.entries()[..3] {
+    box = legend.picture_of(sample)
+    for index, color in box.rgb.chunks(3).list() {
+      (x, y) = (index % box.width, index / box.width)
+      if color != white { expect 0 < x < box.width - 1 and 0 < y < box.height - 1 }
+    }
+  }
+}
+
+test "at the usual --width it fits 320 pixels, however long its numbers are" {
+  speed = each(199.123456789012, 1.0e-300)
+  tint = Tint { low: speed / 4.0, high: speed / 3.0, color: red }
+  expect drawn(Legend { ..usual, spacing: 500, top_speed: speed, calm: speed, tint }, 320).width
+    == 320
+}

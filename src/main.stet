@@ -484,7 +484,8 @@ fn read_map(file: cli.File) -> Picture {
   decode(bytes) catch problem { fail Failure.bad_input("{file.text()}: {problem.message}") }
 }
 
-fn warn(message: Str) { Log.line("wind-streaks: {system.unquoted_line(message)}") }
+// The name goes inside, or a title that begins like JSON would be escaped.
+fn warn(message: Str) { Log.line(system.unquoted_line("wind-streaks: {message}")) }
 
 fn report(exit_code: u8, message: Str) -> u8 {
   io.report(exit_code, "wind-streaks: {system.unquoted_line(message)}")

@@ -579,6 +579,13 @@ fn titled(warnings: Str, title: Str) -> Text {
   warnings.replace("wind-streaks: ", "wind-streaks: {title}: ")
 }
 
+test "a warning has its title just as it was written" with scenarios {
+  title = each(`{"a": 1}`, `a\n  "b"`)
+  with_tool(() => {
+    expect drawn_on(white_map(320, 9), "time {title}\n0/0").1 == titled(no_streaks_warning, title)
+  })
+}
+
 test "the gaps are as wide as a larger --spacing" with scenarios {
   with_tool(() => {
     (picture, warnings) = sprayed("time a\n270/3\ntime b\n0/8", "--spacing 20")

@@ -19,7 +19,7 @@ import ./pen { Pen, max_top_speed }
 import ./picture { Color, Picture, is_changed }
 import ./png/decode { decode }
 import ./png/encode { encode }
-import ./sheet { Count, NoRoom, Sheet }
+import ./sheet { Count, NoRoom, Sheet, maps_are_apart }
 import ./spray { Range }
 import ./stroke { Brush }
 import ./trace { follows_wind, points_downwind }
@@ -170,11 +170,9 @@ fn draw_forecast(forecast: [Hour], towns: [Label], options: Options, take map: P
   // Otherwise each panel's map is exactly what that hour's grid gives alone.
   claim if succeeds and not is_plain {
     every index, hour in forecast {
-      result.picture.shows(
-        draw_hour(hour.grid, towns, options, old map).picture,
-        plan.left(index),
-        plan.top(index),
-      )
+      if draw_hour(hour.grid, towns, options, old map) returns alone {
+        result.picture.shows(alone.picture, plan.left(index), plan.top(index))
+      }
     }
   }
 
@@ -189,6 +187,19 @@ fn draw_forecast(forecast: [Hour], towns: [Label], options: Options, take map: P
 
   var warnings = List<Text>(), has_tint = false
   for index, hour in forecast {
+    invariant every earlier in 0..index {
+      if draw_hour(forecast[earlier].grid, towns, options, map) returns alone {
+        picture.shows(alone.picture, sheet.left(earlier), sheet.top(earlier))
+      }
+    }
+
+    prove every earlier in 0..index {
+      sheet.left(index) >= sheet.left(earlier) + map.width
+        or sheet.top(index) >= sheet.top(earlier) + map.height
+    } by {
+      maps_are_apart(sheet, earlier, index)
+    }
+
     panel = draw_hour(hour.grid, towns, options, copy map)
     picture.paste(panel.picture, sheet.left(index), sheet.top(index))
     has_tint = has_tint or panel.has_tint
@@ -208,6 +219,7 @@ fn draw_hour(grid: Grid, towns: [Label], options: Options, take map: Picture) ->
   }
 
   claim any draw_wind(_, _, _, drawn) returned _ { drawn == result.picture }
+  claim result.picture.width == old map.width and result.picture.height == old map.height
 
   var picture = map, warnings = List<Text>()
   missing = grid.missing_count()
@@ -280,6 +292,8 @@ fn draw_wind(take grid: Grid, towns: [Label], options: Options, edit picture: Pi
     height: old picture.height,
     calm_speed: to_fixed(options.calm),
   }
+
+  claim picture.width == old picture.width and picture.height == old picture.height
 
   // The streaks are all drawn in one go, from what was given.
   claim draw_streaks.calls.size <= 1

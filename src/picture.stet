@@ -90,7 +90,11 @@ pub fn Picture.tint(edit self, left_out: Bitmap, color: Color) -> Bool {
 
   var has_tint = false
   for y in 0..@height {
+    invariant has_tint == has_clear_before(left_out, 0, y)
+
     for x in 0..@width {
+      invariant has_tint == has_clear_before(left_out, x, y)
+
       if left_out.is_set(x, y) { continue }
       at = 3 * (y * @width + x)
       @set_color(x, y, tinted([@rgb[at], @rgb[at + 1], @rgb[at + 2]], color))
@@ -99,6 +103,10 @@ pub fn Picture.tint(edit self, left_out: Bitmap, color: Color) -> Bool {
   }
 
   has_tint
+}
+
+spec fn has_clear_before(pixels: Bitmap, end_x: Int, end_y: Int) -> Bool {
+  any x: Int, y: Int { not pixels.is_set(x, y) and is_before(x, y, end_x, end_y) }
 }
 
 pub fn tinted(under: Color, tint: Color) -> Color {
@@ -131,9 +139,38 @@ pub fn Picture.paste(edit self, part: Picture, left: Int, top: Int) {
   }
 
   size = 3 * part.width
-  for y in 0..part.height {
-    @rgb[3 * @width * (top + y) + 3 * left..][..size].copy_from(part.rgb[size * y..][..size])
+  for row in 0..part.height {
+    invariant @width == old @width and @height == old @height
+    invariant every at: Int, y: Int {
+      if @covers(at, y) {
+        @level(at, y)
+          == if part.covers(at - 3 * left, y - top) and y < top + row {
+            part.level(at - 3 * left, y - top)
+          } else {
+            (old self).level(at, y)
+          }
+      }
+    }
+
+    @set_levels(3 * left, top + row, part.rgb[size * row..][..size])
   }
+}
+
+fn Picture.set_levels(edit self, from: Int, row: Int, levels: [u8]) {
+  require 0 <= from <= 3 * @width - levels.size, 0 <= row < @height
+  claim @width == old @width and @height == old @height
+  claim every at: Int, y: Int {
+    if @covers(at, y) {
+      @level(at, y)
+        == if y == row and from <= at < from + levels.size {
+          levels.get(at - from)
+        } else {
+          (old self).level(at, y)
+        }
+    }
+  }
+
+  @rgb[3 * @width * row + from..][..levels.size].copy_from(levels)
 }
 
 pub fn Picture.fill_box(edit self, left: Int, top: Int, right: Int, bottom: Int, color: Color) {

@@ -44,6 +44,13 @@ pub fn Sheet.top(self, hour: Size) -> Int {
   hour / @columns * (@strip + @map_height + @gap) + @strip
 }
 
+// A later hour's map is a gap to the right of an earlier one's, or else a gap and a strip below it.
+pub proof fn maps_are_apart(sheet: Sheet, earlier: Size, later: Size) {
+  require earlier < later
+  claim sheet.left(later) >= sheet.left(earlier) + sheet.map_width + sheet.gap
+    or sheet.top(later) >= sheet.top(earlier) + sheet.map_height + sheet.gap + sheet.strip
+}
+
 // Returns a white picture that has the titles, and room for the maps and the legend.
 pub fn Sheet.with_titles(self, hours: [Hour], legend_height: Size) -> Picture fails NoRoom {
   (across, down) = (@width(), @legend_top() + legend_height)

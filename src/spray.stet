@@ -2,7 +2,9 @@
 import ./bitmap { Bitmap }
 import ./field { Field }
 import ./fixed { Vector, fraction_bits, one }
-import ./wind { ceiling, max_speed }
+import ./wind { ceiling, headroom_bounds_the_strength, max_speed, the_strength_bounds_the_wind }
+
+part proofs/spray
 
 // In fixed point.
 pub type Limit = Int where 0 <= it <= max_speed * one
@@ -15,12 +17,12 @@ const slack = 4
 
 // Whether the wind at a position is known, isn't calm, and is in range to under 0.001 m/s.
 spec fn Range.holds_at(self, field: Field, position: Vector) -> Bool {
-  least = max(@low - 16, 0)
+  (least, most) = (max(@low - 16, 0), @high + 16)
   field.is_windy(position)
     and field.wind_at(position) is some(wind)
-    and wind.x * wind.x + wind.y * wind.y >= least * least
+    and least * least <= wind.x * wind.x + wind.y * wind.y <= most * most
     and field.strength_at(position) is some(strength)
-    and strength <= @high + 16
+    and strength <= most
 }
 
 pub spec fn Range.holds_throughout(self, field: Field, x: Int, y: Int) -> Bool {
@@ -34,6 +36,7 @@ pub spec fn Range.holds_throughout(self, field: Field, x: Int, y: Int) -> Bool {
 
 // Returns the pixels in which the wind is anywhere unknown, calm or out of range.
 pub fn Range.pixels_outside(self, field: Field) -> Bitmap {
+  require field.calm_speed >= 0
   claim result.width == field.width and result.height == field.height
   claim every x: Int, y: Int {
     if not result.is_set(x, y) {
@@ -46,5 +49,15 @@ pub fn Range.pixels_outside(self, field: Field) -> Bitmap {
   headroom = Field { ..field, grid: field.grid.headroom(), calm_speed: ceiling - @high - slack }
   var outside = winds.gaps(overreach: 1)
   outside.add(headroom.gaps(overreach: 1))
+  prove every position: Vector {
+    if not outside.is_set(position.x >> fraction_bits, position.y >> fraction_bits) {
+      @holds_at(field, position)
+    }
+  } by {
+    prove winds.is_windy(position)
+    prove headroom.is_windy(position)
+    enough_of_both_is_in_range(self, field, winds, headroom, position)
+  }
+
   outside
 }

@@ -1,4 +1,5 @@
 // The forecast: a grid of winds, read from text, with the winds between its points interpolated.
+import ./circle { is_within }
 import ./fixed { Vector, fraction_bits, one }
 
 part proofs/wind
@@ -151,10 +152,14 @@ pub fn Grid.missing_count(self) -> Int { @points.count(point => point is none) }
 // Returns a grid whose winds all blow east, each as fast as this one's is short of the ceiling.
 // They can't cancel each other, so it's slow just where these points' speeds are high.
 pub fn Grid.headroom(self) -> Grid {
+  claim result.is_headroom_of(self)
+
   Grid { columns: @columns, rows: @rows, points: @points.map(headroom_above) }
 }
 
 fn headroom_above(point: Vector?) -> Vector? {
+  claim is_headroom(result, point)
+
   wind = try point
   headroom: Size = ceiling - wind.length_squared().isqrt()
   Vector { x: headroom, y: 0 }
@@ -189,7 +194,18 @@ pub spec fn Grid.strength_at(self, across: Int, down: Int) -> Int? {
   weighted(speed_of(a), speed_of(b), speed_of(c), speed_of(d), across % one, down % one)
 }
 
-spec fn speed_of(wind: Vector) -> Int { (wind.x * wind.x + wind.y * wind.y).isqrt() }
+spec fn speed_of(wind: Vector) -> Int { square_root(wind.x * wind.x + wind.y * wind.y) }
+
+// Unlike isqrt, this takes a number of any size.
+spec fn square_root(n: Int) -> Int {
+  opaque
+
+  claim result >= 0 and result * result <= max(n, 0) < (result + 1) * (result + 1)
+
+  if n <= 0 { return 0 }
+  even = 2 * square_root(n / 4)
+  if (even + 1) * (even + 1) <= n { even + 1 } else { even }
+}
 
 pub spec fn Grid.corners(self, column: Int, row: Int) -> Cell? {
   Cell {

@@ -9,12 +9,13 @@ import pngs
 SIDE = 32767
 
 
-def draw(width, height, forecast, *options):
+def draw(width, height, forecast, *options, sheet_width=None):
     pngs.write("map.png", width, [b"\xf0\xe6\xc8" * width] * height)
     command = [os.environ["PROGRAM"], "-", "map.png", "-o", "out.png", *options]
     run = subprocess.run(command, input=forecast.encode(), stderr=subprocess.PIPE, timeout=120)
     assert run.returncode == 0, (width, height, options, run.stderr)
-    assert pngs.unpack("out.png")[:2] == (width, height)
+    size = pngs.unpack("out.png")[:2]
+    assert size[0] == sheet_width if sheet_width else size == (width, height)
     return b"no streaks" not in run.stderr
 
 
@@ -38,3 +39,9 @@ assert draw(1000, 1000, swirls(90, 90), "--spacing", "1", "--width", "1", "--len
 assert not draw(2000, 2000, "45/9", "--width", str(SIDE))
 assert not draw(7680, 4320, "240/8 300/8 - 240/8 300/8 " * 500, "--spacing", str(SIDE), "--width", str(SIDE))
 assert not draw(1, 1, "45/9")
+
+# Sheets: of two such worlds, as wide as can be, of many hours, and with a huge legend.
+assert draw(3840, 2160, f"time a\n{world}\n" * 2, "--spray", "1,4.5", sheet_width=7696)
+assert draw(SIDE, 100, "270/90", "--spray", "0,90", sheet_width=SIDE)
+assert not draw(26, 1, "time a\n270/3\n" * 20000, "--columns", "780", sheet_width=32744)
+assert draw(3000, 2000, "45/9", "--spray", "0,90", "--width", "300", "--spacing", "2000", sheet_width=3000)

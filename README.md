@@ -2,7 +2,8 @@
 
 Draws a forecast's wind on a map, as evenly spaced, tapered streaks. Each ends in an arrowhead that
 points downwind, and is wider where the wind is faster. Calm air and the space around town names
-are left clear.
+are left clear. It can show several hours side by side, and tint the places where the wind is in a
+range for spraying.
 
     stet build
     tmp/main example/wind.txt example/map.png --labels example/towns.csv -o tmp/wind.png
@@ -19,9 +20,57 @@ are left clear.
 | `--top-speed` | 10 | The m/s at which streaks stop getting wider |
 | `--calm` | 0.5 | The m/s up to which air is calm |
 | `--color` | 173a6b | The color of the streaks and marks |
+| `--spray` | | `LOW,HIGH`: tints the map where the wind is in this range, from 0 to 90 m/s |
+| `--spray-color` | 00c850 | The color of the tint |
+| `--columns` | 3 | How many hours go in each row |
 
 It exits with 2 for a bad option or input, and with 3 if the picture couldn't be written. With
 `-o -`, a pipe that closes early ends it with 141.
+
+## Where and when to spray
+
+    tmp/main example/morning.txt example/map.png --labels example/towns.csv --spray 1,4.5 -o tmp/morning.png
+
+That draws these six hours, in two rows of three. The tint arrives from the west at 06:00, covers
+nearly all of the map at 07:00, and has left to the east by 10:00.
+
+    time Tue 05:00
+    0/0      0/0      0/0      0/0
+    250/0.8  0/0      0/0      0/0
+    time Tue 06:00
+    260/1.6  270/0.9  0/0      -
+    250/2.2  255/1.4  270/0.6  0/0
+    time Tue 07:00
+    265/3.1  270/2.4  285/1.5  300/0.7
+    250/3.6  255/3.0  270/2.1  280/1.3
+    time Tue 08:00
+    270/4.8  270/3.9  290/3.0  305/2.2
+    250/5.6  255/4.6  275/3.5  285/2.8
+    time Tue 09:00
+    270/7.0  265/5.8  285/4.6  305/3.4
+    255/7.8  255/6.7  275/5.3  290/4.2
+    time Tue 10:00
+    270/9.5  260/8.2  280/6.9  300/5.5
+    255/9.8  260/8.8  275/7.4  290/6.3
+
+**The sheet.** Each hour gets the whole map, under a strip 32 pixels high with its title in capitals.
+The gaps are 16 pixels, or `--spacing` if that's more. An hour's warnings begin with its title.
+
+**The tint** means that the forecast's wind is in range, and not that spraying is safe. It averages
+the map with `--spray-color`, under the streaks and marks, in each pixel where all over that pixel:
+
+- the wind is known, isn't calm, and is at least LOW, and
+- the grid points' speeds, interpolated without their directions, come to at most HIGH. So strong
+  winds that meet don't cancel into a place to spray.
+
+Rounding may stretch a limit by 0.001 m/s. A pixel may go untinted where the wind turns sharply
+inside it, or is very nearly out of range. Labels and their padding aren't tinted. If no hour has
+any tint, the last warning says so.
+
+**The legend** is added below whenever there are time lines or `--spray`. It shows streaks at three
+speeds, the marks, blank map and any tint. A picture is refused if a title or the legend doesn't
+fit, or if it would be over 32,767 pixels either way. At the default `--width`, a map 320 pixels
+wide is wide enough.
 
 ## Marks
 
@@ -60,6 +109,11 @@ differ from that. Only blank lines and comments may come before it. **A cut is c
 size line:** without one, a grid that has lost whole rows is stretched over the map. Even with one,
 a cut inside the very last point can pass, as `250/2` for `250/2.7`.
 
+**Several hours** each come after a line such as `time Tue 06:00`, whose title is 1 to 24 printable
+ASCII characters. Only blank lines and comments may come before the first. Each grid may have its
+own size line, and all have to be the first one's size. A forecast that has lost whole hours from
+its end passes, with fewer panels.
+
 **The map** is a PNG of any kind, with north at the top, up to 32,767 pixels each way.
 
 **The labels** say where the names are already printed on the map. The columns `x`, `y`, `width` and
@@ -71,16 +125,18 @@ a cut inside the very last point can pass, as `250/2` for `250/2.7`.
 `trace` follows the wind from it in 16.16 fixed point until the bitmap shows no room. A streak's
 room is a chain of overlapping circles. `stroke` draws inside those, and `occupancy` stamps a margin
 around the ink for later streaks to run into. Then `marks` works out which pixels to mark.
-`crossing` and src/proofs/ hold only proofs.
+`spray` finds the pixels to tint, by the same search that finds calm air. `hours` splits the
+forecast, and `sheet`, `legend` and `font` draw what's around the maps. `crossing` and src/proofs/
+hold only proofs.
 
 On four cores, the example takes 0.04 s. A grid of a million points takes 2 s and 240 MB on an 8K
-map, and a minute and 8 GB on the largest.
+map, and a minute and 8 GB on the largest, or 10 GB with `--spray`.
 
 ## What's proved
 
-These hold of the picture that's handed to the PNG writer, for any options and for the grid, labels
-and map as they were read. The claims are on `run`, `draw_wind` and `draw_streaks` in
-src/main.stet, and on `parse` in src/wind.stet.
+These hold of each hour's map in the picture that's handed to the PNG writer, for any options and
+for the grids, labels and map as they were read. The claims are on `run` and the `draw_` functions
+in src/main.stet, `parse_lines` in src/wind.stet and `parse` in src/hours.stet.
 
 - **Spacing.** No pixel of one streak is closer than `--spacing` to any pixel of another.
 - **Downwind.** Each arrowhead's heading is the forecast's at its base, to a hundredth of a degree,
@@ -95,11 +151,16 @@ src/main.stet, and on `parse` in src/wind.stet.
 - **Marks.** Every pixel that should be hatched or dotted, as given under Marks, ends up `--color`.
   For the dots, that's among the pixels that weren't taken for calm or missing. That no clearly
   windy pixel is taken for those is only tested.
-- **The rest of the map.** A pixel is changed only if a streak has ink on it, or it should be
-  marked.
+- **The rest of the map.** A pixel is changed only if a streak has ink on it, it should be marked,
+  or its wind is in the spraying range.
+- **Tint.** No pixel is tinted if it's on a label or its padding, or if the wind anywhere in it is
+  unknown, calm or 0.001 m/s out of range. Both the wind and the points' interpolated speeds are
+  held to HIGH. That wind in range does get tinted is only tested.
+- **Panels.** Each panel's map is whole, and exactly what that hour's grid gives alone. That the
+  panels are in the right places, under the right titles, is only tested.
 - **Bad input.** Nothing is written until every input has been read and accepted. A grid is accepted
-  only if it has the size that was read from its size line. Finding and reading that line is only
-  tested.
+  only if it has the size that was read from its size line, and the first hour's size. Finding and
+  reading size lines and time lines is only tested.
 
 It's also proved that a traced streak's ink always fits the room that was found for it, that each
 of its points has the forecast's speed there, and that the width chosen for a faster wind is never
@@ -107,26 +168,31 @@ less than for a slower one.
 
 ### Where the proofs stop
 
-- Positions and winds are in fixed point, so "anywhere" means to 1/65,536 of a pixel.
+- Positions and winds are in fixed point, so "anywhere" means to 1/65,536 of a pixel, or of a grid
+  cell if that's larger.
 - The wind's direction is proved once in each pixel's length of a streak's middle line. It may
   differ to either side, even under the barbs, and a grid as fine as the map can turn in between.
 - The speed is taken only at a streak's points. They're 2 pixels apart, or a third of `--width` if
   that's more.
 - Shapes are shaded in floating point. The proofs say where ink may go, and which heading an
   arrowhead is given. That the ink looks like an arrow with that heading is only tested.
-- A picture with marks and no streaks would keep every rule above. Nor is it proved that a run
-  finishes: sums and indexes are checked as it runs, and a failed check would stop it without saving
-  a picture.
+- A picture with marks and no streaks or tint would keep every rule above. Nor is it proved that a
+  run finishes: sums and indexes are checked as it runs, and a failed check would stop it without
+  saving a picture.
 
 ### What's only tested
 
 - That streaks fill the map evenly, and that windy pixels aren't taken for calm.
 - That the warnings are printed.
+- The tint's color, and that it moves no streak.
+- The sheet's layout, the titles and the legend, and the spacing between panels and between the
+  legend's streaks.
 - That streaks are smooth, taper, trail behind their arrowheads without hiding them, and have the
   chosen length, width and color.
-- Reading the options and the files, which includes turning compass directions and `--calm` into
-  fixed point, and deciding what to refuse.
+- Reading the options and the files, which includes turning compass directions, `--calm` and
+  `--spray` into fixed point, and deciding what to refuse.
 - Writing the PNG, that it never replaces an input, and that a failed run damages no file.
 
 test/rules.py checks the spacing, arrowheads, gaps, labels, widths and lengths again on the pixels
-of finished pictures, and test/example.py checks the first example's.
+of finished pictures, and test/example.py checks the first example's. test/morning.py checks the
+six hours' tint.

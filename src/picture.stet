@@ -90,8 +90,6 @@ pub fn Picture.tint(edit self, left_out: Bitmap, color: Color) -> Bool {
 
   var has_tint = false
   for y in 0..@height {
-    invariant has_tint == has_clear_before(left_out, 0, y)
-
     for x in 0..@width {
       invariant has_tint == has_clear_before(left_out, x, y)
 
@@ -140,7 +138,6 @@ pub fn Picture.paste(edit self, part: Picture, left: Int, top: Int) {
 
   size = 3 * part.width
   for row in 0..part.height {
-    invariant @width == old @width and @height == old @height
     invariant every at: Int, y: Int {
       if @covers(at, y) {
         @level(at, y)

@@ -54,8 +54,6 @@ pub fn Range.pixels_outside(self, field: Field) -> Bitmap {
       @holds_at(field, position)
     }
   } by {
-    prove winds.is_windy(position)
-    prove headroom.is_windy(position)
     enough_of_both_is_in_range(self, field, winds, headroom, position)
   }
 

@@ -22,11 +22,8 @@ proof fn enough_of_both_is_in_range(
   least = max(range.low - 16, 0)
   product_grows(least, least, winds.calm_speed, winds.calm_speed)
   product_grows(field.calm_speed, field.calm_speed, winds.calm_speed, winds.calm_speed)
-  prove field.is_windy(position)
-  prove headroom.wind_at(position) == headroom.grid.wind_at(across, down)
   if headroom.wind_at(position) is some(spare) and field.strength_at(position) is some(strength) {
     product_grows(spare.x, spare.x, headroom.calm_speed, headroom.calm_speed)
-    prove 0 <= strength <= range.high + slack
     product_grows(strength + 4, strength + 4, range.high + 16, range.high + 16)
   }
 }

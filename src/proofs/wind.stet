@@ -87,7 +87,6 @@ pub proof fn headroom_bounds_the_strength(grid: Grid, headroom: Grid, across: In
   }
 
   (column, row) = (across / one, down / one)
-  prove every i: Int, j: Int { is_headroom(headroom.point(i, j), grid.point(i, j)) }
   if headroom.corners(column, row) is some(cell) {
     Cell { north_west: a, north_east: b, south_west: c, south_east: d } = cell
     mixes_add_up(a.x, b.x, c.x, d.x, across % one, down % one)
@@ -151,7 +150,6 @@ proof fn speeds_bound_a_cell(
   speeds_bound_a_line(c.x, c.y, r + 1, d.x, d.y, s + 1, across)
   speeds_bound_a_line(north_x, north_y, north, south_x, south_y, south, down)
   mixes_add_up(p, q, r, s, across, down)
-  prove between(north, south, down) >> 32 == strength + 1
   rounding_adds_little(
     between(north_x, south_x, down),
     between(north_y, south_y, down),
@@ -173,8 +171,6 @@ proof fn speeds_bound_a_line(
   claim is_within(between(x, to_x, share), between(y, to_y, share), between(speed, to_speed, share))
 
   rest = one - share
-  scaling_keeps_a_bound(x, y, speed, rest)
-  scaling_keeps_a_bound(to_x, to_y, to_speed, share)
   triangle_inequality(
     x * rest,
     y * rest,
@@ -183,13 +179,6 @@ proof fn speeds_bound_a_line(
     to_y * share,
     to_speed * share,
   )
-}
-
-proof fn scaling_keeps_a_bound(x: Int, y: Int, length: Int, factor: Int) {
-  require is_within(x, y, length)
-  claim is_within(x * factor, y * factor, length * factor)
-
-  mul_monotonic(x * x + y * y, length * length, factor * factor)
 }
 
 proof fn triangle_inequality(x: Int, y: Int, length: Int, u: Int, v: Int, other: Int) {
@@ -212,6 +201,4 @@ proof fn rounding_adds_little(x: Int, y: Int, length: Int) {
   product_grows(lost_x, lost_x, unit, unit)
   product_grows(lost_y, lost_y, unit, unit)
   triangle_inequality(x, y, length, -lost_x, -lost_y, 2 * unit)
-  most = ((length >> 32) + 3) * unit
-  product_grows(length + 2 * unit, length + 2 * unit, most, most)
 }

@@ -20,6 +20,13 @@ pub fn parse(text: Str) -> List<Hour> fails Invalid | WrongSize | BadHour {
     result.size >= 1 and every hour in result { hour.grid.shape() == result[0].grid.shape() }
   }
 
+  // Each grid is one that was checked against its size line.
+  claim if succeeds {
+    every hour in result {
+      any wind.parse_lines(_, _) returned grid { grid == hour.grid }
+    }
+  }
+
   // One bad grid spoils the whole forecast.
   claim if succeeds { wind.parse_lines never failed }
 

@@ -1,9 +1,7 @@
 # Notes
 
 ## Open questions
-- **May an hour's own size line give it another size than the first hour's?** An hour is refused if
-  it "differs from its size line, or else from the first hour's size". That's taken as two checks in
-  turn, so all hours have one size. A grid of another size may cover other ground.
+None.
 
 ## Rules that must always hold
 1. Separate streaks never come closer than the chosen pixel spacing. That counts every pixel with
@@ -23,6 +21,10 @@
 12. Each panel's map is exactly what that hour's grid gives alone, with the same options.
 13. Nothing on a sheet is cut off or overlaps.
 14. The tint is called wind in range, and never safe.
+15. With an outline, every streak has the whole of it, all the way round. It's part of the streak's
+    ink, so rules 1, 3, 4, 9 and 13 hold of it too.
+16. An outline never hides a streak's own color.
+17. Without `--outline`, or with `--outline 0`, the outline's options change no picture or warning.
 
 ## Other rules
 - The spacing is measured between the nearest edges of two pixels. It's a minimum: streaks that run
@@ -32,6 +34,7 @@
   is a second size line, and a number that's too large for 64 bits.
 - A time line is one whose first word is `time`, in small letters. A tab inside a title is refused.
   Titles may repeat, and aren't read as times.
+- All hours have the first one's size, whatever their own size lines say.
 - Anything before the first time line is reported first, and then the first hour that has a mistake.
 - A pixel that only touches the edge of an unknown cell has no missing data in it.
 - A pixel is calm if the air is calm anywhere in it. Where opposite winds meet, the interpolated air
@@ -51,12 +54,18 @@
 - A streak that's shorter than it is wide has a round tail.
 - A streak may run past `--length` to fill a stretch that's too short for another. Length says
   nothing about speed.
+- A streak needs room for its outline, at the map's edge too. So an outline moves the streaks, and
+  there are fewer of them.
+- The dots' reach is measured from the outside of an outline, and doesn't grow with it.
+- An outline stays solid where the streak's own color fades out at its tail, and is round behind it.
+- `--outline-color` may be the same as `--color`, though the streaks then just look wider.
 - `--spray-color` does nothing without `--spray`, and nor does `--columns` without time lines.
 - Tint that's hidden under a streak or a mark still counts as tint. Wind that's in range only under
   labels doesn't, so it gets the warning that the wind is never in range.
 - The legend's speeds are rounded to five decimal places. Its sample streaks ignore `--length`, and
   are drawn even at a speed that `--calm` makes calm.
-- If `--color` is nearly white, the legend's samples of it are on gray, so that they show.
+- If `--color` is nearly white, the legend's samples of it are on gray, so that they show. So are
+  its sample streaks, if they have an outline that's nearly white.
 - The result is 8-bit RGB. Transparent parts of the map become white, and its color profile and
   other metadata are dropped.
 - A picture with no streaks is still written, with a warning. That comes after the warnings of

@@ -539,6 +539,8 @@ test "a forecast's hours are accepted, or refused with a line number" with scena
       == refusal("wind.txt: line 4: expected 2 by 2 points, found 2 by 1")
     expect outcome_of("time 06:00\n270/3 270/4\ntime 07:00\nsize 3 1\n270/5 270/6\n")
       == refusal("wind.txt: line 3: expected 3 by 1 points, found 2 by 1")
+    expect outcome_of("time 06:00\n270/3 270/4\ntime 07:00\nsize 3 1\n270/5 270/6 270/7\n")
+      == refusal("wind.txt: line 3: expected 2 by 1 points, found 3 by 1")
     expect outcome_of("time 06:00\n270/3\ntime 07:00\n# not in yet\ntime 08:00\n270/4\n")
       == refusal("wind.txt: line 3: there's no wind in it")
     expect outcome_of("270/3\ntime 07:00\n270/4\n") == refusal(

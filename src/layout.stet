@@ -101,7 +101,7 @@ fn add_seeds_beside(streak: Streak, pen: Pen, spacing: Int, edit seeds: Deque<Ve
 
     // The extra pixels allow for the smoothed edge, and for measuring from the edges of pixels.
     speed = point.flow.speed
-    distance = pen.barb(speed) + (spacing + 2) * one + seed_radius(pen, speed)
+    distance = pen.barb(speed) + (pen.outline + spacing + 2) * one + seed_radius(pen, speed)
     for side in [distance, -distance] {
       seeds.push_back(point.position.plus(point.flow.heading.sideways().times(side)))
     }

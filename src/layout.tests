@@ -177,19 +177,19 @@ test "a steady wind fills the map evenly" {
 }
 
 // Each row of streaks is seeded beside the last: 3.1 pixels out to a barb, then the spacing and 2
-// more, then the 4 that a seed needs.
+// more, then the 4 that a seed needs. Both rows' outlines come on top of that.
 test "in a steady wind, rows of streaks are evenly spaced, and no further apart than they need be" {
-  spacing = each(1, 4, 9)
+  (spacing, outline) = each((1, 0), (4, 0), (9, 0), (1, 3), (4, 1))
 
   // A row runs right across the map. At a small spacing, short streaks also fit between their
   // tails.
-  heads = placed("270/4", spacing, Pen { ..pen_of(3, 150), length: 1000 })
+  heads = placed("270/4", spacing, Pen { ..pen_of(3, 150), length: 1000, outline })
     .map(each_placed => in_pixels(each_placed.streak.head().position))
-  var rows = heads.filter(((x, _)) => x > 100.0).map(((_, y)) => y)
+  var rows = heads.filter(((x, _)) => x > 108.0).map(((_, y)) => y)
   rows.sort()
   expect rows.size >= 5
   for i in 1..rows.size {
-    expect (rows[i] - rows[i - 1] - F64(spacing) - 9.1).abs() < 0.1
+    expect (rows[i] - rows[i - 1] - F64(spacing + 2 * outline) - 9.1).abs() < 0.1
   }
 }
 

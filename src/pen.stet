@@ -8,8 +8,12 @@ pub const max_top_speed = 200
 
 pub type Speed = Int where 1 <= it <= max_top_speed * one
 
+// In pixels.
+pub type Outline = Int where 0 <= it <= 4, "has to be from 0 to 4"
+
 // A streak is width pixels wide at top_speed, and about length pixels long before its arrowhead.
-pub data Pen { width: Side, length: Side, top_speed: Speed }
+// Its outline goes outside that.
+pub data Pen { width: Side, length: Side, top_speed: Speed, outline: Outline = 0 }
 
 // Half of a streak's width before it's tapered. The width rises evenly from one pixel in still air.
 pub fn Pen.radius(self, speed: Size) -> Int {
@@ -39,4 +43,7 @@ pub const barb_lag = one * 2 / 5
 
 // Smoothing puts ink on pixels whose centers are up to half a pixel outside a shape. The rest of
 // this allows for rounding.
-pub const fringe = half + one / 16
+const fringe = half + one / 16
+
+// How far outside a streak's own shape its ink may go.
+pub fn Pen.overhang(self) -> Int { @outline * one + fringe }

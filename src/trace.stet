@@ -3,7 +3,7 @@ import ./circle { Circle, is_within }
 import ./field { Field, Flow }
 import ./fixed { Vector, half, one }
 import ./occupancy { Occupancy }
-import ./pen { Pen, fringe, tip_lead }
+import ./pen { Pen, tip_lead }
 
 part proofs/trace
 
@@ -18,7 +18,7 @@ pub fn Streak.head(self) -> Point { @points[@points.size - 1] }
 pub fn step_room(from: Point, to: Point, pen: Pen) -> Circle {
   Circle {
     center: from.position.plus(to.position).times(half),
-    radius: pen.radius(max(from.flow.speed, to.flow.speed)) + pen.step() / 2 + fringe,
+    radius: pen.radius(max(from.flow.speed, to.flow.speed)) + pen.step() / 2 + pen.overhang(),
   }
 }
 
@@ -31,7 +31,7 @@ pub fn front_room(head: Point, pen: Pen) -> Circle {
   barb = pen.barb(head.flow.speed)
   Circle {
     center: head.position.plus(head.flow.heading.times(barb * 13 / 10)),
-    radius: barb * 3 / 4 + fringe,
+    radius: barb * 3 / 4 + pen.overhang(),
   }
 }
 
@@ -146,8 +146,8 @@ pub fn Tracer.trace(self, position: Vector) -> Streak? {
   usual_steps = max(@pen.length * one / step, 2)
   fewest_steps = (4 * barb / step).clamp(1, usual_steps / 2)
 
-  // A stretch this short couldn't hold another streak with its arrowhead and its spacing.
-  sliver = 8 * barb + min(@occupancy.spacing, @pen.length / 4) * one
+  // A stretch this short couldn't hold another streak with its arrowhead, outline and spacing.
+  sliver = 8 * barb + (2 * @pen.outline + min(@occupancy.spacing, @pen.length / 4)) * one
   spare_steps = min(sliver / step, usual_steps)
 
   // Each side of the seed gets half of the length, and whatever the other side can't use.
@@ -178,7 +178,7 @@ pub fn Tracer.trace(self, position: Vector) -> Streak? {
 }
 
 // The clear space that a seed needs, which is the circle through an arrowhead's barbs.
-pub fn seed_radius(pen: Pen, speed: Size) -> Int { pen.barb(speed) * 11 / 10 + fringe }
+pub fn seed_radius(pen: Pen, speed: Size) -> Int { pen.barb(speed) * 11 / 10 + pen.overhang() }
 
 // Returns the points after the seed. If the room ends within spare_steps of the usual length, the
 // streak runs on to that end, and leaves no hole that's too small to fill.

@@ -33,6 +33,19 @@ test "a streak stops short of a wall, with room for its arrowhead" {
   expect 116 * one < tip < 120 * one
 }
 
+test "a streak leaves room for its outline, at a wall and at the map's edges" {
+  outline = each(1..5)
+  pen = Pen { ..usual_pen, length: 200, outline }
+  streak = traced("270/5", 100, 80, wall: 120, pen: pen) else panic("there's room")
+  tip = streak.head().position.x + 2 * pen.barb(5 * one)
+  expect 116 * one < tip + outline * one < 120 * one
+  expect 0 < streak.points[0].position.x - outline * one < 5 * one
+
+  // A barb is 4.2 pixels from the middle.
+  expect traced("270/5", 100, 4 + outline, pen: pen) is none
+  expect traced("270/5", 100, 5 + outline, pen: pen) is not none
+}
+
 test "a streak ends at calm air and at missing data" {
   calm = traced("5,0 5,0 0,0 5,0 5,0", 60, 80) else panic("there's room")
   expect 80 * one < calm.head().position.x < 95 * one

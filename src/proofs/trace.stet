@@ -30,7 +30,7 @@ proof fn halves_join(tracer: Tracer, behind: [Point], seed: Point, ahead: [Point
 }
 
 pub proof fn room_ignores_length(streak: Streak, pen: Pen, other: Pen) {
-  require pen.width == other.width, pen.top_speed == other.top_speed
+  require pen.width == other.width, pen.top_speed == other.top_speed, pen.outline == other.outline
   claim streak.has_short_steps(pen) == streak.has_short_steps(other)
   claim every x: Int, y: Int {
     if streak.has_in_room(pen, x, y) { streak.has_in_room(other, x, y) }

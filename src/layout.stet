@@ -6,7 +6,7 @@ import ./field { Field }
 import ./fixed { Vector, half, one }
 import ./occupancy { Occupancy, are_spaced, has_pixel }
 import ./pen { Pen }
-import ./picture { Color, Picture, is_changed }
+import ./picture { Palette, Picture, is_changed }
 import ./stroke { Brush, Ink }
 import ./trace { Streak, Tracer, room_ignores_length, seed_radius }
 
@@ -15,7 +15,7 @@ pub fn place_streaks(
   field: Field,
   edit occupancy: Occupancy,
   pen: Pen,
-  color: Color,
+  palette: Palette,
   edit picture: Picture,
   on_painted: fn(Streak, Ink),
 ) {
@@ -43,23 +43,26 @@ pub fn place_streaks(
         streak = Tracer { field, occupancy, pen: shortened }.trace(seed) else continue
         proof room_ignores_length(streak, pen, shortened)
         ink = brush.ink(streak, pen)
-        proof crossing.nothing_is_crossed(streak, pen, ink.spans, occupancy.obstacles)
+        proof crossing.nothing_is_crossed(streak, pen, ink.spans(), occupancy.obstacles)
         prove every column: Int, row: Int {
-          if has_pixel(ink.spans, column, row) { occupancy.is_free(column, row) }
+          if has_pixel(ink.spans(), column, row) { occupancy.is_free(column, row) }
         }
 
-        prove every span in ink.spans {
+        prove every span in ink.spans() {
           every column in span.left..span.right {
-            has_pixel(ink.spans, column, span.y) and occupancy.is_free(column, span.y)
+            has_pixel(ink.spans(), column, span.y) and occupancy.is_free(column, span.y)
           }
         }
 
-        if not occupancy.reserve(ink.spans) { panic("a streak's ink left the room that it found") }
-        prove every Picture.paint(_, earlier, _) returned _ {
-          are_spaced(earlier.spans, ink.spans, spacing)
+        if not occupancy.reserve(ink.spans()) {
+          panic("a streak's ink left the room that it found")
         }
 
-        picture.paint(ink, color)
+        prove every Picture.paint(_, earlier, _) returned _ {
+          are_spaced(earlier.spans(), ink.spans(), spacing)
+        }
+
+        picture.paint(ink, palette)
         on_painted(streak, ink)
         add_seeds_beside(streak, pen, spacing, edit seeds)
       }
@@ -85,7 +88,7 @@ spec fn has_only_ink(first: Picture, now: Picture, occupancy: Occupancy) -> Bool
 
 // Whether a streak that's been painted has ink on a pixel.
 pub spec fn is_inked(x: Int, y: Int) -> Bool {
-  any Picture.paint(_, ink, _) returned _ { has_pixel(ink.spans, x, y) }
+  any Picture.paint(_, ink, _) returned _ { has_pixel(ink.spans(), x, y) }
 }
 
 // Streaks of one length line up in bands, which look like weather fronts. The numbers are the same

@@ -2,6 +2,7 @@
 import ./forecasts { Forecast, field_of }
 import ./inked { pixels_of }
 import ./labels { Label }
+import ./pen { Outline }
 
 const width = 120
 const height = 90
@@ -26,15 +27,18 @@ fn placed(
   labels.mark(names, padding, edit obstacles)
   var occupancy = Occupancy(obstacles, spacing)
   var picture = Picture { width, height, rgb: List.filled(3 * width * height, u8(255)) }
-  place_streaks(field, edit occupancy, pen, [0, 0, 0], edit picture, (streak, ink) => {
-    all.push(Placed { streak, pixels: pixels_of(ink) })
+  palette = Palette { fill: [0, 0, 0], outline: [255, 0, 0] }
+  place_streaks(field, edit occupancy, pen, palette, edit picture, (streak, ink) => {
+    var pixels = pixels_of(ink.fill)
+    for pixel, coverage in pixels_of(ink.outline) { pixels[pixel] = coverage }
+    all.push(Placed { streak, pixels })
   })
 
   all
 }
 
-fn pen_of(stroke_width: Width, length: Length) -> Pen {
-  Pen { width: stroke_width, length, top_speed: 10 * one }
+fn pen_of(stroke_width: Width, length: Length, outline: Outline = 0) -> Pen {
+  Pen { width: stroke_width, length, top_speed: 10 * one, outline }
 }
 
 // Returns which streak is on each pixel, or -1.
@@ -55,9 +59,10 @@ test "separate streaks never come closer than the spacing" (
   spacing: Spacing,
   stroke_width: Width,
   length: Length,
+  outline: Outline,
 ) {
   set_time_limit(120s)
-  owners = owners_of(placed(forecast.text(), spacing, pen_of(stroke_width, length)))
+  owners = owners_of(placed(forecast.text(), spacing, pen_of(stroke_width, length, outline)))
   for at, owner in owners {
     if owner < 0 { continue }
     (x, y) = (at % width, at / width)
@@ -77,10 +82,11 @@ test "no ink is on calm air, missing data, a label or its padding" (
   spacing: Spacing,
   stroke_width: Width,
   town: (Corner, Corner, Extent, Extent),
+  outline: Outline,
 ) {
   set_time_limit(120s)
   label = Label { x: town.0, y: town.1, width: town.2, height: town.3 }
-  for each_placed in placed(forecast.text(), spacing, pen_of(stroke_width, 80), [label]) {
+  for each_placed in placed(forecast.text(), spacing, pen_of(stroke_width, 80, outline), [label]) {
     for (x, y), _ in each_placed.pixels {
       expect not forecast.has_gap_in(x, y, width, height)
       expect not (-2 <= x - label.x < label.width + 2 and -2 <= y - label.y < label.height + 2)
@@ -99,7 +105,9 @@ test "no streak has ink on both sides of a thin wall" {
     height: 1,
   })
 
-  pen = pen_of(each(1, 12), 150)
+  // The widest of these only just has room on each side.
+  (stroke_width, outline) = each((1, 0), (12, 0), (1, 4), (10, 2))
+  pen = pen_of(stroke_width, 150, outline)
   var reached = Set<Int>()
   for each_placed in placed(each("270/1", "225/1", "135/1", "80/9"), 1, pen, wall, padding: 0) {
     sides = Set.of(each_placed.pixels.keys().map(((x, y)) => (x - wall[y].x).sign()))

@@ -5,7 +5,7 @@ import ./fixed { Vector, one }
 import ./font { letter_height }
 import ./marks
 import ./pen { Pen, tip_lead }
-import ./picture { Color, Picture, tinted, white }
+import ./picture { Color, Palette, Picture, tinted, white }
 import ./sheet { NoRoom }
 import ./stroke { Brush }
 import ./trace { Point, Streak }
@@ -15,7 +15,14 @@ const line_height = letter_height + 4
 const gray: Color = [0x80, 0x80, 0x80]
 
 // The speeds are in m/s, as they were given.
-pub data Legend { pen: Pen, spacing: Side, color: Color, top_speed: F64, calm: F64, tint: Tint? }
+pub data Legend {
+  pen: Pen,
+  spacing: Side,
+  palette: Palette,
+  top_speed: F64,
+  calm: F64,
+  tint: Tint?,
+}
 
 pub data Tint { low: F64, high: F64, color: Color }
 
@@ -121,20 +128,20 @@ fn Legend.sample_height(self, sample: Sample) -> Int {
 
 fn Legend.picture_of(self, sample: Sample) -> Picture {
   (width, height) = (@sample_width(), @sample_height(sample))
-  behind_ink = if @color.all(level => level >= 0xd0) { gray } else { white }
+  behind_ink = if @palette.fill.all(level => level >= 0xd0) { gray } else { white }
   var picture = Picture.filled(width, height, behind_ink)
   nowhere = Bitmap(width, height)
   match sample {
     :streak(speed) => {
       var brush = Brush()
-      picture.paint(brush.ink(@sample_streak(speed, height / 2), @pen), @color)
+      picture.paint(brush.ink(@sample_streak(speed, height / 2), @pen), @palette)
     }
     :hatching => {
       var everywhere = Bitmap(width, height)
       everywhere.fill_box(0, 0, width, height)
-      picture.mark(marks.hatching(everywhere, nowhere), @color)
+      picture.mark(marks.hatching(everywhere, nowhere), @palette.fill)
     }
-    :dots => picture.mark(marks.dots(nowhere, [], 0), @color)
+    :dots => picture.mark(marks.dots(nowhere, [], 0), @palette.fill)
     :blank => fill_and_outline(white, edit picture)
     :tint(color) => fill_and_outline(tinted(white, color), edit picture)
   }

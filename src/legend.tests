@@ -5,7 +5,7 @@ const red: Color = [255, 0, 0]
 const usual = Legend {
   pen: Pen { width: 6, length: 150, top_speed: 10 * one },
   spacing: 7,
-  color: red,
+  palette: Palette { fill: red, outline: white },
   top_speed: 10.0,
   calm: 0.5,
   tint: Tint { low: 1.0, high: 4.5, color: [0x00, 0xc8, 0x50] },
@@ -46,7 +46,9 @@ test "the marks, blank map and tint look as they do on a white map" {
 }
 
 test "white ink still shows" {
-  sample = Legend { ..usual, color: white }.picture_of(each(:streak(5 * one), :hatching, :dots))
+  sample = Legend { ..usual, palette: Palette { ..usual.palette, fill: white } }.picture_of(
+    each(:streak(5 * one), :hatching, :dots)
+  )
   expect sample.count_of(white) > 0 and sample.count_of(gray) > 0
 }
 

@@ -16,7 +16,7 @@ import ./legend { Legend, Tint }
 import ./marks { is_on_dot, is_on_hatch }
 import ./occupancy { Occupancy, are_spaced, has_pixel }
 import ./pen { Pen, max_top_speed }
-import ./picture { Color, Picture, is_changed }
+import ./picture { Color, Palette, Picture, is_changed }
 import ./png/decode { decode }
 import ./png/encode { encode }
 import ./sheet { Count, NoRoom, Sheet, maps_are_apart }
@@ -92,11 +92,13 @@ fn Options.pen(self) -> Pen {
   Pen { width: @width, length: @length, top_speed: to_fixed(@top_speed) }
 }
 
+fn Options.palette(self) -> Palette { Palette { fill: @color.color, outline: [0xff, 0xff, 0xff] } }
+
 fn Options.legend(self) -> Legend {
   Legend {
     pen: @pen(),
     spacing: @spacing,
-    color: @color.color,
+    palette: @palette(),
     top_speed: @top_speed,
     calm: @calm,
     tint: @spray.map(limits => Tint {
@@ -381,7 +383,7 @@ fn draw_streaks(
   }
 
   // Only ink that the occupancy bitmap has just accepted goes on the map.
-  claim before Picture.paint(_, ink, _) { last Occupancy.reserve(spans: ink.spans) returned true }
+  claim before Picture.paint(_, ink, _) { last Occupancy.reserve(spans: ink.spans()) returned true }
 
   // Calm air, missing data and town names are left as they were.
   claim every x: Int, y: Int {
@@ -398,7 +400,7 @@ fn draw_streaks(
   // Each streak keeps the chosen spacing from all those before it.
   claim before Picture.paint(_, ink, _) {
     every Picture.paint(_, earlier, _) returned _ {
-      are_spaced(earlier.spans, ink.spans, options.spacing)
+      are_spaced(earlier.spans(), ink.spans(), options.spacing)
     }
   }
 
@@ -414,7 +416,7 @@ fn draw_streaks(
   claim before Picture.paint(_, ink, _) {
     every side: Bitmap {
       if is_walled_off(field, towns, options.padding, side) {
-        not is_on_both_sides(ink.spans, side)
+        not is_on_both_sides(ink.spans(), side)
       }
     }
   }
@@ -439,7 +441,7 @@ fn draw_streaks(
   }
 
   var occupancy = Occupancy(obstacles, options.spacing)
-  layout.place_streaks(field, edit occupancy, pen, options.color.color, edit picture, (_, _) => {
+  layout.place_streaks(field, edit occupancy, pen, options.palette(), edit picture, (_, _) => {
     count += 1
   })
 

@@ -155,6 +155,7 @@ test "whatever fails, the output is the old file or the whole new one" with scen
 
 const white: Color = [255, 255, 255]
 const navy: Color = [0x17, 0x3a, 0x6b]
+const usual_palette = Palette { fill: navy, outline: white }
 
 const missing_warning =
   "wind-streaks: the forecast is missing 1 point, so some places are unknown (cross-hatched)\n"
@@ -283,8 +284,8 @@ fn streaks_and_dots(
   pen: Pen,
 ) -> (Picture, Bool) {
   var picture = map, occupancy = Occupancy(obstacles, spacing), inked = List<(Int, Int)>()
-  layout.place_streaks(field, edit occupancy, pen, navy, edit picture, (_, ink) => {
-    inked.append(pixels_of(ink).keys())
+  layout.place_streaks(field, edit occupancy, pen, usual_palette, edit picture, (_, ink) => {
+    inked.append(pixels_of(ink.outline).keys() + pixels_of(ink.fill).keys())
   })
 
   reach = 2 * (spacing + pen.width) + 8
@@ -673,7 +674,7 @@ test "one legend goes a gap below the panels, and shows this run's options" with
   usual = Legend {
     pen: Pen { width: 6, length: 150, top_speed: 10 * one },
     spacing: 20,
-    color: navy,
+    palette: usual_palette,
     top_speed: 10.0,
     calm: 0.5,
     tint: none,
@@ -682,7 +683,7 @@ test "one legend goes a gap below the panels, and shows this run's options" with
   chosen = Legend {
     pen: Pen { width: 11, length: 150, top_speed: 6 * one },
     spacing: 7,
-    color: [0xaa, 0x22, 0x00],
+    palette: Palette { fill: [0xaa, 0x22, 0x00], outline: white },
     top_speed: 6.0,
     calm: 0.3,
     tint: Tint { low: 1.5, high: 4.0, color: [0xff, 0xcc, 0x00] },

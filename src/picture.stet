@@ -1,13 +1,16 @@
 // A picture in memory, and painting ink and marks onto it.
 import ./bitmap { Bitmap, Side, is_before }
 import ./occupancy { has_pixel }
-import ./stroke { Ink }
+import ./stroke { Ink, Layer }
 
 // Red, green and blue.
 pub type Color = [u8; 3]
 
 pub const black: Color = [0, 0, 0]
 pub const white: Color = [255, 255, 255]
+
+// The colors for the two layers of a streak's ink.
+pub data Palette { fill: Color, outline: Color }
 
 // The pixels are in rows from the top, with three bytes each.
 pub data Picture { width: Side, height: Side, rgb: List<u8> } where rgb.size == 3 * width * height
@@ -27,19 +30,30 @@ pub spec fn Picture.has_color(self, x: Int, y: Int, color: Color) -> Bool {
   every channel in 0..3 { @rgb.get(3 * (y * @width + x) + channel) == color[channel] }
 }
 
-pub fn Picture.paint(edit self, ink: Ink, color: Color) {
+pub fn Picture.paint(edit self, ink: Ink, palette: Palette) {
   claim @width == old @width and @height == old @height
 
   // Ink changes no pixels but its own.
   claim every x: Int, y: Int {
-    if is_changed(old self, self, x, y) { has_pixel(ink.spans, x, y) }
+    if is_changed(old self, self, x, y) { has_pixel(ink.spans(), x, y) }
+  }
+
+  @paint_layer(ink.outline, palette.outline)
+  @paint_layer(ink.fill, palette.fill)
+}
+
+fn Picture.paint_layer(edit self, layer: Layer, color: Color) {
+  claim @width == old @width and @height == old @height
+  claim every x: Int, y: Int {
+    if is_changed(old self, self, x, y) { has_pixel(layer.spans, x, y) }
   }
 
   var done = 0
-  for span in ink.spans {
+  for span in layer.spans {
     edit row = @rgb[3 * @width * span.y..][..3 * @width]
     count = Int(span.right) - span.left
-    paint_run(edit row[3 * Int(span.left)..][..3 * count], ink.coverage[done..done + count], color)
+    coverage = layer.coverage[done..done + count]
+    paint_run(edit row[3 * Int(span.left)..][..3 * count], coverage, color)
     done += count
   }
 }

@@ -1,15 +1,23 @@
-// Turns a streak into ink: a smooth body that tapers to nothing at its tail, and an arrowhead.
+// Turns a streak into ink: a smooth body that tapers to nothing at its tail, and an arrowhead. Any
+// outline is the same shapes, grown on every side.
 import vectors { Vec2, vec2 }
 import ./circle { Circle }
 import ./fixed { Vector, one }
 import ./occupancy { Span, has_pixel }
-import ./pen { Pen, barb_lag, tip_lead }
+import ./pen { Outline, Pen, barb_lag, tip_lead }
 import ./trace { Point, Streak, barbs_room, front_room, seed_radius, step_room }
 
 part proofs/stroke
 
 // For each pixel of the spans in turn, coverage says how much of it is inked, from 1 to 255.
-pub data Ink { spans: List<Span> = [], coverage: List<u8> = [] }
+pub data Layer { spans: List<Span> = [], coverage: List<u8> = [] }
+
+// The fill is what gets the streak's own color. The outline lies under all of it, so that the map
+// doesn't show through where the two meet.
+pub data Ink { outline: Layer, fill: Layer }
+
+// All of its pixels. Some are there twice.
+pub fn Ink.spans(self) -> List<Span> { @outline.spans + @fill.spans }
 
 // The columns of one row of a Brush that may have been drawn on.
 data Touched { left: Int, right: Int }
@@ -38,16 +46,28 @@ pub fn Brush.ink(edit self, streak: Streak, pen: Pen) -> Ink {
 
   // Ink goes only where the tracer found room for it.
   claim every x: Int, y: Int {
-    if has_pixel(result.spans, x, y) { streak.has_in_room(pen, x, y) }
+    if has_pixel(result.spans(), x, y) { streak.has_in_room(pen, x, y) }
   }
 
   // There's always an arrowhead, and it's given the last point's place and heading.
   claim Brush.draw_arrowhead called
-  claim before Brush.draw_arrowhead(_, _, base, used) { base == streak.head() and used == pen }
+  claim before Brush.draw_arrowhead(_, _, base, used, _) { base == streak.head() and used == pen }
+
+  outline = if pen.outline > 0 { @layer(streak, pen, pen.outline) } else { Layer {} }
+  Ink { outline, fill: @layer(streak, pen, 0) }
+}
+
+// Draws a streak's shape, grown by spread pixels all the way round.
+fn Brush.layer(edit self, streak: Streak, pen: Pen, spread: Outline) -> Layer {
+  proved require @is_clean()
+  claim @is_clean()
+  claim every x: Int, y: Int {
+    if has_pixel(result.spans, x, y) { streak.has_in_room(pen, x, y) }
+  }
 
   @frame(streak, pen)
   steps = streak.points.size - 1
-  var from = to_pixels(streak.points[0].position), from_radius = 0.0
+  var from = to_pixels(streak.points[0].position), from_radius = F64(spread)
   for index in 1..streak.points.size {
     invariant every x: Int, y: Int {
       if @has_ink(x, y) { streak.has_in_room(pen, x, y) }
@@ -55,14 +75,15 @@ pub fn Brush.ink(edit self, streak: Streak, pen: Pen) -> Ink {
 
     point = streak.points[index]
     to = to_pixels(point.position)
-    to_radius = to_float(pen.radius(point.flow.speed)) * taper(F64(index) / F64(steps))
+    to_radius =
+      F64(spread) + to_float(pen.radius(point.flow.speed)) * taper(F64(index) / F64(steps))
     @draw_step(step_room(streak.points[index - 1], point, pen), from, from_radius, to, to_radius)
     (from, from_radius) = (to, to_radius)
   }
 
   head = streak.head()
-  @draw_arrowhead(barbs_room(head, pen), head, pen)
-  @draw_arrowhead(front_room(head, pen), head, pen)
+  @draw_arrowhead(barbs_room(head, pen), head, pen, spread)
+  @draw_arrowhead(front_room(head, pen), head, pen, spread)
   @lift()
 }
 
@@ -130,7 +151,7 @@ fn Brush.draw_step(
 
 // The arrowhead is a dart, whose barbs sweep back from the streak's last point. It's worked out
 // with x along the wind and y away from the middle, where its two halves look the same.
-fn Brush.draw_arrowhead(edit self, room: Circle, head: Point, pen: Pen) {
+fn Brush.draw_arrowhead(edit self, room: Circle, head: Point, pen: Pen, spread: Outline) {
   claim @has_drawn_within(old self, room)
 
   size = to_float(pen.barb(head.flow.speed))
@@ -140,12 +161,13 @@ fn Brush.draw_arrowhead(edit self, room: Circle, head: Point, pen: Pen) {
   notch = vec2(0.0, 0.0)
   tip = vec2(size * to_float(tip_lead), 0.0)
   barb = vec2(-size * to_float(barb_lag), size)
+  at_edge = 0.5 + F64(spread)
 
   @shade(room, pixel => {
     place = vec2((pixel - base).dot(forward), (pixel - base).dot(across).abs())
     distance = min(distance_to(place, tip, barb), distance_to(place, barb, notch))
     is_inside = is_left_of(place, tip, barb) and is_left_of(place, barb, notch)
-    if is_inside { 0.5 + distance } else { 0.5 - distance }
+    if is_inside { at_edge + distance } else { at_edge - distance }
   })
 }
 
@@ -196,14 +218,14 @@ inline fn Brush.shade_run(
 }
 
 // Collects what's been drawn, and leaves the scratch space clean.
-fn Brush.lift(edit self) -> Ink {
+fn Brush.lift(edit self) -> Layer {
   proved require @is_tracked()
   claim @is_clean()
   claim every x: Int, y: Int {
     if has_pixel(result.spans, x, y) { (old self).has_ink(x, y) }
   }
 
-  var ink = Ink {}
+  var ink = Layer {}
   for index, touched in @rows {
     invariant every x: Int, y: Int {
       if @has_ink(x, y) { (old self).has_ink(x, y) and y >= @top + index }
@@ -217,7 +239,7 @@ fn Brush.lift(edit self) -> Ink {
 }
 
 // The row's first cell is the map's pixel at left and y.
-fn lift_row(edit row: [u8], touched: Touched, left: Int, y: Int, edit ink: Ink) {
+fn lift_row(edit row: [u8], touched: Touched, left: Int, y: Int, edit ink: Layer) {
   claim has_lifted(old row, row, left, y, old ink.spans, ink.spans)
   claim every at in 0..row.size {
     if touched.left <= at < touched.right { row[at] == 0 }

@@ -21,13 +21,13 @@ fn straight(degrees: Int, speed: Int) -> Streak {
   }
 }
 
-fn ink_of(streak: Streak) -> Ink {
+fn ink_of(streak: Streak) -> Layer {
   var brush = Brush()
-  brush.ink(streak, wide_pen)
+  brush.ink(streak, wide_pen).fill
 }
 
 // How many pixels' worth of ink there is in a column.
-fn thickness(ink: Ink, column: Int) -> F64 {
+fn thickness(ink: Layer, column: Int) -> F64 {
   var total = 0
   for (x, _), coverage in pixels_of(ink) {
     if x == column { total += coverage }
@@ -74,7 +74,7 @@ fn deepest_dent(width: Int, steps: Int, speed: Int) -> F64 {
 
   neck = max((steps * pen.step() - pen.barb(speed) / 2) / one - 1, 0)
   var brush = Brush(), columns = List.filled(neck, 0.0), deepest = 0.0
-  for (x, _), coverage in pixels_of(brush.ink(Streak { points }, pen)) {
+  for (x, _), coverage in pixels_of(brush.ink(Streak { points }, pen).fill) {
     if 0 <= x < neck { columns[x] += F64(coverage) / 255.0 }
   }
 
@@ -116,7 +116,7 @@ test "the middle of a streak is solid, right through its arrowhead" {
 test "a brush carries nothing over from one streak to the next" {
   var brush = Brush()
   _ = brush.ink(straight(40, 10), wide_pen)
-  expect brush.ink(straight(200, 3), wide_pen) == ink_of(straight(200, 3))
+  expect brush.ink(straight(200, 3), wide_pen).fill == ink_of(straight(200, 3))
 }
 
 type PenWidth = Int where 1 <= it <= 30
@@ -138,9 +138,10 @@ test "a step and an arrowhead look the same when they're given more room" (
   degrees: u16,
   offset: (u16, u16),
   speeds: (Speed, Speed),
+  outline: Outline,
 ) {
   set_time_limit(120s)
-  pen = Pen { ..wide_pen, width }
+  pen = Pen { ..wide_pen, width, outline }
   heading = straight(degrees, 1).head().flow.heading
   start = Vector { x: offset.0, y: offset.1 }
   from = Point { position: start, flow: Flow { heading, speed: speeds.0 } }
@@ -149,21 +150,98 @@ test "a step and an arrowhead look the same when they're given more room" (
     flow: Flow { heading, speed: speeds.1 },
   }
 
-  plenty = Circle { center: to.position, radius: 3 * pen.barb(pen.top_speed) }
+  plenty = Circle { center: to.position, radius: 3 * pen.barb(pen.top_speed) + outline * one }
   var brush = Brush()
   brush.frame(Streak { points: [from, to] }, Pen { ..pen, width: 4 * width + 20 })
 
-  var steps = List<Ink>()
+  var steps = List<Layer>()
   for room in [step_room(from, to, pen), plenty] {
-    (from_radius, to_radius) = (to_float(pen.radius(speeds.0)), to_float(pen.radius(speeds.1)))
+    from_radius = to_float(pen.radius(speeds.0)) + F64(outline)
+    to_radius = to_float(pen.radius(speeds.1)) + F64(outline)
     brush.draw_step(room, to_pixels(start), from_radius, to_pixels(to.position), to_radius)
     steps.push(brush.lift())
   }
 
   expect steps[0] == steps[1] and not steps[0].spans.is_empty()
 
-  brush.draw_arrowhead(plenty, to, pen)
+  brush.draw_arrowhead(plenty, to, pen, outline)
   whole = brush.lift()
-  for room in [barbs_room(to, pen), front_room(to, pen)] { brush.draw_arrowhead(room, to, pen) }
+  for room in [barbs_room(to, pen), front_room(to, pen)] {
+    brush.draw_arrowhead(room, to, pen, outline)
+  }
+
   expect brush.lift() == whole and not whole.spans.is_empty()
+}
+
+type SlimWidth = Int where 1 <= it <= 12
+type Band = Int where 1 <= it <= 4
+type Turn = Int where -10 <= it <= 10
+
+// A streak that turns by some degrees at each point, and has a point for each speed.
+fn curved(pen: Pen, start: (u16, u16), degrees: Int, turn: Turn, speeds: [Speed]) -> Streak {
+  var position = Vector { x: start.0, y: start.1 }, points = List<Point>()
+  for index, speed in speeds {
+    heading = straight(degrees + index * turn, 1).head().flow.heading
+    position = position.plus(heading.times(pen.step()))
+    points.push(Point { position, flow: Flow { heading, speed } })
+  }
+
+  Streak { points }
+}
+
+// Returns the pixels whose centers are within a distance of this one's.
+fn around(pixel: (Int, Int), distance: F64) -> List<(Int, Int)> {
+  reach = distance.to_int_clamped()
+  var pixels = List<(Int, Int)>()
+  for down in -reach..=reach {
+    for across in -reach..=reach {
+      if F64(across * across + down * down) <= distance * distance {
+        pixels.push((pixel.0 + across, pixel.1 + down))
+      }
+    }
+  }
+
+  pixels
+}
+
+test "an outline goes all the way round a streak, and leaves its own shape as it was" (
+  width: SlimWidth,
+  outline: Band,
+  start: (u16, u16),
+  degrees: u16,
+  turn: Turn,
+  speeds: [Speed; 8],
+) {
+  set_time_limit(120s)
+  pen = Pen { ..wide_pen, width, outline }
+  streak = curved(pen, start, degrees, turn, speeds)
+  var brush = Brush()
+  ink = brush.ink(streak, pen)
+  expect brush.ink(streak, Pen { ..pen, outline: 0 }) == Ink { outline: Layer {}, fill: ink.fill }
+
+  // A pixel with any ink has its center within half a pixel of the shape, and one that's over half
+  // covered has it inside.
+  band = pixels_of(ink.outline)
+  for pixel, coverage in pixels_of(ink.fill) {
+    solid = F64(outline) - if coverage > 128 { 0.5 } else { 1.0 }
+    expect around(pixel, solid).all(near => band.get(near) == 255)
+    expect around(pixel, solid + 0.95).all(near => band.has(near))
+  }
+}
+
+test "an outline has its width at each side, ahead of the tip and behind the tail, at any speed" {
+  outline = each(1..5)
+  pen = Pen { ..wide_pen, width: 6, outline }
+  speed = each(1, 4, 10, 90)
+  var brush = Brush()
+  ink = brush.ink(straight(0, speed), pen)
+  for x in 40..90 {
+    expect (thickness(ink.outline, x) - thickness(ink.fill, x) - F64(2 * outline)).abs() < 0.1
+  }
+
+  // The tail is at 40.
+  columns = pixels_of(ink.outline).keys().map(pixel => pixel.0)
+  tip = 100.0 + 2.0 * to_float(pen.barb(speed * one))
+  expect columns.min() == 40 - outline
+  expect columns.max() is some(last) and (F64(last) + 0.5 - tip - F64(outline)).abs() < 0.6
 }

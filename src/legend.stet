@@ -113,23 +113,22 @@ fn height_of(lines: [Text]) -> Int { (lines.size - 1) * line_height + letter_hei
 fn Legend.words_left(self) -> Int { margin + @sample_width() + margin }
 
 // A sample streak's ink stays this many pixels inside its box, but for its smoothed edge.
-const inset = 3
+fn Legend.inset(self) -> Int { 3 + @pen.outline }
 
 // The pixels from a sample streak's tail to its arrowhead's base.
 fn Legend.body_length(self) -> Int { max(64, 3 * @pen.width) }
 
 fn Legend.sample_width(self) -> Int {
-  @body_length() + (@pen.barb(@pen.top_speed) * tip_lead / one).ceil_div(one) + 2 * inset
+  @body_length() + (@pen.barb(@pen.top_speed) * tip_lead / one).ceil_div(one) + 2 * @inset()
 }
 
 fn Legend.sample_height(self, sample: Sample) -> Int {
-  if sample is :streak(speed) { 2 * (@pen.barb(speed).ceil_div(one) + inset) } else { 24 }
+  if sample is :streak(speed) { 2 * (@pen.barb(speed).ceil_div(one) + @inset()) } else { 24 }
 }
 
 fn Legend.picture_of(self, sample: Sample) -> Picture {
   (width, height) = (@sample_width(), @sample_height(sample))
-  behind_ink = if @palette.fill.all(level => level >= 0xd0) { gray } else { white }
-  var picture = Picture.filled(width, height, behind_ink)
+  var picture = Picture.filled(width, height, @color_behind(sample))
   nowhere = Bitmap(width, height)
   match sample {
     :streak(speed) => {
@@ -149,6 +148,13 @@ fn Legend.picture_of(self, sample: Sample) -> Picture {
   picture
 }
 
+fn Legend.color_behind(self, sample: Sample) -> Color {
+  has_pale_outline = sample is :streak(_) and @pen.outline > 0 and is_pale(@palette.outline)
+  if is_pale(@palette.fill) or has_pale_outline { gray } else { white }
+}
+
+fn is_pale(color: Color) -> Bool { color.all(level => level >= 0xd0) }
+
 fn fill_and_outline(color: Color, edit picture: Picture) {
   picture.fill_box(0, 0, picture.width, picture.height, gray)
   picture.fill_box(1, 1, picture.width - 1, picture.height - 1, color)
@@ -158,7 +164,7 @@ fn Legend.sample_streak(self, speed: Size, y: Int) -> Streak {
   flow = Flow { heading: Vector { x: one, y: 0 }, speed }
   step = @pen.step()
   points = List.filled_by(@body_length() * one / step + 1, index => {
-    Point { position: Vector { x: inset * one + index * step, y: y * one }, flow }
+    Point { position: Vector { x: @inset() * one + index * step, y: y * one }, flow }
   })
 
   Streak { points }

@@ -1,6 +1,8 @@
+import ./pen { Outline }
 import ./picture { black }
 
 const red: Color = [255, 0, 0]
+const all_red = Palette { fill: red, outline: red }
 
 const usual = Legend {
   pen: Pen { width: 6, length: 150, top_speed: 10 * one },
@@ -52,6 +54,19 @@ test "white ink still shows" {
   expect sample.count_of(white) > 0 and sample.count_of(gray) > 0
 }
 
+test "a white outline still shows, and changes only the sample streaks" {
+  legend = Legend { ..usual, pen: Pen { ..usual.pen, outline: 2 } }
+  for (sample, _) in legend.entries() {
+    picture = legend.picture_of(sample)
+    if sample is :streak(_) {
+      expect picture.count_of(white) > 0 and picture.count_of(gray) > 0
+      expect picture.count_of(red) == usual.picture_of(sample).count_of(red)
+    } else {
+      expect picture == Legend { ..legend, palette: all_red }.picture_of(sample)
+    }
+  }
+}
+
 // Returns the first three runs of rows that have red ink: each one's top, and the row below it.
 fn streak_rows(picture: Picture) -> List<(Int, Int)> {
   var runs = List<(Int, Int)>()
@@ -69,7 +84,7 @@ test "each sample streak is as wide as that speed is on the map" {
   picture = drawn(legend, 320)
 
   // This column is behind the barbs, where the taper leaves 98% of the width.
-  x = margin + inset + 55
+  x = margin + legend.inset() + 55
   for index, (top, bottom) in streak_rows(picture) {
     var ink = 0.0
     for y in top..bottom { ink += 1.0 - F64(picture.rgb[3 * (y * 320 + x) + 1]) / 255.0 }
@@ -84,9 +99,11 @@ test "it's refused, or has all of its letters, and streaks that are whole and sp
   stroke_width: Upto60,
   spacing: Upto60,
   width: SheetWidth,
+  outline: Outline,
 ) {
   set_time_limit(120s)
-  legend = Legend { ..usual, pen: Pen { ..usual.pen, width: stroke_width }, spacing }
+  pen = Pen { ..usual.pen, width: stroke_width, outline }
+  legend = Legend { ..usual, pen, spacing, palette: all_red }
   picture = drawn(legend, width) catch _ {
     expect width < 200 + 4 * stroke_width
     return
@@ -111,6 +128,7 @@ test "it's refused, or has all of its letters, and streaks that are whole and sp
 test "at the usual --width it fits 320 pixels, however long its numbers are" {
   speed = each(199.123456789012, 1.0e-300)
   tint = Tint { low: speed / 4.0, high: speed / 3.0, color: red }
-  expect drawn(Legend { ..usual, spacing: 500, top_speed: speed, calm: speed, tint }, 320).width
-    == 320
+  pen = Pen { ..usual.pen, outline: each(0, 4) }
+  legend = Legend { ..usual, pen, spacing: 500, top_speed: speed, calm: speed, tint }
+  expect drawn(legend, 320).width == 320
 }

@@ -15,7 +15,7 @@ import ./layout { is_inked }
 import ./legend { Legend, Tint }
 import ./marks { is_on_dot, is_on_hatch }
 import ./occupancy { Occupancy, are_spaced, has_pixel }
-import ./pen { Pen, max_top_speed }
+import ./pen { Outline, Pen, max_top_speed }
 import ./picture { Color, Palette, Picture, is_changed }
 import ./png/decode { decode }
 import ./png/encode { encode }
@@ -74,6 +74,8 @@ data Options {
   top_speed: Speed = 10.0,  // the m/s at which streaks stop getting wider
   calm: Speed = 0.5,  // the m/s up to which air is calm, and gets no streaks
   color: Rgb = Rgb { color: [0x17, 0x3a, 0x6b] },  // the color of the streaks and marks
+  outline: Outline = 0,  // the width of a band around each streak, in pixels
+  outline_color: Rgb = Rgb { color: [0xff, 0xff, 0xff] },  // the color of that band
   spray: Spray?,  // tint the map where the wind is from LOW to HIGH m/s
   spray_color: Rgb = Rgb { color: [0x00, 0xc8, 0x50] },  // the color of that tint
   columns: Count = 3,  // how many hours go in each row
@@ -84,15 +86,18 @@ Options is cli.Cli {
   map as "MAP",
   out as "-o --out",
   color as "--color RRGGBB",
+  outline_color as "--outline-color RRGGBB",
   spray as "--spray LOW,HIGH",
   spray_color as "--spray-color RRGGBB"
 }
 
 fn Options.pen(self) -> Pen {
-  Pen { width: @width, length: @length, top_speed: to_fixed(@top_speed) }
+  Pen { width: @width, length: @length, top_speed: to_fixed(@top_speed), outline: @outline }
 }
 
-fn Options.palette(self) -> Palette { Palette { fill: @color.color, outline: [0xff, 0xff, 0xff] } }
+fn Options.palette(self) -> Palette {
+  Palette { fill: @color.color, outline: @outline_color.color }
+}
 
 fn Options.legend(self) -> Legend {
   Legend {

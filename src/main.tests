@@ -79,6 +79,7 @@ test "each option and each default reaches the layout as it is" with scenarios {
     ),
     ("--width 14 --top-speed 30", Pen { ..usual, width: 14, top_speed: 30 * one }, 7, 4, one / 2),
     ("--spacing 20 --padding 13 --calm 2.25", usual, 20, 13, 9 * one / 4),
+    ("--outline 3", Pen { ..usual, outline: 3 }, 7, 4, one / 2),
   )
 
   forecast = "9,1 7,0 1,0 0,0"
@@ -335,6 +336,7 @@ test "all wind that's out of every streak's reach is dotted, and nothing else is
   extra_height: MapSide,
   spacing: Small,
   stroke_width: Small,
+  outline: Outline,
   place: (Corner, Corner, Extent, Extent),
 ) with scenarios {
   set_time_limit(120s)
@@ -343,11 +345,11 @@ test "all wind that's out of every streak's reach is dotted, and nothing else is
   (x, y, width, height) = place
   var obstacles = field.gaps()
   obstacles.fill_box(x - 4, y - 4, x + width + 4, y + height + 4)
-  pen = Pen { width: stroke_width, length: 150, top_speed: 10 * one }
+  pen = Pen { width: stroke_width, length: 150, top_speed: 10 * one, outline }
   (expected, has_dots) = streaks_and_dots(map, field, obstacles, spacing, pen)
   with_tool(() => {
     write_file("towns", "x,y,width,height\n{x},{y},{width},{height}\n")
-    options = "--labels towns --spacing {spacing} --width {stroke_width}"
+    options = "--labels towns --spacing {spacing} --width {stroke_width} --outline {outline}"
     (picture, warnings) = drawn_on(map, patchwork(seed), options)
     expect picture == expected
     expect warnings.contains(dots_warning) == has_dots
@@ -716,5 +718,142 @@ test "a legend that doesn't fit is refused" with scenarios {
     too_high = run_command("wind map -o out --spray 1,4 --spacing 11000")
     expect too_high.exit_code == 2 and too_high.stderr.contains("can't be over 32,767")
     expect read_file_bytes("out") is none
+  })
+}
+
+test "an outline's options are accepted, or refused by name" with scenarios {
+  with_tool(() => {
+    write_file("map.png", "not a picture\n")
+    for options in [
+      "--outline 2",
+      "--outline 0",
+      "--outline 4 --outline-color #FFE680 --spray 1,4.5",
+      "--outline-color 000000",
+    ] {
+      expect run_command("wind map.png -o out {options}") == refusal(bad_map)
+    }
+
+    for width in ["5", "1.5", "-1", "wide"] {
+      outcome = run_command("wind map -o out --outline {width}")
+      expect outcome.exit_code == 2 and outcome.stderr.starts_with("wind-streaks: --outline ")
+    }
+
+    outcome = run_command("wind map -o out --outline 2 --outline-color fff")
+    expect outcome.exit_code == 2
+    expect outcome.stderr.contains("--outline-color has to be six hex digits")
+    expect read_file_bytes("out") is none
+  })
+}
+
+const woods: Color = [0x1c, 0x34, 0x20]
+const straw: Color = [0xff, 0xe6, 0x80]
+const red: Color = [255, 0, 0]
+
+fn over_woods(forecast: Str, options: Str) -> Picture {
+  drawn_on(Picture.filled(480, 320, woods), forecast, options).0
+}
+
+// Returns the runs of these colors along a line, and their lengths. It skips any blends of them.
+fn Picture.runs_of(self, colors: [Color], line: [(Int, Int)]) -> List<(Color, Int)> {
+  var runs = List<(Color, Int)>()
+  for (x, y) in line {
+    color = colors.first_where(one_color => @color_at(x, y) == one_color) else continue
+    if edit runs.last() is some(last) and last.0 == color {
+      last.1 += 1
+    } else {
+      runs.push((color, 1))
+    }
+  }
+
+  runs
+}
+
+test "a streak has its outline on both sides, ahead of its tip and behind its tail" with scenarios {
+  (forecast, options, color, band, body) = each(
+    ("270/10", "--outline 2", white, 2, 6),
+    ("270/2", "--outline 4 --outline-color ffe680", straw, 4, 2),
+  )
+
+  with_tool(() => {
+    picture = over_woods(forecast, "--spacing 600 {options}")
+    tip = columns(0, 479).find_last_where(x => picture.count_in(navy, x, 0, x + 1, 320) > 0)
+      else panic("there's a streak")
+    middle =
+      columns(0, 319).find_where(y => picture.color_at(tip, y) == navy) else panic("it has a tip")
+    down = picture.runs_of([woods, color, navy], List.filled_by(320, y => (tip - 18, y)))
+    along = picture.runs_of([woods, color, navy], List.filled_by(480, x => (x, middle)))
+    for cut in [down, along] {
+      expect cut.map(part => part.0) == [woods, color, navy, color, woods]
+    }
+
+    for index, width in [band, body, band] { expect (down[index + 1].1 - width).abs() <= 1 }
+  })
+}
+
+test "a streak's own color never touches the map, even at a corner" with scenarios {
+  (forecast, options) =
+    each(("225/10", "--spacing 600 --outline 3"), ("9,3 2,-8 -4,1\n5,9 7,0 1,6", "--outline 1"))
+
+  with_tool(() => {
+    picture = over_woods(forecast, options)
+    expect picture.count_in(navy, 0, 0, 480, 320) > 0
+    for y in 0..320 {
+      for x in 0..480 {
+        if picture.color_at(x, y) == navy {
+          expect picture.count_in(woods, x - 1, y - 1, x + 2, y + 2) == 0
+        }
+      }
+    }
+  })
+}
+
+test "an outline lies on top of the tint" with scenarios {
+  with_tool(() => {
+    plain = over_woods("270/3", "--spacing 600 --outline 2")
+    picture = over_woods("270/3", "--spacing 600 --outline 2 --spray 1,4.5")
+    expect picture.count_in([0x0e, 0x7e, 0x38], 0, 0, 480, 320)
+      == plain.count_in(woods, 0, 0, 480, 320)
+    solid = picture.count_in(white, 0, 0, 480, 320)
+    expect solid > 0 and solid == plain.count_in(white, 0, 0, 480, 320)
+  })
+}
+
+test "the legend's three streaks are outlined, and nothing else in it is" with scenarios {
+  with_tool(() => {
+    picture = over_woods("time 06:00\n0/0", "--outline 2 --outline-color ff0000")
+    var bands = List<(Int, Int)>()
+    for y in 0..picture.height {
+      if picture.count_in(red, 0, y, 480, y + 1) == 0 { continue }
+      if edit bands.last() is some(band) and band.1 == y {
+        band.1 = y + 1
+      } else {
+        bands.push((y, y + 1))
+      }
+    }
+
+    // This column is just behind the samples' arrowheads.
+    expect bands.size == 3
+    for (top, bottom) in bands {
+      line = List.filled_by(bottom - top, y => (70, top + y))
+      expect picture.runs_of([red, navy], line).map(part => part.0) == [red, navy, red]
+    }
+  })
+}
+
+test "hatching and dots get no outline" with scenarios {
+  (map, forecast) = each((white_map(60, 60), "-"), (white_map(60, 3), "270/5"))
+  with_tool(() => {
+    plain = drawn_on(map, forecast)
+    expect plain.0 != map and drawn_on(map, forecast, "--outline 2 --outline-color ff0000") == plain
+  })
+}
+
+test "without an outline, its color changes nothing" with scenarios {
+  forecast = each("250/8", "time 06:00\n250/8")
+  with_tool(() => {
+    _ = over_woods(forecast, "")
+    plain = read_file_bytes("out")
+    _ = over_woods(forecast, each("--outline-color ff0000", "--outline 0 --outline-color ff0000"))
+    expect read_file_bytes("out") == plain
   })
 }

@@ -9,7 +9,7 @@ pub const max_top_speed = 200
 pub type Speed = Int where 1 <= it <= max_top_speed * one
 
 // In pixels.
-pub type Outline = Int where 0 <= it <= 4, "has to be from 0 to 4"
+pub type Outline = Int where 0 <= it <= 4
 
 // A streak is width pixels wide at top_speed, and about length pixels long before its arrowhead.
 // Its outline goes outside that.

@@ -192,6 +192,10 @@ pub fn Field.gaps(self, overreach: Fraction = 0) -> Bitmap {
     if @has_gap_in(x, y) { result.is_set(x, y) }
   }
 
+  claim every x: Int, y: Int {
+    if @has_missing_in(x, y) { result.is_set(x, y) }
+  }
+
   var gaps = Bitmap(@width, @height)
   cells_across = @grid.cells_across()
   cells_down = @grid.cells_down()
@@ -208,11 +212,13 @@ pub fn Field.gaps(self, overreach: Fraction = 0) -> Bitmap {
 
   for row in 0..cells_down {
     invariant gaps.width == @width and gaps.height == @height
+    invariant @covers_missing_up_to(gaps, 0, row)
     invariant every position: Vector {
       if @row_of(position) < row { @is_covered(position, gaps) }
     }
 
     for column in 0..cells_across {
+      invariant @covers_missing_up_to(gaps, column, row)
       invariant every position: Vector {
         if @row_of(position) < row or (@row_of(position) == row and @column_of(position) < column) {
           @is_covered(position, gaps)

@@ -6,7 +6,7 @@ import ./field { Field }
 import ./fixed { Vector, half, one }
 import ./occupancy { Occupancy, are_spaced, has_pixel }
 import ./pen { Pen }
-import ./picture { Palette, Picture, is_changed }
+import ./picture { Palette, Picture, changes_add_up, is_changed, untouched_ink_still_shows }
 import ./stroke { Brush, Ink }
 import ./trace { Streak, Tracer, room_ignores_length, seed_radius }
 
@@ -22,6 +22,7 @@ pub fn place_streaks(
   // A traced streak's ink always fits.
   claim every Occupancy.reserve(_, _) returned is_accepted { is_accepted }
   claim has_kept_track(old occupancy, occupancy), has_only_ink(old picture, picture, occupancy)
+  claim shows_all_ink(picture, palette)
 
   var brush = Brush(), seeds = Deque<Vector>(), lengths = random.new(1)
   spacing = occupancy.spacing
@@ -29,40 +30,58 @@ pub fn place_streaks(
   for down in 0..field.height.ceil_div(stride) {
     invariant has_kept_track(old occupancy, occupancy)
     invariant has_only_ink(old picture, picture, occupancy)
+    invariant shows_all_ink(picture, palette)
 
     for across in 0..field.width.ceil_div(stride) {
       invariant has_kept_track(old occupancy, occupancy)
       invariant has_only_ink(old picture, picture, occupancy)
+      invariant shows_all_ink(picture, palette)
 
       seeds.push_back(Vector { x: across * stride * one + half, y: down * stride * one + half })
       while seeds.pop_front() is some(seed) {
         invariant has_kept_track(old occupancy, occupancy)
         invariant has_only_ink(old picture, picture, occupancy)
+        invariant shows_all_ink(picture, palette)
 
         shortened = varied(pen, edit lengths)
         streak = Tracer { field, occupancy, pen: shortened }.trace(seed) else continue
         proof room_ignores_length(streak, pen, shortened)
         ink = brush.ink(streak, pen)
-        proof crossing.nothing_is_crossed(streak, pen, ink.spans(), occupancy.obstacles)
+        spans = ink.outline.spans + ink.fill.spans
+        proof crossing.nothing_is_crossed(streak, pen, spans, occupancy.obstacles)
         prove every column: Int, row: Int {
-          if has_pixel(ink.spans(), column, row) { occupancy.is_free(column, row) }
+          if has_pixel(spans, column, row) { occupancy.is_free(column, row) }
         }
 
-        prove every span in ink.spans() {
+        prove every span in spans {
           every column in span.left..span.right {
-            has_pixel(ink.spans(), column, span.y) and occupancy.is_free(column, span.y)
+            has_pixel(spans, column, span.y) and occupancy.is_free(column, span.y)
           }
         }
 
-        if not occupancy.reserve(ink.spans()) {
-          panic("a streak's ink left the room that it found")
-        }
-
+        if not occupancy.reserve(spans) { panic("a streak's ink left the room that it found") }
         prove every Picture.paint(_, earlier, _) returned _ {
-          are_spaced(earlier.spans(), ink.spans(), spacing)
+          are_spaced(earlier.spans(), spans, spacing)
         }
 
+        spec unpainted = picture
         picture.paint(ink, palette)
+        prove every x: Int, y: Int {
+          if is_changed(old picture, picture, x, y) {
+            is_changed(old picture, unpainted, x, y) or has_pixel(spans, x, y)
+          }
+        } by {
+          changes_add_up(old picture, unpainted, picture, x, y)
+        }
+
+        prove every earlier: Ink {
+          if unpainted.shows_ink(earlier, palette) and are_spaced(earlier.spans(), spans, spacing) {
+            picture.shows_ink(earlier, palette)
+          }
+        } by {
+          untouched_ink_still_shows(unpainted, picture, earlier, palette)
+        }
+
         on_painted(streak, ink)
         add_seeds_beside(streak, pen, spacing, edit seeds)
       }
@@ -84,6 +103,11 @@ spec fn has_only_ink(first: Picture, now: Picture, occupancy: Occupancy) -> Bool
       has_pixel(occupancy.inked, x, y) and not occupancy.obstacles.is_set(x, y)
     }
   }
+}
+
+// Nothing has covered the color or the outline of any streak that's been painted.
+pub spec fn shows_all_ink(picture: Picture, palette: Palette) -> Bool {
+  every Picture.paint(_, ink, _) returned _ { picture.shows_ink(ink, palette) }
 }
 
 // Whether a streak that's been painted has ink on a pixel.

@@ -11,17 +11,17 @@ import ./field { Field }
 import ./fixed { one }
 import ./hours { Hour }
 import ./labels { Label }
-import ./layout { is_inked }
+import ./layout { is_inked, shows_all_ink }
 import ./legend { Legend, Tint }
 import ./marks { is_on_dot, is_on_hatch }
 import ./occupancy { Occupancy, are_spaced, has_pixel }
 import ./pen { Outline, Pen, max_top_speed }
-import ./picture { Color, Palette, Picture, is_changed }
+import ./picture { Color, Palette, Picture, is_changed, untouched_ink_still_shows }
 import ./png/decode { decode }
 import ./png/encode { encode }
 import ./sheet { Count, NoRoom, Sheet, maps_are_apart }
 import ./spray { Range }
-import ./stroke { Brush }
+import ./stroke { Brush, Ink }
 import ./trace { follows_wind, points_downwind }
 import ./wind { Grid, max_speed }
 
@@ -327,6 +327,12 @@ fn draw_wind(take grid: Grid, towns: [Label], options: Options, edit picture: Pi
     }
   }
 
+  // No outline hides a streak's own color, and no tint, mark or other streak hides either of them.
+  claim shows_all_ink(picture, Palette {
+    fill: options.color.color,
+    outline: options.outline_color.color,
+  })
+
   // Missing data never passes for still air.
   claim every x: Int, y: Int {
     if is_hatched(forecast, towns, options.padding, x, y) {
@@ -347,6 +353,7 @@ fn draw_wind(take grid: Grid, towns: [Label], options: Options, edit picture: Pi
   field = Field { grid, width: picture.width, height: picture.height, calm_speed }
   has_tint = draw_tint(field, towns, options, edit picture)
   (streak_count, occupancy) = draw_streaks(field, towns, options, edit picture)
+  spec unmarked = picture
 
   var labeled = Bitmap(field.width, field.height)
   labels.mark(towns, options.padding, edit labeled)
@@ -354,6 +361,18 @@ fn draw_wind(take grid: Grid, towns: [Label], options: Options, edit picture: Pi
 
   dots = marks.dots(occupancy.obstacles, occupancy.inked, 2 * (options.spacing + options.width) + 8)
   picture.mark(dots, options.color.color)
+  prove every x: Int, y: Int {
+    if is_changed(unmarked, picture, x, y) { not is_inked(x, y) }
+  }
+
+  prove every ink: Ink {
+    if any Picture.paint(_, painted, _) returned _ { painted == ink } {
+      picture.shows_ink(ink, options.palette())
+    }
+  } by {
+    untouched_ink_still_shows(unmarked, picture, ink, options.palette())
+  }
+
   Summary { streak_count, has_dots: not dots.is_empty(), has_tint }
 }
 
@@ -402,6 +421,8 @@ fn draw_streaks(
     if is_changed(old picture, picture, x, y) { is_inked(x, y) }
   }
 
+  claim shows_all_ink(picture, options.palette())
+
   // Each streak keeps the chosen spacing from all those before it.
   claim before Picture.paint(_, ink, _) {
     every Picture.paint(_, earlier, _) returned _ {
@@ -409,10 +430,12 @@ fn draw_streaks(
     }
   }
 
-  // Each is drawn from a path that follows the forecast, and whose arrowhead points downwind.
+  // Each is drawn with the chosen outline, from a path that follows the forecast, and whose
+  // arrowhead points downwind.
   claim before Picture.paint(_, ink, _) {
     last Brush.ink(_, streak, used) returned drawn
       and drawn == ink
+      and used.outline == options.outline
       and follows_wind(streak.points, field)
       and points_downwind(streak.head(), field, used)
   }

@@ -26,8 +26,46 @@ pub spec fn is_changed(was: Picture, now: Picture, x: Int, y: Int) -> Bool {
   0 <= x < was.width and any byte in at..at + 3 { now.rgb.get(byte) != was.rgb.get(byte) }
 }
 
+pub proof fn changes_add_up(first: Picture, second: Picture, third: Picture, x: Int, y: Int) {
+  require second.width == first.width, is_changed(first, third, x, y)
+  claim is_changed(first, second, x, y) or is_changed(second, third, x, y)
+}
+
 pub spec fn Picture.has_color(self, x: Int, y: Int, color: Color) -> Bool {
   every channel in 0..3 { @rgb.get(3 * (y * @width + x) + channel) == color[channel] }
+}
+
+// Whether a streak's solid pixels have exactly their colors: the fill's wherever that's solid, and
+// the outline's wherever there's no fill.
+pub spec fn Picture.shows_ink(self, ink: Ink, palette: Palette) -> Bool {
+  opaque
+  every x in 0..@width {
+    every y: Int {
+      if ink.fill.is_solid(x, y) {
+        @has_color(x, y, palette.fill)
+      } else if ink.outline.is_solid(x, y) and not has_pixel(ink.fill.spans, x, y) {
+        @has_color(x, y, palette.outline)
+      }
+    }
+  }
+}
+
+pub proof fn untouched_ink_still_shows(was: Picture, now: Picture, ink: Ink, palette: Palette) {
+  require was.shows_ink(ink, palette), now.width == was.width
+  require every x: Int, y: Int {
+    if is_changed(was, now, x, y) {
+      not has_pixel(ink.outline.spans, x, y) and not has_pixel(ink.fill.spans, x, y)
+    }
+  }
+
+  claim now.shows_ink(ink, palette)
+
+  prove every x: Int, y: Int {
+    if 0 <= x < was.width and not is_changed(was, now, x, y) {
+      now.has_color(x, y, palette.fill) == was.has_color(x, y, palette.fill)
+        and now.has_color(x, y, palette.outline) == was.has_color(x, y, palette.outline)
+    }
+  }
 }
 
 pub fn Picture.paint(edit self, ink: Ink, palette: Palette) {
@@ -37,6 +75,8 @@ pub fn Picture.paint(edit self, ink: Ink, palette: Palette) {
   claim every x: Int, y: Int {
     if is_changed(old self, self, x, y) { has_pixel(ink.spans(), x, y) }
   }
+
+  claim @shows_ink(ink, palette)
 
   @paint_layer(ink.outline, palette.outline)
   @paint_layer(ink.fill, palette.fill)
@@ -48,8 +88,19 @@ fn Picture.paint_layer(edit self, layer: Layer, color: Color) {
     if is_changed(old self, self, x, y) { has_pixel(layer.spans, x, y) }
   }
 
+  claim every x: Int, y: Int {
+    if layer.is_solid(x, y) { @has_color(x, y, color) }
+  }
+
   var done = 0
-  for span in layer.spans {
+  for index, span in layer.spans {
+    invariant done == layer.pixels_before(index)
+    invariant every earlier in 0..index {
+      every x: Int, y: Int {
+        if layer.is_solid_in(earlier, x, y) { @has_color(x, y, color) }
+      }
+    }
+
     edit row = @rgb[3 * @width * span.y..][..3 * @width]
     count = Int(span.right) - span.left
     coverage = layer.coverage[done..done + count]
@@ -202,6 +253,9 @@ fn Picture.set_color(edit self, x: Int, y: Int, color: Color) {
 
 fn paint_run(edit rgb: [u8], coverage: [u8], color: Color) {
   require rgb.size == 3 * coverage.size
+  claim every at in 0..rgb.size {
+    if coverage[at / 3] == 255 or (old rgb)[at] == color[at % 3] { rgb[at] == color[at % 3] }
+  }
 
   for x, share in coverage {
     for channel in 0..3 {

@@ -12,12 +12,39 @@ part proofs/stroke
 // For each pixel of the spans in turn, coverage says how much of it is inked, from 1 to 255.
 pub data Layer { spans: List<Span> = [], coverage: List<u8> = [] }
 
+// Whether it covers all of a pixel.
+pub spec fn Layer.is_solid(self, x: Int, y: Int) -> Bool {
+  opaque
+
+  claim if result { has_pixel(@spans, x, y) }
+
+  any index in 0..@spans.size { @is_solid_in(index, x, y) }
+}
+
+pub spec fn Layer.is_solid_in(self, index: Int, x: Int, y: Int) -> Bool {
+  @spans.get(index) is some(span)
+    and span.y == y
+    and span.left <= x < span.right
+    and @coverage.get(@pixels_before(index) + x - span.left) == 255
+}
+
+pub spec fn Layer.pixels_before(self, index: Int) -> Int {
+  span = @spans.get(index - 1) else return 0
+  @pixels_before(index - 1) + span.right - span.left
+}
+
 // The fill is what gets the streak's own color. The outline lies under all of it, so that the map
 // doesn't show through where the two meet.
 pub data Ink { outline: Layer, fill: Layer }
 
 // All of its pixels. Some are there twice.
-pub fn Ink.spans(self) -> List<Span> { @outline.spans + @fill.spans }
+pub spec fn Ink.spans(self) -> [Span] {
+  claim every x: Int, y: Int {
+    has_pixel(result, x, y) == (has_pixel(@outline.spans, x, y) or has_pixel(@fill.spans, x, y))
+  }
+
+  @outline.spans + @fill.spans
+}
 
 // The columns of one row of a Brush that may have been drawn on.
 data Touched { left: Int, right: Int }

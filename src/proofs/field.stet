@@ -32,6 +32,16 @@ spec fn Field.is_found_up_to(
     }
 }
 
+spec fn Field.covers_missing_up_to(self, gaps: Bitmap, end_column: Int, end_row: Int) -> Bool {
+  every x: Int, y: Int, column: Int, row: Int {
+    if is_before(column, row, end_column, end_row)
+        and @grid.corners(column, row) is none
+        and @is_in(x, y, column, row) {
+      gaps.is_set(x, y)
+    }
+  }
+}
+
 spec fn Field.column_of(self, position: Vector) -> Int {
   position.x * @grid.cells_across() / @width / one
 }

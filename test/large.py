@@ -45,3 +45,9 @@ assert draw(3840, 2160, f"time a\n{world}\n" * 2, "--spray", "1,4.5", sheet_widt
 assert draw(SIDE, 100, "270/90", "--spray", "0,90", sheet_width=SIDE)
 assert not draw(26, 1, "time a\n270/3\n" * 20000, "--columns", "780", sheet_width=32744)
 assert draw(3000, 2000, "45/9", "--spray", "0,90", "--width", "300", "--spacing", "2000", sheet_width=3000)
+
+# The widest outline: on the 8K map, on the longest, widest and smallest streaks, and in a huge legend.
+assert draw(7680, 4320, world, "--outline", "4")
+assert draw(SIDE, 100, "270/90", "--length", str(SIDE), "--outline", "4")
+assert draw(1000, 1000, swirls(90, 90), "--spacing", "1", "--width", "1", "--length", "1", "--outline", "4")
+assert draw(3000, 2000, "45/9", "--spray", "0,90", "--width", "300", "--outline", "4", sheet_width=3000)

@@ -8,18 +8,20 @@ import subprocess
 import pngs
 
 WIDTH, HEIGHT = 320, 240
+RED, GREEN = 0, 1
 pngs.write("white.png", WIDTH, [b"\xff" * 3 * WIDTH] * HEIGHT)
 
 
 def draw(forecast, *options, background="white.png"):
-    command = [os.environ["PROGRAM"], "-", background, "-o", "out.png", "--color", "000000", *options]
+    colors = ["--color", "000000", "--outline-color", "ff0000"]
+    command = [os.environ["PROGRAM"], "-", background, "-o", "out.png", *colors, *options]
     subprocess.run(command, input=forecast.encode(), check=True, stderr=subprocess.DEVNULL)
     return pngs.read("out.png")
 
 
-def ink_of(rows):
-    """Returns how much of each inked pixel is covered, from 0 to 1."""
-    levels = (((x, y), row[3 * x]) for y, row in enumerate(rows) for x in range(WIDTH))
+def ink_of(rows, channel=GREEN):
+    """Returns how much of each inked pixel is covered, from 0 to 1. RED leaves out the outlines."""
+    levels = (((x, y), row[3 * x + channel]) for y, row in enumerate(rows) for x in range(WIDTH))
     return {pixel: 1 - level / 255 for pixel, level in levels if level != 255}
 
 
@@ -37,8 +39,9 @@ def streaks_of(ink):
 
 
 def streaks_keep_their_spacing():
-    for spacing in (1, 4, 11):
-        streaks = streaks_of(ink_of(draw("9,3 2,-8 -4,1\n5,9 7,0 1,6", "--spacing", str(spacing))))
+    for spacing, outline in ((1, 0), (4, 0), (11, 0), (1, 4), (7, 2)):
+        options = ["--spacing", str(spacing), "--outline", str(outline)]
+        streaks = streaks_of(ink_of(draw("9,3 2,-8 -4,1\n5,9 7,0 1,6", *options)))
         assert len(streaks) > 20
         owners = {pixel: index for index, streak in enumerate(streaks) for pixel in streak}
         too_close = [
@@ -79,6 +82,33 @@ def gaps_and_labels_stay_clear():
     assert not any(16 <= x < 54 and 96 <= y < 114 for x, y in ink)
 
 
+def without_dots(ink):
+    streaks = [group for group in streaks_of(ink) if not all(x % 8 < 2 and y % 8 < 2 for x, y in group)]
+    return {pixel: ink[pixel] for streak in streaks for pixel in streak}
+
+
+def outlines_are_whole():
+    with open("towns.csv", "w") as file:
+        file.write("name,x,y,width,height\nAshby,120,100,30,10\n")
+
+    for outline in (1, 2, 3, 4):
+        options = ["--outline", str(outline), "--spacing", "1", "--labels", "towns.csv"]
+        rows = draw("9,3 2,-8 -4,1\n5,9 7,0 0,0", *options)
+        ink, fill = without_dots(ink_of(rows)), without_dots(ink_of(rows, RED))
+        assert len(streaks_of(ink)) == len(streaks_of(fill)) > 20
+        assert not any(116 <= x < 154 and 96 <= y < 114 for x, y in ink)
+
+        # It's solid to within a pixel of its width, and under half covered past that width. A tail
+        # fades out, so its point may be a pixel's diagonal past the last of its own color.
+        offsets = [(i, j) for i in range(-5, 6) for j in range(-5, 6)]
+        inner = [offset for offset in offsets if math.hypot(*offset) <= outline - 1]
+        outer = [offset for offset in offsets if math.hypot(*offset) <= outline + math.sqrt(2)]
+        for x, y in fill:
+            assert all(ink.get((x + i, y + j)) == 1 for i, j in inner), (outline, x, y)
+        for (x, y), share in ink.items():
+            assert share < 0.5 or any((x + i, y + j) in fill for i, j in outer), (outline, x, y)
+
+
 def width_shows_speed():
     def ink_per_length(speed):
         ink = ink_of(draw(f"270/{speed}"))
@@ -112,6 +142,7 @@ def the_rest_of_the_map_is_unchanged():
 streaks_keep_their_spacing()
 arrowheads_point_downwind()
 gaps_and_labels_stay_clear()
+outlines_are_whole()
 width_shows_speed()
 streaks_have_the_chosen_length()
 the_rest_of_the_map_is_unchanged()

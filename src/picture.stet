@@ -59,13 +59,6 @@ pub proof fn untouched_ink_still_shows(was: Picture, now: Picture, ink: Ink, pal
   }
 
   claim now.shows_ink(ink, palette)
-
-  prove every x: Int, y: Int {
-    if 0 <= x < was.width and not is_changed(was, now, x, y) {
-      now.has_color(x, y, palette.fill) == was.has_color(x, y, palette.fill)
-        and now.has_color(x, y, palette.outline) == was.has_color(x, y, palette.outline)
-    }
-  }
 }
 
 pub fn Picture.paint(edit self, ink: Ink, palette: Palette) {

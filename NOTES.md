@@ -56,7 +56,8 @@ None.
   nothing about speed.
 - A streak needs room for its outline, at the map's edge too. So an outline moves the streaks, and
   there are fewer of them.
-- The dots' reach is measured from the outside of an outline, and doesn't grow with it.
+- The dots' reach is measured from the outside of an outline, and doesn't grow with it. So at a
+  small `--spacing`, an outline can bring dots where there were none.
 - An outline stays solid where the streak's own color fades out at its tail, and is round behind it.
 - `--outline-color` may be the same as `--color`, though the streaks then just look wider.
 - `--spray-color` does nothing without `--spray`, and nor does `--columns` without time lines.

@@ -20,12 +20,26 @@ range for spraying.
 | `--top-speed` | 10 | The m/s at which streaks stop getting wider |
 | `--calm` | 0.5 | The m/s up to which air is calm |
 | `--color` | 173a6b | The color of the streaks and marks |
+| `--outline` | 0 | The width of a band around each streak, from 0 to 4 pixels |
+| `--outline-color` | ffffff | The color of that band |
 | `--spray` | | `LOW,HIGH`: tints the map where the wind is in this range, from 0 to 90 m/s |
 | `--spray-color` | 00c850 | The color of the tint |
 | `--columns` | 3 | How many hours go in each row |
 
 It exits with 2 for a bad option or input, and with 3 if the picture couldn't be written. With
 `-o -`, a pipe that closes early ends it with 141.
+
+## On an aerial photo
+
+Dark streaks vanish over woods and water, and pale ones over stubble. With an outline in a second
+color, they show on both.
+
+    tmp/main example/wind.txt example/map.png --labels example/towns.csv --outline 2 --outline-color ffe680 -o tmp/outlined.png
+
+The band goes all the way round each streak, in the legend too, and lies on top of any tint. It's
+outside the streak's own color, whose width shows the speed as before. It counts as part of the
+streak, so it keeps `--spacing` and stays off calm air, missing data and labels. That leaves room
+for fewer streaks. Hatching and dots get no outline, so choose a `--color` that lets them show.
 
 ## Where and when to spray
 
@@ -136,7 +150,8 @@ map, and a minute and 8 GB on the largest, or 10 GB with `--spray`.
 
 These hold of each hour's map in the picture that's handed to the PNG writer, for any options and
 for the grids, labels and map as they were read. The claims are on `run` and the `draw_` functions
-in src/main.stet, `parse_lines` in src/wind.stet and `parse` in src/hours.stet.
+in src/main.stet, `parse_lines` in src/wind.stet and `parse` in src/hours.stet. A streak's pixels
+and ink include its outline.
 
 - **Spacing.** No pixel of one streak is closer than `--spacing` to any pixel of another.
 - **Downwind.** Each arrowhead's heading is the forecast's at its base, to a hundredth of a degree,
@@ -148,6 +163,9 @@ in src/main.stet, `parse_lines` in src/wind.stet and `parse` in src/hours.stet.
 - **Not across.** The line that joins a streak's points passes through none of those pixels. Where
   they make a wall, even a diagonal one that's one pixel thin, no streak has ink on both sides of
   it, counting its arrowhead.
+- **Colors.** A pixel that a streak's own shape covers fully ends up exactly `--color`. One that its
+  outline covers fully, and its own shape not at all, ends up exactly `--outline-color`. So no tint,
+  mark or other streak hides either. Which pixels those shapes cover is only tested.
 - **Marks.** Every pixel that should be hatched or dotted, as given under Marks, ends up `--color`.
   For the dots, that's among the pixels that weren't taken for calm or missing. That no clearly
   windy pixel is taken for those is only tested.
@@ -189,10 +207,12 @@ less than for a slower one.
   legend's streaks.
 - That streaks are smooth, taper, trail behind their arrowheads without hiding them, and have the
   chosen length, width and color.
+- That every streak's outline goes all the way round and has the chosen width, that it leaves the
+  streak's own shape as it was, and that `--outline-color` does nothing without one.
 - Reading the options and the files, which includes turning compass directions, `--calm` and
   `--spray` into fixed point, and deciding what to refuse.
 - Writing the PNG, that it never replaces an input, and that a failed run damages no file.
 
-test/rules.py checks the spacing, arrowheads, gaps, labels, widths and lengths again on the pixels
-of finished pictures, and test/example.py checks the first example's. test/morning.py checks the
-six hours' tint.
+test/rules.py checks the spacing, arrowheads, gaps, labels, outlines, widths and lengths again on
+the pixels of finished pictures, and test/example.py checks the first example's. test/morning.py
+checks the six hours' tint.

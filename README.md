@@ -144,7 +144,8 @@ forecast, and `sheet`, `legend` and `font` draw what's around the maps. `crossin
 hold only proofs.
 
 On four cores, the example takes 0.04 s. A grid of a million points takes 2 s and 240 MB on an 8K
-map, and a minute and 8 GB on the largest, or 10 GB with `--spray`.
+map, and a minute and 8 GB on the largest, or 10 GB with `--spray`. The widest outline nearly
+doubles the time.
 
 ## What's proved
 

@@ -151,39 +151,40 @@ doubles the time.
 
 These hold of each hour's map in the picture that's handed to the PNG writer, for any options and
 for the grids, labels and map as they were read. The claims are on `run` and the `draw_` functions
-in src/main.stet, `parse_lines` in src/wind.stet and `parse` in src/hours.stet. A streak's pixels
-and ink include its outline.
+in src/main.stet, `parse_lines` in src/wind.stet and `parse` in src/hours.stet. A streak is drawn
+along a row of points, which are 2 pixels apart, or a third of `--width` if that's more. Its pixels
+include its outline.
 
 - **Spacing.** No pixel of one streak is closer than `--spacing` to any pixel of another.
 - **Downwind.** Each arrowhead's heading is the forecast's at its base, to a hundredth of a degree,
   within about 15 degrees of the forecast's at its tip, and within about 30 in between.
 - **Bends.** The wind turns by at most about 10 degrees from one of a streak's points to the next.
-  In between, it's within about 30 degrees of the wind at one of them.
+  In between, it's within about 30 degrees of the wind at one of them. That the streak's body runs
+  along that wind is only tested.
 - **Not on.** No streak changes a pixel that has calm air or missing data anywhere in it, or that's
   on a label or its padding. The only change to any of those is the hatching on missing data.
 - **Not across.** The line that joins a streak's points passes through none of those pixels. Where
-  they make a wall, even a diagonal one that's one pixel thin, no streak has ink on both sides of
-  it, counting its arrowhead.
-- **Colors.** A pixel that a streak's own shape covers fully ends up exactly `--color`. One that its
-  outline covers fully, and its own shape not at all, ends up exactly `--outline-color`. So no tint,
-  mark or other streak hides either. Which pixels those shapes cover is only tested.
+  they cut off one part of the map from another, even by a diagonal line one pixel thin, no streak
+  is in both parts, counting its arrowhead.
+- **Colors.** Where a streak is solid, it ends up exactly `--color`. Where its outline is solid and
+  clear of that color, it ends up exactly `--outline-color`. No tint, mark or other streak covers
+  either. The colors of the smoothed edges are only tested, and a thin streak is mostly edge.
 - **Marks.** Every pixel that should be hatched or dotted, as given under Marks, ends up `--color`.
-  For the dots, that's among the pixels that weren't taken for calm or missing. That no clearly
-  windy pixel is taken for those is only tested.
-- **The rest of the map.** A pixel is changed only if a streak has ink on it, it should be marked,
-  or its wind is in the spraying range.
+  But a windy pixel gets no dot if it's mistaken for calm or missing. That this happens only in
+  nearly calm or sharply turning wind is only tested.
+- **The rest of the map.** A pixel is changed only if it's part of a streak, it should be marked, or
+  its wind is in the spraying range.
 - **Tint.** No pixel is tinted if it's on a label or its padding, or if the wind anywhere in it is
-  unknown, calm or 0.001 m/s out of range. Both the wind and the points' interpolated speeds are
+  unknown, calm or 0.001 m/s out of range. Both the wind and the grid's interpolated speeds are
   held to HIGH. That wind in range does get tinted is only tested.
 - **Panels.** Each panel's map is whole, and exactly what that hour's grid gives alone. That the
   panels are in the right places, under the right titles, is only tested.
 - **Bad input.** Nothing is written until every input has been read and accepted. A grid is accepted
   only if it has the size that was read from its size line, and the first hour's size. Finding and
   reading size lines and time lines is only tested.
-
-It's also proved that a traced streak's ink always fits the room that was found for it, that each
-of its points has the forecast's speed there, and that the width chosen for a faster wind is never
-less than for a slower one.
+- **Speed.** Each of a streak's points has the forecast's speed there, and the width that's chosen
+  for a faster wind is never less than for a slower one. That it's drawn at that width is only
+  tested.
 
 ### Where the proofs stop
 
@@ -191,23 +192,23 @@ less than for a slower one.
   cell if that's larger.
 - The wind's direction is proved once in each pixel's length of a streak's middle line. It may
   differ to either side, even under the barbs, and a grid as fine as the map can turn in between.
-- The speed is taken only at a streak's points. They're 2 pixels apart, or a third of `--width` if
-  that's more.
-- Shapes are shaded in floating point. The proofs say where ink may go, and which heading an
-  arrowhead is given. That the ink looks like an arrow with that heading is only tested.
+- The speed is taken only at a streak's points.
+- Shapes are shaded in floating point. The proofs say which pixels a streak may touch, and which
+  heading its arrowhead is given. That it's drawn whole, solid in the middle, and like an arrow with
+  that heading is only tested.
 - A picture with marks and no streaks or tint would keep every rule above. Nor is it proved that a
   run finishes: sums and indexes are checked as it runs, and a failed check would stop it without
   saving a picture.
 
 ### What's only tested
 
-- That streaks fill the map evenly, and that windy pixels aren't taken for calm.
+- That streaks fill the map evenly.
 - That the warnings are printed.
 - The tint's color, and that it moves no streak.
 - The sheet's layout, the titles and the legend, and the spacing between panels and between the
   legend's streaks.
 - That streaks are smooth, taper, trail behind their arrowheads without hiding them, and have the
-  chosen length, width and color.
+  chosen length.
 - That every streak's outline goes all the way round and has the chosen width, that it leaves the
   streak's own shape as it was, and that `--outline-color` does nothing without one.
 - Reading the options and the files, which includes turning compass directions, `--calm` and

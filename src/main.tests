@@ -840,11 +840,23 @@ test "the legend's three streaks are outlined, and nothing else in it is" with s
   })
 }
 
-test "hatching and dots get no outline" with scenarios {
-  (map, forecast) = each((white_map(60, 60), "-"), (white_map(60, 3), "270/5"))
+test "with an outline, hatching has an edge that shows on a dark map" with scenarios {
   with_tool(() => {
-    plain = drawn_on(map, forecast)
-    expect plain.0 != map and drawn_on(map, forecast, "--outline 2 --outline-color ff0000") == plain
+    picture = over_woods("270/6 270/6 270/6 - 270/6", "--outline 2")
+    for index, color in [navy, white, woods] { expect picture.color_at(242, 2 + index) == color }
+    expect [navy, white, woods].map(color => picture.count_in(color, 240, 0, 480, 320))
+      == [11_720, 11_680, 240 * 320 - 11_720 - 11_680]
+
+    wider = over_woods("270/6 270/6 270/6 - 270/6", "--outline 4")
+    expect wider.cut_out(240, 0, 240, 320) == picture.cut_out(240, 0, 240, 320)
+  })
+}
+
+test "with an outline, dots have an edge that shows on a dark map" with scenarios {
+  with_tool(() => {
+    picture = over_woods("270/5", "--width 400 --outline 1 --outline-color ffe680")
+    expect [navy, straw].map(color => picture.count_in(color, 0, 0, 480, 320)) == [9_600, 4_800]
+    for y in 2..320 by 8 { expect picture.count_in(straw, 0, y, 480, y + 1) == 120 }
   })
 }
 

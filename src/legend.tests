@@ -47,6 +47,20 @@ test "the marks, blank map and tint look as they do on a white map" {
   expect blank.count_of(white) == inside and tint.count_of([0x7f, 0xe3, 0xa7]) == inside
 }
 
+test "with any outline, the marks have its color just below them" (outline: Outline) {
+  palette = Palette { fill: red, outline: black }
+  legend = Legend { ..usual, pen: Pen { ..usual.pen, outline }, palette }
+  picture = legend.picture_of(each(:hatching, :dots))
+  pixels = picture.rgb.chunks(3).list()
+  expect picture.count_of(red) > 0
+  for index, color in pixels {
+    is_edge = outline > 0 and index >= picture.width and pixels[index - picture.width] == red
+    if color != red {
+      expect color == if is_edge { black } else { white }
+    }
+  }
+}
+
 test "white ink still shows" {
   sample = Legend { ..usual, palette: Palette { ..usual.palette, fill: white } }.picture_of(
     each(:streak(5 * one), :hatching, :dots)

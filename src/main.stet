@@ -267,6 +267,23 @@ spec fn is_dotted(gaps: Bitmap, towns: [Label], options: Options, x: Int, y: Int
     }
 }
 
+// With an outline, a mark has an edge just below it, wherever that kind of mark is allowed.
+spec fn is_hatch_edge(field: Field, towns: [Label], options: Options, x: Int, y: Int) -> Bool {
+  options.outline > 0
+    and is_hatched(field, towns, options.padding, x, y - 1)
+    and not is_hatched(field, towns, options.padding, x, y)
+    and field.has_missing_in(x, y)
+    and not is_labeled(towns, options.padding, x, y)
+}
+
+spec fn is_dot_edge(gaps: Bitmap, towns: [Label], options: Options, x: Int, y: Int) -> Bool {
+  options.outline > 0
+    and is_dotted(gaps, towns, options, x, y - 1)
+    and not is_dotted(gaps, towns, options, x, y)
+    and not gaps.is_set(x, y)
+    and not is_labeled(towns, options.padding, x, y)
+}
+
 spec fn may_be_tinted(field: Field, towns: [Label], options: Options, x: Int, y: Int) -> Bool {
   options.spray is some(limits)
     and limits.range().holds_throughout(field, x, y)
@@ -344,6 +361,14 @@ fn draw_wind(take grid: Grid, towns: [Label], options: Options, edit picture: Pi
   claim every x: Int, y: Int {
     if is_dotted(forecast.gaps(), towns, options, x, y) {
       picture.has_color(x, y, options.color.color)
+    }
+  }
+
+  // With an outline, the marks have both of its colors too, so they show wherever the streaks do.
+  claim every x: Int, y: Int {
+    if is_hatch_edge(forecast, towns, options, x, y)
+        or is_dot_edge(forecast.gaps(), towns, options, x, y) {
+      picture.has_color(x, y, options.outline_color.color)
     }
   }
 

@@ -211,26 +211,35 @@ fn is_padded(town: Label, x: Int, y: Int) -> Bool {
   -4 <= x - town.x < town.width + 4 and -4 <= y - town.y < town.height + 4
 }
 
+fn is_on_line(x: Int, y: Int) -> Bool { x % 12 == y % 12 or x % 12 + y % 12 == 12 }
+
 test "all missing data is hatched, and calm air and labels never are" (
   winds: Forecast,
   missing: PointIndex,
   width: MapSide,
   height: MapSide,
+  outline: Outline,
   place: (Corner, Corner, Extent, Extent),
 ) with scenarios {
   set_time_limit(120s)
   forecast = Forecast { ..winds, missing }
   town = Label { x: place.0, y: place.1, width: place.2, height: place.3 }
+  options = "--labels towns --outline {outline} --outline-color ff0000"
   with_tool(() => {
     write_file("towns", "x,y,width,height\n{town.x},{town.y},{town.width},{town.height}\n")
-    (picture, _) = drawn_on(white_map(width, height), forecast.text(), "--labels towns")
+    (picture, _) = drawn_on(white_map(width, height), forecast.text(), options)
     for y in 0..height {
       for x in 0..width {
         if is_padded(town, x, y) {
           expect picture.color_at(x, y) == white
         } else if forecast.has_missing_in(x, y, width, height) {
-          is_on_line = x % 12 == y % 12 or x % 12 + y % 12 == 12
-          expect picture.color_at(x, y) == if is_on_line { navy } else { white }
+          is_edge = outline > 0
+            and y > 0
+            and is_on_line(x, y - 1)
+            and forecast.has_missing_in(x, y - 1, width, height)
+            and not is_padded(town, x, y - 1)
+          expect picture.color_at(x, y)
+            == if is_on_line(x, y) { navy } else if is_edge { red } else { white }
         } else if forecast.has_gap_in(x, y, width, height) {
           expect picture.color_at(x, y) == white
         }
@@ -297,8 +306,11 @@ fn streaks_and_dots(
     for x in 0..picture.width {
       if x % 8 > 1 or obstacles.is_set(x, y) { continue }
       if nearby.any(((ink_x, _)) => (ink_x - x).abs() <= reach) { continue }
-      for channel in 0..3 {
-        picture.rgb[3 * (y * picture.width + x) + channel] = navy[channel]
+      picture.fill_box(x, y, x + 1, y + 1, navy)
+
+      // If the pixel below is dotted too, the next row covers this.
+      if pen.outline > 0 and not obstacles.is_set(x, y + 1) {
+        picture.fill_box(x, y + 1, x + 1, y + 2, white)
       }
 
       has_dots = true
@@ -340,7 +352,7 @@ test "all wind that's out of every streak's reach is dotted, and nothing else is
   place: (Corner, Corner, Extent, Extent),
 ) with scenarios {
   set_time_limit(120s)
-  map = white_map(60 + extra_width, 40 + extra_height)
+  map = Picture.filled(60 + extra_width, 40 + extra_height, paper)
   field = field_of(patchwork(seed), map.width, map.height)
   (x, y, width, height) = place
   var obstacles = field.gaps()

@@ -10,10 +10,10 @@ None.
 3. No streak is drawn on or across calm air or missing data.
 4. No streak is drawn on or across a town name, or the space around it.
 5. Faster wind is never drawn narrower than slower wind, at the same place along a streak.
-6. Where there's no streak, mark or tint, the map is unchanged.
+6. Where there's no streak, mark, mark's edge or tint, the map is unchanged.
 7. A bad input is refused with a reason, and a failed run damages no file.
 8. Missing data is cross-hatched, and wind that's out of every streak's reach is dotted. On a map,
-   hatching is only on missing data, and dots only on moving air.
+   hatching and its edge are only on missing data, and dots and theirs only on moving air.
 9. Labels, their padding, and pixels that have calm air and no missing data are never changed.
 10. A grid that disagrees with its size line is never drawn.
 11. Tint is never on wind that's out of range, calm or unknown. Rounding may stretch a limit by
@@ -25,6 +25,8 @@ None.
     ink, so rules 1, 3, 4, 9 and 13 hold of it too.
 16. An outline never hides a streak's own color.
 17. Without `--outline`, or with `--outline 0`, the outline's options change no picture or warning.
+18. With an outline, the pixel just below each marked one is exactly `--outline-color`, unless it's
+    marked itself, or rule 8 or 9 keeps it clear. That edge moves no streak or mark.
 
 ## Other rules
 - The spacing is measured between the nearest edges of two pixels. It's a minimum: streaks that run

@@ -21,7 +21,7 @@ range for spraying.
 | `--calm` | 0.5 | The m/s up to which air is calm |
 | `--color` | 173a6b | The color of the streaks and marks |
 | `--outline` | 0 | The width of a band around each streak, from 0 to 4 pixels |
-| `--outline-color` | ffffff | The color of that band |
+| `--outline-color` | ffffff | The color of that band, and of the marks' edges |
 | `--spray` | | `LOW,HIGH`: tints the map where the wind is in this range, from 0 to 90 m/s |
 | `--spray-color` | 00c850 | The color of the tint |
 | `--columns` | 3 | How many hours go in each row |
@@ -39,7 +39,12 @@ color, they show on both.
 The band goes all the way round each streak, in the legend too, and lies on top of any tint. It's
 outside the streak's own color, whose width shows the speed as before. It counts as part of the
 streak, so it keeps `--spacing` and stays off calm air, missing data and labels. That leaves room
-for fewer streaks. Hatching and dots get no outline, so choose a `--color` that lets them show.
+for fewer streaks.
+
+With an outline of any width, hatching and dots get an edge, in the legend too: the pixel just below
+each marked pixel becomes exactly `--outline-color`, on top of any tint, unless it's marked itself.
+Hatching's edge goes only on missing data, a dot's only on moving air, and neither on a label or its
+padding.
 
 ## Where and when to spray
 
@@ -162,7 +167,8 @@ include its outline.
   In between, it's within about 30 degrees of the wind at one of them. That the streak's body runs
   along that wind is only tested.
 - **Not on.** No streak changes a pixel that has calm air or missing data anywhere in it, or that's
-  on a label or its padding. The only change to any of those is the hatching on missing data.
+  on a label or its padding. The only change to any of those is the hatching and its edge, on
+  missing data.
 - **Not across.** The line that joins a streak's points passes through none of those pixels. Where
   they cut off one part of the map from another, even by a diagonal line one pixel thin, no streak
   is in both parts, counting its arrowhead.
@@ -170,10 +176,11 @@ include its outline.
   clear of that color, it ends up exactly `--outline-color`. No tint, mark or other streak covers
   either. The colors of the smoothed edges are only tested, and a thin streak is mostly edge.
 - **Marks.** Every pixel that should be hatched or dotted, as given under Marks, ends up `--color`.
-  But a windy pixel gets no dot if it's mistaken for calm or missing. That this happens only in
-  nearly calm or sharply turning wind is only tested.
-- **The rest of the map.** A pixel is changed only if it's part of a streak, it should be marked, or
-  its wind is in the spraying range.
+  With an outline, every pixel of their edges ends up `--outline-color`. But a windy pixel gets no
+  dot or dot's edge if it's mistaken for calm or missing. That this happens only in nearly calm or
+  sharply turning wind is only tested.
+- **The rest of the map.** A pixel is changed only if it's part of a streak, it should be marked or
+  be a mark's edge, or its wind is in the spraying range.
 - **Tint.** No pixel is tinted if it's on a label or its padding, or if the wind anywhere in it is
   unknown, calm or 0.001 m/s out of range. Both the wind and the grid's interpolated speeds are
   held to HIGH. That wind in range does get tinted is only tested.

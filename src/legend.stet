@@ -138,14 +138,18 @@ fn Legend.picture_of(self, sample: Sample) -> Picture {
     :hatching => {
       var everywhere = Bitmap(width, height)
       everywhere.fill_box(0, 0, width, height)
-      picture.mark(marks.hatching(everywhere, nowhere), @palette.fill)
+      @draw_marks(marks.hatching(everywhere, nowhere), edit picture)
     }
-    :dots => picture.mark(marks.dots(nowhere, [], 0), @palette.fill)
+    :dots => @draw_marks(marks.dots(nowhere, [], 0), edit picture)
     :blank => fill_and_outline(white, edit picture)
     :tint(color) => fill_and_outline(tinted(white, color), edit picture)
   }
 
   picture
+}
+
+fn Legend.draw_marks(self, marked: Bitmap, edit picture: Picture) {
+  marks.draw(marked, @pen.outline, @palette, edit picture, (_, _) => true)
 }
 
 fn Legend.color_behind(self, sample: Sample) -> Color {

@@ -68,14 +68,14 @@ test "white ink still shows" {
   expect sample.count_of(white) > 0 and sample.count_of(gray) > 0
 }
 
-test "a white outline still shows, and changes only the sample streaks" {
+test "a white outline still shows, and changes only the streaks and marks" {
   legend = Legend { ..usual, pen: Pen { ..usual.pen, outline: 2 } }
   for (sample, _) in legend.entries() {
     picture = legend.picture_of(sample)
     if sample is :streak(_) {
       expect picture.count_of(white) > 0 and picture.count_of(gray) > 0
       expect picture.count_of(red) == usual.picture_of(sample).count_of(red)
-    } else {
+    } else if sample is :blank | :tint(_) {
       expect picture == Legend { ..legend, palette: all_red }.picture_of(sample)
     }
   }

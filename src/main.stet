@@ -14,7 +14,7 @@ import ./labels { Label }
 import ./layout { is_inked, shows_all_ink }
 import ./legend { Legend, Tint }
 import ./marks { is_on_dot, is_on_hatch }
-import ./occupancy { Occupancy, are_spaced, has_pixel }
+import ./occupancy { Occupancy, Span, are_spaced, has_pixel }
 import ./pen { Outline, Pen, max_top_speed }
 import ./picture { Color, Palette, Picture, is_changed, untouched_ink_still_shows }
 import ./png/decode { decode }
@@ -75,7 +75,8 @@ data Options {
   calm: Speed = 0.5,  // the m/s up to which air is calm, and gets no streaks
   color: Rgb = Rgb { color: [0x17, 0x3a, 0x6b] },  // the color of the streaks and marks
   outline: Outline = 0,  // the width of a band around each streak, in pixels
-  outline_color: Rgb = Rgb { color: [0xff, 0xff, 0xff] },  // the color of that band
+  // the color of that band, and of an edge below each mark
+  outline_color: Rgb = Rgb { color: [0xff, 0xff, 0xff] },
   spray: Spray?,  // tint the map where the wind is from LOW to HIGH m/s
   spray_color: Rgb = Rgb { color: [0x00, 0xc8, 0x50] },  // the color of that tint
   columns: Count = 3,  // how many hours go in each row
@@ -257,18 +258,24 @@ spec fn is_hatched(field: Field, towns: [Label], padding: Int, x: Int, y: Int) -
 }
 
 // The gaps are the pixels that are taken for calm or missing, and all of those off the map.
-spec fn is_dotted(gaps: Bitmap, towns: [Label], options: Options, x: Int, y: Int) -> Bool {
-  reach = 2 * (options.spacing + options.width) + 8
+spec fn is_dotted(
+  gaps: Bitmap,
+  ink: [Span],
+  towns: [Label],
+  options: Options,
+  x: Int,
+  y: Int,
+) -> Bool {
+  opaque
   is_on_dot(x, y)
     and not gaps.is_set(x, y)
     and not is_labeled(towns, options.padding, x, y)
-    and not any ink_x: Int, ink_y: Int {
-      is_inked(ink_x, ink_y) and -reach <= ink_x - x <= reach and -reach <= ink_y - y <= reach
-    }
+    and not marks.is_near(ink, 2 * (options.spacing + options.width) + 8, x, y)
 }
 
 // With an outline, a mark has an edge just below it, wherever that kind of mark is allowed.
 spec fn is_hatch_edge(field: Field, towns: [Label], options: Options, x: Int, y: Int) -> Bool {
+  opaque
   options.outline > 0
     and is_hatched(field, towns, options.padding, x, y - 1)
     and not is_hatched(field, towns, options.padding, x, y)
@@ -276,10 +283,19 @@ spec fn is_hatch_edge(field: Field, towns: [Label], options: Options, x: Int, y:
     and not is_labeled(towns, options.padding, x, y)
 }
 
-spec fn is_dot_edge(gaps: Bitmap, towns: [Label], options: Options, x: Int, y: Int) -> Bool {
+spec fn is_dot_edge(
+  gaps: Bitmap,
+  ink: [Span],
+  towns: [Label],
+  options: Options,
+  x: Int,
+  y: Int,
+) -> Bool {
+  opaque
   options.outline > 0
-    and is_dotted(gaps, towns, options, x, y - 1)
-    and not is_dotted(gaps, towns, options, x, y)
+    and 0 < y < gaps.height
+    and is_dotted(gaps, ink, towns, options, x, y - 1)
+    and not is_dotted(gaps, ink, towns, options, x, y)
     and not gaps.is_set(x, y)
     and not is_labeled(towns, options.padding, x, y)
 }
@@ -326,20 +342,23 @@ fn draw_wind(take grid: Grid, towns: [Label], options: Options, edit picture: Pi
     field == forecast and reserved == towns and identical(chosen, options)
   }
 
-  // Calm air, missing data and town names are left as they were, but for the hatching.
+  // Calm air, missing data and town names are left as they were, but for the hatching and its edge.
   claim every x: Int, y: Int {
     if is_changed(old picture, picture, x, y) {
       is_hatched(forecast, towns, options.padding, x, y)
+        or is_hatch_edge(forecast, towns, options, x, y)
         or not is_reserved(forecast, towns, options.padding, x, y)
     }
   }
 
-  // So is every other pixel that has no streak or dot on it, and isn't in the spraying range.
-  claim every x: Int, y: Int {
+  // So is every other pixel that has no streak, dot or edge on it, and isn't in the spraying range.
+  claim last draw_streaks returned (_, streaks) and every x: Int, y: Int {
     if is_changed(old picture, picture, x, y) {
       is_hatched(forecast, towns, options.padding, x, y)
+        or is_hatch_edge(forecast, towns, options, x, y)
         or is_inked(x, y)
-        or is_dotted(forecast.gaps(), towns, options, x, y)
+        or is_dotted(forecast.gaps(), streaks.inked, towns, options, x, y)
+        or is_dot_edge(forecast.gaps(), streaks.inked, towns, options, x, y)
         or may_be_tinted(forecast, towns, options, x, y)
     }
   }
@@ -358,21 +377,24 @@ fn draw_wind(take grid: Grid, towns: [Label], options: Options, edit picture: Pi
   }
 
   // Nor does wind that got no streaks.
-  claim every x: Int, y: Int {
-    if is_dotted(forecast.gaps(), towns, options, x, y) {
+  claim last draw_streaks returned (_, streaks) and every x: Int, y: Int {
+    if is_dotted(forecast.gaps(), streaks.inked, towns, options, x, y) {
       picture.has_color(x, y, options.color.color)
     }
   }
 
   // With an outline, the marks have both of its colors too, so they show wherever the streaks do.
-  claim every x: Int, y: Int {
+  claim last draw_streaks returned (_, streaks) and every x: Int, y: Int {
     if is_hatch_edge(forecast, towns, options, x, y)
-        or is_dot_edge(forecast.gaps(), towns, options, x, y) {
+        or is_dot_edge(forecast.gaps(), streaks.inked, towns, options, x, y) {
       picture.has_color(x, y, options.outline_color.color)
     }
   }
 
-  claim result.has_dots == any x: Int, y: Int { is_dotted(forecast.gaps(), towns, options, x, y) }
+  claim last draw_streaks returned (_, streaks)
+    and result.has_dots == any x: Int, y: Int {
+      is_dotted(forecast.gaps(), streaks.inked, towns, options, x, y)
+    }
 
   calm_speed = to_fixed(options.calm)
   field = Field { grid, width: picture.width, height: picture.height, calm_speed }
@@ -380,12 +402,8 @@ fn draw_wind(take grid: Grid, towns: [Label], options: Options, edit picture: Pi
   (streak_count, occupancy) = draw_streaks(field, towns, options, edit picture)
   spec unmarked = picture
 
-  var labeled = Bitmap(field.width, field.height)
-  labels.mark(towns, options.padding, edit labeled)
-  picture.mark(marks.hatching(field.missing(), labeled), options.color.color)
-
-  dots = marks.dots(occupancy.obstacles, occupancy.inked, 2 * (options.spacing + options.width) + 8)
-  picture.mark(dots, options.color.color)
+  draw_hatching(field, towns, options, edit picture)
+  has_dots = draw_dots(field, towns, options, occupancy, edit picture)
   prove every x: Int, y: Int {
     if is_changed(unmarked, picture, x, y) { not is_inked(x, y) }
   }
@@ -398,7 +416,75 @@ fn draw_wind(take grid: Grid, towns: [Label], options: Options, edit picture: Pi
     untouched_ink_still_shows(unmarked, picture, ink, options.palette())
   }
 
-  Summary { streak_count, has_dots: not dots.is_empty(), has_tint }
+  Summary { streak_count, has_dots, has_tint }
+}
+
+fn draw_hatching(field: Field, towns: [Label], options: Options, edit picture: Picture) {
+  require picture.width == field.width, picture.height == field.height
+  claim picture.width == old picture.width and picture.height == old picture.height
+  claim every x: Int, y: Int {
+    if is_hatched(field, towns, options.padding, x, y) {
+      picture.has_color(x, y, options.color.color)
+    } else if is_hatch_edge(field, towns, options, x, y) {
+      picture.has_color(x, y, options.outline_color.color)
+    } else {
+      not is_changed(old picture, picture, x, y)
+    }
+  }
+
+  var labeled = Bitmap(field.width, field.height)
+  labels.mark(towns, options.padding, edit labeled)
+  missing = field.missing()
+  hatching = marks.hatching(missing, labeled)
+  marks.draw(hatching, options.outline, options.palette(), edit picture, (x, y) => {
+    missing.is_set(x, y) and not labeled.is_set(x, y)
+  })
+}
+
+// Returns whether there were any.
+fn draw_dots(
+  field: Field,
+  towns: [Label],
+  options: Options,
+  occupancy: Occupancy,
+  edit picture: Picture,
+) -> Bool {
+  proved require every x: Int, y: Int {
+    occupancy.obstacles.is_set(x, y)
+      == (field.gaps().is_set(x, y) or is_labeled(towns, options.padding, x, y))
+  }
+
+  claim picture.width == old picture.width and picture.height == old picture.height
+  claim every x: Int, y: Int {
+    if is_dotted(field.gaps(), occupancy.inked, towns, options, x, y) {
+      picture.has_color(x, y, options.color.color)
+    } else if is_dot_edge(field.gaps(), occupancy.inked, towns, options, x, y) {
+      picture.has_color(x, y, options.outline_color.color)
+    } else {
+      not is_changed(old picture, picture, x, y)
+    }
+  }
+
+  claim every x: Int, y: Int {
+    if is_changed(old picture, picture, x, y) {
+      not occupancy.obstacles.is_set(x, y) and not has_pixel(occupancy.inked, x, y)
+    }
+  }
+
+  claim result == any x: Int, y: Int {
+    is_dotted(field.gaps(), occupancy.inked, towns, options, x, y)
+  }
+
+  dots = marks.dots(occupancy.obstacles, occupancy.inked, 2 * (options.spacing + options.width) + 8)
+  prove every x: Int, y: Int {
+    dots.has(x, y) == is_dotted(field.gaps(), occupancy.inked, towns, options, x, y)
+  }
+
+  marks.draw(dots, options.outline, options.palette(), edit picture, (x, y) => {
+    not occupancy.obstacles.is_set(x, y)
+  })
+
+  not dots.is_empty()
 }
 
 // Returns whether any pixel was tinted.

@@ -830,7 +830,7 @@ test "an outline lies on top of the tint" with scenarios {
   })
 }
 
-test "the legend's three streaks are outlined, and nothing else in it is" with scenarios {
+test "the legend's three streaks are outlined, and its marks have edges" with scenarios {
   with_tool(() => {
     picture = over_woods("time 06:00\n0/0", "--outline 2 --outline-color ff0000")
     var bands = List<(Int, Int)>()
@@ -843,9 +843,11 @@ test "the legend's three streaks are outlined, and nothing else in it is" with s
       }
     }
 
+    // After the streaks come the hatching, whose first row has no edge, and three rows of dots.
+    expect bands[3..].map(((top, bottom)) => bottom - top) == [23, 1, 1, 1]
+
     // This column is just behind the samples' arrowheads.
-    expect bands.size == 3
-    for (top, bottom) in bands {
+    for (top, bottom) in bands[..3] {
       line = List.filled_by(bottom - top, y => (70, top + y))
       expect picture.runs_of([red, navy], line).map(part => part.0) == [red, navy, red]
     }

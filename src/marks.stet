@@ -1,6 +1,8 @@
 // Blank map reads as still air. These marks go where there are no streaks for some other reason.
 import ./bitmap { Bitmap, Side, is_before }
 import ./occupancy { Span, has_pixel }
+import ./pen { Outline }
+import ./picture { Palette, Picture, is_changed }
 
 pub spec fn is_on_hatch(x: Int, y: Int) -> Bool { (x + y) % 12 == 0 or (x - y) % 12 == 0 }
 
@@ -144,4 +146,59 @@ fn dot_column(x: Int, obstacles: Bitmap, beside: Bitmap, reach: Size, edit dotte
     prove if not is_out_of_reach { beside.has(x, next) }
     if is_out_of_reach { dotted.fill(y, x, x + 1) }
   }
+}
+
+// Draws marks. With an outline they get an edge, on the pixels where their kind is allowed.
+pub fn draw(
+  marked: Bitmap,
+  outline: Outline,
+  palette: Palette,
+  edit picture: Picture,
+  is_allowed: fn(Int, Int) -> Bool,
+) {
+  require marked.width == picture.width, marked.height == picture.height
+  claim picture.width == old picture.width and picture.height == old picture.height
+  claim every x: Int, y: Int {
+    if marked.has(x, y) {
+      picture.has_color(x, y, palette.fill)
+    } else if outline > 0 and is_just_below(marked, x, y) and is_allowed(x, y) {
+      picture.has_color(x, y, palette.outline)
+    } else {
+      not is_changed(old picture, picture, x, y)
+    }
+  }
+
+  if outline > 0 { picture.mark(edge_of(marked, is_allowed), palette.outline) }
+  picture.mark(marked, palette.fill)
+}
+
+pub spec fn is_just_below(marked: Bitmap, x: Int, y: Int) -> Bool {
+  opaque
+  marked.has(x, y - 1) and not marked.is_set(x, y)
+}
+
+fn edge_of(marked: Bitmap, is_allowed: fn(Int, Int) -> Bool) -> Bitmap {
+  claim result.width == marked.width and result.height == marked.height
+  claim every x: Int, y: Int {
+    result.has(x, y) == (is_just_below(marked, x, y) and is_allowed(x, y))
+  }
+
+  var edge = Bitmap(marked.width, marked.height)
+  for y in 1..marked.height {
+    if marked.is_clear(y - 1, 0, marked.width) { continue }
+    for x in 0..marked.width {
+      invariant every column: Int, row: Int {
+        edge.has(column, row)
+          == (is_before(column, row, x, y)
+            and is_just_below(marked, column, row)
+            and is_allowed(column, row))
+      }
+
+      if marked.is_set(x, y - 1) and not marked.is_set(x, y) and is_allowed(x, y) {
+        edge.fill(y, x, x + 1)
+      }
+    }
+  }
+
+  edge
 }

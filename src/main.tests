@@ -854,6 +854,47 @@ test "the legend's three streaks are outlined, and its marks have edges" with sc
   })
 }
 
+const gray: Color = [0x80, 0x80, 0x80]
+
+// Cuts out the samples that are on gray, from the legend under a map that's 480 by 320.
+fn samples_on_gray(options: Str) -> List<Picture> {
+  picture = over_woods("time 06:00\n270/6 270/6 270/6 -", options)
+  var samples = List<Picture>(), top = 352
+  for y in 352..picture.height {
+    if picture.count_in(gray, 12, y, 92, y + 1) > 0 { continue }
+
+    // Blank map's sample has a gray border, but nothing gray inside it.
+    if y - top > 2 and picture.count_in(gray, 13, top + 1, 92, y - 1) > 0 {
+      samples.push(picture.cut_out(12, top, 80, y - top))
+    }
+
+    top = y + 1
+  }
+
+  samples
+}
+
+test "a pale --color's samples go on gray, and other colors' don't" with scenarios {
+  set_time_limit(120s)
+  with_tool(() => {
+    for color in ["ffffcc", "ffff00", "00ffff", "d0d0d0"] {
+      expect samples_on_gray("--color {color}").size == 5
+    }
+
+    for color in ["173a6b", "ff0000", "b0b0b0"] { expect samples_on_gray("--color {color}") == [] }
+  })
+}
+
+test "a pale outline puts the streaks' and the marks' samples on gray" with scenarios {
+  with_tool(() => {
+    samples = samples_on_gray("--outline 2 --outline-color ffe680")
+    expect samples.size == 5
+    for sample in samples {
+      expect sample.count_in(straw, 0, 0, sample.width, sample.height) > 0
+    }
+  })
+}
+
 test "with an outline, hatching has an edge that shows on a dark map" with scenarios {
   with_tool(() => {
     picture = over_woods("270/6 270/6 270/6 - 270/6", "--outline 2")

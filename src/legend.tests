@@ -61,6 +61,49 @@ test "with any outline, the marks have its color just below them" (outline: Outl
   }
 }
 
+// WCAG 2's contrast ratio, worded as the standard has it.
+fn contrast(first: [u8], second: [u8]) -> F64 {
+  [a, b] = [first, second].map(color => {
+    [r, g, b] = color.map(level => {
+      srgb = F64(level) / 255.0
+      if srgb <= 0.04045 { srgb / 12.92 } else { ((srgb + 0.055) / 1.055).pow(2.4) }
+    }) else panic("there are three")
+
+    0.2126 * r + 0.7152 * g + 0.0722 * b
+  }) else panic("there are two")
+
+  (max(a, b) + 0.05) / (min(a, b) + 0.05)
+}
+
+// Any color that's too pale for white has a contrast of over 1.97 with the gray.
+fn expect_samples_to_show(palette: Palette, outline: Outline) {
+  legend = Legend { ..usual, pen: Pen { ..usual.pen, outline }, palette }
+  needs_gray =
+    contrast(palette.fill, white) < 2.0 or (outline > 0 and contrast(palette.outline, white) < 2.0)
+  for (sample, _) in legend.entries()[..5] {
+    picture = legend.picture_of(sample)
+    behind = picture.rgb[3 * 3..][..3]
+    expect picture.rgb.chunks(3).any(color => contrast(color, behind) > 1.97)
+    expect behind == if needs_gray { gray } else { white }
+  }
+}
+
+test "the streaks and marks show in any colors, and are on gray only if one is pale" (
+  fill: Color,
+  outline_color: Color,
+  outline: Outline,
+) {
+  expect_samples_to_show(Palette { fill, outline: outline_color }, outline)
+}
+
+test "a color of any hue goes on gray just as it gets too pale for white" {
+  level = u8(each(0..256))
+  for color in [[level, level, level], [level, 200, 0], [255, level, 0], [0, 200, level]] {
+    expect_samples_to_show(Palette { fill: color, outline: black }, 0)
+    expect_samples_to_show(Palette { fill: black, outline: color }, 1)
+  }
+}
+
 test "white ink still shows" {
   sample = Legend { ..usual, palette: Palette { ..usual.palette, fill: white } }.picture_of(
     each(:streak(5 * one), :hatching, :dots)

@@ -67,8 +67,6 @@ None.
   labels doesn't, so it gets the warning that the wind is never in range.
 - The legend's speeds are rounded to five decimal places. Its sample streaks ignore `--length`, and
   are drawn even at a speed that `--calm` makes calm.
-- If `--color` is nearly white, the legend's samples of it are on gray, so that they show. So are
-  its sample streaks, if they have an outline that's nearly white.
 - The result is 8-bit RGB. Transparent parts of the map become white, and its color profile and
   other metadata are dropped.
 - A picture with no streaks is still written, with a warning. That comes after the warnings of

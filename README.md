@@ -91,6 +91,10 @@ speeds, the marks, blank map and any tint. A picture is refused if a title or th
 fit, or if it would be over 32,767 pixels either way. At the default `--width`, a map 320 pixels
 wide is wide enough.
 
+Its streaks and marks are on gray if `--color` is pale, or if there's an outline and its color is
+pale. Otherwise they're on white. A color is pale if its contrast with white is under 2 to 1, as
+WCAG measures it.
+
 ## Marks
 
 Blank map reads as still air, so a place that has no streaks for another reason is marked, and the

@@ -128,7 +128,7 @@ fn Legend.sample_height(self, sample: Sample) -> Int {
 
 fn Legend.picture_of(self, sample: Sample) -> Picture {
   (width, height) = (@sample_width(), @sample_height(sample))
-  var picture = Picture.filled(width, height, @color_behind(sample))
+  var picture = Picture.filled(width, height, @color_behind())
   nowhere = Bitmap(width, height)
   match sample {
     :streak(speed) => {
@@ -152,12 +152,23 @@ fn Legend.draw_marks(self, marked: Bitmap, edit picture: Picture) {
   marks.draw(marked, @pen.outline, @palette, edit picture, (_, _) => true)
 }
 
-fn Legend.color_behind(self, sample: Sample) -> Color {
-  has_pale_outline = sample is :streak(_) and @pen.outline > 0 and is_pale(@palette.outline)
+fn Legend.color_behind(self) -> Color {
+  has_pale_outline = @pen.outline > 0 and is_pale(@palette.outline)
   if is_pale(@palette.fill) or has_pale_outline { gray } else { white }
 }
 
-fn is_pale(color: Color) -> Bool { color.all(level => level >= 0xd0) }
+// Whether a color's contrast with white is under 2 to 1, as WCAG measures it.
+fn is_pale(color: Color) -> Bool {
+  luminance =
+    0.2126 * light_of(color[0]) + 0.7152 * light_of(color[1]) + 0.0722 * light_of(color[2])
+  1.05 / (luminance + 0.05) < 2.0
+}
+
+// Turns an sRGB level into linear light, from 0 to 1.
+fn light_of(level: u8) -> F64 {
+  share = F64(level) / 255.0
+  if share <= 0.04045 { share / 12.92 } else { ((share + 0.055) / 1.055).pow(2.4) }
+}
 
 fn fill_and_outline(color: Color, edit picture: Picture) {
   picture.fill_box(0, 0, picture.width, picture.height, gray)

@@ -118,7 +118,11 @@ test "a white outline still shows, and changes only the streaks and marks" {
     if sample is :streak(_) {
       expect picture.count_of(white) > 0 and picture.count_of(gray) > 0
       expect picture.count_of(red) == usual.picture_of(sample).count_of(red)
-    } else if sample is :blank | :tint(_) {
+    } else if sample is :hatching | :dots {
+      expect picture.count_of(white) > 0 and picture.count_of(gray) > 0
+      on_white = Legend { ..legend, palette: Palette { fill: red, outline: black } }
+      expect picture.count_of(red) == on_white.picture_of(sample).count_of(red)
+    } else {
       expect picture == Legend { ..legend, palette: all_red }.picture_of(sample)
     }
   }

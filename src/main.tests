@@ -134,6 +134,55 @@ test "a bad input is refused with its reason, and nothing is written" with scena
   })
 }
 
+const farms = "height,width,y,x,farm\n9,14,5,10,Mill Farm\n"
+
+test "a second file of labels doesn't drop the first" with scenarios {
+  with_tool(() => {
+    write_file("farms", farms)
+    write_file("both", "x,y,width,height\n40,25,12,6\n10,5,14,9\n")
+    picture = drawn(
+      each("wind map --labels towns --labels farms", "wind map --labels farms --labels towns")
+    )
+    expect picture.ink_in(36, 21, 56, 35) == 0 and picture.ink_in(6, 1, 28, 18) == 0
+    expect picture == drawn("wind map --labels both")
+  })
+}
+
+test "the first bad or missing file of labels is the one that's reported" with scenarios {
+  no_width = refusal("bad: width: has to be at least 1, on line 2")
+  (files, outcome) = each(
+    ("towns --labels farms --labels towns", refusal(bad_map)),
+    ("bad --labels towns", no_width),
+    ("towns --labels bad --labels worse", no_width),
+    ("bad --labels absent", no_width),
+    ("absent --labels towns", refusal(`"absent": no such file or folder`)),
+  )
+
+  with_tool(() => {
+    write_file("map.png", "not a picture\n")
+    write_file("farms", farms)
+    write_file("bad", "x,y,width,height\n515,282,0,17\n")
+    write_file("worse", "x,y,width,height\n515,282,89,0\n")
+    expect run_command("wind map.png -o out --labels {files}") == outcome
+  })
+}
+
+test "the output can't replace either file of labels" with scenarios {
+  name = each("towns", "farms")
+  with_tool(() => {
+    write_file("farms", farms)
+    expect run_command("wind map -o {name} --labels towns --labels farms")
+      == refusal("--out would overwrite the input {name}")
+  })
+}
+
+test "of any other option that's given twice, the last counts" with scenarios {
+  with_tool(() => {
+    expect drawn("wind map --labels towns --spacing 9 --spacing 12 -o towns")
+      == drawn("wind map --labels towns --spacing 12")
+  })
+}
+
 test "the output can't replace an input" with scenarios {
   with_tool(() => {
     for name in ["wind", "map", "towns"] {

@@ -27,3 +27,15 @@ assert changed == [bytes.fromhex("173a6b")] * 976
 # Everywhere else there are only streaks. This changes if any of their pixels does.
 rest = b"".join(row[: 3 * 880] if y < 80 else row for y, row in enumerate(rows))
 assert zlib.crc32(rest) == 0x4d798e67
+
+# Ashby is in one file, and the other towns are in another.
+with open(f"{EXAMPLE}/towns.csv") as file:
+    header, ashby, *others = file
+for name, lines in (("ashby.csv", [ashby]), ("others.csv", others)):
+    with open(name, "w") as file:
+        file.writelines([header, *lines])
+with open("steady.txt", "w") as file:
+    file.write("270/5\n")
+together = draw("steady.txt", "--labels", f"{EXAMPLE}/towns.csv")
+for first, second in (("ashby.csv", "others.csv"), ("others.csv", "ashby.csv")):
+    assert draw("steady.txt", "--labels", first, "--labels", second) == together

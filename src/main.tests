@@ -176,6 +176,69 @@ test "the output can't replace either file of labels" with scenarios {
   })
 }
 
+type Place = (Corner, Corner, Extent, Extent)
+
+// A file of labels, whose columns are in an order that the seed picks.
+fn labels_text(places: [Place], seed: u16) -> Text {
+  var rng = random.new(seed), order: List<Int> = [0, 1, 2, 3]
+  rng.shuffle(edit order)
+  var text = order.map(at => ["x", "y", "width", "height"][at]).join(",")
+  for (x, y, width, height) in places {
+    text.add("\n" + order.map(at => "{[x, y, width, height][at]}").join(","))
+  }
+
+  text
+}
+
+type Few = Int where 0 <= it <= 2
+
+test "every name in every file is left clear, and the output can replace none of the files" (
+  files: [([Place; 2], Few, u16); 6],
+  count: Small,
+) with scenarios {
+  set_time_limit(120s)
+  with_tool(() => {
+    var arguments = "wind map", everywhere = List<Place>()
+    for index, (places, size, seed) in files[..count] {
+      write_file("names{index}", labels_text(places[..size], seed))
+      arguments.add(" --labels names{index}")
+      everywhere.extend(places[..size])
+    }
+
+    picture = drawn(arguments)
+    for (x, y, width, height) in everywhere {
+      (right, bottom) = (min(x + width + 4, 90), min(y + height + 4, 60))
+      expect picture.ink_in(max(x - 4, 0), max(y - 4, 0), right, bottom) == 0
+    }
+
+    write_file("all", labels_text(everywhere, 0))
+    expect picture == drawn("wind map --labels all")
+    for index in 0..count {
+      expect run_command("{arguments} -o ./names{index}")
+        == refusal("--out would overwrite the input names{index}")
+    }
+  })
+}
+
+// A path that can't be followed is found early, while it's compared with the output's.
+test "of any three files of labels, the first that's refused alone is reported" with scenarios {
+  set_time_limit(120s)
+  names = ["towns", "map", "absent", "locked"]
+  with_tool(() => {
+    write_file("out", "yesterday's picture")
+    write_file("locked", farms)
+    scenarios.main_host().edit_disk(disk => { disk.denied = ["locked"] })
+    alone = names.map(name => run_command("wind map -o out --labels {name}"))
+    expect alone.map(outcome => outcome.exit_code) == [0, 2, 2, 2]
+    for choice in 0..64 {
+      picks = [choice / 16, choice / 4 % 4, choice % 4]
+      options = picks.map(pick => "--labels {names[pick]}").join(" ")
+      expect run_command("wind map -o out {options}")
+        == alone[picks.first_where(pick => pick > 0) else 0]
+    }
+  })
+}
+
 test "of any other option that's given twice, the last counts" with scenarios {
   with_tool(() => {
     expect drawn("wind map --labels towns --spacing 9 --spacing 12 -o towns")

@@ -8,7 +8,7 @@ None.
    any ink on it, arrowheads included, and holds between panels and in the legend too.
 2. Every arrowhead points downwind, along its middle line.
 3. No streak is drawn on or across calm air or missing data.
-4. No streak is drawn on or across a town name, or the space around it.
+4. No streak is drawn on or across a town name in any file of labels, or the space around it.
 5. Faster wind is never drawn narrower than slower wind, at the same place along a streak.
 6. Where there's no streak, mark, mark's edge or tint, the map is unchanged.
 7. A bad input is refused with a reason, and a failed run damages no file.
@@ -73,5 +73,5 @@ None.
   missing data and of dots.
 - The file that `--out` names may not be one of the inputs, even one that's given by `< FILE`. Where
   the shell sends `-o -` isn't checked.
-- If an option is given twice, the last one counts. So only one file of labels is read.
+- If an option other than `--labels` is given twice, the last one counts.
 - The same inputs always give the same picture.

@@ -12,7 +12,7 @@ range for spraying.
 | Option | Default | Meaning |
 |-|-|-|
 | `-o`, `--out` | | The PNG file to write, or `-` for standard output |
-| `--labels` | | A CSV file of the town names' rectangles |
+| `--labels` | | A CSV file of the town names' rectangles. Give it once for each file |
 | `--padding` | 4 | Pixels left clear around each label |
 | `--spacing` | 7 | The fewest clear pixels between two streaks |
 | `--length` | 150 | Streaks are usually from half this many pixels long, up to this |
@@ -140,7 +140,9 @@ its end passes, with fewer panels.
 **The map** is a PNG of any kind, with north at the top, up to 32,767 pixels each way.
 
 **The labels** say where the names are already printed on the map. The columns `x`, `y`, `width` and
-`height` are in pixels from its top left corner, and any others are ignored.
+`height` are in pixels from its top left corner, and any others are ignored. Every file that's given
+by `--labels` counts, and each has its own header. If several are bad or missing, the first is
+reported.
 
 ## How it works
 

@@ -66,7 +66,7 @@ data Options {
   wind: cli.FileOrDash,
   map: cli.File,
   out: cli.FileOrDash,  // the PNG file to write
-  labels: cli.File?,  // a CSV file of the town names' rectangles: x, y, width and height
+  labels: List<cli.File>,  // a CSV file of the town names' rectangles: x, y, width and height
   padding: u16 = 4,  // pixels left clear around each label
   spacing: Side = 7,  // the fewest clear pixels between two streaks
   length: Side = 150,  // streaks are usually from half this many pixels long, up to this
@@ -124,7 +124,9 @@ fn run(options: Options) {
       and (last read_map returned decoded and decoded == background)
       and last read_forecast returned given
       and given == shown
-      and (options.labels is none or (last read_labels returned names and names == reserved))
+      and last read_all_labels(files) returned names
+      and identical(files, options.labels)
+      and names == reserved
   }
 
   // The picture is encoded just as it was drawn.
@@ -144,7 +146,7 @@ fn run(options: Options) {
 
   refuse_to_overwrite_inputs(options)
   forecast = read_forecast(options.wind)
-  towns = if options.labels is some(file) { read_labels(file) } else { [] }
+  towns = read_all_labels(options.labels)
   map = read_map(options.map)
 
   drawing = draw_forecast(forecast, towns, options, map) catch e {
@@ -597,6 +599,12 @@ fn to_fixed(speed: Speed) -> Int {
 }
 
 fn refuse_to_overwrite_inputs(options: Options) {
+  claim if succeeds and options.out.file() is not none {
+    every file in options.labels {
+      any refuse_to_overwrite(checked, _) returned _ { identical(checked, file) }
+    }
+  }
+
   out = options.out.path() else return
   if options.wind.file() is none and Stdin.stat_file() is :ok(redirected) {
     existing = io.stat(out) catch e { fail Failure.bad_input("{e}") }
@@ -605,12 +613,22 @@ fn refuse_to_overwrite_inputs(options: Options) {
     }
   }
 
-  for input in [options.wind.file(), options.map, options.labels] {
+  for input in [options.wind.file(), options.map] {
     file = input else continue
-    is_same = io.is_same_file(out, file.path()) catch e { fail Failure.bad_input("{e}") }
-    if is_same {
-      fail Failure.bad_input("--out would overwrite the input {file.text()}")
+    refuse_to_overwrite(file, out) catch io.Error(e) { fail Failure.bad_input("{e}") }
+  }
+
+  for index, file in options.labels {
+    refuse_to_overwrite(file, out) catch io.Error(e) {
+      _ = read_all_labels(options.labels[..index])  // An earlier bad file is the one to report.
+      fail Failure.bad_input("{e}")
     }
+  }
+}
+
+fn refuse_to_overwrite(input: cli.File, out: Path) {
+  if io.is_same_file(out, input.path()) {
+    fail Failure.bad_input("--out would overwrite the input {input.text()}")
   }
 }
 
@@ -627,6 +645,21 @@ fn read_forecast(file: cli.FileOrDash) -> List<Hour> {
 
   text = read_text(file.path(), file.text())
   hours.parse(text) catch e { fail Failure.bad_input("{file.text()}: {e}") }
+}
+
+fn read_all_labels(files: [cli.File]) -> List<Label> {
+  // Every file is read, and none of its names is lost.
+  claim if succeeds {
+    every file in files {
+      any read_labels(given) returned names {
+        identical(given, file) and every name in names { result.has(name) }
+      }
+    }
+  }
+
+  var towns = List<Label>()
+  for file in files { towns.append(read_labels(file)) }
+  towns
 }
 
 fn read_labels(file: cli.File) -> List<Label> {

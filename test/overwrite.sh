@@ -30,3 +30,17 @@ for input in wind.txt map.png towns.csv; do
     "$PROGRAM" "$@" -o copy < $input 2> err
   done
 done
+
+# The shell has opened the forecast for writing too, or has read its first line.
+printf '# header\n270/5\n' | tee wind.txt > kept.txt
+code=0
+"$PROGRAM" - map.png -o wind.txt <> wind.txt 2> err || code=$?
+[ $code = 2 ]
+grep -q 'would overwrite' err
+cmp wind.txt kept.txt
+
+code=0
+{ read -r first; "$PROGRAM" - map.png -o wind.txt; } < wind.txt 2> err || code=$?
+[ $code = 2 ]
+grep -q 'would overwrite' err
+cmp wind.txt kept.txt

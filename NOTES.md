@@ -27,6 +27,8 @@ None.
 17. Without `--outline`, or with `--outline 0`, the outline's options change no picture or warning.
 18. With an outline, the pixel just below each marked one is exactly `--outline-color`, unless it's
     marked itself, or rule 8 or 9 keeps it clear. That edge moves no streak or mark.
+19. The file that `--out` names is never one of the inputs. That counts every file of labels, and a
+    file on standard input, however it was opened and however much of it has been read.
 
 ## Other rules
 - The spacing is measured between the nearest edges of two pixels. It's a minimum: streaks that run
@@ -71,7 +73,6 @@ None.
   other metadata are dropped.
 - A picture with no streaks is still written, with a warning. That comes after the warnings of
   missing data and of dots.
-- The file that `--out` names may not be one of the inputs, even one that's given by `< FILE`. Where
-  the shell sends `-o -` isn't checked.
+- Where the shell sends `-o -` isn't checked against the inputs.
 - If an option other than `--labels` is given twice, the last one counts.
 - The same inputs always give the same picture.

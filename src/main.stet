@@ -606,7 +606,7 @@ fn refuse_to_overwrite_inputs(options: Options) {
   }
 
   out = options.out.path() else return
-  if options.wind.file() is none and Stdin.stat_file() is :ok(redirected) {
+  if options.wind.file() is none and file_on_stdin() is some(redirected) {
     existing = io.stat(out) catch e { fail Failure.bad_input("{e}") }
     if existing is some(stat) and stat.is_same_file(redirected) {
       fail Failure.bad_input("--out would overwrite the file on standard input")
@@ -624,6 +624,15 @@ fn refuse_to_overwrite_inputs(options: Options) {
       fail Failure.bad_input("{e}")
     }
   }
+}
+
+// Returns none for a pipe or another stream.
+fn file_on_stdin() -> system.Stat? {
+  if Stdin.stat_file() is :ok(stat) { return stat }
+
+  // That takes a file for a stream if it's partly read, or open for writing too.
+  stat = try (io.stat("/dev/stdin") catch e { fail Failure.bad_input("{e}") })
+  if stat.kind is :file { stat } else { none }
 }
 
 fn refuse_to_overwrite(input: cli.File, out: Path) {

@@ -83,7 +83,8 @@ def gaps_and_labels_stay_clear():
 
 
 def without_dots(ink):
-    streaks = [group for group in streaks_of(ink) if not all(x % 8 < 2 and y % 8 < 2 for x, y in group)]
+    """A dot is 2 pixels wide, and 3 high with its edge."""
+    streaks = [group for group in streaks_of(ink) if not all(x % 8 < 2 and y % 8 < 3 for x, y in group)]
     return {pixel: ink[pixel] for streak in streaks for pixel in streak}
 
 

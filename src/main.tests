@@ -545,7 +545,7 @@ test "a bad size line is refused with its line number" with scenarios {
 }
 
 const tinted: Color = [0x7f, 0xe3, 0xa7]
-const no_tint_warning = "wind-streaks: the wind is never in the spraying range\n"
+const no_tint_warning = "wind-streaks: no place is tinted as in the spraying range\n"
 
 // Draws on a white 960 by 640 map, and returns the picture and the warnings.
 fn sprayed(forecast: Str, options: Str = "--spray 1,4.5") -> (Picture, Text) {
@@ -581,6 +581,19 @@ test "wind that's out of range or calm gets no tint, and a last warning" with sc
   with_tool(() => {
     (picture, warnings) = sprayed(forecast, "--spray {range}")
     expect picture.tinted_columns() == [] and warnings == earlier + no_tint_warning
+  })
+}
+
+test "the last warning is true of unknown wind, and of wind in range that's calm" with scenarios {
+  (forecast, options, earlier) = each(
+    ("-", "", missing_warning + no_streaks_warning),
+    ("270/1.5", "--calm 2", no_streaks_warning),
+    ("270/9", "", ""),
+  )
+
+  with_tool(() => {
+    expect drawn_on(Picture.filled(480, 320, woods), forecast, "--spray 1,4.5 {options}").1
+      == earlier + no_tint_warning
   })
 }
 

@@ -597,6 +597,28 @@ test "the last warning is true of unknown wind, and of wind in range that's calm
   })
 }
 
+// The map is too low for streaks, and each column has one wind, so dots can't hide all of its tint.
+test "the last warning says that no place is tinted just when none is, whatever the reason" (
+  winds: Forecast,
+  missing: PointIndex,
+  calm: Small,
+  low: Small,
+  span: Small,
+  labeled_width: MapSide,
+) with scenarios {
+  set_time_limit(120s)
+  forecast = Forecast { ..winds, rows: 1, missing }.text()
+  options = "--labels towns --calm {calm} --spray {low},{low + span}"
+  with_tool(() => {
+    write_file("towns", "x,y,width,height\n0,0,{5 * labeled_width},3\n")
+    (picture, warnings) = drawn_on(white_map(320, 3), forecast, options)
+    is_tinted = picture.count_in(tinted, 0, 0, 320, 3) > 0
+    expect warnings.lines().filter(line => line.contains("range"))
+      == if is_tinted { [] } else { no_tint_warning.lines() }
+    expect is_tinted or warnings.ends_with(no_tint_warning)
+  })
+}
+
 test "the tint ends where the wind leaves the range" with scenarios {
   with_tool(() => {
     expect sprayed("270/0.2 270/9.8", "--spray 1.005,4.505").0.tinted_columns() == columns(81, 429)

@@ -66,7 +66,7 @@ None.
 - `--outline-color` may be the same as `--color`, though the streaks then just look wider.
 - `--spray-color` does nothing without `--spray`, and nor does `--columns` without time lines.
 - Tint that's hidden under a streak or a mark still counts as tint. Wind that's in range only under
-  labels doesn't, so it gets the warning that the wind is never in range.
+  labels doesn't, so it gets the warning that no place is tinted.
 - The legend's speeds are rounded to five decimal places. Its sample streaks ignore `--length`, and
   are drawn even at a speed that `--calm` makes calm.
 - The result is 8-bit RGB. Transparent parts of the map become white, and its color profile and

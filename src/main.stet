@@ -159,7 +159,7 @@ fn run(options: Options) {
 
   for warning in drawing.warnings { warn(warning) }
   if options.spray is not none and not drawing.has_tint {
-    warn("the wind is never in the spraying range")
+    warn("no place is tinted as in the spraying range")
   }
 }
 

@@ -5,6 +5,8 @@ points downwind, and is wider where the wind is faster. Calm air and the space a
 are left clear. It can show several hours side by side, and tint the places where the wind is in a
 range for spraying.
 
+A tail is thin at any speed, so strong wind at the map's upwind edge can look light.
+
     stet build
     tmp/main example/wind.txt example/map.png --labels example/towns.csv -o tmp/wind.png
     echo 250/8 | tmp/main - example/map.png --spacing 12 --color aa2200 -o tmp/steady.png
@@ -87,9 +89,9 @@ inside it, or is very nearly out of range. Labels and their padding aren't tinte
 any tint, the last warning says so.
 
 **The legend** is added below whenever there are time lines or `--spray`. It shows streaks at three
-speeds, the marks, blank map and any tint. A picture is refused if a title or the legend doesn't
-fit, or if it would be over 32,767 pixels either way. At the default `--width`, a map 320 pixels
-wide is wide enough.
+speeds, the marks, blank map and any tint. It shows the tint over white, so the tint is darker on a
+dark map. A picture is refused if a title or the legend doesn't fit, or if it would be over 32,767
+pixels either way. At the default `--width`, a map 320 pixels wide is wide enough.
 
 Its streaks and marks are on gray if `--color` is pale, or if there's an outline and its color is
 pale. Otherwise they're on white. A color is pale if its contrast with white is under 2 to 1, as
@@ -135,14 +137,15 @@ a cut inside the very last point can pass, as `250/2` for `250/2.7`.
 **Several hours** each come after a line such as `time Tue 06:00`, whose title is 1 to 24 printable
 ASCII characters. Only blank lines and comments may come before the first. Each grid may have its
 own size line, and all have to be the first one's size. A forecast that has lost whole hours from
-its end passes, with fewer panels.
+its end passes, with fewer panels. Hours that are joined with no time or size lines are drawn as one
+map.
 
 **The map** is a PNG of any kind, with north at the top, up to 32,767 pixels each way.
 
 **The labels** say where the names are already printed on the map. The columns `x`, `y`, `width` and
 `height` are in pixels from its top left corner, and any others are ignored. Every file that's given
 by `--labels` counts, and each has its own header. If several are bad or missing, the first is
-reported.
+reported. Labels that are cut short, or meant for another map, pass without a warning.
 
 ## How it works
 

@@ -51,3 +51,11 @@ assert draw(7680, 4320, world, "--outline", "4")
 assert draw(SIDE, 100, "270/90", "--length", str(SIDE), "--outline", "4")
 assert draw(1000, 1000, swirls(90, 90), "--spacing", "1", "--width", "1", "--length", "1", "--outline", "4")
 assert draw(3000, 2000, "45/9", "--spray", "0,90", "--width", "300", "--outline", "4", sheet_width=3000)
+
+# Edges under marks all over the 8K map, with a thousand files of labels.
+labels = []
+for index in range(1000):
+    with open(f"{index}.csv", "w") as file:
+        file.write(f"x,y,width,height\n{7 * index},{4 * index},80,17\n")
+    labels += ["--labels", f"{index}.csv"]
+assert not draw(7680, 4320, "270/5 270/5 -", "--width", str(SIDE), "--outline", "1", *labels)

@@ -164,10 +164,10 @@ doubles the time.
 ## What's proved
 
 These hold of each hour's map in the picture that's handed to the PNG writer, for any options and
-for the grids, labels and map as they were read. The claims are on `run` and the `draw_` functions
-in src/main.stet, `parse_lines` in src/wind.stet and `parse` in src/hours.stet. A streak is drawn
-along a row of points, which are 2 pixels apart, or a third of `--width` if that's more. Its pixels
-include its outline.
+for the grids, labels and map as they were read. The claims are on `run`, `read_all_labels` and the
+`draw_` functions in src/main.stet, `parse_lines` in src/wind.stet and `parse` in src/hours.stet. A
+streak is drawn along a row of points, which are 2 pixels apart, or a third of `--width` if that's
+more. Its pixels include its outline.
 
 - **Spacing.** No pixel of one streak is closer than `--spacing` to any pixel of another.
 - **Downwind.** Each arrowhead's heading is the forecast's at its base, to a hundredth of a degree,
@@ -195,6 +195,8 @@ include its outline.
   held to HIGH. That wind in range does get tinted is only tested.
 - **Panels.** Each panel's map is whole, and exactly what that hour's grid gives alone. That the
   panels are in the right places, under the right titles, is only tested.
+- **Labels.** The labels that are kept clear include all that were read from each file. Gathering the
+  files' names from the command line is only tested.
 - **Bad input.** Nothing is written until every input has been read and accepted. A grid is accepted
   only if it has the size that was read from its size line, and the first hour's size. Finding and
   reading size lines and time lines is only tested.
@@ -221,8 +223,8 @@ include its outline.
 - That streaks fill the map evenly.
 - That the warnings are printed.
 - The tint's color, and that it moves no streak.
-- The sheet's layout, the titles and the legend, and the spacing between panels and between the
-  legend's streaks.
+- The sheet's layout, the titles, the legend and which colors are pale, and the spacing between
+  panels and between the legend's streaks.
 - That streaks are smooth, taper, trail behind their arrowheads without hiding them, and have the
   chosen length.
 - That every streak's outline goes all the way round and has the chosen width, that it leaves the

@@ -385,7 +385,7 @@ fn draw_wind(take grid: Grid, towns: [Label], options: Options, edit picture: Pi
     }
   }
 
-  // With an outline, the marks have both of its colors too, so they show wherever the streaks do.
+  // With an outline, the marks have an edge in its color, so that they show on a dark map too.
   claim last draw_streaks returned (_, streaks) and every x: Int, y: Int {
     if is_hatch_edge(forecast, towns, options, x, y)
         or is_dot_edge(forecast.gaps(), streaks.inked, towns, options, x, y) {

@@ -489,6 +489,55 @@ fn outcome_of(forecast: Str) -> CommandResult {
 
 const bad_map = "map.png: it isn't a PNG file"
 
+test "a mistake in a grid is refused with its place" with scenarios {
+  with_tool(() => {
+    expect outcome_of("\u{feff}# 06:00\r270/3 270/4\r\r260/3\r")
+      == refusal("wind.txt: line 4: it has a different number of points from the first row")
+    expect run_command("- map.png -o out.png", input: "0/3 360/3\n270/3 360.5/3\n")
+      == refusal("-: line 2, point 2: a direction has to be from 0 to 360")
+    expect outcome_of("size +2 1\n270/3 270/4\n") == refusal(
+      "wind.txt: line 1: expected size COLUMNS ROWS, with two whole numbers of 1 or more"
+    )
+    expect outcome_of("time Tue\t06:00\n270/3\n")
+      == refusal("wind.txt: line 1: a title has to be 1 to 24 printable ASCII characters")
+  })
+}
+
+test "--top-speed has to be above --calm" with scenarios {
+  with_tool(() => {
+    outcome = run_command("wind map -o out --calm 10")
+    expect outcome.exit_code == 2 and outcome.stderr.contains("--top-speed has to be above --calm")
+  })
+}
+
+test "which of two mistakes is reported" with scenarios {
+  bad_wind = "west: line 1, point 2: expected FROM/SPEED, EAST,NORTH or -"
+  no_width = "bad: width: has to be at least 1, on line 2"
+  denied = `"locked": access is denied`
+  (arguments, message) = each(
+    ("west map.png -o ./map.png", "--out would overwrite the input map.png"),
+    ("west map.png -o new --labels bad", bad_wind),
+    ("wind map.png -o old --labels bad --labels wind/towns", no_width),
+    ("wind map -o old --labels bad --labels old", "--out would overwrite the input old"),
+    ("west map -o new --labels locked", bad_wind),
+    ("west map -o old --labels locked", denied),
+    ("west map -o old --labels bad --labels locked", no_width),
+    ("wind map -o old --labels locked --labels old", denied),
+    ("west locked -o old --labels bad", denied),
+  )
+
+  with_tool(() => {
+    write_file("west", "270/3 W/3\n")
+    write_file("map.png", "not a picture\n")
+    write_file("bad", "x,y,width,height\n515,282,0,17\n")
+    write_file("old", "yesterday's picture\n")
+    write_file("locked", farms)
+    scenarios.main_host().edit_disk(disk => { disk.denied = ["locked"] })
+    expect run_command(arguments) == refusal(message)
+    expect scenarios.read_file("old") == "yesterday's picture\n" and read_file_bytes("new") is none
+  })
+}
+
 test "a code for missing data isn't taken for a wind" with scenarios {
   too_fast = "a speed has to be from 0 to 90 m/s (write - for missing data)"
   with_tool(() => {

@@ -149,7 +149,7 @@ reported. Labels that are cut short, or meant for another map, pass without a wa
 
 ## How it works
 
-`field` and `labels` mark calm air, missing data and names in a `bitmap`. `layout` picks a seed, and
+`field` and `labels` record calm air, missing data and names in a `bitmap`. `layout` picks a seed, and
 `trace` follows the wind from it in 16.16 fixed point until the bitmap shows no room. A streak's
 room is a chain of overlapping circles. `stroke` draws inside those, and `occupancy` stamps a margin
 around the ink for later streaks to run into. Then `marks` works out which pixels to mark.

@@ -177,7 +177,7 @@ pub fn Field.missing(self) -> Bitmap {
   missing
 }
 
-// Unless there's wind at a position, its pixel is marked as a gap.
+// Unless there's wind at a position, its pixel is set in gaps.
 spec fn Field.is_covered(self, position: Vector, gaps: Bitmap) -> Bool {
   @is_windy(position) or gaps.is_set(position.x >> fraction_bits, position.y >> fraction_bits)
 }
@@ -227,7 +227,7 @@ pub fn Field.gaps(self, overreach: Fraction = 0) -> Bitmap {
 
       area = @area_of(column, row)
       if @grid.cell(column, row) is some(cell) {
-        @mark_calm(cell, column, row, area, overreach, edit gaps)
+        @add_calm(cell, column, row, area, overreach, edit gaps)
       } else {
         gaps.fill_box(area.left, area.top, area.right, area.bottom)
       }
@@ -239,7 +239,7 @@ pub fn Field.gaps(self, overreach: Fraction = 0) -> Bitmap {
 
 // Every wind in a rectangle of a cell is a mix of the four at its corners. So those four settle
 // most areas at once, and only an area on the edge of the calm has to be split.
-fn Field.mark_calm(
+fn Field.add_calm(
   self,
   cell: Cell,
   column: Int,
@@ -287,12 +287,12 @@ fn Field.mark_calm(
     gaps.fill_box(area.left, area.top, area.right, area.bottom)
   } else if width > height {
     middle = area.left + width / 2
-    @mark_calm(cell, column, row, Area { ..area, right: middle }, overreach, edit gaps)
-    @mark_calm(cell, column, row, Area { ..area, left: middle }, overreach, edit gaps)
+    @add_calm(cell, column, row, Area { ..area, right: middle }, overreach, edit gaps)
+    @add_calm(cell, column, row, Area { ..area, left: middle }, overreach, edit gaps)
   } else {
     middle = area.top + height / 2
-    @mark_calm(cell, column, row, Area { ..area, bottom: middle }, overreach, edit gaps)
-    @mark_calm(cell, column, row, Area { ..area, top: middle }, overreach, edit gaps)
+    @add_calm(cell, column, row, Area { ..area, bottom: middle }, overreach, edit gaps)
+    @add_calm(cell, column, row, Area { ..area, top: middle }, overreach, edit gaps)
   }
 }
 

@@ -49,7 +49,7 @@ test "every pixel with calm air or missing data is a gap" (
   }
 }
 
-// The claim on gaps would allow it to mark every pixel. Here a component changes by at most 24 m/s
+// The claim on gaps would allow it to set every pixel. Here a component changes by at most 24 m/s
 // in the 48 pixels of a cell, so a pixel's center is at most 0.71 m/s faster than the rest of it.
 test "a pixel that's well clear of calm air and missing data isn't a gap" (forecast: Forecast) {
   set_time_limit(120s)

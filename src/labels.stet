@@ -20,7 +20,7 @@ pub spec fn is_near(label: Label, x: Int, y: Int, padding: Int) -> Bool {
 }
 
 // Sets the pixels of each label, and those within the padding on every side.
-pub fn mark(labels: [Label], padding: u16, edit obstacles: Bitmap) {
+pub fn add_to(labels: [Label], padding: u16, edit obstacles: Bitmap) {
   claim every x: Int, y: Int {
     obstacles.is_set(x, y)
       == ((old obstacles).is_set(x, y) or any label in labels { is_near(label, x, y, padding) })

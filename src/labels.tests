@@ -12,7 +12,7 @@ test "a label that would reserve nothing is refused" {
 
 test "a label takes its rectangle and its padding, and no more" {
   var obstacles = Bitmap(12, 12)
-  mark([Label { x: 4, y: 1, width: 3, height: 2 }], 2, edit obstacles)
+  add_to([Label { x: 4, y: 1, width: 3, height: 2 }], 2, edit obstacles)
   for y in 0..12 {
     for x in 0..12 { expect obstacles.is_set(x, y) == (2 <= x < 9 and y < 5) }
   }
@@ -21,8 +21,8 @@ test "a label takes its rectangle and its padding, and no more" {
 test "labels may be far off the map, or far larger" {
   var obstacles = Bitmap(3, 3)
   far = i32.max_value()
-  mark([Label { x: far, y: far, width: far, height: far }], 65_535, edit obstacles)
+  add_to([Label { x: far, y: far, width: far, height: far }], 65_535, edit obstacles)
   expect not obstacles.is_set(2, 2)
-  mark([Label { x: -9, y: -9, width: far, height: far }], 0, edit obstacles)
+  add_to([Label { x: -9, y: -9, width: far, height: far }], 0, edit obstacles)
   expect obstacles.is_set(0, 0) and obstacles.is_set(2, 2)
 }

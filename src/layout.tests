@@ -24,7 +24,7 @@ fn placed(
 ) -> List<Placed> {
   field = field_of(forecast, width, height)
   var obstacles = field.gaps(), all = List<Placed>()
-  labels.mark(names, padding, edit obstacles)
+  labels.add_to(names, padding, edit obstacles)
   var occupancy = Occupancy(obstacles, spacing)
   var picture = Picture { width, height, rgb: List.filled(3 * width * height, u8(255)) }
   palette = Palette { fill: [0, 0, 0], outline: [255, 0, 0] }

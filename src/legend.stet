@@ -141,8 +141,8 @@ fn Legend.picture_of(self, sample: Sample) -> Picture {
       @draw_marks(marks.hatching(everywhere, nowhere), edit picture)
     }
     :dots => @draw_marks(marks.dots(nowhere, [], 0), edit picture)
-    :blank => fill_and_outline(white, edit picture)
-    :tint(color) => fill_and_outline(tinted(white, color), edit picture)
+    :blank => fill_with_border(white, edit picture)
+    :tint(color) => fill_with_border(tinted(white, color), edit picture)
   }
 
   picture
@@ -170,7 +170,7 @@ fn light_of(level: u8) -> F64 {
   if share <= 0.04045 { share / 12.92 } else { ((share + 0.055) / 1.055).pow(2.4) }
 }
 
-fn fill_and_outline(color: Color, edit picture: Picture) {
+fn fill_with_border(color: Color, edit picture: Picture) {
   picture.fill_box(0, 0, picture.width, picture.height, gray)
   picture.fill_box(1, 1, picture.width - 1, picture.height - 1, color)
 }

@@ -8,24 +8,22 @@ import system
 import ./bitmap { Bitmap, Side }
 import ./crossing { is_border, is_on_both_sides, is_on_path }
 import ./field { Field }
-import ./fixed { one }
 import ./hours { Hour }
 import ./labels { Label }
 import ./layout { is_inked, shows_all_ink }
 import ./legend { Legend, Tint }
 import ./marks { is_on_dot, is_on_hatch }
 import ./occupancy { Occupancy, Span, are_spaced, has_pixel }
-import ./pen { Outline, Pen, max_top_speed }
+import ./pen { Outline, Pen }
 import ./picture { Color, Palette, Picture, is_changed, untouched_ink_still_shows }
 import ./png/decode { decode }
 import ./png/encode { encode }
 import ./sheet { Count, NoRoom, Sheet, maps_are_apart }
+import ./speed { MetersPerSecond, to_fixed_rounding_up }
 import ./spray { Range }
 import ./stroke { Brush, Ink }
 import ./trace { follows_wind, points_downwind }
 import ./wind { Grid, max_speed }
-
-type Speed = F64 where 0.0 <= it <= F64(max_top_speed), "has to be from 0 to 200 m/s"
 
 data Rgb { color: Color }
 
@@ -42,7 +40,7 @@ Rgb is Shown {
 }
 
 // In m/s.
-data Spray { low: Speed, high: Speed }
+data Spray { low: MetersPerSecond, high: MetersPerSecond }
 
 Spray is FromText {
   misfit = "has to be LOW,HIGH: two speeds from 0 to 90 m/s, with LOW below HIGH"
@@ -59,7 +57,9 @@ Spray is Shown {
   fn text(self) -> Text { "{@low},{@high}" }
 }
 
-fn Spray.range(self) -> Range { Range { low: to_fixed(@low), high: to_fixed(@high) } }
+fn Spray.range(self) -> Range {
+  Range { low: to_fixed_rounding_up(@low), high: to_fixed_rounding_up(@high) }
+}
 
 // Draws a forecast's wind on a PNG map, as evenly spaced streaks.
 data Options {
@@ -71,8 +71,8 @@ data Options {
   spacing: Side = 7,  // the fewest clear pixels between two streaks
   length: Side = 150,  // streaks are usually from half this many pixels long, up to this
   width: Side = 6,  // a streak's width at the top speed, in pixels
-  top_speed: Speed = 10.0,  // the m/s at which streaks stop getting wider
-  calm: Speed = 0.5,  // the m/s up to which air is calm, and gets no streaks
+  top_speed: MetersPerSecond = 10.0,  // the m/s at which streaks stop getting wider
+  calm: MetersPerSecond = 0.5,  // the m/s up to which air is calm, and gets no streaks
   color: Rgb = Rgb { color: [0x17, 0x3a, 0x6b] },  // the color of the streaks and marks
   outline: Outline = 0,  // the width of a band around each streak, in pixels
   // the color of that band, and of an edge below each mark
@@ -93,7 +93,12 @@ Options is cli.Cli {
 }
 
 fn Options.pen(self) -> Pen {
-  Pen { width: @width, length: @length, top_speed: to_fixed(@top_speed), outline: @outline }
+  Pen {
+    width: @width,
+    length: @length,
+    top_speed: to_fixed_rounding_up(@top_speed),
+    outline: @outline,
+  }
 }
 
 fn Options.palette(self) -> Palette {
@@ -332,7 +337,7 @@ fn draw_wind(take grid: Grid, towns: [Label], options: Options, edit picture: Pi
     grid: old grid,
     width: old picture.width,
     height: old picture.height,
-    calm_speed: to_fixed(options.calm),
+    calm_speed: to_fixed_rounding_up(options.calm),
   }
 
   claim picture.width == old picture.width and picture.height == old picture.height
@@ -398,7 +403,7 @@ fn draw_wind(take grid: Grid, towns: [Label], options: Options, edit picture: Pi
       is_dotted(forecast.gaps(), streaks.inked, towns, options, x, y)
     }
 
-  calm_speed = to_fixed(options.calm)
+  calm_speed = to_fixed_rounding_up(options.calm)
   field = Field { grid, width: picture.width, height: picture.height, calm_speed }
   has_tint = draw_tint(field, towns, options, edit picture)
   (streak_count, occupancy) = draw_streaks(field, towns, options, edit picture)
@@ -435,7 +440,7 @@ fn draw_hatching(field: Field, towns: [Label], options: Options, edit picture: P
   }
 
   var labeled = Bitmap(field.width, field.height)
-  labels.mark(towns, options.padding, edit labeled)
+  labels.add_to(towns, options.padding, edit labeled)
   missing = field.missing()
   hatching = marks.hatching(missing, labeled)
   marks.draw(hatching, options.outline, options.palette(), edit picture, (x, y) => {
@@ -500,7 +505,7 @@ fn draw_tint(field: Field, towns: [Label], options: Options, edit picture: Pictu
 
   limits = options.spray else return false
   var left_out = limits.range().pixels_outside(field)
-  labels.mark(towns, options.padding, edit left_out)
+  labels.add_to(towns, options.padding, edit left_out)
   picture.tint(left_out, options.spray_color.color)
 }
 
@@ -571,14 +576,14 @@ fn draw_streaks(
 
   pen = options.pen()
   var obstacles = field.gaps(), count = 0
-  labels.mark(towns, options.padding, edit obstacles)
-  spec marked = obstacles
+  labels.add_to(towns, options.padding, edit obstacles)
+  spec blocked = obstacles
   prove every x: Int, y: Int {
-    if is_reserved(field, towns, options.padding, x, y) { marked.is_set(x, y) }
+    if is_reserved(field, towns, options.padding, x, y) { blocked.is_set(x, y) }
   }
 
   prove every side: Bitmap {
-    if is_walled_off(field, towns, options.padding, side) { crossing.is_blocked(side, marked) }
+    if is_walled_off(field, towns, options.padding, side) { crossing.is_blocked(side, blocked) }
   }
 
   var occupancy = Occupancy(obstacles, options.spacing)
@@ -587,15 +592,10 @@ fn draw_streaks(
   })
 
   prove every x: Int, y: Int {
-    if is_changed(old picture, picture, x, y) { not marked.is_set(x, y) }
+    if is_changed(old picture, picture, x, y) { not blocked.is_set(x, y) }
   }
 
   (count, occupancy)
-}
-
-// Rounds up, so that a wind just at the calm limit is calm.
-fn to_fixed(speed: Speed) -> Int {
-  (speed * F64(one)).ceil().to_int() else panic("it has a range")
 }
 
 fn refuse_to_overwrite_inputs(options: Options) {

@@ -3,6 +3,7 @@ import server/scenarios {
   CommandResult, check_all_or_nothing, read_file_bytes, run_command, write_file,
 }
 import random
+import ./fixed { one }
 import ./font
 import ./forecasts { Forecast, field_of }
 import ./inked { pixels_of }
@@ -95,7 +96,7 @@ test "each option and each default reaches the layout as it is" with scenarios {
   })
 }
 
-// The claims take --calm as to_fixed gives it, and none of these is exact in fixed point.
+// The claims take --calm as it has been rounded, and none of these is exact in fixed point.
 test "a wind just at --calm is calm, and one just over it isn't" with scenarios {
   calm = each("0.1", "0.3", "2.7")
   with_tool(() => {

@@ -2,18 +2,17 @@
 // the distances that are returned are in fixed point.
 import ./bitmap { Side }
 import ./fixed { half, one }
+import ./speed { max_option_speed }
 
-// In m/s.
-pub const max_top_speed = 200
-
-pub type Speed = Int where 1 <= it <= max_top_speed * one
+// In fixed point.
+pub type TopSpeed = Int where 1 <= it <= max_option_speed * one
 
 // In pixels.
 pub type Outline = Int where 0 <= it <= 4
 
 // A streak is width pixels wide at top_speed, and about length pixels long before its arrowhead.
 // Its outline goes outside that.
-pub data Pen { width: Side, length: Side, top_speed: Speed, outline: Outline = 0 }
+pub data Pen { width: Side, length: Side, top_speed: TopSpeed, outline: Outline = 0 }
 
 // Half of a streak's width before it's tapered. The width rises evenly from one pixel in still air.
 pub fn Pen.radius(self, speed: Size) -> Int {

@@ -120,13 +120,13 @@ test "a brush carries nothing over from one streak to the next" {
 }
 
 type PenWidth = Int where 1 <= it <= 30
-type Speed = Int where 1 <= it <= 12 * one
+type FixedSpeed = Int where 1 <= it <= 12 * one
 type StepCount = Int where 1 <= it <= 12
 
-test "in a steady wind, no streak's outline has a dent" (
+test "in a steady wind, no streak has a dent in its side" (
   width: PenWidth,
   steps: StepCount,
-  speed: Speed,
+  speed: FixedSpeed,
 ) {
   set_time_limit(120s)
   expect deepest_dent(width, steps, speed) < 0.25
@@ -137,7 +137,7 @@ test "a step and an arrowhead look the same when they're given more room" (
   width: PenWidth,
   degrees: u16,
   offset: (u16, u16),
-  speeds: (Speed, Speed),
+  speeds: (FixedSpeed, FixedSpeed),
   outline: Outline,
 ) {
   set_time_limit(120s)
@@ -178,7 +178,7 @@ type Band = Int where 1 <= it <= 4
 type Turn = Int where -10 <= it <= 10
 
 // A streak that turns by some degrees at each point, and has a point for each speed.
-fn curved(pen: Pen, start: (u16, u16), degrees: Int, turn: Turn, speeds: [Speed]) -> Streak {
+fn curved(pen: Pen, start: (u16, u16), degrees: Int, turn: Turn, speeds: [FixedSpeed]) -> Streak {
   var position = Vector { x: start.0, y: start.1 }, points = List<Point>()
   for index, speed in speeds {
     heading = straight(degrees + index * turn, 1).head().flow.heading
@@ -210,7 +210,7 @@ test "an outline goes all the way round a streak, and leaves its own shape as it
   start: (u16, u16),
   degrees: u16,
   turn: Turn,
-  speeds: [Speed; 8],
+  speeds: [FixedSpeed; 8],
 ) {
   set_time_limit(120s)
   pen = Pen { ..wide_pen, width, outline }

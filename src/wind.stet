@@ -1,6 +1,7 @@
 // The forecast: a grid of winds, read from text, with the winds between its points interpolated.
 import ./circle { is_within }
 import ./fixed { Vector, fraction_bits, one }
+import ./speed { to_fixed_toward_zero }
 
 part proofs/wind
 
@@ -138,11 +139,7 @@ fn parse_number(text: Str) -> F64 fails Problem { text.to_float() else fail :mal
 
 // Rounds toward zero, so that a wind just at the calm limit is calm from every direction.
 fn from_components(east: F64, north: F64) -> Vector {
-  Vector { x: to_fixed(east), y: -to_fixed(north) }
-}
-
-fn to_fixed(speed: F64) -> Int {
-  (speed * F64(one)).trunc().to_int() else panic("the speed was checked")
+  Vector { x: to_fixed_toward_zero(east), y: -to_fixed_toward_zero(north) }
 }
 
 pub fn Grid.shape(self) -> Shape { Shape { columns: @columns, rows: @rows } }

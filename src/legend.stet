@@ -4,9 +4,11 @@ import ./field { Flow }
 import ./fixed { Vector, one }
 import ./font { letter_height }
 import ./marks
-import ./pen { Pen, tip_lead }
+import ./pen { Outline, Pen, tip_lead }
 import ./picture { Color, Palette, Picture, tinted, white }
 import ./sheet { NoRoom }
+import ./speed { MetersPerSecond, to_fixed_rounding_up }
+import ./spray { Range }
 import ./stroke { Brush }
 import ./trace { Point, Streak }
 
@@ -14,17 +16,28 @@ const margin = 12
 const line_height = letter_height + 4
 const gray: Color = [0x80, 0x80, 0x80]
 
-// The speeds are in m/s, as they were given.
+// It keeps the speeds as they were given, since rounding them would show in its words.
 pub data Legend {
-  pen: Pen,
+  streak_width: Side,
+  outline: Outline,
   spacing: Side,
   palette: Palette,
-  top_speed: F64,
-  calm: F64,
+  top_speed: MetersPerSecond,
+  calm: MetersPerSecond,
   tint: Tint?,
 }
 
-pub data Tint { low: F64, high: F64, color: Color }
+pub data Tint { range: Range, color: Color }
+
+// The samples aren't traced, so this pen's length is never used.
+fn Legend.pen(self) -> Pen {
+  Pen {
+    width: @streak_width,
+    length: 1,
+    top_speed: to_fixed_rounding_up(@top_speed),
+    outline: @outline,
+  }
+}
 
 // A streak's speed is in fixed point.
 type Sample = streak(Size) | hatching | dots | blank | tint(Color)
@@ -34,9 +47,9 @@ data Row { sample: Sample, lines: List<Text>, top: Int, height: Int }
 
 fn Legend.entries(self) -> List<(Sample, Text)> {
   var entries: List<(Sample, Text)> = [
-    (:streak(@pen.top_speed / 4), "{number(@top_speed / 4.0)} m/s"),
-    (:streak(@pen.top_speed / 2), "{number(@top_speed / 2.0)} m/s"),
-    (:streak(@pen.top_speed), "{number(@top_speed)} m/s or more"),
+    (:streak(@pen().top_speed / 4), "{number(@top_speed / 4.0)} m/s"),
+    (:streak(@pen().top_speed / 2), "{number(@top_speed / 2.0)} m/s"),
+    (:streak(@pen().top_speed), "{number(@top_speed)} m/s or more"),
     (:hatching, "Wind unknown"),
     (:dots, "Wind that couldn't be drawn as streaks"),
     (:blank, "Calm, up to {number(@calm)} m/s (away from streaks and names)"),
@@ -44,7 +57,10 @@ fn Legend.entries(self) -> List<(Sample, Text)> {
 
   if @tint is some(tint) {
     entries.push(
-      (:tint(tint.color), "Wind in range: {number(tint.low)} to {number(tint.high)} m/s")
+      (
+        :tint(tint.color),
+        "Wind in range: {number(tint.range.low)} to {number(tint.range.high)} m/s",
+      )
     )
   }
 
@@ -113,17 +129,17 @@ fn height_of(lines: [Text]) -> Int { (lines.size - 1) * line_height + letter_hei
 fn Legend.words_left(self) -> Int { margin + @sample_width() + margin }
 
 // A sample streak's ink stays this many pixels inside its box, but for its smoothed edge.
-fn Legend.inset(self) -> Int { 3 + @pen.outline }
+fn Legend.inset(self) -> Int { 3 + @outline }
 
 // The pixels from a sample streak's tail to its arrowhead's base.
-fn Legend.body_length(self) -> Int { max(64, 3 * @pen.width) }
+fn Legend.body_length(self) -> Int { max(64, 3 * @streak_width) }
 
 fn Legend.sample_width(self) -> Int {
-  @body_length() + (@pen.barb(@pen.top_speed) * tip_lead / one).ceil_div(one) + 2 * @inset()
+  @body_length() + (@pen().barb(@pen().top_speed) * tip_lead / one).ceil_div(one) + 2 * @inset()
 }
 
 fn Legend.sample_height(self, sample: Sample) -> Int {
-  if sample is :streak(speed) { 2 * (@pen.barb(speed).ceil_div(one) + @inset()) } else { 24 }
+  if sample is :streak(speed) { 2 * (@pen().barb(speed).ceil_div(one) + @inset()) } else { 24 }
 }
 
 fn Legend.picture_of(self, sample: Sample) -> Picture {
@@ -133,7 +149,7 @@ fn Legend.picture_of(self, sample: Sample) -> Picture {
   match sample {
     :streak(speed) => {
       var brush = Brush()
-      picture.paint(brush.ink(@sample_streak(speed, height / 2), @pen), @palette)
+      picture.paint(brush.ink(@sample_streak(speed, height / 2), @pen()), @palette)
     }
     :hatching => {
       var everywhere = Bitmap(width, height)
@@ -149,11 +165,11 @@ fn Legend.picture_of(self, sample: Sample) -> Picture {
 }
 
 fn Legend.draw_marks(self, marked: Bitmap, edit picture: Picture) {
-  marks.draw(marked, @pen.outline, @palette, edit picture, (_, _) => true)
+  marks.draw(marked, @outline, @palette, edit picture, (_, _) => true)
 }
 
 fn Legend.color_behind(self) -> Color {
-  has_pale_outline = @pen.outline > 0 and is_pale(@palette.outline)
+  has_pale_outline = @outline > 0 and is_pale(@palette.outline)
   if is_pale(@palette.fill) or has_pale_outline { gray } else { white }
 }
 
@@ -177,7 +193,7 @@ fn fill_with_border(color: Color, edit picture: Picture) {
 
 fn Legend.sample_streak(self, speed: Size, y: Int) -> Streak {
   flow = Flow { heading: Vector { x: one, y: 0 }, speed }
-  step = @pen.step()
+  step = @pen().step()
   points = List.filled_by(@body_length() * one / step + 1, index => {
     Point { position: Vector { x: @inset() * one + index * step, y: y * one }, flow }
   })

@@ -1,16 +1,16 @@
-import ./pen { Outline }
 import ./picture { black }
 
 const red: Color = [255, 0, 0]
 const all_red = Palette { fill: red, outline: red }
 
 const usual = Legend {
-  pen: Pen { width: 6, length: 150, top_speed: 10 * one },
+  streak_width: 6,
+  outline: 0,
   spacing: 7,
   palette: Palette { fill: red, outline: white },
   top_speed: 10.0,
   calm: 0.5,
-  tint: Tint { low: 1.0, high: 4.5, color: [0x00, 0xc8, 0x50] },
+  tint: Tint { range: Range { low: 1.0, high: 4.5 }, color: [0x00, 0xc8, 0x50] },
 }
 
 fn drawn(legend: Legend, width: Side) -> Picture {
@@ -49,7 +49,7 @@ test "the marks, blank map and tint look as they do on a white map" {
 
 test "with any outline, the marks have its color just below them" (outline: Outline) {
   palette = Palette { fill: red, outline: black }
-  legend = Legend { ..usual, pen: Pen { ..usual.pen, outline }, palette }
+  legend = Legend { ..usual, outline, palette }
   picture = legend.picture_of(each(:hatching, :dots))
   pixels = picture.rgb.chunks(3).list()
   expect picture.count_of(red) > 0
@@ -77,7 +77,7 @@ fn contrast(first: [u8], second: [u8]) -> F64 {
 
 // Any color that's too pale for white has a contrast of over 1.97 with the gray.
 fn expect_samples_to_show(palette: Palette, outline: Outline) {
-  legend = Legend { ..usual, pen: Pen { ..usual.pen, outline }, palette }
+  legend = Legend { ..usual, outline, palette }
   needs_gray =
     contrast(palette.fill, white) < 2.0 or (outline > 0 and contrast(palette.outline, white) < 2.0)
   for (sample, _) in legend.entries()[..5] {
@@ -112,7 +112,7 @@ test "white ink still shows" {
 }
 
 test "a white outline still shows, and changes only the streaks and marks" {
-  legend = Legend { ..usual, pen: Pen { ..usual.pen, outline: 2 } }
+  legend = Legend { ..usual, outline: 2 }
   for (sample, _) in legend.entries() {
     picture = legend.picture_of(sample)
     if sample is :streak(_) {
@@ -141,7 +141,7 @@ fn streak_rows(picture: Picture) -> List<(Int, Int)> {
 }
 
 test "each sample streak is as wide as that speed is on the map" {
-  legend = Legend { ..usual, pen: Pen { ..usual.pen, width: 21 } }
+  legend = Legend { ..usual, streak_width: 21 }
   picture = drawn(legend, 320)
 
   // This column is behind the barbs, where the taper leaves 98% of the width.
@@ -157,16 +157,15 @@ type Upto60 = Int where 1 <= it <= 60
 type SheetWidth = Int where 1 <= it <= 700
 
 test "it's refused, or has all of its letters, and streaks that are whole and spaced" (
-  stroke_width: Upto60,
+  streak_width: Upto60,
   spacing: Upto60,
   width: SheetWidth,
   outline: Outline,
 ) {
   set_time_limit(120s)
-  pen = Pen { ..usual.pen, width: stroke_width, outline }
-  legend = Legend { ..usual, pen, spacing, palette: all_red }
+  legend = Legend { ..usual, streak_width, outline, spacing, palette: all_red }
   picture = drawn(legend, width) catch _ {
-    expect width < 200 + 4 * stroke_width
+    expect width < 200 + 4 * streak_width
     return
   }
 
@@ -188,8 +187,8 @@ test "it's refused, or has all of its letters, and streaks that are whole and sp
 
 test "at the usual --width it fits 320 pixels, however long its numbers are" {
   speed = each(199.123456789012, 1.0e-300)
-  tint = Tint { low: speed / 4.0, high: speed / 3.0, color: red }
-  pen = Pen { ..usual.pen, outline: each(0, 4) }
-  legend = Legend { ..usual, pen, spacing: 500, top_speed: speed, calm: speed, tint }
+  tint = Tint { range: Range { low: speed / 4.0, high: speed / 3.0 }, color: red }
+  outline = each(0, 4)
+  legend = Legend { ..usual, outline, spacing: 500, top_speed: speed, calm: speed, tint }
   expect drawn(legend, 320).width == 320
 }

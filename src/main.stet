@@ -23,7 +23,7 @@ import ./speed { MetersPerSecond, to_fixed_rounding_up }
 import ./spray { Range }
 import ./stroke { Brush, Ink }
 import ./trace { follows_wind, points_downwind }
-import ./wind { Grid, max_speed }
+import ./wind { Grid }
 
 data Rgb { color: Color }
 
@@ -37,28 +37,6 @@ Rgb is FromText {
 
 Rgb is Shown {
   fn text(self) -> Text { codec.hex(@color) }
-}
-
-// In m/s.
-data Spray { low: MetersPerSecond, high: MetersPerSecond }
-
-Spray is FromText {
-  misfit = "has to be LOW,HIGH: two speeds from 0 to 90 m/s, with LOW below HIGH"
-  fn read(text: Str) -> Spray? {
-    (first, second) = text.cut(',')
-    low = try first.to_float()
-    high = try (try second).to_float()
-    if not (0.0 <= low < high <= F64(max_speed)) { return none }
-    Spray { low, high }
-  }
-}
-
-Spray is Shown {
-  fn text(self) -> Text { "{@low},{@high}" }
-}
-
-fn Spray.range(self) -> Range {
-  Range { low: to_fixed_rounding_up(@low), high: to_fixed_rounding_up(@high) }
 }
 
 // Draws a forecast's wind on a PNG map, as evenly spaced streaks.
@@ -77,7 +55,7 @@ data Options {
   outline: Outline = 0,  // the width of a band around each streak, in pixels
   // the color of that band, and of an edge below each mark
   outline_color: Rgb = Rgb { color: [0xff, 0xff, 0xff] },
-  spray: Spray?,  // tint the map where the wind is from LOW to HIGH m/s
+  spray: Range?,  // tint the map where the wind is from LOW to HIGH m/s
   spray_color: Rgb = Rgb { color: [0x00, 0xc8, 0x50] },  // the color of that tint
   columns: Count = 3,  // how many hours go in each row
 } where calm < top_speed, "--top-speed has to be above --calm"
@@ -107,16 +85,13 @@ fn Options.palette(self) -> Palette {
 
 fn Options.legend(self) -> Legend {
   Legend {
-    pen: @pen(),
+    streak_width: @width,
+    outline: @outline,
     spacing: @spacing,
     palette: @palette(),
     top_speed: @top_speed,
     calm: @calm,
-    tint: @spray.map(limits => Tint {
-      low: limits.low,
-      high: limits.high,
-      color: @spray_color.color,
-    }),
+    tint: @spray.map(range => Tint { range, color: @spray_color.color }),
   }
 }
 
@@ -308,8 +283,8 @@ spec fn is_dot_edge(
 }
 
 spec fn may_be_tinted(field: Field, towns: [Label], options: Options, x: Int, y: Int) -> Bool {
-  options.spray is some(limits)
-    and limits.range().holds_throughout(field, x, y)
+  options.spray is some(range)
+    and range.holds_throughout(field, x, y)
     and not is_reserved(field, towns, options.padding, x, y)
 }
 
@@ -503,8 +478,8 @@ fn draw_tint(field: Field, towns: [Label], options: Options, edit picture: Pictu
     if is_changed(old picture, picture, x, y) { may_be_tinted(field, towns, options, x, y) }
   }
 
-  limits = options.spray else return false
-  var left_out = limits.range().pixels_outside(field)
+  range = options.spray else return false
+  var left_out = range.pixels_outside(field)
   labels.add_to(towns, options.padding, edit left_out)
   picture.tint(left_out, options.spray_color.color)
 }

@@ -883,7 +883,8 @@ test "--columns is 1 or more" with scenarios {
 
 test "one legend goes a gap below the panels, and shows this run's options" with scenarios {
   usual = Legend {
-    pen: Pen { width: 6, length: 150, top_speed: 10 * one },
+    streak_width: 6,
+    outline: 0,
     spacing: 20,
     palette: usual_palette,
     top_speed: 10.0,
@@ -892,12 +893,13 @@ test "one legend goes a gap below the panels, and shows this run's options" with
   }
 
   chosen = Legend {
-    pen: Pen { width: 11, length: 150, top_speed: 6 * one },
+    streak_width: 11,
+    outline: 0,
     spacing: 7,
     palette: Palette { fill: [0xaa, 0x22, 0x00], outline: white },
     top_speed: 6.0,
     calm: 0.3,
-    tint: Tint { low: 1.5, high: 4.0, color: [0xff, 0xcc, 0x00] },
+    tint: Tint { range: Range { low: 1.5, high: 4.0 }, color: [0xff, 0xcc, 0x00] },
   }
 
   (forecast, options, legend, top) = each(

@@ -2,14 +2,34 @@
 import ./bitmap { Bitmap }
 import ./field { Field }
 import ./fixed { Vector, fraction_bits, one }
+import ./speed { MetersPerSecond, to_fixed_rounding_up }
 import ./wind { ceiling, headroom_bounds_the_strength, max_speed, the_strength_bounds_the_wind }
 
 part proofs/spray
 
-// In fixed point.
-pub type Limit = Int where 0 <= it <= max_speed * one
+pub data Range { low: MetersPerSecond, high: MetersPerSecond }
 
-pub data Range { low: Limit, high: Limit }
+pub Range is FromText {
+  misfit = "has to be LOW,HIGH: two speeds from 0 to 90 m/s, with LOW below HIGH"
+  fn read(text: Str) -> Range? {
+    (first, second) = text.cut(',')
+    low = try first.to_float()
+    high = try (try second).to_float()
+    if not (0.0 <= low < high <= F64(max_speed)) { return none }
+    Range { low, high }
+  }
+}
+
+pub Range is Shown {
+  fn text(self) -> Text { "{@low},{@high}" }
+}
+
+// In fixed point.
+type Limit = Int where 0 <= it <= max_speed * one
+
+fn Range.low_limit(self) -> Limit { to_fixed_rounding_up(@low) }
+
+fn Range.high_limit(self) -> Limit { to_fixed_rounding_up(@high) }
 
 // Each limit is stretched by this much, so that rounding can't put a wind that's just at it
 // outside.
@@ -17,7 +37,7 @@ const slack = 4
 
 // Whether the wind at a position is known, isn't calm, and is in range to under 0.001 m/s.
 spec fn Range.holds_at(self, field: Field, position: Vector) -> Bool {
-  (least, most) = (max(@low - 16, 0), @high + 16)
+  (least, most) = (max(@low_limit() - 16, 0), @high_limit() + 16)
   field.is_windy(position)
     and field.wind_at(position) is some(wind)
     and least * least <= wind.x * wind.x + wind.y * wind.y <= most * most
@@ -45,8 +65,13 @@ pub fn Range.pixels_outside(self, field: Field) -> Bitmap {
   }
 
   // The search for calm air finds both: too little wind, and too little headroom above it.
-  winds = Field { ..field, calm_speed: max(field.calm_speed, @low - slack) }
-  headroom = Field { ..field, grid: field.grid.headroom(), calm_speed: ceiling - @high - slack }
+  winds = Field { ..field, calm_speed: max(field.calm_speed, @low_limit() - slack) }
+  headroom = Field {
+    ..field,
+    grid: field.grid.headroom(),
+    calm_speed: ceiling - @high_limit() - slack,
+  }
+
   var outside = winds.gaps(overreach: 1)
   outside.add(headroom.gaps(overreach: 1))
   prove every position: Vector {

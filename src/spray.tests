@@ -2,12 +2,7 @@ import ./bitmap { Side }
 import ./forecasts { Forecast, field_of }
 
 fn outside(forecast: Str, low: F64, high: F64, width: Side = 1, height: Side = 1) -> Bitmap {
-  range = Range { low: to_limit(low), high: to_limit(high) }
-  range.pixels_outside(field_of(forecast, width, height))
-}
-
-fn to_limit(speed: F64) -> Limit {
-  (speed * F64(one)).ceil().to_int() else panic("it's a speed")
+  Range { low, high }.pixels_outside(field_of(forecast, width, height))
 }
 
 test "a steady wind just at a limit is in range from every direction, and one past it isn't" {

@@ -184,8 +184,11 @@ spec fn Field.is_covered(self, position: Vector, gaps: Bitmap) -> Bool {
 
 // Returns a bitmap of the pixels that have calm air or missing data anywhere in their squares.
 // Looking only at their centers would let a streak jump a strip of calm that's under a pixel wide.
+//
 // A pixel's east and south edges are rounded down to a Fraction of a cell, and it looks past them
-// by overreach.
+// by overreach. In the sliver that's lost, the wind can change by up to 0.003 m/s. Only the tint
+// has to look there, since it's promised to keep within 0.001 m/s of its range. The rules for
+// streaks and marks are about the wind in fixed point, which never comes from that sliver.
 pub fn Field.gaps(self, overreach: Fraction = 0) -> Bitmap {
   claim result.width == @width and result.height == @height
   claim every x: Int, y: Int {

@@ -457,7 +457,8 @@ fn draw_dots(
     is_dotted(field.gaps(), occupancy.inked, towns, options, x, y)
   }
 
-  dots = marks.dots(occupancy.obstacles, occupancy.inked, 2 * (options.spacing + options.width) + 8)
+  reach = marks.dot_reach(options.spacing, options.width)
+  dots = marks.dots(occupancy.obstacles, occupancy.inked, reach)
   prove every x: Int, y: Int {
     dots.has(x, y) == is_dotted(field.gaps(), occupancy.inked, towns, options, x, y)
   }

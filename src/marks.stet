@@ -4,6 +4,14 @@ import ./occupancy { Span, has_pixel }
 import ./pen { Outline }
 import ./picture { Palette, Picture, is_changed }
 
+// Hatching's lines are this many pixels apart, both across and down.
+const hatch_period = 12
+
+// Dots are squares of this size, and one starts at each multiple of the period, across and down.
+const dot_size = 2
+const dot_period = 8
+
+// The rules give their own numbers, so that changing one of those above breaks a proof.
 pub spec fn is_on_hatch(x: Int, y: Int) -> Bool { (x + y) % 12 == 0 or (x - y) % 12 == 0 }
 
 pub spec fn is_on_dot(x: Int, y: Int) -> Bool { x % 8 < 2 and y % 8 < 2 }
@@ -26,7 +34,7 @@ pub fn hatching(missing: Bitmap, labeled: Bitmap) -> Bitmap {
           == (is_before(column, row, x, y) and needs_hatch(missing, labeled, column, row))
       }
 
-      is_on_line = (x + y) % 12 == 0 or (x - y) % 12 == 0
+      is_on_line = (x + y) % hatch_period == 0 or (x - y) % hatch_period == 0
       if is_on_line and missing.is_set(x, y) and not labeled.is_set(x, y) {
         hatched.fill(y, x, x + 1)
       }
@@ -42,6 +50,14 @@ pub spec fn is_near(ink: [Span], reach: Int, x: Int, y: Int) -> Bool {
     has_pixel(ink, ink_x, ink_y) and -reach <= ink_x - x <= reach and -reach <= ink_y - y <= reach
   }
 }
+
+// Wind that's this near to a streak's ink isn't dotted, since that streak shows it. The reach has
+// to span the blank map that's usual between neighboring streaks, which grows with the spacing, and
+// with the room that their arrowheads need.
+pub fn dot_reach(spacing: Side, streak_width: Side) -> Size { 2 * (spacing + streak_width) + 8 }
+
+// Whether the pattern has dots in this column, or in this row.
+fn has_dots_at(line: Int) -> Bool { line % dot_period < dot_size }
 
 // Returns the pixels of the dots. It spreads the ink across and then down, so that a long reach
 // takes hardly longer than a short one.
@@ -70,7 +86,7 @@ pub fn dots(obstacles: Bitmap, ink: [Span], reach: Size) -> Bitmap {
       dotted.has(column, row) == (column < x and needs_dot(obstacles, beside, reach, column, row))
     }
 
-    if x % 8 < 2 { dot_column(x, obstacles, beside, reach, edit dotted) }
+    if has_dots_at(x) { dot_column(x, obstacles, beside, reach, edit dotted) }
   }
 
   dotted
@@ -115,7 +131,7 @@ spec fn needs_dot(obstacles: Bitmap, beside: Bitmap, reach: Int, x: Int, y: Int)
 }
 
 fn dot_column(x: Int, obstacles: Bitmap, beside: Bitmap, reach: Size, edit dotted: Bitmap) {
-  proved require 0 <= x < obstacles.width, x % 8 < 2
+  proved require 0 <= x < obstacles.width, has_dots_at(x)
   proved require beside.width == obstacles.width, beside.height == obstacles.height
   proved require dotted.width == obstacles.width, dotted.height == obstacles.height
   claim dotted.width == obstacles.width and dotted.height == obstacles.height
@@ -134,7 +150,7 @@ fn dot_column(x: Int, obstacles: Bitmap, beside: Bitmap, reach: Size, edit dotte
           or (column == x and row < y and needs_dot(obstacles, beside, reach, x, row)))
     }
 
-    if y % 8 >= 2 or obstacles.is_set(x, y) { continue }
+    if not has_dots_at(y) or obstacles.is_set(x, y) { continue }
     next = max(next, y - reach)
     while next < beside.height and not beside.is_set(x, next) {
       invariant every row in y - reach..next { not beside.has(x, row) }

@@ -1,4 +1,4 @@
-// A picture in memory, and painting ink and marks onto it.
+// A picture in memory. It can be painted with ink, marked, tinted, and pasted onto another.
 import ./bitmap { Bitmap, Side, is_before }
 import ./occupancy { has_pixel }
 import ./stroke { Ink, Layer }

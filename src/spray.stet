@@ -31,13 +31,18 @@ fn Range.low_limit(self) -> Limit { to_fixed_rounding_up(@low) }
 
 fn Range.high_limit(self) -> Limit { to_fixed_rounding_up(@high) }
 
-// Each limit is stretched by this much, so that rounding can't put a wind that's just at it
-// outside.
+// Each limit is stretched by this many steps of fixed point, so that a wind that's just at it stays
+// in range. Rounding takes under 1.5 steps from a wind's speed, and adds under 1 to a limit.
 const slack = 4
+
+// How far out of range the claims let a wind be, in the same steps. The proof needs 8: the slack,
+// and 4 for rounding as winds are interpolated. This is a quarter of the 0.001 m/s that users are
+// promised. It isn't worked out from the slack, so that stretching that too far breaks the proof.
+const tolerance = 16
 
 // Whether the wind at a position is known, isn't calm, and is in range to under 0.001 m/s.
 spec fn Range.holds_at(self, field: Field, position: Vector) -> Bool {
-  (least, most) = (max(@low_limit() - 16, 0), @high_limit() + 16)
+  (least, most) = (max(@low_limit() - tolerance, 0), @high_limit() + tolerance)
   field.is_windy(position)
     and field.wind_at(position) is some(wind)
     and least * least <= wind.x * wind.x + wind.y * wind.y <= most * most

@@ -19,11 +19,16 @@ proof fn enough_of_both_is_in_range(
   down = position.y * field.grid.cells_down() / field.height
   headroom_bounds_the_strength(field.grid, headroom.grid, across, down)
   the_strength_bounds_the_wind(field.grid, across, down)
-  least = max(range.low_limit() - 16, 0)
+  least = max(range.low_limit() - tolerance, 0)
   product_grows(least, least, winds.calm_speed, winds.calm_speed)
   product_grows(field.calm_speed, field.calm_speed, winds.calm_speed, winds.calm_speed)
   if headroom.wind_at(position) is some(spare) and field.strength_at(position) is some(strength) {
     product_grows(spare.x, spare.x, headroom.calm_speed, headroom.calm_speed)
-    product_grows(strength + 4, strength + 4, range.high_limit() + 16, range.high_limit() + 16)
+    product_grows(
+      strength + 4,
+      strength + 4,
+      range.high_limit() + tolerance,
+      range.high_limit() + tolerance,
+    )
   }
 }

@@ -15,6 +15,16 @@ pub spec fn is_within(across: Int, down: Int, distance: Int) -> Bool {
   across * across + down * down <= distance * distance
 }
 
+// The sum of two vectors is no longer than their two lengths together.
+pub proof fn triangle_inequality(x: Int, y: Int, length: Int, u: Int, v: Int, other: Int) {
+  require length >= 0, other >= 0, is_within(x, y, length), is_within(u, v, other)
+  claim is_within(x + u, y + v, length + other)
+
+  // The squares of their cross and dot products add up to the product of their squared lengths.
+  product_grows(x * x + y * y, u * u + v * v, length * length, other * other)
+  prove is_within(x * v - y * u, x * u + y * v, length * other)
+}
+
 // Returns its top row, and the one below its bottom row.
 pub fn Circle.rows(self) -> (Int, Int) {
   claim every x: Int, y: Int {

@@ -4,7 +4,7 @@
 // A Bitmap called side splits the map in two, in any way at all: the pixels that are set, and the
 // rest.
 import ./bitmap { Bitmap }
-import ./circle { Circle, is_within }
+import ./circle { Circle, is_within, triangle_inequality }
 import ./fixed { Vector, fraction_bits, half, one }
 import ./occupancy { Span, has_pixel }
 import ./pen { Pen }

@@ -1,5 +1,5 @@
 // The forecast: a grid of winds, read from text, with the winds between its points interpolated.
-import ./circle { is_within }
+import ./circle { is_within, triangle_inequality }
 import ./fixed { Vector, fraction_bits, one }
 import ./speed { to_fixed_toward_zero }
 

@@ -196,7 +196,7 @@ proof fn holds_nearby(circle: Circle, x: Int, y: Int, across: Int, down: Int, di
   claim circle.holds(x, y)
 
   a_square_fits(pixel_across * one - across, pixel_down * one - down, slack, slack * 3 / 2)
-  triangle(
+  triangle_inequality(
     across,
     down,
     distance,
@@ -218,12 +218,4 @@ proof fn scaling(across: Int, down: Int, distance: Int, factor: Int, most: Int) 
   claim is_within(across * factor, down * factor, distance * most)
 
   product_grows(across * across + down * down, factor * factor, distance * distance, most * most)
-}
-
-proof fn triangle(a: Int, b: Int, first: Int, c: Int, d: Int, second: Int) {
-  require first >= 0, second >= 0, is_within(a, b, first), is_within(c, d, second)
-  claim is_within(a + c, b + d, first + second)
-
-  product_grows(a * a + b * b, c * c + d * d, first * first, second * second)
-  prove is_within(a * d - b * c, a * c + b * d, first * second)
 }

@@ -181,17 +181,6 @@ proof fn speeds_bound_a_line(
   )
 }
 
-proof fn triangle_inequality(x: Int, y: Int, length: Int, u: Int, v: Int, other: Int) {
-  require length >= 0, other >= 0, is_within(x, y, length), is_within(u, v, other)
-  claim is_within(x + u, y + v, length + other)
-
-  (dot, cross) = (x * u + y * v, x * v - y * u)
-  product_grows(x * x + y * y, u * u + v * v, length * length, other * other)
-  prove dot * dot + cross * cross <= (length * other) * (length * other)
-  product_grows(length * other + 1, length * other + 1, dot, dot)
-  prove dot <= length * other
-}
-
 proof fn rounding_adds_little(x: Int, y: Int, length: Int) {
   require length >= 0, is_within(x, y, length)
   claim is_within(x >> 32, y >> 32, (length >> 32) + 3)

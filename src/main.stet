@@ -1,6 +1,6 @@
 // wind-streaks WIND MAP --out FILE
 //
-// Reads the files, draws the wind on the map and saves the result. Only this module uses ports.
+// Reads the files, draws the wind on the map and saves the result.
 import cli
 import codec
 import io
@@ -9,6 +9,7 @@ import ./bitmap { Bitmap, Side }
 import ./crossing { is_border, is_on_both_sides, is_on_path }
 import ./field { Field }
 import ./hours { Hour }
+import ./inputs { BadInput, read_all_labels, read_forecast, read_map, refuse_to_overwrite_inputs }
 import ./labels { Label }
 import ./layout { is_inked, shows_all_ink }
 import ./legend { Legend, Tint }
@@ -26,7 +27,7 @@ import ./stroke { Brush, Ink }
 import ./trace { follows_wind, points_downwind }
 import ./wind { Grid }
 
-type Failure = bad_input(Text) | write_failed(Text)
+data WriteFailed { message: Text }
 
 fn run(options: Options) {
   // The wind, the labels, the options and the map that are drawn are those that were given.
@@ -60,12 +61,9 @@ fn run(options: Options) {
   towns = read_all_labels(options.labels)
   map = read_map(options.map)
 
-  drawing = draw_forecast(forecast, towns, options, map) catch e {
-    fail Failure.bad_input(e.reason)
-  }
-
+  drawing = draw_forecast(forecast, towns, options, map)
   io.save_or_print(options.out.path(), add => add(encode(drawing.picture))) catch e {
-    fail Failure.write_failed("{e}")
+    fail WriteFailed { message: "{e}" }
   }
 
   for warning in drawing.warnings { warn(warning) }
@@ -505,89 +503,6 @@ fn draw_streaks(
   (count, occupancy)
 }
 
-fn refuse_to_overwrite_inputs(options: Options) {
-  claim if succeeds and options.out.file() is not none {
-    every file in options.labels {
-      any refuse_to_overwrite(checked, _) returned _ { identical(checked, file) }
-    }
-  }
-
-  out = options.out.path() else return
-  if options.wind.file() is none and file_on_stdin() is some(redirected) {
-    existing = io.stat(out) catch e { fail Failure.bad_input("{e}") }
-    if existing is some(stat) and stat.is_same_file(redirected) {
-      fail Failure.bad_input("--out would overwrite the file on standard input")
-    }
-  }
-
-  for input in [options.wind.file(), options.map] {
-    file = input else continue
-    refuse_to_overwrite(file, out) catch io.Error(e) { fail Failure.bad_input("{e}") }
-  }
-
-  for index, file in options.labels {
-    refuse_to_overwrite(file, out) catch io.Error(e) {
-      _ = read_all_labels(options.labels[..index])  // An earlier bad file is the one to report.
-      fail Failure.bad_input("{e}")
-    }
-  }
-}
-
-// Returns none for a pipe or another stream.
-fn file_on_stdin() -> system.Stat? {
-  if Stdin.stat_file() is :ok(stat) { return stat }
-
-  // That takes a file for a stream if it's partly read, or open for writing too.
-  stat = try (io.stat("/dev/stdin") catch e { fail Failure.bad_input("{e}") })
-  if stat.kind is :file { stat } else { none }
-}
-
-fn refuse_to_overwrite(input: cli.File, out: Path) {
-  if io.is_same_file(out, input.path()) {
-    fail Failure.bad_input("--out would overwrite the input {input.text()}")
-  }
-}
-
-fn read_bytes(path: Path?) -> List<u8> {
-  io.reader_or_stdin(path).read_all() catch e { fail Failure.bad_input("{e}") }
-}
-
-fn read_text(path: Path?, name: Str) -> Text {
-  read_bytes(path).into_text() else fail Failure.bad_input("{name}: it isn't UTF-8 text")
-}
-
-fn read_forecast(file: cli.FileOrDash) -> List<Hour> {
-  claim if succeeds { last hours.parse returned parsed and parsed == result }
-
-  text = read_text(file.path(), file.text())
-  hours.parse(text) catch e { fail Failure.bad_input("{file.text()}: {e}") }
-}
-
-fn read_all_labels(files: [cli.File]) -> List<Label> {
-  // Every file is read, and none of its names is lost.
-  claim if succeeds {
-    every file in files {
-      any read_labels(given) returned names {
-        identical(given, file) and every name in names { result.has(name) }
-      }
-    }
-  }
-
-  var towns = List<Label>()
-  for file in files { towns.append(read_labels(file)) }
-  towns
-}
-
-fn read_labels(file: cli.File) -> List<Label> {
-  text = read_text(file.path(), file.text())
-  labels.parse(text) catch e { fail Failure.bad_input("{file.text()}: {e}") }
-}
-
-fn read_map(file: cli.File) -> Picture {
-  bytes = read_bytes(file.path())
-  decode(bytes) catch problem { fail Failure.bad_input("{file.text()}: {problem.message}") }
-}
-
 // The name goes inside, or a title that begins like JSON would be escaped.
 fn warn(message: Str) { Log.line(system.unquoted_line("wind-streaks: {message}")) }
 
@@ -599,8 +514,9 @@ fn main() -> u8 {
   options = cli.read<Options>("wind-streaks") catch e { return cli.report(e) }
   run(options) catch failure {
     return match failure {
-      :bad_input(message) => report(2, message)
-      :write_failed(message) => report(3, message)
+      BadInput(problem) => report(2, problem.message)
+      NoRoom(problem) => report(2, problem.reason)
+      WriteFailed(problem) => report(3, problem.message)
     }
   }
 

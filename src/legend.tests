@@ -1,4 +1,5 @@
 import ./picture { black }
+import ./pixels { bands_of, count_of }
 
 const red: Color = [255, 0, 0]
 const all_red = Palette { fill: red, outline: red }
@@ -18,8 +19,6 @@ fn drawn(legend: Legend, width: Side) -> Picture {
   legend.draw(0, edit picture)
   picture
 }
-
-fn Picture.count_of(self, color: Color) -> Int { @rgb.chunks(3).filter(rgb => rgb == color).size }
 
 test "it gives this run's speeds, and the range only if there is one" {
   expect usual.entries().map(entry => entry.1) == [
@@ -44,7 +43,7 @@ test "the marks, blank map and tint look as they do on a white map" {
   }
 
   inside = (blank.width - 2) * (blank.height - 2)
-  expect blank.count_of(white) == inside and tint.count_of([0x7f, 0xe3, 0xa7]) == inside
+  expect count_of(blank, white) == inside and count_of(tint, [0x7f, 0xe3, 0xa7]) == inside
 }
 
 test "with any outline, the marks have its color just below them" (outline: Outline) {
@@ -52,7 +51,7 @@ test "with any outline, the marks have its color just below them" (outline: Outl
   legend = Legend { ..usual, outline, palette }
   picture = legend.picture_of(each(:hatching, :dots))
   pixels = picture.rgb.chunks(3).list()
-  expect picture.count_of(red) > 0
+  expect count_of(picture, red) > 0
   for index, color in pixels {
     is_edge = outline > 0 and index >= picture.width and pixels[index - picture.width] == red
     if color != red {
@@ -108,7 +107,7 @@ test "white ink still shows" {
   sample = Legend { ..usual, palette: Palette { ..usual.palette, fill: white } }.picture_of(
     each(:streak(5 * one), :hatching, :dots)
   )
-  expect sample.count_of(white) > 0 and sample.count_of(gray) > 0
+  expect count_of(sample, white) > 0 and count_of(sample, gray) > 0
 }
 
 test "a white outline still shows, and changes only the streaks and marks" {
@@ -116,29 +115,20 @@ test "a white outline still shows, and changes only the streaks and marks" {
   for (sample, _) in legend.entries() {
     picture = legend.picture_of(sample)
     if sample is :streak(_) {
-      expect picture.count_of(white) > 0 and picture.count_of(gray) > 0
-      expect picture.count_of(red) == usual.picture_of(sample).count_of(red)
+      expect count_of(picture, white) > 0 and count_of(picture, gray) > 0
+      expect count_of(picture, red) == count_of(usual.picture_of(sample), red)
     } else if sample is :hatching | :dots {
-      expect picture.count_of(white) > 0 and picture.count_of(gray) > 0
+      expect count_of(picture, white) > 0 and count_of(picture, gray) > 0
       on_white = Legend { ..legend, palette: Palette { fill: red, outline: black } }
-      expect picture.count_of(red) == on_white.picture_of(sample).count_of(red)
+      expect count_of(picture, red) == count_of(on_white.picture_of(sample), red)
     } else {
       expect picture == Legend { ..legend, palette: all_red }.picture_of(sample)
     }
   }
 }
 
-// Returns the first three runs of rows that have red ink: each one's top, and the row below it.
-fn streak_rows(picture: Picture) -> List<(Int, Int)> {
-  var runs = List<(Int, Int)>()
-  for y, row in picture.rgb.chunks(3 * picture.width).list() {
-    if not row.chunks(3).any(rgb => rgb[0] > rgb[1]) { continue }
-    if edit runs.last() is some(run) and run.1 == y { run.1 = y + 1 } else { runs.push((y, y + 1)) }
-  }
-
-  runs.truncate(3)
-  runs
-}
+// Whether a pixel has any red ink over white or gray.
+fn is_reddish(color: [u8]) -> Bool { color[0] > color[1] }
 
 test "each sample streak is as wide as that speed is on the map" {
   legend = Legend { ..usual, streak_width: 21 }
@@ -146,7 +136,7 @@ test "each sample streak is as wide as that speed is on the map" {
 
   // This column is behind the barbs, where the taper leaves 98% of the width.
   x = margin + legend.inset() + 55
-  for index, (top, bottom) in streak_rows(picture) {
+  for index, (top, bottom) in bands_of(picture, is_reddish)[..3] {
     var ink = 0.0
     for y in top..bottom { ink += 1.0 - F64(picture.rgb[3 * (y * 320 + x) + 1]) / 255.0 }
     expect (ink - 0.98 * [6.0, 11.0, 21.0][index]).abs() < 0.2
@@ -172,9 +162,9 @@ test "it's refused, or has all of its letters, and streaks that are whole and sp
   words = legend.entries().map(entry => entry.1).join("")
   var line = Picture.filled(font.width_of(words), letter_height, white)
   font.write(words, 0, 0, edit line)
-  expect picture.count_of(black) == line.count_of(black)
+  expect count_of(picture, black) == count_of(line, black)
 
-  [a, b, c] = streak_rows(picture) else panic("there are three")
+  [a, b, c] = bands_of(picture, is_reddish)[..3] else panic("there are three")
   expect b.0 - a.1 >= spacing and c.0 - b.1 >= spacing
   for (sample, _) in legend.entries()[..3] {
     box = legend.picture_of(sample)

@@ -7,9 +7,11 @@ import ./fixed { one }
 import ./font
 import ./forecasts { Forecast, field_of }
 import ./inked { pixels_of }
+import ./picture { white }
+import ./pixels { bands_of, color_at, count_of, cut_out, runs_of }
 
 const paper: Color = [240, 230, 200]
-const blank_map = Picture { width: 90, height: 60, rgb: paper.repeat(90 * 60) }
+const blank_map = Picture.filled(90, 60, paper)
 
 fn with_tool(scene: fn()) {
   files: [(Str, Str)] = [
@@ -29,34 +31,24 @@ fn drawn(arguments: Str, input: Str = "") -> Picture {
   decode(read_file_bytes("out") else panic("nothing was saved"))
 }
 
-fn Picture.color_at(self, x: Int, y: Int) -> [u8] { @rgb[3 * (y * @width + x)..].first_items(3) }
-
-fn Picture.ink_in(self, left: Int, top: Int, right: Int, bottom: Int) -> Int {
-  var count = 0
-  for y in top..bottom {
-    for x in left..right { count += Int(@color_at(x, y) != paper) }
-  }
-
-  count
-}
-
 fn refusal(message: Str) -> CommandResult {
   CommandResult { exit_code: 2, stderr: "wind-streaks: {message}\n" }
 }
 
 test "a label and its padding are left clear" with scenarios {
   with_tool(() => {
-    expect drawn("wind map").ink_in(34, 19, 58, 37) > 0
+    expect count_of(drawn("wind map"), paper, (34, 19, 58, 37)) < 24 * 18
     picture = drawn("wind map --labels towns --padding 6")
-    expect picture.ink_in(34, 19, 58, 37) == 0 and picture.ink_in(0, 0, 90, 60) > 100
+    expect count_of(picture, paper, (34, 19, 58, 37)) == 24 * 18
+    expect count_of(picture, paper) < 90 * 60 - 100
   })
 }
 
 test "the options change the picture" with scenarios {
   with_tool(() => {
-    ink = drawn("- map", "270/5").ink_in(0, 0, 90, 60)
-    expect drawn("- map --spacing 25", "270/5").ink_in(0, 0, 90, 60) < ink
-    expect drawn("- map --top-speed 100", "270/5").ink_in(0, 0, 90, 60) < ink
+    clear = count_of(drawn("- map", "270/5"), paper)
+    expect count_of(drawn("- map --spacing 25", "270/5"), paper) > clear
+    expect count_of(drawn("- map --top-speed 100", "270/5"), paper) > clear
     expect drawn("- map --calm 5", "270/5") == blank_map
     expect drawn("- map --color ff0080", "270/5").rgb.contains([0xff, 0x00, 0x80])
   })
@@ -84,7 +76,7 @@ test "each option and each default reaches the layout as it is" with scenarios {
   )
 
   forecast = "9,1 7,0 1,0 0,0"
-  blank = Picture { width: 400, height: 60, rgb: paper.repeat(400 * 60) }
+  blank = Picture.filled(400, 60, paper)
   field = Field { grid: wind.parse(forecast), width: 400, height: 60, calm_speed }
   var obstacles = field.gaps()
   obstacles.fill_box(40 - padding, 25 - padding, 52 + padding, 31 + padding)
@@ -144,7 +136,8 @@ test "a second file of labels doesn't drop the first" with scenarios {
     picture = drawn(
       each("wind map --labels towns --labels farms", "wind map --labels farms --labels towns")
     )
-    expect picture.ink_in(36, 21, 56, 35) == 0 and picture.ink_in(6, 1, 28, 18) == 0
+    expect count_of(picture, paper, (36, 21, 56, 35)) == 20 * 14
+    expect count_of(picture, paper, (6, 1, 28, 18)) == 22 * 17
     expect picture == drawn("wind map --labels both")
   })
 }
@@ -209,7 +202,8 @@ test "every name in every file is left clear, and the output can replace none of
     picture = drawn(arguments)
     for (x, y, width, height) in everywhere {
       (right, bottom) = (min(x + width + 4, 90), min(y + height + 4, 60))
-      expect picture.ink_in(max(x - 4, 0), max(y - 4, 0), right, bottom) == 0
+      (left, top) = (max(x - 4, 0), max(y - 4, 0))
+      expect count_of(picture, paper, (left, top, right, bottom)) == (right - left) * (bottom - top)
     }
 
     write_file("all", labels_text(everywhere, 0))
@@ -267,16 +261,11 @@ test "whatever fails, the output is the old file or the whole new one" with scen
   })
 }
 
-const white: Color = [255, 255, 255]
 const navy: Color = [0x17, 0x3a, 0x6b]
 const usual_palette = Palette { fill: navy, outline: white }
 
 const missing_warning =
   "wind-streaks: the forecast is missing 1 point, so some places are unknown (cross-hatched)\n"
-
-fn white_map(width: Side, height: Side) -> Picture {
-  Picture { width, height, rgb: white.repeat(width * height) }
-}
 
 // Returns the picture and the warnings.
 fn drawn_on(map: Picture, forecast: Str, options: Str = "") -> (Picture, Text) {
@@ -286,22 +275,13 @@ fn drawn_on(map: Picture, forecast: Str, options: Str = "") -> (Picture, Text) {
   (decode(read_file_bytes("out") else panic("nothing was saved")), outcome.stderr)
 }
 
-fn Picture.count_in(self, color: Color, left: Int, top: Int, right: Int, bottom: Int) -> Int {
-  var count = 0
-  for y in top..bottom {
-    for x in left..right { count += Int(@color_at(x, y) == color) }
-  }
-
-  count
-}
-
 test "missing data is cross-hatched" with scenarios {
   with_tool(() => {
-    (picture, warnings) = drawn_on(white_map(960, 640), "270/5 270/5 -")
-    expect [(480, 0), (481, 1), (486, 6)].all(((x, y)) => picture.color_at(x, y) == navy)
-    expect picture.color_at(481, 0) == white
-    expect picture.count_in(navy, 480, 0, 960, 640) == 46_920
-    expect picture.count_in(white, 480, 0, 960, 640) == 480 * 640 - 46_920
+    (picture, warnings) = drawn_on(Picture.filled(960, 640, white), "270/5 270/5 -")
+    expect [(480, 0), (481, 1), (486, 6)].all(((x, y)) => color_at(picture, x, y) == navy)
+    expect color_at(picture, 481, 0) == white
+    expect count_of(picture, navy, (480, 0, 960, 640)) == 46_920
+    expect count_of(picture, white, (480, 0, 960, 640)) == 480 * 640 - 46_920
     expect warnings == missing_warning
   })
 }
@@ -309,9 +289,9 @@ test "missing data is cross-hatched" with scenarios {
 test "hatching leaves a label and its padding clear" with scenarios {
   with_tool(() => {
     write_file("towns", "x,y,width,height\n600,300,60,20\n")
-    (picture, _) = drawn_on(white_map(960, 640), "270/5 270/5 -", "--labels towns")
-    expect picture.count_in(white, 596, 296, 664, 324) == 68 * 28
-    expect picture.color_at(588, 300) == navy
+    (picture, _) = drawn_on(Picture.filled(960, 640, white), "270/5 270/5 -", "--labels towns")
+    expect count_of(picture, white, (596, 296, 664, 324)) == 68 * 28
+    expect color_at(picture, 588, 300) == navy
   })
 }
 
@@ -340,21 +320,21 @@ test "all missing data is hatched, and calm air and labels never are" (
   options = "--labels towns --outline {outline} --outline-color ff0000"
   with_tool(() => {
     write_file("towns", "x,y,width,height\n{town.x},{town.y},{town.width},{town.height}\n")
-    (picture, _) = drawn_on(white_map(width, height), forecast.text(), options)
+    (picture, _) = drawn_on(Picture.filled(width, height, white), forecast.text(), options)
     for y in 0..height {
       for x in 0..width {
         if is_padded(town, x, y) {
-          expect picture.color_at(x, y) == white
+          expect color_at(picture, x, y) == white
         } else if forecast.has_missing_in(x, y, width, height) {
           is_edge = outline > 0
             and y > 0
             and is_on_line(x, y - 1)
             and forecast.has_missing_in(x, y - 1, width, height)
             and not is_padded(town, x, y - 1)
-          expect picture.color_at(x, y)
+          expect color_at(picture, x, y)
             == if is_on_line(x, y) { navy } else if is_edge { red } else { white }
         } else if forecast.has_gap_in(x, y, width, height) {
-          expect picture.color_at(x, y) == white
+          expect color_at(picture, x, y) == white
         }
       }
     }
@@ -369,16 +349,16 @@ const no_streaks_warning =
 test "wind that's too rough for streaks is dotted" with scenarios {
   with_tool(() => {
     forecast = "270/8 ".repeat(121) + "240/8 300/8 ".repeat(60)
-    (picture, warnings) = drawn_on(white_map(960, 640), forecast)
-    expect picture.color_at(800, 320) == navy and picture.color_at(801, 321) == navy
-    expect picture.color_at(802, 320) == white
+    (picture, warnings) = drawn_on(Picture.filled(960, 640, white), forecast)
+    expect color_at(picture, 800, 320) == navy and color_at(picture, 801, 321) == navy
+    expect color_at(picture, 802, 320) == white
     expect warnings == dots_warning
 
     // The west half has no dot, which is a square of four pixels with white all round it.
     for y in 8..640 by 8 {
       for x in 8..480 by 8 {
-        expect not (picture.color_at(x, y) == navy
-          and picture.count_in(white, x - 1, y - 1, x + 3, y + 3) == 12)
+        expect not (color_at(picture, x, y) == navy
+          and count_of(picture, white, (x - 1, y - 1, x + 3, y + 3)) == 12)
       }
     }
   })
@@ -386,15 +366,17 @@ test "wind that's too rough for streaks is dotted" with scenarios {
 
 test "wind that has no room for a streak is dotted" with scenarios {
   with_tool(() => {
-    (picture, warnings) = drawn_on(white_map(3, 3), "270/5")
-    expect picture.count_in(navy, 0, 0, 2, 2) == 4 and picture.count_in(white, 0, 0, 3, 3) == 5
+    (picture, warnings) = drawn_on(Picture.filled(3, 3, white), "270/5")
+    expect count_of(picture, navy, (0, 0, 2, 2)) == 4
+      and count_of(picture, white, (0, 0, 3, 3)) == 5
     expect warnings == dots_warning + no_streaks_warning
   })
 }
 
 test "calm air isn't dotted" with scenarios {
   with_tool(() => {
-    expect drawn_on(white_map(960, 640), "0/0") == (white_map(960, 640), no_streaks_warning)
+    expect drawn_on(Picture.filled(960, 640, white), "0/0")
+      == (Picture.filled(960, 640, white), no_streaks_warning)
   })
 }
 
@@ -599,14 +581,14 @@ const no_tint_warning = "wind-streaks: no place is tinted as in the spraying ran
 
 // Draws on a white 960 by 640 map, and returns the picture and the warnings.
 fn sprayed(forecast: Str, options: Str = "--spray 1,4.5") -> (Picture, Text) {
-  drawn_on(white_map(960, 640), forecast, options)
+  drawn_on(Picture.filled(960, 640, white), forecast, options)
 }
 
 // Returns the columns of that map that are tinted. Each has to be tinted all over or not at all.
-fn Picture.tinted_columns(self) -> List<Int> {
+fn tinted_columns(picture: Picture) -> List<Int> {
   columns(0, 959).filter(x => {
-    has_tint = @count_in(tinted, x, 0, x + 1, 640) > 0
-    expect has_tint != (@count_in(white, x, 0, x + 1, 640) > 0)
+    has_tint = count_of(picture, tinted, (x, 0, x + 1, 640)) > 0
+    expect has_tint != (count_of(picture, white, (x, 0, x + 1, 640)) > 0)
     has_tint
   })
 }
@@ -616,9 +598,10 @@ fn columns(first: Int, last: Int) -> List<Int> { List.filled_by(last - first + 1
 test "a steady wind just at a limit tints the whole map" with scenarios {
   with_tool(() => {
     (picture, warnings) = sprayed(each("225/4.5", "17/1", "2.7,-3.6"))
-    expect picture.tinted_columns() == columns(0, 959) and warnings == ""
-    expect picture.width == 960 and picture.cut_out(0, 640, 960, 16) == white_map(960, 16)
-    expect picture.count_in(tinted, 0, 656, 960, picture.height) > 0
+    expect tinted_columns(picture) == columns(0, 959) and warnings == ""
+    expect picture.width == 960
+      and cut_out(picture, 0, 640, 960, 16) == Picture.filled(960, 16, white)
+    expect count_of(picture, tinted, (0, 656, 960, picture.height)) > 0
   })
 }
 
@@ -630,7 +613,7 @@ test "wind that's out of range or calm gets no tint, and a last warning" with sc
   )
   with_tool(() => {
     (picture, warnings) = sprayed(forecast, "--spray {range}")
-    expect picture.tinted_columns() == [] and warnings == earlier + no_tint_warning
+    expect tinted_columns(picture) == [] and warnings == earlier + no_tint_warning
   })
 }
 
@@ -661,8 +644,8 @@ test "the last warning says that no place is tinted just when none is, whatever 
   options = "--labels towns --calm {calm} --spray {low},{low + span}"
   with_tool(() => {
     write_file("towns", "x,y,width,height\n0,0,{5 * labeled_width},3\n")
-    (picture, warnings) = drawn_on(white_map(320, 3), forecast, options)
-    is_tinted = picture.count_in(tinted, 0, 0, 320, 3) > 0
+    (picture, warnings) = drawn_on(Picture.filled(320, 3, white), forecast, options)
+    is_tinted = count_of(picture, tinted, (0, 0, 320, 3)) > 0
     expect warnings.lines().filter(line => line.contains("range"))
       == if is_tinted { [] } else { no_tint_warning.lines() }
     expect is_tinted or warnings.ends_with(no_tint_warning)
@@ -671,18 +654,18 @@ test "the last warning says that no place is tinted just when none is, whatever 
 
 test "the tint ends where the wind leaves the range" with scenarios {
   with_tool(() => {
-    expect sprayed("270/0.2 270/9.8", "--spray 1.005,4.505").0.tinted_columns() == columns(81, 429)
+    expect tinted_columns(sprayed("270/0.2 270/9.8", "--spray 1.005,4.505").0) == columns(81, 429)
   })
 }
 
 test "winds that meet are tinted only where neither is strong and they don't cancel"
     with scenarios {
   with_tool(() => {
-    expect sprayed("240/5 300/5").0.tinted_columns() == []
-    expect sprayed("270/8 90/8").0.tinted_columns() == []
+    expect tinted_columns(sprayed("240/5 300/5").0) == []
+    expect tinted_columns(sprayed("270/8 90/8").0) == []
 
     // Columns 359 and 600 have exactly 1 m/s at an edge, so they're very nearly out of range.
-    expect sprayed("270/4 90/4").0.tinted_columns().filter(x => x != 359 and x != 600)
+    expect tinted_columns(sprayed("270/4 90/4").0).filter(x => x != 359 and x != 600)
       == columns(0, 358) + columns(601, 959)
   })
 }
@@ -695,7 +678,7 @@ test "labels and missing data aren't tinted, and the tint moves no streak or mar
     expect warnings == missing_warning
     for y in 0..640 {
       for x in 0..960 {
-        (was, now) = (plain.color_at(x, y), picture.color_at(x, y))
+        (was, now) = (color_at(plain, x, y), color_at(picture, x, y))
         if 196 <= x <= 263 and 296 <= y <= 323 {
           expect now == white
         } else if x >= 480 or was == navy {
@@ -764,13 +747,6 @@ test "a forecast's hours are accepted, or refused with a line number" with scena
   })
 }
 
-fn Picture.cut_out(self, left: Int, top: Int, width: Side, height: Side) -> Picture {
-  expect left + width <= @width
-  var rgb = List<u8>()
-  for y in top..top + height { rgb.extend(@rgb[3 * (y * @width + left)..][..3 * width]) }
-  Picture { width, height, rgb }
-}
-
 test "four hours go in rows of three, and each warning has its hour's title" with scenarios {
   set_time_limit(120s)
   with_tool(() => {
@@ -778,12 +754,12 @@ test "four hours go in rows of three, and each warning has its hour's title" wit
       sprayed("time 06:00\n0/0\ntime 07:00\n270/3\ntime 08:00\n270/8\ntime 09:00\n-")
     expect picture.width == 2912
     for index, (left, top) in [(0, 32), (976, 32), (1952, 32), (0, 720)] {
-      panel = picture.cut_out(left, top, 960, 640)
-      expect panel == sprayed(["0/0", "270/3", "270/8", "-"][index]).0.cut_out(0, 0, 960, 640)
-      expect panel.tinted_columns().size == if index == 1 { 960 } else { 0 }
+      panel = cut_out(picture, left, top, 960, 640)
+      expect panel == cut_out(sprayed(["0/0", "270/3", "270/8", "-"][index]).0, 0, 0, 960, 640)
+      expect tinted_columns(panel).size == if index == 1 { 960 } else { 0 }
     }
 
-    expect picture.cut_out(960, 672, 1952, 704) == white_map(1952, 704)
+    expect cut_out(picture, 960, 672, 1952, 704) == Picture.filled(1952, 704, white)
     expect warnings
       == titled(no_streaks_warning, "06:00") + titled(missing_warning + no_streaks_warning, "09:00")
   })
@@ -796,7 +772,8 @@ fn titled(warnings: Str, title: Str) -> Text {
 test "a warning has its title just as it was written" with scenarios {
   title = each(`{"a": 1}`, `a\n  "b"`)
   with_tool(() => {
-    expect drawn_on(white_map(320, 9), "time {title}\n0/0").1 == titled(no_streaks_warning, title)
+    expect drawn_on(Picture.filled(320, 9, white), "time {title}\n0/0").1
+      == titled(no_streaks_warning, title)
   })
 }
 
@@ -804,8 +781,8 @@ test "the gaps are as wide as a larger --spacing" with scenarios {
   with_tool(() => {
     (picture, warnings) = sprayed("time a\n270/3\ntime b\n0/8", "--spacing 20")
     expect picture.width == 1940 and warnings == ""
-    expect picture.cut_out(0, 32, 960, 640) == sprayed("270/3", "--spacing 20").0
-    expect picture.cut_out(980, 32, 960, 640) == sprayed("0/8", "--spacing 20").0
+    expect cut_out(picture, 0, 32, 960, 640) == sprayed("270/3", "--spacing 20").0
+    expect cut_out(picture, 980, 32, 960, 640) == sprayed("0/8", "--spacing 20").0
   })
 }
 
@@ -816,7 +793,7 @@ test "each panel is its title over what its grid gives alone, and the rest is wh
   spacing: Extent,
 ) with scenarios {
   set_time_limit(120s)
-  map = Picture { width: 320, height: 20, rgb: paper.repeat(320 * 20) }
+  map = Picture.filled(320, 20, paper)
   grids = winds[..count].map(hour => Forecast { ..hour, columns: winds[0].columns, rows: 1 }.text())
   options = "--labels towns --spray 2,7 --spacing {spacing} --columns {per_row}"
   gap = max(Int(spacing), 16)
@@ -827,12 +804,12 @@ test "each panel is its title over what its grid gives alone, and the rest is wh
     (sheet, warnings) = drawn_on(map, forecast, options)
     expect sheet.width == min(count, per_row) * (320 + gap) - gap
 
-    var expected = white_map(sheet.width, count.ceil_div(per_row) * (52 + gap))
+    var expected = Picture.filled(sheet.width, count.ceil_div(per_row) * (52 + gap), white)
     var left = 0, top = 0, hours_warnings = "", last_warning = no_tint_warning
     for index, grid in grids {
       (alone, its_warnings) = drawn_on(map, grid, options)
       font.write("Tue {index}:00", left + 8, top + 9, edit expected)
-      expected.paste(alone.cut_out(0, 0, 320, 20), left, top + 32)
+      expected.paste(cut_out(alone, 0, 0, 320, 20), left, top + 32)
       hours_warnings.add(titled(its_warnings.trim_suffix(no_tint_warning), "Tue {index}:00"))
       if not its_warnings.ends_with(no_tint_warning) { last_warning = "" }
       left += 320 + gap
@@ -847,7 +824,7 @@ test "each panel is its title over what its grid gives alone, and the rest is wh
 test "a sheet that's too large is refused, and the old file stays" with scenarios {
   (count, per_row, size) = each((34, 34, "33,168 by "), (48, 1, "960 by 33,"))
   with_tool(() => {
-    write_file("map", encode(white_map(960, 640)))
+    write_file("map", encode(Picture.filled(960, 640, white)))
     write_file("out", "yesterday's picture")
     outcome = run_command(
       "- map -o out --spray 1,4.5 --columns {per_row}",
@@ -862,11 +839,11 @@ test "a title has to fit its own map, and any fits one that's 320 wide" with sce
   title = "W".repeat(24)
   forecast = "time {title}\n0/3\ntime b\n0/3"
   with_tool(() => {
-    write_file("map", encode(white_map(301, 20)))
+    write_file("map", encode(Picture.filled(301, 20, white)))
     expect run_command("- map -o out", input: forecast)
       == refusal("the title \"{title}\" doesn't fit: it needs a map 302 pixels wide")
     expect read_file_bytes("out") is none
-    expect drawn_on(white_map(320, 20), forecast, "--columns 1").0.width == 320
+    expect drawn_on(Picture.filled(320, 20, white), forecast, "--columns 1").0.width == 320
   })
 }
 
@@ -874,7 +851,7 @@ test "--columns is 1 or more" with scenarios {
   with_tool(() => {
     expect run_command("wind map -o out --columns 0").exit_code == 2
     expect drawn_on(
-      white_map(320, 9),
+      Picture.filled(320, 9, white),
       "time a\n-\ntime b\n-",
       "--columns {Int.max_value()}",
     ).0.width == 656
@@ -914,9 +891,9 @@ test "one legend goes a gap below the panels, and shows this run's options" with
 
   with_tool(() => {
     (picture, _) = sprayed(forecast, options)
-    var expected = white_map(picture.width, legend.height(picture.width))
+    var expected = Picture.filled(picture.width, legend.height(picture.width), white)
     legend.draw(0, edit expected)
-    expect picture.cut_out(0, top, picture.width, picture.height - top) == expected
+    expect cut_out(picture, 0, top, picture.width, picture.height - top) == expected
   })
 }
 
@@ -924,7 +901,7 @@ test "a legend that doesn't fit is refused" with scenarios {
   too_narrow = refusal("the legend doesn't fit: it needs a wider map, or a smaller --width")
   with_tool(() => {
     expect run_command("wind map -o out --spray 1,4") == too_narrow
-    write_file("map", encode(white_map(320, 9)))
+    write_file("map", encode(Picture.filled(320, 9, white)))
     expect run_command("wind map -o out --spray 1,4 --width 32767") == too_narrow
     too_high = run_command("wind map -o out --spray 1,4 --spacing 11000")
     expect too_high.exit_code == 2 and too_high.stderr.contains("can't be over 32,767")
@@ -964,21 +941,6 @@ fn over_woods(forecast: Str, options: Str) -> Picture {
   drawn_on(Picture.filled(480, 320, woods), forecast, options).0
 }
 
-// Returns the runs of these colors along a line, and their lengths. It skips any blends of them.
-fn Picture.runs_of(self, colors: [Color], line: [(Int, Int)]) -> List<(Color, Int)> {
-  var runs = List<(Color, Int)>()
-  for (x, y) in line {
-    color = colors.first_where(one_color => @color_at(x, y) == one_color) else continue
-    if edit runs.last() is some(last) and last.0 == color {
-      last.1 += 1
-    } else {
-      runs.push((color, 1))
-    }
-  }
-
-  runs
-}
-
 test "a streak has its outline on both sides, ahead of its tip and behind its tail" with scenarios {
   (forecast, options, color, band, body) = each(
     ("270/10", "--outline 2", white, 2, 6),
@@ -987,12 +949,12 @@ test "a streak has its outline on both sides, ahead of its tip and behind its ta
 
   with_tool(() => {
     picture = over_woods(forecast, "--spacing 600 {options}")
-    tip = columns(0, 479).find_last_where(x => picture.count_in(navy, x, 0, x + 1, 320) > 0)
+    tip = columns(0, 479).find_last_where(x => count_of(picture, navy, (x, 0, x + 1, 320)) > 0)
       else panic("there's a streak")
     middle =
-      columns(0, 319).find_where(y => picture.color_at(tip, y) == navy) else panic("it has a tip")
-    down = picture.runs_of([woods, color, navy], List.filled_by(320, y => (tip - 18, y)))
-    along = picture.runs_of([woods, color, navy], List.filled_by(480, x => (x, middle)))
+      columns(0, 319).find_where(y => color_at(picture, tip, y) == navy) else panic("it has a tip")
+    down = runs_of(picture, [woods, color, navy], List.filled_by(320, y => (tip - 18, y)))
+    along = runs_of(picture, [woods, color, navy], List.filled_by(480, x => (x, middle)))
     for cut in [down, along] {
       expect cut.map(part => part.0) == [woods, color, navy, color, woods]
     }
@@ -1007,11 +969,11 @@ test "a streak's own color never touches the map, even at a corner" with scenari
 
   with_tool(() => {
     picture = over_woods(forecast, options)
-    expect picture.count_in(navy, 0, 0, 480, 320) > 0
+    expect count_of(picture, navy, (0, 0, 480, 320)) > 0
     for y in 0..320 {
       for x in 0..480 {
-        if picture.color_at(x, y) == navy {
-          expect picture.count_in(woods, x - 1, y - 1, x + 2, y + 2) == 0
+        if color_at(picture, x, y) == navy {
+          expect count_of(picture, woods, (x - 1, y - 1, x + 2, y + 2)) == 0
         }
       }
     }
@@ -1022,25 +984,17 @@ test "an outline lies on top of the tint" with scenarios {
   with_tool(() => {
     plain = over_woods("270/3", "--spacing 600 --outline 2")
     picture = over_woods("270/3", "--spacing 600 --outline 2 --spray 1,4.5")
-    expect picture.count_in([0x0e, 0x7e, 0x38], 0, 0, 480, 320)
-      == plain.count_in(woods, 0, 0, 480, 320)
-    solid = picture.count_in(white, 0, 0, 480, 320)
-    expect solid > 0 and solid == plain.count_in(white, 0, 0, 480, 320)
+    expect count_of(picture, [0x0e, 0x7e, 0x38], (0, 0, 480, 320))
+      == count_of(plain, woods, (0, 0, 480, 320))
+    solid = count_of(picture, white, (0, 0, 480, 320))
+    expect solid > 0 and solid == count_of(plain, white, (0, 0, 480, 320))
   })
 }
 
 test "the legend's three streaks are outlined, and its marks have edges" with scenarios {
   with_tool(() => {
     picture = over_woods("time 06:00\n0/0", "--outline 2 --outline-color ff0000")
-    var bands = List<(Int, Int)>()
-    for y in 0..picture.height {
-      if picture.count_in(red, 0, y, 480, y + 1) == 0 { continue }
-      if edit bands.last() is some(band) and band.1 == y {
-        band.1 = y + 1
-      } else {
-        bands.push((y, y + 1))
-      }
-    }
+    bands = bands_of(picture, color => color == red)
 
     // After the streaks come the hatching, whose first row has no edge, and three rows of dots.
     expect bands[3..].map(((top, bottom)) => bottom - top) == [23, 1, 1, 1]
@@ -1048,7 +1002,7 @@ test "the legend's three streaks are outlined, and its marks have edges" with sc
     // This column is just behind the samples' arrowheads.
     for (top, bottom) in bands[..3] {
       line = List.filled_by(bottom - top, y => (70, top + y))
-      expect picture.runs_of([red, navy], line).map(part => part.0) == [red, navy, red]
+      expect runs_of(picture, [red, navy], line).map(part => part.0) == [red, navy, red]
     }
   })
 }
@@ -1060,11 +1014,11 @@ fn samples_on_gray(options: Str) -> List<Picture> {
   picture = over_woods("time 06:00\n270/6 270/6 270/6 -", options)
   var samples = List<Picture>(), top = 352
   for y in 352..picture.height {
-    if picture.count_in(gray, 12, y, 92, y + 1) > 0 { continue }
+    if count_of(picture, gray, (12, y, 92, y + 1)) > 0 { continue }
 
     // Blank map's sample has a gray border, but nothing gray inside it.
-    if y - top > 2 and picture.count_in(gray, 13, top + 1, 92, y - 1) > 0 {
-      samples.push(picture.cut_out(12, top, 80, y - top))
+    if y - top > 2 and count_of(picture, gray, (13, top + 1, 92, y - 1)) > 0 {
+      samples.push(cut_out(picture, 12, top, 80, y - top))
     }
 
     top = y + 1
@@ -1088,29 +1042,27 @@ test "a pale outline puts the streaks' and the marks' samples on gray" with scen
   with_tool(() => {
     samples = samples_on_gray("--outline 2 --outline-color ffe680")
     expect samples.size == 5
-    for sample in samples {
-      expect sample.count_in(straw, 0, 0, sample.width, sample.height) > 0
-    }
+    for sample in samples { expect count_of(sample, straw) > 0 }
   })
 }
 
 test "with an outline, hatching has an edge that shows on a dark map" with scenarios {
   with_tool(() => {
     picture = over_woods("270/6 270/6 270/6 - 270/6", "--outline 2")
-    for index, color in [navy, white, woods] { expect picture.color_at(242, 2 + index) == color }
-    expect [navy, white, woods].map(color => picture.count_in(color, 240, 0, 480, 320))
+    for index, color in [navy, white, woods] { expect color_at(picture, 242, 2 + index) == color }
+    expect [navy, white, woods].map(color => count_of(picture, color, (240, 0, 480, 320)))
       == [11_720, 11_680, 240 * 320 - 11_720 - 11_680]
 
     wider = over_woods("270/6 270/6 270/6 - 270/6", "--outline 4")
-    expect wider.cut_out(240, 0, 240, 320) == picture.cut_out(240, 0, 240, 320)
+    expect cut_out(wider, 240, 0, 240, 320) == cut_out(picture, 240, 0, 240, 320)
   })
 }
 
 test "with an outline, dots have an edge that shows on a dark map" with scenarios {
   with_tool(() => {
     picture = over_woods("270/5", "--width 400 --outline 1 --outline-color ffe680")
-    expect [navy, straw].map(color => picture.count_in(color, 0, 0, 480, 320)) == [9_600, 4_800]
-    for y in 2..320 by 8 { expect picture.count_in(straw, 0, y, 480, y + 1) == 120 }
+    expect [navy, straw].map(color => count_of(picture, color, (0, 0, 480, 320))) == [9_600, 4_800]
+    for y in 2..320 by 8 { expect count_of(picture, straw, (0, y, 480, y + 1)) == 120 }
   })
 }
 

@@ -12,12 +12,13 @@ import ./pixels { bands_of, color_at, count_of, cut_out, runs_of }
 
 const paper: Color = [240, 230, 200]
 const blank_map = Picture.filled(90, 60, paper)
+const white_map = Picture.filled(960, 640, white)
+const dark_map = Picture.filled(480, 320, woods)
+
+const noon = "# Noon\n270/6 4.5,-1\n250/9 280/3\n"
 
 fn with_tool(scene: fn()) {
-  files: [(Str, Str)] = [
-    ("wind", "# Noon\n270/6 4.5,-1\n250/9 280/3\n"),
-    ("towns", "name,x,y,width,height\nAshby,40,25,12,6\n"),
-  ]
+  files: [(Str, Str)] = [("wind", noon), ("towns", "name,x,y,width,height\nAshby,40,25,12,6\n")]
 
   scenarios.run(main, autostart: false, files: files.map(z => (z.0, z.1.bytes)), () => {
     write_file("map", encode(blank_map))
@@ -25,20 +26,33 @@ fn with_tool(scene: fn()) {
   })
 }
 
-// Runs a command that has to succeed, and returns the picture that it saved as out.
-fn drawn(arguments: Str, input: Str = "") -> Picture {
-  expect run_command("{arguments} -o out", input: input).exit_code == 0
-  decode(read_file_bytes("out") else panic("nothing was saved"))
+data Drawn { picture: Picture, warnings: Text }
+
+// Runs the command with the forecast on standard input. It has to succeed.
+fn draw_on(map: Picture, forecast: Str, options: Str = "") -> Drawn {
+  write_file("map", encode(map))
+  outcome = run_command("- map {options} -o out", input: forecast)
+  expect outcome.exit_code == 0
+  picture = decode(read_file_bytes("out") else panic("nothing was saved"))
+  Drawn { picture, warnings: outcome.stderr }
 }
 
 fn refusal(message: Str) -> CommandResult {
   CommandResult { exit_code: 2, stderr: "wind-streaks: {message}\n" }
 }
 
+test "a forecast gives the same picture from a file as from standard input" with scenarios {
+  with_tool(() => {
+    expect run_command("wind map -o named").exit_code == 0
+    expect draw_on(blank_map, noon).picture != blank_map
+    expect read_file_bytes("named") == read_file_bytes("out")
+  })
+}
+
 test "a label and its padding are left clear" with scenarios {
   with_tool(() => {
-    expect count_of(drawn("wind map"), paper, (34, 19, 58, 37)) < 24 * 18
-    picture = drawn("wind map --labels towns --padding 6")
+    expect count_of(draw_on(blank_map, noon).picture, paper, (34, 19, 58, 37)) < 24 * 18
+    picture = draw_on(blank_map, noon, "--labels towns --padding 6").picture
     expect count_of(picture, paper, (34, 19, 58, 37)) == 24 * 18
     expect count_of(picture, paper) < 90 * 60 - 100
   })
@@ -46,11 +60,11 @@ test "a label and its padding are left clear" with scenarios {
 
 test "the options change the picture" with scenarios {
   with_tool(() => {
-    clear = count_of(drawn("- map", "270/5"), paper)
-    expect count_of(drawn("- map --spacing 25", "270/5"), paper) > clear
-    expect count_of(drawn("- map --top-speed 100", "270/5"), paper) > clear
-    expect drawn("- map --calm 5", "270/5") == blank_map
-    expect drawn("- map --color ff0080", "270/5").rgb.contains([0xff, 0x00, 0x80])
+    clear = count_of(draw_on(blank_map, "270/5").picture, paper)
+    expect count_of(draw_on(blank_map, "270/5", "--spacing 25").picture, paper) > clear
+    expect count_of(draw_on(blank_map, "270/5", "--top-speed 100").picture, paper) > clear
+    expect draw_on(blank_map, "270/5", "--calm 5").picture == blank_map
+    expect draw_on(blank_map, "270/5", "--color ff0080").picture.rgb.contains([0xff, 0x00, 0x80])
   })
 }
 
@@ -83,8 +97,7 @@ test "each option and each default reaches the layout as it is" with scenarios {
   (expected, _) = streaks_and_dots(blank, field, obstacles, spacing, pen)
   expect expected != blank
   with_tool(() => {
-    write_file("map", encode(blank))
-    expect drawn("- map --labels towns {arguments}", forecast) == expected
+    expect draw_on(blank, forecast, "--labels towns {arguments}").picture == expected
   })
 }
 
@@ -92,8 +105,8 @@ test "each option and each default reaches the layout as it is" with scenarios {
 test "a wind just at --calm is calm, and one just over it isn't" with scenarios {
   calm = each("0.1", "0.3", "2.7")
   with_tool(() => {
-    expect drawn("- map --calm {calm}", "225/{calm}") == blank_map
-    expect drawn("- map --calm {calm}", "225/{calm}001") != blank_map
+    expect draw_on(blank_map, "225/{calm}", "--calm {calm}").picture == blank_map
+    expect draw_on(blank_map, "225/{calm}001", "--calm {calm}").picture != blank_map
   })
 }
 
@@ -133,12 +146,11 @@ test "a second file of labels doesn't drop the first" with scenarios {
   with_tool(() => {
     write_file("farms", farms)
     write_file("both", "x,y,width,height\n40,25,12,6\n10,5,14,9\n")
-    picture = drawn(
-      each("wind map --labels towns --labels farms", "wind map --labels farms --labels towns")
-    )
+    options = each("--labels towns --labels farms", "--labels farms --labels towns")
+    picture = draw_on(blank_map, noon, options).picture
     expect count_of(picture, paper, (36, 21, 56, 35)) == 20 * 14
     expect count_of(picture, paper, (6, 1, 28, 18)) == 22 * 17
-    expect picture == drawn("wind map --labels both")
+    expect picture == draw_on(blank_map, noon, "--labels both").picture
   })
 }
 
@@ -192,14 +204,14 @@ test "every name in every file is left clear, and the output can replace none of
 ) with scenarios {
   set_time_limit(120s)
   with_tool(() => {
-    var arguments = "wind map", everywhere = List<Place>()
+    var options = "", everywhere = List<Place>()
     for index, (places, size, seed) in files[..count] {
       write_file("names{index}", labels_text(places[..size], seed))
-      arguments.add(" --labels names{index}")
+      options.add(" --labels names{index}")
       everywhere.extend(places[..size])
     }
 
-    picture = drawn(arguments)
+    picture = draw_on(blank_map, noon, options).picture
     for (x, y, width, height) in everywhere {
       (right, bottom) = (min(x + width + 4, 90), min(y + height + 4, 60))
       (left, top) = (max(x - 4, 0), max(y - 4, 0))
@@ -207,9 +219,9 @@ test "every name in every file is left clear, and the output can replace none of
     }
 
     write_file("all", labels_text(everywhere, 0))
-    expect picture == drawn("wind map --labels all")
+    expect picture == draw_on(blank_map, noon, "--labels all").picture
     for index in 0..count {
-      expect run_command("{arguments} -o ./names{index}")
+      expect run_command("wind map {options} -o ./names{index}")
         == refusal("--out would overwrite the input names{index}")
     }
   })
@@ -236,8 +248,8 @@ test "of any three files of labels, the first that's refused alone is reported" 
 
 test "of any other option that's given twice, the last counts" with scenarios {
   with_tool(() => {
-    expect drawn("wind map --labels towns --spacing 9 --spacing 12 -o towns")
-      == drawn("wind map --labels towns --spacing 12")
+    expect draw_on(blank_map, noon, "--labels towns --spacing 9 --spacing 12 -o towns").picture
+      == draw_on(blank_map, noon, "--labels towns --spacing 12").picture
   })
 }
 
@@ -267,17 +279,9 @@ const usual_palette = Palette { fill: navy, outline: white }
 const missing_warning =
   "wind-streaks: the forecast is missing 1 point, so some places are unknown (cross-hatched)\n"
 
-// Returns the picture and the warnings.
-fn drawn_on(map: Picture, forecast: Str, options: Str = "") -> (Picture, Text) {
-  write_file("map", encode(map))
-  outcome = run_command("- map -o out {options}", input: forecast)
-  expect outcome.exit_code == 0
-  (decode(read_file_bytes("out") else panic("nothing was saved")), outcome.stderr)
-}
-
 test "missing data is cross-hatched" with scenarios {
   with_tool(() => {
-    (picture, warnings) = drawn_on(Picture.filled(960, 640, white), "270/5 270/5 -")
+    Drawn { picture, warnings } = draw_on(white_map, "270/5 270/5 -")
     expect [(480, 0), (481, 1), (486, 6)].all(((x, y)) => color_at(picture, x, y) == navy)
     expect color_at(picture, 481, 0) == white
     expect count_of(picture, navy, (480, 0, 960, 640)) == 46_920
@@ -289,7 +293,7 @@ test "missing data is cross-hatched" with scenarios {
 test "hatching leaves a label and its padding clear" with scenarios {
   with_tool(() => {
     write_file("towns", "x,y,width,height\n600,300,60,20\n")
-    (picture, _) = drawn_on(Picture.filled(960, 640, white), "270/5 270/5 -", "--labels towns")
+    picture = draw_on(white_map, "270/5 270/5 -", "--labels towns").picture
     expect count_of(picture, white, (596, 296, 664, 324)) == 68 * 28
     expect color_at(picture, 588, 300) == navy
   })
@@ -320,7 +324,7 @@ test "all missing data is hatched, and calm air and labels never are" (
   options = "--labels towns --outline {outline} --outline-color ff0000"
   with_tool(() => {
     write_file("towns", "x,y,width,height\n{town.x},{town.y},{town.width},{town.height}\n")
-    (picture, _) = drawn_on(Picture.filled(width, height, white), forecast.text(), options)
+    picture = draw_on(Picture.filled(width, height, white), forecast.text(), options).picture
     for y in 0..height {
       for x in 0..width {
         if is_padded(town, x, y) {
@@ -349,7 +353,7 @@ const no_streaks_warning =
 test "wind that's too rough for streaks is dotted" with scenarios {
   with_tool(() => {
     forecast = "270/8 ".repeat(121) + "240/8 300/8 ".repeat(60)
-    (picture, warnings) = drawn_on(Picture.filled(960, 640, white), forecast)
+    Drawn { picture, warnings } = draw_on(white_map, forecast)
     expect color_at(picture, 800, 320) == navy and color_at(picture, 801, 321) == navy
     expect color_at(picture, 802, 320) == white
     expect warnings == dots_warning
@@ -366,7 +370,7 @@ test "wind that's too rough for streaks is dotted" with scenarios {
 
 test "wind that has no room for a streak is dotted" with scenarios {
   with_tool(() => {
-    (picture, warnings) = drawn_on(Picture.filled(3, 3, white), "270/5")
+    Drawn { picture, warnings } = draw_on(Picture.filled(3, 3, white), "270/5")
     expect count_of(picture, navy, (0, 0, 2, 2)) == 4
       and count_of(picture, white, (0, 0, 3, 3)) == 5
     expect warnings == dots_warning + no_streaks_warning
@@ -375,8 +379,7 @@ test "wind that has no room for a streak is dotted" with scenarios {
 
 test "calm air isn't dotted" with scenarios {
   with_tool(() => {
-    expect drawn_on(Picture.filled(960, 640, white), "0/0")
-      == (Picture.filled(960, 640, white), no_streaks_warning)
+    expect draw_on(white_map, "0/0") == Drawn { picture: white_map, warnings: no_streaks_warning }
   })
 }
 
@@ -457,7 +460,7 @@ test "all wind that's out of every streak's reach is dotted, and nothing else is
   with_tool(() => {
     write_file("towns", "x,y,width,height\n{x},{y},{width},{height}\n")
     options = "--labels towns --spacing {spacing} --width {stroke_width} --outline {outline}"
-    (picture, warnings) = drawn_on(map, patchwork(seed), options)
+    Drawn { picture, warnings } = draw_on(map, patchwork(seed), options)
     expect picture == expected
     expect warnings.contains(dots_warning) == has_dots
   })
@@ -534,7 +537,7 @@ test "a code for missing data isn't taken for a wind" with scenarios {
 
 test "the options' speeds go up to 200 m/s, though a grid's don't" with scenarios {
   with_tool(() => {
-    expect drawn("wind map --calm 199 --top-speed 200") == blank_map
+    expect draw_on(blank_map, noon, "--calm 199 --top-speed 200").picture == blank_map
     expect run_command("wind map -o out --top-speed 200.1").exit_code == 2
   })
 }
@@ -579,12 +582,7 @@ test "a bad size line is refused with its line number" with scenarios {
 const tinted: Color = [0x7f, 0xe3, 0xa7]
 const no_tint_warning = "wind-streaks: no place is tinted as in the spraying range\n"
 
-// Draws on a white 960 by 640 map, and returns the picture and the warnings.
-fn sprayed(forecast: Str, options: Str = "--spray 1,4.5") -> (Picture, Text) {
-  drawn_on(Picture.filled(960, 640, white), forecast, options)
-}
-
-// Returns the columns of that map that are tinted. Each has to be tinted all over or not at all.
+// Returns the columns of white_map that are tinted. Each has to be tinted all over or not at all.
 fn tinted_columns(picture: Picture) -> List<Int> {
   columns(0, 959).filter(x => {
     has_tint = count_of(picture, tinted, (x, 0, x + 1, 640)) > 0
@@ -597,7 +595,8 @@ fn columns(first: Int, last: Int) -> List<Int> { List.filled_by(last - first + 1
 
 test "a steady wind just at a limit tints the whole map" with scenarios {
   with_tool(() => {
-    (picture, warnings) = sprayed(each("225/4.5", "17/1", "2.7,-3.6"))
+    Drawn { picture, warnings } =
+      draw_on(white_map, each("225/4.5", "17/1", "2.7,-3.6"), "--spray 1,4.5")
     expect tinted_columns(picture) == columns(0, 959) and warnings == ""
     expect picture.width == 960
       and cut_out(picture, 0, 640, 960, 16) == Picture.filled(960, 16, white)
@@ -612,7 +611,7 @@ test "wind that's out of range or calm gets no tint, and a last warning" with sc
     ("270/0.4", "0,4.5", no_streaks_warning),
   )
   with_tool(() => {
-    (picture, warnings) = sprayed(forecast, "--spray {range}")
+    Drawn { picture, warnings } = draw_on(white_map, forecast, "--spray {range}")
     expect tinted_columns(picture) == [] and warnings == earlier + no_tint_warning
   })
 }
@@ -625,7 +624,7 @@ test "the last warning is true of unknown wind, and of wind in range that's calm
   )
 
   with_tool(() => {
-    expect drawn_on(Picture.filled(480, 320, woods), forecast, "--spray 1,4.5 {options}").1
+    expect draw_on(dark_map, forecast, "--spray 1,4.5 {options}").warnings
       == earlier + no_tint_warning
   })
 }
@@ -644,7 +643,7 @@ test "the last warning says that no place is tinted just when none is, whatever 
   options = "--labels towns --calm {calm} --spray {low},{low + span}"
   with_tool(() => {
     write_file("towns", "x,y,width,height\n0,0,{5 * labeled_width},3\n")
-    (picture, warnings) = drawn_on(Picture.filled(320, 3, white), forecast, options)
+    Drawn { picture, warnings } = draw_on(Picture.filled(320, 3, white), forecast, options)
     is_tinted = count_of(picture, tinted, (0, 0, 320, 3)) > 0
     expect warnings.lines().filter(line => line.contains("range"))
       == if is_tinted { [] } else { no_tint_warning.lines() }
@@ -654,18 +653,20 @@ test "the last warning says that no place is tinted just when none is, whatever 
 
 test "the tint ends where the wind leaves the range" with scenarios {
   with_tool(() => {
-    expect tinted_columns(sprayed("270/0.2 270/9.8", "--spray 1.005,4.505").0) == columns(81, 429)
+    expect tinted_columns(draw_on(white_map, "270/0.2 270/9.8", "--spray 1.005,4.505").picture)
+      == columns(81, 429)
   })
 }
 
 test "winds that meet are tinted only where neither is strong and they don't cancel"
     with scenarios {
   with_tool(() => {
-    expect tinted_columns(sprayed("240/5 300/5").0) == []
-    expect tinted_columns(sprayed("270/8 90/8").0) == []
+    expect tinted_columns(draw_on(white_map, "240/5 300/5", "--spray 1,4.5").picture) == []
+    expect tinted_columns(draw_on(white_map, "270/8 90/8", "--spray 1,4.5").picture) == []
 
     // Columns 359 and 600 have exactly 1 m/s at an edge, so they're very nearly out of range.
-    expect tinted_columns(sprayed("270/4 90/4").0).filter(x => x != 359 and x != 600)
+    expect tinted_columns(draw_on(white_map, "270/4 90/4", "--spray 1,4.5").picture)
+        .filter(x => x != 359 and x != 600)
       == columns(0, 358) + columns(601, 959)
   })
 }
@@ -673,8 +674,9 @@ test "winds that meet are tinted only where neither is strong and they don't can
 test "labels and missing data aren't tinted, and the tint moves no streak or mark" with scenarios {
   with_tool(() => {
     write_file("towns", "x,y,width,height\n200,300,60,20\n")
-    (plain, _) = sprayed("270/3 270/3 -", "--labels towns")
-    (picture, warnings) = sprayed("270/3 270/3 -", "--labels towns --spray 1,4.5")
+    plain = draw_on(white_map, "270/3 270/3 -", "--labels towns").picture
+    Drawn { picture, warnings } =
+      draw_on(white_map, "270/3 270/3 -", "--labels towns --spray 1,4.5")
     expect warnings == missing_warning
     for y in 0..640 {
       for x in 0..960 {
@@ -703,8 +705,8 @@ test "the streaks go on a map that's averaged with --spray-color" (seed: u16, co
 
   averaged = List.filled_by(map.rgb.size, at => u8((Int(map.rgb[at]) + color[at % 3]) >> 1))
   with_tool(() => {
-    (expected, _) = drawn_on(Picture { ..map, rgb: averaged }, "270/3")
-    (picture, _) = drawn_on(map, "270/3", "--spray 1,4.5 --spray-color {codec.hex(color)}")
+    expected = draw_on(Picture { ..map, rgb: averaged }, "270/3").picture
+    picture = draw_on(map, "270/3", "--spray 1,4.5 --spray-color {codec.hex(color)}").picture
     expect picture.rgb.starts_with(expected.rgb)
   })
 }
@@ -750,12 +752,21 @@ test "a forecast's hours are accepted, or refused with a line number" with scena
 test "four hours go in rows of three, and each warning has its hour's title" with scenarios {
   set_time_limit(120s)
   with_tool(() => {
-    (picture, warnings) =
-      sprayed("time 06:00\n0/0\ntime 07:00\n270/3\ntime 08:00\n270/8\ntime 09:00\n-")
+    Drawn { picture, warnings } = draw_on(
+      white_map,
+      "time 06:00\n0/0\ntime 07:00\n270/3\ntime 08:00\n270/8\ntime 09:00\n-",
+      "--spray 1,4.5",
+    )
     expect picture.width == 2912
     for index, (left, top) in [(0, 32), (976, 32), (1952, 32), (0, 720)] {
       panel = cut_out(picture, left, top, 960, 640)
-      expect panel == cut_out(sprayed(["0/0", "270/3", "270/8", "-"][index]).0, 0, 0, 960, 640)
+      expect panel == cut_out(
+        draw_on(white_map, ["0/0", "270/3", "270/8", "-"][index], "--spray 1,4.5").picture,
+        0,
+        0,
+        960,
+        640,
+      )
       expect tinted_columns(panel).size == if index == 1 { 960 } else { 0 }
     }
 
@@ -772,17 +783,17 @@ fn titled(warnings: Str, title: Str) -> Text {
 test "a warning has its title just as it was written" with scenarios {
   title = each(`{"a": 1}`, `a\n  "b"`)
   with_tool(() => {
-    expect drawn_on(Picture.filled(320, 9, white), "time {title}\n0/0").1
+    expect draw_on(Picture.filled(320, 9, white), "time {title}\n0/0").warnings
       == titled(no_streaks_warning, title)
   })
 }
 
 test "the gaps are as wide as a larger --spacing" with scenarios {
   with_tool(() => {
-    (picture, warnings) = sprayed("time a\n270/3\ntime b\n0/8", "--spacing 20")
+    Drawn { picture, warnings } = draw_on(white_map, "time a\n270/3\ntime b\n0/8", "--spacing 20")
     expect picture.width == 1940 and warnings == ""
-    expect cut_out(picture, 0, 32, 960, 640) == sprayed("270/3", "--spacing 20").0
-    expect cut_out(picture, 980, 32, 960, 640) == sprayed("0/8", "--spacing 20").0
+    expect cut_out(picture, 0, 32, 960, 640) == draw_on(white_map, "270/3", "--spacing 20").picture
+    expect cut_out(picture, 980, 32, 960, 640) == draw_on(white_map, "0/8", "--spacing 20").picture
   })
 }
 
@@ -801,17 +812,17 @@ test "each panel is its title over what its grid gives alone, and the rest is wh
   for index, grid in grids { forecast.add("time Tue {index}:00\n{grid}") }
   with_tool(() => {
     write_file("towns", "x,y,width,height\n300,5,60,40\n")
-    (sheet, warnings) = drawn_on(map, forecast, options)
+    Drawn { picture: sheet, warnings } = draw_on(map, forecast, options)
     expect sheet.width == min(count, per_row) * (320 + gap) - gap
 
     var expected = Picture.filled(sheet.width, count.ceil_div(per_row) * (52 + gap), white)
     var left = 0, top = 0, hours_warnings = "", last_warning = no_tint_warning
     for index, grid in grids {
-      (alone, its_warnings) = drawn_on(map, grid, options)
+      alone = draw_on(map, grid, options)
       font.write("Tue {index}:00", left + 8, top + 9, edit expected)
-      expected.paste(cut_out(alone, 0, 0, 320, 20), left, top + 32)
-      hours_warnings.add(titled(its_warnings.trim_suffix(no_tint_warning), "Tue {index}:00"))
-      if not its_warnings.ends_with(no_tint_warning) { last_warning = "" }
+      expected.paste(cut_out(alone.picture, 0, 0, 320, 20), left, top + 32)
+      hours_warnings.add(titled(alone.warnings.trim_suffix(no_tint_warning), "Tue {index}:00"))
+      if not alone.warnings.ends_with(no_tint_warning) { last_warning = "" }
       left += 320 + gap
       if left > sheet.width { (left, top) = (0, top + 52 + gap) }
     }
@@ -824,7 +835,7 @@ test "each panel is its title over what its grid gives alone, and the rest is wh
 test "a sheet that's too large is refused, and the old file stays" with scenarios {
   (count, per_row, size) = each((34, 34, "33,168 by "), (48, 1, "960 by 33,"))
   with_tool(() => {
-    write_file("map", encode(Picture.filled(960, 640, white)))
+    write_file("map", encode(white_map))
     write_file("out", "yesterday's picture")
     outcome = run_command(
       "- map -o out --spray 1,4.5 --columns {per_row}",
@@ -843,18 +854,18 @@ test "a title has to fit its own map, and any fits one that's 320 wide" with sce
     expect run_command("- map -o out", input: forecast)
       == refusal("the title \"{title}\" doesn't fit: it needs a map 302 pixels wide")
     expect read_file_bytes("out") is none
-    expect drawn_on(Picture.filled(320, 20, white), forecast, "--columns 1").0.width == 320
+    expect draw_on(Picture.filled(320, 20, white), forecast, "--columns 1").picture.width == 320
   })
 }
 
 test "--columns is 1 or more" with scenarios {
   with_tool(() => {
     expect run_command("wind map -o out --columns 0").exit_code == 2
-    expect drawn_on(
+    expect draw_on(
       Picture.filled(320, 9, white),
       "time a\n-\ntime b\n-",
       "--columns {Int.max_value()}",
-    ).0.width == 656
+    ).picture.width == 656
   })
 }
 
@@ -890,7 +901,7 @@ test "one legend goes a gap below the panels, and shows this run's options" with
   )
 
   with_tool(() => {
-    (picture, _) = sprayed(forecast, options)
+    picture = draw_on(white_map, forecast, options).picture
     var expected = Picture.filled(picture.width, legend.height(picture.width), white)
     legend.draw(0, edit expected)
     expect cut_out(picture, 0, top, picture.width, picture.height - top) == expected
@@ -937,10 +948,6 @@ const woods: Color = [0x1c, 0x34, 0x20]
 const straw: Color = [0xff, 0xe6, 0x80]
 const red: Color = [255, 0, 0]
 
-fn over_woods(forecast: Str, options: Str) -> Picture {
-  drawn_on(Picture.filled(480, 320, woods), forecast, options).0
-}
-
 test "a streak has its outline on both sides, ahead of its tip and behind its tail" with scenarios {
   (forecast, options, color, band, body) = each(
     ("270/10", "--outline 2", white, 2, 6),
@@ -948,7 +955,7 @@ test "a streak has its outline on both sides, ahead of its tip and behind its ta
   )
 
   with_tool(() => {
-    picture = over_woods(forecast, "--spacing 600 {options}")
+    picture = draw_on(dark_map, forecast, "--spacing 600 {options}").picture
     tip = columns(0, 479).find_last_where(x => count_of(picture, navy, (x, 0, x + 1, 320)) > 0)
       else panic("there's a streak")
     middle =
@@ -968,7 +975,7 @@ test "a streak's own color never touches the map, even at a corner" with scenari
     each(("225/10", "--spacing 600 --outline 3"), ("9,3 2,-8 -4,1\n5,9 7,0 1,6", "--outline 1"))
 
   with_tool(() => {
-    picture = over_woods(forecast, options)
+    picture = draw_on(dark_map, forecast, options).picture
     expect count_of(picture, navy, (0, 0, 480, 320)) > 0
     for y in 0..320 {
       for x in 0..480 {
@@ -982,8 +989,8 @@ test "a streak's own color never touches the map, even at a corner" with scenari
 
 test "an outline lies on top of the tint" with scenarios {
   with_tool(() => {
-    plain = over_woods("270/3", "--spacing 600 --outline 2")
-    picture = over_woods("270/3", "--spacing 600 --outline 2 --spray 1,4.5")
+    plain = draw_on(dark_map, "270/3", "--spacing 600 --outline 2").picture
+    picture = draw_on(dark_map, "270/3", "--spacing 600 --outline 2 --spray 1,4.5").picture
     expect count_of(picture, [0x0e, 0x7e, 0x38], (0, 0, 480, 320))
       == count_of(plain, woods, (0, 0, 480, 320))
     solid = count_of(picture, white, (0, 0, 480, 320))
@@ -993,7 +1000,7 @@ test "an outline lies on top of the tint" with scenarios {
 
 test "the legend's three streaks are outlined, and its marks have edges" with scenarios {
   with_tool(() => {
-    picture = over_woods("time 06:00\n0/0", "--outline 2 --outline-color ff0000")
+    picture = draw_on(dark_map, "time 06:00\n0/0", "--outline 2 --outline-color ff0000").picture
     bands = bands_of(picture, color => color == red)
 
     // After the streaks come the hatching, whose first row has no edge, and three rows of dots.
@@ -1011,7 +1018,7 @@ const gray: Color = [0x80, 0x80, 0x80]
 
 // Cuts out the samples that are on gray, from the legend under a map that's 480 by 320.
 fn samples_on_gray(options: Str) -> List<Picture> {
-  picture = over_woods("time 06:00\n270/6 270/6 270/6 -", options)
+  picture = draw_on(dark_map, "time 06:00\n270/6 270/6 270/6 -", options).picture
   var samples = List<Picture>(), top = 352
   for y in 352..picture.height {
     if count_of(picture, gray, (12, y, 92, y + 1)) > 0 { continue }
@@ -1048,19 +1055,19 @@ test "a pale outline puts the streaks' and the marks' samples on gray" with scen
 
 test "with an outline, hatching has an edge that shows on a dark map" with scenarios {
   with_tool(() => {
-    picture = over_woods("270/6 270/6 270/6 - 270/6", "--outline 2")
+    picture = draw_on(dark_map, "270/6 270/6 270/6 - 270/6", "--outline 2").picture
     for index, color in [navy, white, woods] { expect color_at(picture, 242, 2 + index) == color }
     expect [navy, white, woods].map(color => count_of(picture, color, (240, 0, 480, 320)))
       == [11_720, 11_680, 240 * 320 - 11_720 - 11_680]
 
-    wider = over_woods("270/6 270/6 270/6 - 270/6", "--outline 4")
+    wider = draw_on(dark_map, "270/6 270/6 270/6 - 270/6", "--outline 4").picture
     expect cut_out(wider, 240, 0, 240, 320) == cut_out(picture, 240, 0, 240, 320)
   })
 }
 
 test "with an outline, dots have an edge that shows on a dark map" with scenarios {
   with_tool(() => {
-    picture = over_woods("270/5", "--width 400 --outline 1 --outline-color ffe680")
+    picture = draw_on(dark_map, "270/5", "--width 400 --outline 1 --outline-color ffe680").picture
     expect [navy, straw].map(color => count_of(picture, color, (0, 0, 480, 320))) == [9_600, 4_800]
     for y in 2..320 by 8 { expect count_of(picture, straw, (0, y, 480, y + 1)) == 120 }
   })
@@ -1069,9 +1076,13 @@ test "with an outline, dots have an edge that shows on a dark map" with scenario
 test "without an outline, its color changes nothing" with scenarios {
   forecast = each("250/8", "time 06:00\n250/8")
   with_tool(() => {
-    _ = over_woods(forecast, "")
+    _ = draw_on(dark_map, forecast)
     plain = read_file_bytes("out")
-    _ = over_woods(forecast, each("--outline-color ff0000", "--outline 0 --outline-color ff0000"))
+    _ = draw_on(
+      dark_map,
+      forecast,
+      each("--outline-color ff0000", "--outline 0 --outline-color ff0000"),
+    )
     expect read_file_bytes("out") == plain
   })
 }

@@ -1,45 +1,19 @@
 // These tests run the real main on a simulated machine.
+import random
 import server/scenarios {
   CommandResult, check_all_or_nothing, read_file_bytes, run_command, write_file,
 }
-import random
+import ./command {
+  Drawn, MapSide, Place, PointIndex, Upto6, bad_map, blank_map, dark_map, dots_warning, draw_on,
+  missing_warning, navy, no_streaks_warning, no_tint_warning, noon, outcome_of, paper, red, refusal,
+  straw, tinted_white, titled, usual_palette, white_map, with_tool, woods,
+}
 import ./fixed { one }
 import ./font
 import ./forecasts { Forecast, field_of }
 import ./inked { pixels_of }
 import ./picture { white }
-import ./pixels { bands_of, color_at, count_of, cut_out, runs_of }
-
-const paper: Color = [240, 230, 200]
-const blank_map = Picture.filled(90, 60, paper)
-const white_map = Picture.filled(960, 640, white)
-const dark_map = Picture.filled(480, 320, woods)
-
-const noon = "# Noon\n270/6 4.5,-1\n250/9 280/3\n"
-
-fn with_tool(scene: fn()) {
-  files: [(Str, Str)] = [("wind", noon), ("towns", "name,x,y,width,height\nAshby,40,25,12,6\n")]
-
-  scenarios.run(main, autostart: false, files: files.map(z => (z.0, z.1.bytes)), () => {
-    write_file("map", encode(blank_map))
-    scene()
-  })
-}
-
-data Drawn { picture: Picture, warnings: Text }
-
-// Runs the command with the forecast on standard input. It has to succeed.
-fn draw_on(map: Picture, forecast: Str, options: Str = "") -> Drawn {
-  write_file("map", encode(map))
-  outcome = run_command("- map {options} -o out", input: forecast)
-  expect outcome.exit_code == 0
-  picture = decode(read_file_bytes("out") else panic("nothing was saved"))
-  Drawn { picture, warnings: outcome.stderr }
-}
-
-fn refusal(message: Str) -> CommandResult {
-  CommandResult { exit_code: 2, stderr: "wind-streaks: {message}\n" }
-}
+import ./pixels { bands_of, color_at, count_of, cut_out, from_to, runs_of }
 
 test "a forecast gives the same picture from a file as from standard input" with scenarios {
   with_tool(() => {
@@ -182,8 +156,6 @@ test "the output can't replace either file of labels" with scenarios {
   })
 }
 
-type Place = (Corner, Corner, Extent, Extent)
-
 // A file of labels, whose columns are in an order that the seed picks.
 fn labels_text(places: [Place], seed: u16) -> Text {
   var rng = random.new(seed), order: List<Int> = [0, 1, 2, 3]
@@ -200,7 +172,7 @@ type Few = Int where 0 <= it <= 2
 
 test "every name in every file is left clear, and the output can replace none of the files" (
   files: [([Place; 2], Few, u16); 6],
-  count: Small,
+  count: Upto6,
 ) with scenarios {
   set_time_limit(120s)
   with_tool(() => {
@@ -273,12 +245,6 @@ test "whatever fails, the output is the old file or the whole new one" with scen
   })
 }
 
-const navy: Color = [0x17, 0x3a, 0x6b]
-const usual_palette = Palette { fill: navy, outline: white }
-
-const missing_warning =
-  "wind-streaks: the forecast is missing 1 point, so some places are unknown (cross-hatched)\n"
-
 test "missing data is cross-hatched" with scenarios {
   with_tool(() => {
     Drawn { picture, warnings } = draw_on(white_map, "270/5 270/5 -")
@@ -299,11 +265,6 @@ test "hatching leaves a label and its padding clear" with scenarios {
   })
 }
 
-type MapSide = Int where 1 <= it <= 70
-type Corner = i32 where -5 <= it <= 60
-type Extent = i32 where 1 <= it <= 20
-type PointIndex = u8 where it < 16
-
 fn is_padded(town: Label, x: Int, y: Int) -> Bool {
   -4 <= x - town.x < town.width + 4 and -4 <= y - town.y < town.height + 4
 }
@@ -316,7 +277,7 @@ test "all missing data is hatched, and calm air and labels never are" (
   width: MapSide,
   height: MapSide,
   outline: Outline,
-  place: (Corner, Corner, Extent, Extent),
+  place: Place,
 ) with scenarios {
   set_time_limit(120s)
   forecast = Forecast { ..winds, missing }
@@ -344,11 +305,6 @@ test "all missing data is hatched, and calm air and labels never are" (
     }
   })
 }
-
-const dots_warning = "wind-streaks: some wind couldn't be drawn as streaks (dotted)\n"
-
-const no_streaks_warning =
-  "wind-streaks: no streaks were drawn: the air is calm or missing, or there's no room for one\n"
 
 test "wind that's too rough for streaks is dotted" with scenarios {
   with_tool(() => {
@@ -438,16 +394,16 @@ fn patchwork(seed: u16) -> Text {
   text
 }
 
-type Small = Int where 1 <= it <= 6
+type Upto20 = i32 where 1 <= it <= 20
 
 test "all wind that's out of every streak's reach is dotted, and nothing else is" (
   seed: u16,
   extra_width: MapSide,
   extra_height: MapSide,
-  spacing: Small,
-  stroke_width: Small,
+  spacing: Upto6,
+  stroke_width: Upto6,
   outline: Outline,
-  place: (Corner, Corner, Extent, Extent),
+  place: Place,
 ) with scenarios {
   set_time_limit(120s)
   map = Picture.filled(60 + extra_width, 40 + extra_height, paper)
@@ -465,15 +421,6 @@ test "all wind that's out of every streak's reach is dotted, and nothing else is
     expect warnings.contains(dots_warning) == has_dots
   })
 }
-
-// The map is read after the grid, so a complaint about it means that the grid was accepted.
-fn outcome_of(forecast: Str) -> CommandResult {
-  write_file("wind.txt", forecast)
-  write_file("map.png", "not a picture\n")
-  run_command("wind.txt map.png -o out.png")
-}
-
-const bad_map = "map.png: it isn't a PNG file"
 
 test "a mistake in a grid is refused with its place" with scenarios {
   with_tool(() => {
@@ -579,28 +526,23 @@ test "a bad size line is refused with its line number" with scenarios {
   })
 }
 
-const tinted: Color = [0x7f, 0xe3, 0xa7]
-const no_tint_warning = "wind-streaks: no place is tinted as in the spraying range\n"
-
 // Returns the columns of white_map that are tinted. Each has to be tinted all over or not at all.
 fn tinted_columns(picture: Picture) -> List<Int> {
-  columns(0, 959).filter(x => {
-    has_tint = count_of(picture, tinted, (x, 0, x + 1, 640)) > 0
+  from_to(0, 959).filter(x => {
+    has_tint = count_of(picture, tinted_white, (x, 0, x + 1, 640)) > 0
     expect has_tint != (count_of(picture, white, (x, 0, x + 1, 640)) > 0)
     has_tint
   })
 }
 
-fn columns(first: Int, last: Int) -> List<Int> { List.filled_by(last - first + 1, x => first + x) }
-
 test "a steady wind just at a limit tints the whole map" with scenarios {
   with_tool(() => {
     Drawn { picture, warnings } =
       draw_on(white_map, each("225/4.5", "17/1", "2.7,-3.6"), "--spray 1,4.5")
-    expect tinted_columns(picture) == columns(0, 959) and warnings == ""
+    expect tinted_columns(picture) == from_to(0, 959) and warnings == ""
     expect picture.width == 960
       and cut_out(picture, 0, 640, 960, 16) == Picture.filled(960, 16, white)
-    expect count_of(picture, tinted, (0, 656, 960, picture.height)) > 0
+    expect count_of(picture, tinted_white, (0, 656, 960, picture.height)) > 0
   })
 }
 
@@ -633,9 +575,9 @@ test "the last warning is true of unknown wind, and of wind in range that's calm
 test "the last warning says that no place is tinted just when none is, whatever the reason" (
   winds: Forecast,
   missing: PointIndex,
-  calm: Small,
-  low: Small,
-  span: Small,
+  calm: Upto6,
+  low: Upto6,
+  span: Upto6,
   labeled_width: MapSide,
 ) with scenarios {
   set_time_limit(120s)
@@ -644,7 +586,7 @@ test "the last warning says that no place is tinted just when none is, whatever 
   with_tool(() => {
     write_file("towns", "x,y,width,height\n0,0,{5 * labeled_width},3\n")
     Drawn { picture, warnings } = draw_on(Picture.filled(320, 3, white), forecast, options)
-    is_tinted = count_of(picture, tinted, (0, 0, 320, 3)) > 0
+    is_tinted = count_of(picture, tinted_white, (0, 0, 320, 3)) > 0
     expect warnings.lines().filter(line => line.contains("range"))
       == if is_tinted { [] } else { no_tint_warning.lines() }
     expect is_tinted or warnings.ends_with(no_tint_warning)
@@ -654,7 +596,7 @@ test "the last warning says that no place is tinted just when none is, whatever 
 test "the tint ends where the wind leaves the range" with scenarios {
   with_tool(() => {
     expect tinted_columns(draw_on(white_map, "270/0.2 270/9.8", "--spray 1.005,4.505").picture)
-      == columns(81, 429)
+      == from_to(81, 429)
   })
 }
 
@@ -667,7 +609,7 @@ test "winds that meet are tinted only where neither is strong and they don't can
     // Columns 359 and 600 have exactly 1 m/s at an edge, so they're very nearly out of range.
     expect tinted_columns(draw_on(white_map, "270/4 90/4", "--spray 1,4.5").picture)
         .filter(x => x != 359 and x != 600)
-      == columns(0, 358) + columns(601, 959)
+      == from_to(0, 358) + from_to(601, 959)
   })
 }
 
@@ -686,7 +628,7 @@ test "labels and missing data aren't tinted, and the tint moves no streak or mar
         } else if x >= 480 or was == navy {
           expect now == was
         } else if was == white {
-          expect now == tinted
+          expect now == tinted_white
         }
       }
     }
@@ -776,10 +718,6 @@ test "four hours go in rows of three, and each warning has its hour's title" wit
   })
 }
 
-fn titled(warnings: Str, title: Str) -> Text {
-  warnings.replace("wind-streaks: ", "wind-streaks: {title}: ")
-}
-
 test "a warning has its title just as it was written" with scenarios {
   title = each(`{"a": 1}`, `a\n  "b"`)
   with_tool(() => {
@@ -799,9 +737,9 @@ test "the gaps are as wide as a larger --spacing" with scenarios {
 
 test "each panel is its title over what its grid gives alone, and the rest is white" (
   winds: [Forecast; 6],
-  count: Small,
-  per_row: Small,
-  spacing: Extent,
+  count: Upto6,
+  per_row: Upto6,
+  spacing: Upto20,
 ) with scenarios {
   set_time_limit(120s)
   map = Picture.filled(320, 20, paper)
@@ -944,10 +882,6 @@ test "an outline's options are accepted, or refused by name" with scenarios {
   })
 }
 
-const woods: Color = [0x1c, 0x34, 0x20]
-const straw: Color = [0xff, 0xe6, 0x80]
-const red: Color = [255, 0, 0]
-
 test "a streak has its outline on both sides, ahead of its tip and behind its tail" with scenarios {
   (forecast, options, color, band, body) = each(
     ("270/10", "--outline 2", white, 2, 6),
@@ -956,10 +890,10 @@ test "a streak has its outline on both sides, ahead of its tip and behind its ta
 
   with_tool(() => {
     picture = draw_on(dark_map, forecast, "--spacing 600 {options}").picture
-    tip = columns(0, 479).find_last_where(x => count_of(picture, navy, (x, 0, x + 1, 320)) > 0)
+    tip = from_to(0, 479).find_last_where(x => count_of(picture, navy, (x, 0, x + 1, 320)) > 0)
       else panic("there's a streak")
     middle =
-      columns(0, 319).find_where(y => color_at(picture, tip, y) == navy) else panic("it has a tip")
+      from_to(0, 319).find_where(y => color_at(picture, tip, y) == navy) else panic("it has a tip")
     down = runs_of(picture, [woods, color, navy], List.filled_by(320, y => (tip - 18, y)))
     along = runs_of(picture, [woods, color, navy], List.filled_by(480, x => (x, middle)))
     for cut in [down, along] {

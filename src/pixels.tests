@@ -56,3 +56,8 @@ pub fn runs_of(picture: Picture, colors: [Color], line: [(Int, Int)]) -> List<(C
 
   runs
 }
+
+// Returns the numbers of some columns or rows, counting the last.
+pub fn from_to(first: Int, last: Int) -> List<Int> {
+  List.filled_by(last - first + 1, x => first + x)
+}

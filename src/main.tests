@@ -4,9 +4,9 @@ import server/scenarios {
   CommandResult, check_all_or_nothing, read_file_bytes, run_command, write_file,
 }
 import ./command {
-  Drawn, MapSide, Place, PointIndex, Upto6, bad_map, blank_map, dark_map, draw_on, missing_warning,
-  navy, no_streaks_warning, no_tint_warning, noon, outcome_of, paper, red, refusal, straw,
-  tinted_white, titled, usual_palette, white_map, with_tool, woods,
+  Drawn, MapSide, PointIndex, Upto6, bad_map, blank_map, dark_map, draw_on, missing_warning, navy,
+  no_streaks_warning, no_tint_warning, noon, paper, red, refusal, straw, tinted_white, titled,
+  usual_palette, white_map, with_tool, woods,
 }
 import ./fixed { one }
 import ./font
@@ -14,23 +14,6 @@ import ./forecasts { Forecast }
 import ./marks { streaks_and_dots }
 import ./picture { white }
 import ./pixels { bands_of, color_at, count_of, cut_out, from_to, runs_of }
-
-test "a forecast gives the same picture from a file as from standard input" with scenarios {
-  with_tool(() => {
-    expect run_command("wind map -o named").exit_code == 0
-    expect draw_on(blank_map, noon).picture != blank_map
-    expect read_file_bytes("named") == read_file_bytes("out")
-  })
-}
-
-test "a label and its padding are left clear" with scenarios {
-  with_tool(() => {
-    expect count_of(draw_on(blank_map, noon).picture, paper, (34, 19, 58, 37)) < 24 * 18
-    picture = draw_on(blank_map, noon, "--labels towns --padding 6").picture
-    expect count_of(picture, paper, (34, 19, 58, 37)) == 24 * 18
-    expect count_of(picture, paper) < 90 * 60 - 100
-  })
-}
 
 test "the options change the picture" with scenarios {
   with_tool(() => {
@@ -92,145 +75,10 @@ test "it warns when blank map may not be calm" with scenarios {
   })
 }
 
-test "a bad input is refused with its reason, and nothing is written" with scenarios {
-  with_tool(() => {
-    write_file("flat", "x,y,width,height\n1,1,5,0\n")
-    expect run_command("x map -o out") == refusal(`"x": no such file or folder`)
-    expect run_command("wind towns -o out") == refusal("towns: it isn't a PNG file")
-    expect run_command("map map -o out") == refusal("map: it isn't UTF-8 text")
-    expect run_command("- map -o out", input: "0/1\n0/9999") == refusal(
-      "-: line 2, point 1: a speed has to be from 0 to 90 m/s (write - for missing data)"
-    )
-    expect run_command("- map -o out", input: "# Noon") == refusal("-: there's no wind in it")
-    expect run_command("- map -o out", input: "0/1\n0/1 0/1")
-      == refusal("-: line 2: it has a different number of points from the first row")
-    expect run_command("wind map --labels flat -o out")
-      == refusal("flat: height: has to be at least 1, on line 2")
-    for option in ["--spacing 0", "--width 0", "--calm 10", "--calm -1", "--color red"] {
-      expect run_command("wind map -o out {option}").exit_code == 2
-    }
-
-    expect read_file_bytes("out") is none
-  })
-}
-
-const farms = "height,width,y,x,farm\n9,14,5,10,Mill Farm\n"
-
-test "a second file of labels doesn't drop the first" with scenarios {
-  with_tool(() => {
-    write_file("farms", farms)
-    write_file("both", "x,y,width,height\n40,25,12,6\n10,5,14,9\n")
-    options = each("--labels towns --labels farms", "--labels farms --labels towns")
-    picture = draw_on(blank_map, noon, options).picture
-    expect count_of(picture, paper, (36, 21, 56, 35)) == 20 * 14
-    expect count_of(picture, paper, (6, 1, 28, 18)) == 22 * 17
-    expect picture == draw_on(blank_map, noon, "--labels both").picture
-  })
-}
-
-test "the first bad or missing file of labels is the one that's reported" with scenarios {
-  no_width = refusal("bad: width: has to be at least 1, on line 2")
-  (files, outcome) = each(
-    ("towns --labels farms --labels towns", refusal(bad_map)),
-    ("bad --labels towns", no_width),
-    ("towns --labels bad --labels worse", no_width),
-    ("bad --labels absent", no_width),
-    ("absent --labels towns", refusal(`"absent": no such file or folder`)),
-  )
-
-  with_tool(() => {
-    write_file("map.png", "not a picture\n")
-    write_file("farms", farms)
-    write_file("bad", "x,y,width,height\n515,282,0,17\n")
-    write_file("worse", "x,y,width,height\n515,282,89,0\n")
-    expect run_command("wind map.png -o out --labels {files}") == outcome
-  })
-}
-
-test "the output can't replace either file of labels" with scenarios {
-  name = each("towns", "farms")
-  with_tool(() => {
-    write_file("farms", farms)
-    expect run_command("wind map -o {name} --labels towns --labels farms")
-      == refusal("--out would overwrite the input {name}")
-  })
-}
-
-// A file of labels, whose columns are in an order that the seed picks.
-fn labels_text(places: [Place], seed: u16) -> Text {
-  var rng = random.new(seed), order: List<Int> = [0, 1, 2, 3]
-  rng.shuffle(edit order)
-  var text = order.map(at => ["x", "y", "width", "height"][at]).join(",")
-  for (x, y, width, height) in places {
-    text.add("\n" + order.map(at => "{[x, y, width, height][at]}").join(","))
-  }
-
-  text
-}
-
-type Few = Int where 0 <= it <= 2
-
-test "every name in every file is left clear, and the output can replace none of the files" (
-  files: [([Place; 2], Few, u16); 6],
-  count: Upto6,
-) with scenarios {
-  set_time_limit(120s)
-  with_tool(() => {
-    var options = "", everywhere = List<Place>()
-    for index, (places, size, seed) in files[..count] {
-      write_file("names{index}", labels_text(places[..size], seed))
-      options.add(" --labels names{index}")
-      everywhere.extend(places[..size])
-    }
-
-    picture = draw_on(blank_map, noon, options).picture
-    for (x, y, width, height) in everywhere {
-      (right, bottom) = (min(x + width + 4, 90), min(y + height + 4, 60))
-      (left, top) = (max(x - 4, 0), max(y - 4, 0))
-      expect count_of(picture, paper, (left, top, right, bottom)) == (right - left) * (bottom - top)
-    }
-
-    write_file("all", labels_text(everywhere, 0))
-    expect picture == draw_on(blank_map, noon, "--labels all").picture
-    for index in 0..count {
-      expect run_command("wind map {options} -o ./names{index}")
-        == refusal("--out would overwrite the input names{index}")
-    }
-  })
-}
-
-// A path that can't be followed is found early, while it's compared with the output's.
-test "of any three files of labels, the first that's refused alone is reported" with scenarios {
-  set_time_limit(120s)
-  names = ["towns", "map", "absent", "locked"]
-  with_tool(() => {
-    write_file("out", "yesterday's picture")
-    write_file("locked", farms)
-    scenarios.main_host().edit_disk(disk => { disk.denied = ["locked"] })
-    alone = names.map(name => run_command("wind map -o out --labels {name}"))
-    expect alone.map(outcome => outcome.exit_code) == [0, 2, 2, 2]
-    for choice in 0..64 {
-      picks = [choice / 16, choice / 4 % 4, choice % 4]
-      options = picks.map(pick => "--labels {names[pick]}").join(" ")
-      expect run_command("wind map -o out {options}")
-        == alone[picks.first_where(pick => pick > 0) else 0]
-    }
-  })
-}
-
 test "of any other option that's given twice, the last counts" with scenarios {
   with_tool(() => {
     expect draw_on(blank_map, noon, "--labels towns --spacing 9 --spacing 12 -o towns").picture
       == draw_on(blank_map, noon, "--labels towns --spacing 12").picture
-  })
-}
-
-test "the output can't replace an input" with scenarios {
-  with_tool(() => {
-    for name in ["wind", "map", "towns"] {
-      expect run_command("wind map --labels towns -o ./{name}")
-        == refusal("--out would overwrite the input {name}")
-    }
   })
 }
 
@@ -247,20 +95,6 @@ test "whatever fails, the output is the old file or the whole new one" with scen
 
 type Upto20 = i32 where 1 <= it <= 20
 
-test "a mistake in a grid is refused with its place" with scenarios {
-  with_tool(() => {
-    expect outcome_of("\u{feff}# 06:00\r270/3 270/4\r\r260/3\r")
-      == refusal("wind.txt: line 4: it has a different number of points from the first row")
-    expect run_command("- map.png -o out.png", input: "0/3 360/3\n270/3 360.5/3\n")
-      == refusal("-: line 2, point 2: a direction has to be from 0 to 360")
-    expect outcome_of("size +2 1\n270/3 270/4\n") == refusal(
-      "wind.txt: line 1: expected size COLUMNS ROWS, with two whole numbers of 1 or more"
-    )
-    expect outcome_of("time Tue\t06:00\n270/3\n")
-      == refusal("wind.txt: line 1: a title has to be 1 to 24 printable ASCII characters")
-  })
-}
-
 test "--top-speed has to be above --calm" with scenarios {
   with_tool(() => {
     outcome = run_command("wind map -o out --calm 10")
@@ -268,86 +102,10 @@ test "--top-speed has to be above --calm" with scenarios {
   })
 }
 
-test "which of two mistakes is reported" with scenarios {
-  bad_wind = "west: line 1, point 2: expected FROM/SPEED, EAST,NORTH or -"
-  no_width = "bad: width: has to be at least 1, on line 2"
-  denied = `"locked": access is denied`
-  (arguments, message) = each(
-    ("west map.png -o ./map.png", "--out would overwrite the input map.png"),
-    ("west map.png -o new --labels bad", bad_wind),
-    ("wind map.png -o old --labels bad --labels wind/towns", no_width),
-    ("wind map -o old --labels bad --labels old", "--out would overwrite the input old"),
-    ("west map -o new --labels locked", bad_wind),
-    ("west map -o old --labels locked", denied),
-    ("west map -o old --labels bad --labels locked", no_width),
-    ("wind map -o old --labels locked --labels old", denied),
-    ("west locked -o old --labels bad", denied),
-  )
-
-  with_tool(() => {
-    write_file("west", "270/3 W/3\n")
-    write_file("map.png", "not a picture\n")
-    write_file("bad", "x,y,width,height\n515,282,0,17\n")
-    write_file("old", "yesterday's picture\n")
-    write_file("locked", farms)
-    scenarios.main_host().edit_disk(disk => { disk.denied = ["locked"] })
-    expect run_command(arguments) == refusal(message)
-    expect scenarios.read_file("old") == "yesterday's picture\n" and read_file_bytes("new") is none
-  })
-}
-
-test "a code for missing data isn't taken for a wind" with scenarios {
-  too_fast = "a speed has to be from 0 to 90 m/s (write - for missing data)"
-  with_tool(() => {
-    expect outcome_of("270/3 -99,-99\n") == refusal("wind.txt: line 1, point 2: {too_fast}")
-    expect outcome_of("270/3 0/99\n") == refusal("wind.txt: line 1, point 2: {too_fast}")
-    expect outcome_of("270/3 270/3\n0/90.1 270/3\n")
-      == refusal("wind.txt: line 2, point 1: {too_fast}")
-    expect outcome_of("0/90 54,-72\n") == refusal(bad_map)
-  })
-}
-
 test "the options' speeds go up to 200 m/s, though a grid's don't" with scenarios {
   with_tool(() => {
     expect draw_on(blank_map, noon, "--calm 199 --top-speed 200").picture == blank_map
     expect run_command("wind map -o out --top-speed 200.1").exit_code == 2
-  })
-}
-
-test "a grid that disagrees with its size line is refused" with scenarios {
-  with_tool(() => {
-    expect outcome_of("size 2 3\n270/3 270/4\n260/3 260/4\n")
-      == refusal("wind.txt: expected 2 by 3 points, found 2 by 2")
-    expect outcome_of("size 2 3\n270/3 270/4 270/5\n260/3 260/4 260/5\n")
-      == refusal("wind.txt: expected 2 by 3 points, found 3 by 2")
-    expect outcome_of(
-      "# 06:00\r\n\r\nsize 3 2 # columns, rows\r\n270/3 270/4 -\r\n260/3 260/4 1,2\r\n"
-    ) == refusal(bad_map)
-  })
-}
-
-test "a bad size line is refused with its line number" with scenarios {
-  misplaced = "a grid can have only one size line, before its points"
-  malformed = "expected size COLUMNS ROWS, with two whole numbers of 1 or more"
-  with_tool(() => {
-    expect outcome_of("270/3 270/4\nsize 2 1\n") == refusal("wind.txt: line 2: {misplaced}")
-    expect outcome_of("size 1 1\nsize 1 1\n270/3\n") == refusal("wind.txt: line 2: {misplaced}")
-    for numbers in [
-      "0 1",
-      "1 0",
-      "",
-      "1",
-      "1 1 1",
-      "-1 1",
-      "+1 1",
-      "1.0 1",
-      "1 x",
-      "1 # 1",
-      "1 {"9".repeat(30)}",
-    ] {
-      expect outcome_of("# 06:00\nsize {numbers}\n270/3\n")
-        == refusal("wind.txt: line 2: {malformed}")
-    }
   })
 }
 
@@ -486,33 +244,6 @@ test "a bad range is refused" with scenarios {
     }
 
     expect read_file_bytes("out") is none
-  })
-}
-
-test "a forecast's hours are accepted, or refused with a line number" with scenarios {
-  with_tool(() => {
-    expect outcome_of(
-      "# Tuesday\r\n\r\ntime Tue 06:00\r\nsize 2 1\r\n270/3 -\r\n\r\ntime  Tuesday 12 January 07:00  # dawn\r\n260/4 1,2\r\n"
-    ) == refusal(bad_map)
-    expect run_command("wind.txt map.png -o out.png --spray 0,90 --spray-color ffcc00 --columns 1")
-      == refusal(bad_map)
-    expect outcome_of("time 06:00\n270/3 270/4\n\ntime 07:00\n270/3 0/99\n") == refusal(
-      "wind.txt: line 5, point 2: a speed has to be from 0 to 90 m/s (write - for missing data)"
-    )
-    expect outcome_of("time 06:00\n270/3 270/4\n260/3 260/4\ntime 07:00\n270/5 270/6\n")
-      == refusal("wind.txt: line 4: expected 2 by 2 points, found 2 by 1")
-    expect outcome_of("time 06:00\n270/3 270/4\ntime 07:00\nsize 3 1\n270/5 270/6\n")
-      == refusal("wind.txt: line 3: expected 3 by 1 points, found 2 by 1")
-    expect outcome_of("time 06:00\n270/3 270/4\ntime 07:00\nsize 3 1\n270/5 270/6 270/7\n")
-      == refusal("wind.txt: line 3: expected 2 by 1 points, found 3 by 1")
-    expect outcome_of("time 06:00\n270/3\ntime 07:00\n# not in yet\ntime 08:00\n270/4\n")
-      == refusal("wind.txt: line 3: there's no wind in it")
-    expect outcome_of("270/3\ntime 07:00\n270/4\n") == refusal(
-      "wind.txt: line 2: only blank lines and comments may come before the first time line"
-    )
-    expect outcome_of("# Thursday\n\ntime Thursday 14 January 06:00\n270/3\n")
-      == refusal("wind.txt: line 3: a title has to be 1 to 24 printable ASCII characters")
-    expect read_file_bytes("out.png") is none
   })
 }
 

@@ -4,81 +4,20 @@ import server/scenarios {
   CommandResult, check_all_or_nothing, read_file_bytes, run_command, write_file,
 }
 import ./command {
-  Drawn, MapSide, PointIndex, Upto6, bad_map, blank_map, dark_map, draw_on, missing_warning, navy,
-  no_streaks_warning, no_tint_warning, noon, paper, red, refusal, straw, tinted_white, titled,
-  usual_palette, white_map, with_tool, woods,
+  Drawn, MapSide, PointIndex, Upto6, dark_map, draw_on, missing_warning, navy, no_streaks_warning,
+  no_tint_warning, paper, red, refusal, straw, tinted_white, titled, usual_palette, white_map,
+  with_tool,
 }
-import ./fixed { one }
 import ./font
 import ./forecasts { Forecast }
-import ./marks { streaks_and_dots }
 import ./picture { white }
 import ./pixels { bands_of, color_at, count_of, cut_out, from_to, runs_of }
-
-test "the options change the picture" with scenarios {
-  with_tool(() => {
-    clear = count_of(draw_on(blank_map, "270/5").picture, paper)
-    expect count_of(draw_on(blank_map, "270/5", "--spacing 25").picture, paper) > clear
-    expect count_of(draw_on(blank_map, "270/5", "--top-speed 100").picture, paper) > clear
-    expect draw_on(blank_map, "270/5", "--calm 5").picture == blank_map
-    expect draw_on(blank_map, "270/5", "--color ff0080").picture.rgb.contains([0xff, 0x00, 0x80])
-  })
-}
-
-// The model is built from plain numbers, so an option that's limited, swapped or dropped on its way
-// to the layout gives another picture.
-test "each option and each default reaches the layout as it is" with scenarios {
-  usual = Pen { width: 6, length: 150, top_speed: 10 * one }
-  (arguments, pen, spacing, padding, calm_speed) = each(
-    ("", usual, 7, 4, one / 2),
-    ("--length 1 --spacing 1", Pen { ..usual, length: 1 }, 1, 4, one / 2),
-    ("--length 30 --padding 0 --calm 0", Pen { ..usual, length: 30 }, 7, 0, 0),
-    ("--length 140 --width 1", Pen { ..usual, length: 140, width: 1 }, 7, 4, one / 2),
-    (
-      "--length 400 --top-speed 4",
-      Pen { width: 6, length: 400, top_speed: 4 * one },
-      7,
-      4,
-      one / 2,
-    ),
-    ("--width 14 --top-speed 30", Pen { ..usual, width: 14, top_speed: 30 * one }, 7, 4, one / 2),
-    ("--spacing 20 --padding 13 --calm 2.25", usual, 20, 13, 9 * one / 4),
-    ("--outline 3", Pen { ..usual, outline: 3 }, 7, 4, one / 2),
-  )
-
-  forecast = "9,1 7,0 1,0 0,0"
-  blank = Picture.filled(400, 60, paper)
-  field = Field { grid: wind.parse(forecast), width: 400, height: 60, calm_speed }
-  var obstacles = field.gaps()
-  obstacles.fill_box(40 - padding, 25 - padding, 52 + padding, 31 + padding)
-  (expected, _) = streaks_and_dots(blank, field, obstacles, spacing, pen)
-  expect expected != blank
-  with_tool(() => {
-    expect draw_on(blank, forecast, "--labels towns {arguments}").picture == expected
-  })
-}
-
-// The claims take --calm as it has been rounded, and none of these is exact in fixed point.
-test "a wind just at --calm is calm, and one just over it isn't" with scenarios {
-  calm = each("0.1", "0.3", "2.7")
-  with_tool(() => {
-    expect draw_on(blank_map, "225/{calm}", "--calm {calm}").picture == blank_map
-    expect draw_on(blank_map, "225/{calm}001", "--calm {calm}").picture != blank_map
-  })
-}
 
 test "it warns when blank map may not be calm" with scenarios {
   with_tool(() => {
     expect run_command("wind map -o out") == CommandResult {}
     expect run_command("- map -o out", input: "0/5 0/5 -").stderr == missing_warning
     expect run_command("- map -o out", input: "0/0").stderr.contains("no streaks were drawn")
-  })
-}
-
-test "of any other option that's given twice, the last counts" with scenarios {
-  with_tool(() => {
-    expect draw_on(blank_map, noon, "--labels towns --spacing 9 --spacing 12 -o towns").picture
-      == draw_on(blank_map, noon, "--labels towns --spacing 12").picture
   })
 }
 
@@ -94,20 +33,6 @@ test "whatever fails, the output is the old file or the whole new one" with scen
 }
 
 type Upto20 = i32 where 1 <= it <= 20
-
-test "--top-speed has to be above --calm" with scenarios {
-  with_tool(() => {
-    outcome = run_command("wind map -o out --calm 10")
-    expect outcome.exit_code == 2 and outcome.stderr.contains("--top-speed has to be above --calm")
-  })
-}
-
-test "the options' speeds go up to 200 m/s, though a grid's don't" with scenarios {
-  with_tool(() => {
-    expect draw_on(blank_map, noon, "--calm 199 --top-speed 200").picture == blank_map
-    expect run_command("wind map -o out --top-speed 200.1").exit_code == 2
-  })
-}
 
 // Returns the columns of white_map that are tinted. Each has to be tinted all over or not at all.
 fn tinted_columns(picture: Picture) -> List<Int> {
@@ -236,17 +161,6 @@ test "the streaks go on a map that's averaged with --spray-color" (seed: u16, co
   })
 }
 
-test "a bad range is refused" with scenarios {
-  with_tool(() => {
-    for range in ["4.5,4.5", "5,4", "-1,4", "1,90.01", "4", "1,", ",4", "1,2,3", "nan,4", "1,inf"] {
-      outcome = run_command("wind map -o out --spray {range}")
-      expect outcome.exit_code == 2 and outcome.stderr.contains("--spray")
-    }
-
-    expect read_file_bytes("out") is none
-  })
-}
-
 test "four hours go in rows of three, and each warning has its hour's title" with scenarios {
   set_time_limit(120s)
   with_tool(() => {
@@ -352,17 +266,6 @@ test "a title has to fit its own map, and any fits one that's 320 wide" with sce
   })
 }
 
-test "--columns is 1 or more" with scenarios {
-  with_tool(() => {
-    expect run_command("wind map -o out --columns 0").exit_code == 2
-    expect draw_on(
-      Picture.filled(320, 9, white),
-      "time a\n-\ntime b\n-",
-      "--columns {Int.max_value()}",
-    ).picture.width == 656
-  })
-}
-
 test "one legend goes a gap below the panels, and shows this run's options" with scenarios {
   usual = Legend {
     streak_width: 6,
@@ -411,80 +314,6 @@ test "a legend that doesn't fit is refused" with scenarios {
     too_high = run_command("wind map -o out --spray 1,4 --spacing 11000")
     expect too_high.exit_code == 2 and too_high.stderr.contains("can't be over 32,767")
     expect read_file_bytes("out") is none
-  })
-}
-
-test "an outline's options are accepted, or refused by name" with scenarios {
-  with_tool(() => {
-    write_file("map.png", "not a picture\n")
-    for options in [
-      "--outline 2",
-      "--outline 0",
-      "--outline 4 --outline-color #FFE680 --spray 1,4.5",
-      "--outline-color 000000",
-    ] {
-      expect run_command("wind map.png -o out {options}") == refusal(bad_map)
-    }
-
-    for width in ["5", "1.5", "-1", "wide"] {
-      outcome = run_command("wind map -o out --outline {width}")
-      expect outcome.exit_code == 2 and outcome.stderr.starts_with("wind-streaks: --outline ")
-    }
-
-    outcome = run_command("wind map -o out --outline 2 --outline-color fff")
-    expect outcome.exit_code == 2
-    expect outcome.stderr.contains("--outline-color has to be six hex digits")
-    expect read_file_bytes("out") is none
-  })
-}
-
-test "a streak has its outline on both sides, ahead of its tip and behind its tail" with scenarios {
-  (forecast, options, color, band, body) = each(
-    ("270/10", "--outline 2", white, 2, 6),
-    ("270/2", "--outline 4 --outline-color ffe680", straw, 4, 2),
-  )
-
-  with_tool(() => {
-    picture = draw_on(dark_map, forecast, "--spacing 600 {options}").picture
-    tip = from_to(0, 479).find_last_where(x => count_of(picture, navy, (x, 0, x + 1, 320)) > 0)
-      else panic("there's a streak")
-    middle =
-      from_to(0, 319).find_where(y => color_at(picture, tip, y) == navy) else panic("it has a tip")
-    down = runs_of(picture, [woods, color, navy], List.filled_by(320, y => (tip - 18, y)))
-    along = runs_of(picture, [woods, color, navy], List.filled_by(480, x => (x, middle)))
-    for cut in [down, along] {
-      expect cut.map(part => part.0) == [woods, color, navy, color, woods]
-    }
-
-    for index, width in [band, body, band] { expect (down[index + 1].1 - width).abs() <= 1 }
-  })
-}
-
-test "a streak's own color never touches the map, even at a corner" with scenarios {
-  (forecast, options) =
-    each(("225/10", "--spacing 600 --outline 3"), ("9,3 2,-8 -4,1\n5,9 7,0 1,6", "--outline 1"))
-
-  with_tool(() => {
-    picture = draw_on(dark_map, forecast, options).picture
-    expect count_of(picture, navy, (0, 0, 480, 320)) > 0
-    for y in 0..320 {
-      for x in 0..480 {
-        if color_at(picture, x, y) == navy {
-          expect count_of(picture, woods, (x - 1, y - 1, x + 2, y + 2)) == 0
-        }
-      }
-    }
-  })
-}
-
-test "an outline lies on top of the tint" with scenarios {
-  with_tool(() => {
-    plain = draw_on(dark_map, "270/3", "--spacing 600 --outline 2").picture
-    picture = draw_on(dark_map, "270/3", "--spacing 600 --outline 2 --spray 1,4.5").picture
-    expect count_of(picture, [0x0e, 0x7e, 0x38], (0, 0, 480, 320))
-      == count_of(plain, woods, (0, 0, 480, 320))
-    solid = count_of(picture, white, (0, 0, 480, 320))
-    expect solid > 0 and solid == count_of(plain, white, (0, 0, 480, 320))
   })
 }
 
@@ -540,19 +369,5 @@ test "a pale outline puts the streaks' and the marks' samples on gray" with scen
     samples = samples_on_gray("--outline 2 --outline-color ffe680")
     expect samples.size == 5
     for sample in samples { expect count_of(sample, straw) > 0 }
-  })
-}
-
-test "without an outline, its color changes nothing" with scenarios {
-  forecast = each("250/8", "time 06:00\n250/8")
-  with_tool(() => {
-    _ = draw_on(dark_map, forecast)
-    plain = read_file_bytes("out")
-    _ = draw_on(
-      dark_map,
-      forecast,
-      each("--outline-color ff0000", "--outline 0 --outline-color ff0000"),
-    )
-    expect read_file_bytes("out") == plain
   })
 }

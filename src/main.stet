@@ -2,7 +2,6 @@
 //
 // Reads the files, draws the wind on the map and saves the result.
 import cli
-import codec
 import io
 import system
 import ./bitmap { Bitmap, Side }

@@ -1,25 +1,14 @@
 // These tests run the real main on a simulated machine.
-import random
-import server/scenarios {
-  CommandResult, check_all_or_nothing, read_file_bytes, run_command, write_file,
-}
+import server/scenarios { check_all_or_nothing, read_file_bytes, run_command, write_file }
 import ./command {
-  Drawn, MapSide, PointIndex, Upto6, dark_map, draw_on, missing_warning, navy, no_streaks_warning,
-  no_tint_warning, paper, red, refusal, straw, tinted_white, titled, usual_palette, white_map,
-  with_tool,
+  Drawn, Upto6, dark_map, draw_on, missing_warning, navy, no_streaks_warning, no_tint_warning,
+  paper, red, refusal, straw, titled, usual_palette, white_map, with_tool,
 }
 import ./font
 import ./forecasts { Forecast }
 import ./picture { white }
-import ./pixels { bands_of, color_at, count_of, cut_out, from_to, runs_of }
-
-test "it warns when blank map may not be calm" with scenarios {
-  with_tool(() => {
-    expect run_command("wind map -o out") == CommandResult {}
-    expect run_command("- map -o out", input: "0/5 0/5 -").stderr == missing_warning
-    expect run_command("- map -o out", input: "0/0").stderr.contains("no streaks were drawn")
-  })
-}
+import ./pixels { bands_of, count_of, cut_out, runs_of }
+import ./spray { tinted_columns }
 
 test "an output that can't be saved has its own exit code" with scenarios {
   with_tool(() => { expect run_command("wind map -o nowhere/out").exit_code == 3 })
@@ -33,133 +22,6 @@ test "whatever fails, the output is the old file or the whole new one" with scen
 }
 
 type Upto20 = i32 where 1 <= it <= 20
-
-// Returns the columns of white_map that are tinted. Each has to be tinted all over or not at all.
-fn tinted_columns(picture: Picture) -> List<Int> {
-  from_to(0, 959).filter(x => {
-    has_tint = count_of(picture, tinted_white, (x, 0, x + 1, 640)) > 0
-    expect has_tint != (count_of(picture, white, (x, 0, x + 1, 640)) > 0)
-    has_tint
-  })
-}
-
-test "a steady wind just at a limit tints the whole map" with scenarios {
-  with_tool(() => {
-    Drawn { picture, warnings } =
-      draw_on(white_map, each("225/4.5", "17/1", "2.7,-3.6"), "--spray 1,4.5")
-    expect tinted_columns(picture) == from_to(0, 959) and warnings == ""
-    expect picture.width == 960
-      and cut_out(picture, 0, 640, 960, 16) == Picture.filled(960, 16, white)
-    expect count_of(picture, tinted_white, (0, 656, 960, picture.height)) > 0
-  })
-}
-
-test "wind that's out of range or calm gets no tint, and a last warning" with scenarios {
-  (forecast, range, earlier) = each(
-    ("225/4.51", "1,4.5", ""),
-    ("17/0.99", "1,4.5", ""),
-    ("270/0.4", "0,4.5", no_streaks_warning),
-  )
-  with_tool(() => {
-    Drawn { picture, warnings } = draw_on(white_map, forecast, "--spray {range}")
-    expect tinted_columns(picture) == [] and warnings == earlier + no_tint_warning
-  })
-}
-
-test "the last warning is true of unknown wind, and of wind in range that's calm" with scenarios {
-  (forecast, options, earlier) = each(
-    ("-", "", missing_warning + no_streaks_warning),
-    ("270/1.5", "--calm 2", no_streaks_warning),
-    ("270/9", "", ""),
-  )
-
-  with_tool(() => {
-    expect draw_on(dark_map, forecast, "--spray 1,4.5 {options}").warnings
-      == earlier + no_tint_warning
-  })
-}
-
-// The map is too low for streaks, and each column has one wind, so dots can't hide all of its tint.
-test "the last warning says that no place is tinted just when none is, whatever the reason" (
-  winds: Forecast,
-  missing: PointIndex,
-  calm: Upto6,
-  low: Upto6,
-  span: Upto6,
-  labeled_width: MapSide,
-) with scenarios {
-  set_time_limit(120s)
-  forecast = Forecast { ..winds, rows: 1, missing }.text()
-  options = "--labels towns --calm {calm} --spray {low},{low + span}"
-  with_tool(() => {
-    write_file("towns", "x,y,width,height\n0,0,{5 * labeled_width},3\n")
-    Drawn { picture, warnings } = draw_on(Picture.filled(320, 3, white), forecast, options)
-    is_tinted = count_of(picture, tinted_white, (0, 0, 320, 3)) > 0
-    expect warnings.lines().filter(line => line.contains("range"))
-      == if is_tinted { [] } else { no_tint_warning.lines() }
-    expect is_tinted or warnings.ends_with(no_tint_warning)
-  })
-}
-
-test "the tint ends where the wind leaves the range" with scenarios {
-  with_tool(() => {
-    expect tinted_columns(draw_on(white_map, "270/0.2 270/9.8", "--spray 1.005,4.505").picture)
-      == from_to(81, 429)
-  })
-}
-
-test "winds that meet are tinted only where neither is strong and they don't cancel"
-    with scenarios {
-  with_tool(() => {
-    expect tinted_columns(draw_on(white_map, "240/5 300/5", "--spray 1,4.5").picture) == []
-    expect tinted_columns(draw_on(white_map, "270/8 90/8", "--spray 1,4.5").picture) == []
-
-    // Columns 359 and 600 have exactly 1 m/s at an edge, so they're very nearly out of range.
-    expect tinted_columns(draw_on(white_map, "270/4 90/4", "--spray 1,4.5").picture)
-        .filter(x => x != 359 and x != 600)
-      == from_to(0, 358) + from_to(601, 959)
-  })
-}
-
-test "labels and missing data aren't tinted, and the tint moves no streak or mark" with scenarios {
-  with_tool(() => {
-    write_file("towns", "x,y,width,height\n200,300,60,20\n")
-    plain = draw_on(white_map, "270/3 270/3 -", "--labels towns").picture
-    Drawn { picture, warnings } =
-      draw_on(white_map, "270/3 270/3 -", "--labels towns --spray 1,4.5")
-    expect warnings == missing_warning
-    for y in 0..640 {
-      for x in 0..960 {
-        (was, now) = (color_at(plain, x, y), color_at(picture, x, y))
-        if 196 <= x <= 263 and 296 <= y <= 323 {
-          expect now == white
-        } else if x >= 480 or was == navy {
-          expect now == was
-        } else if was == white {
-          expect now == tinted_white
-        }
-      }
-    }
-  })
-}
-
-test "the streaks go on a map that's averaged with --spray-color" (seed: u16, color: Color)
-    with scenarios {
-  set_time_limit(120s)
-  var rng = random.new(seed)
-  map = Picture {
-    width: 320,
-    height: 16,
-    rgb: List.filled_by(3 * 320 * 16, _ => u8(rng.below(256))),
-  }
-
-  averaged = List.filled_by(map.rgb.size, at => u8((Int(map.rgb[at]) + color[at % 3]) >> 1))
-  with_tool(() => {
-    expected = draw_on(Picture { ..map, rgb: averaged }, "270/3").picture
-    picture = draw_on(map, "270/3", "--spray 1,4.5 --spray-color {codec.hex(color)}").picture
-    expect picture.rgb.starts_with(expected.rgb)
-  })
-}
 
 test "four hours go in rows of three, and each warning has its hour's title" with scenarios {
   set_time_limit(120s)
@@ -185,14 +47,6 @@ test "four hours go in rows of three, and each warning has its hour's title" wit
     expect cut_out(picture, 960, 672, 1952, 704) == Picture.filled(1952, 704, white)
     expect warnings
       == titled(no_streaks_warning, "06:00") + titled(missing_warning + no_streaks_warning, "09:00")
-  })
-}
-
-test "a warning has its title just as it was written" with scenarios {
-  title = each(`{"a": 1}`, `a\n  "b"`)
-  with_tool(() => {
-    expect draw_on(Picture.filled(320, 9, white), "time {title}\n0/0").warnings
-      == titled(no_streaks_warning, title)
   })
 }
 

@@ -1,7 +1,11 @@
+import server/scenarios { read_file_bytes, run_command, write_file }
+import ./command {
+  dark_map, draw_on, navy, red, refusal, straw, usual_palette, white_map, with_tool,
+}
 import ./picture { black }
-import ./pixels { bands_of, count_of }
+import ./pixels { bands_of, count_of, cut_out, runs_of }
+import ./png/encode { encode }
 
-const red: Color = [255, 0, 0]
 const all_red = Palette { fill: red, outline: red }
 
 const usual = Legend {
@@ -181,4 +185,112 @@ test "at the usual --width it fits 320 pixels, however long its numbers are" {
   outline = each(0, 4)
   legend = Legend { ..usual, outline, spacing: 500, top_speed: speed, calm: speed, tint }
   expect drawn(legend, 320).width == 320
+}
+
+// The rest of these tests run the whole command.
+
+const mid_gray: Color = [0x80, 0x80, 0x80]
+
+// Cuts out the samples that are on gray, from the legend under a map that's 480 by 320.
+fn samples_on_gray(options: Str) -> List<Picture> {
+  picture = draw_on(dark_map, "time 06:00\n270/6 270/6 270/6 -", options).picture
+  var samples = List<Picture>(), top = 352
+  for y in 352..picture.height {
+    if count_of(picture, mid_gray, (12, y, 92, y + 1)) > 0 { continue }
+
+    // Blank map's sample has a gray border, but nothing gray inside it.
+    if y - top > 2 and count_of(picture, mid_gray, (13, top + 1, 92, y - 1)) > 0 {
+      samples.push(cut_out(picture, 12, top, 80, y - top))
+    }
+
+    top = y + 1
+  }
+
+  samples
+}
+
+test "one legend goes a gap below the panels, and shows this run's options" with scenarios {
+  plain = Legend {
+    streak_width: 6,
+    outline: 0,
+    spacing: 20,
+    palette: usual_palette,
+    top_speed: 10.0,
+    calm: 0.5,
+    tint: none,
+  }
+
+  chosen = Legend {
+    streak_width: 11,
+    outline: 0,
+    spacing: 7,
+    palette: Palette { fill: [0xaa, 0x22, 0x00], outline: white },
+    top_speed: 6.0,
+    calm: 0.3,
+    tint: Tint { range: Range { low: 1.5, high: 4.0 }, color: [0xff, 0xcc, 0x00] },
+  }
+
+  (forecast, options, legend, top) = each(
+    ("time a\n270/3\ntime b\n0/8", "--spacing 20", plain, 32 + 640 + 20),
+    (
+      "270/3",
+      "--width 11 --top-speed 6 --color aa2200 --calm 0.3 --spray 1.5,4 --spray-color ffcc00",
+      chosen,
+      656,
+    ),
+  )
+
+  with_tool(() => {
+    picture = draw_on(white_map, forecast, options).picture
+    var expected = Picture.filled(picture.width, legend.height(picture.width), white)
+    legend.draw(0, edit expected)
+    expect cut_out(picture, 0, top, picture.width, picture.height - top) == expected
+  })
+}
+
+test "a legend that doesn't fit is refused" with scenarios {
+  too_narrow = refusal("the legend doesn't fit: it needs a wider map, or a smaller --width")
+  with_tool(() => {
+    expect run_command("wind map -o out --spray 1,4") == too_narrow
+    write_file("map", encode(Picture.filled(320, 9, white)))
+    expect run_command("wind map -o out --spray 1,4 --width 32767") == too_narrow
+    too_high = run_command("wind map -o out --spray 1,4 --spacing 11000")
+    expect too_high.exit_code == 2 and too_high.stderr.contains("can't be over 32,767")
+    expect read_file_bytes("out") is none
+  })
+}
+
+test "the legend's three streaks are outlined, and its marks have edges" with scenarios {
+  with_tool(() => {
+    picture = draw_on(dark_map, "time 06:00\n0/0", "--outline 2 --outline-color ff0000").picture
+    bands = bands_of(picture, color => color == red)
+
+    // After the streaks come the hatching, whose first row has no edge, and three rows of dots.
+    expect bands[3..].map(((top, bottom)) => bottom - top) == [23, 1, 1, 1]
+
+    // This column is just behind the samples' arrowheads.
+    for (top, bottom) in bands[..3] {
+      line = List.filled_by(bottom - top, y => (70, top + y))
+      expect runs_of(picture, [red, navy], line).map(part => part.0) == [red, navy, red]
+    }
+  })
+}
+
+test "a pale --color's samples go on gray, and other colors' don't" with scenarios {
+  set_time_limit(120s)
+  with_tool(() => {
+    for color in ["ffffcc", "ffff00", "00ffff", "d0d0d0"] {
+      expect samples_on_gray("--color {color}").size == 5
+    }
+
+    for color in ["173a6b", "ff0000", "b0b0b0"] { expect samples_on_gray("--color {color}") == [] }
+  })
+}
+
+test "a pale outline puts the streaks' and the marks' samples on gray" with scenarios {
+  with_tool(() => {
+    samples = samples_on_gray("--outline 2 --outline-color ffe680")
+    expect samples.size == 5
+    for sample in samples { expect count_of(sample, straw) > 0 }
+  })
 }

@@ -4,24 +4,21 @@
 import cli
 import io
 import system
-import ./bitmap { Bitmap, Side }
+import ./bitmap { Bitmap }
 import ./crossing { is_border, is_on_both_sides, is_on_path }
 import ./field { Field }
 import ./hours { Hour }
 import ./inputs { BadInput, read_all_labels, read_forecast, read_map, refuse_to_overwrite_inputs }
 import ./labels { Label }
 import ./layout { is_inked, shows_all_ink }
-import ./legend { Legend, Tint }
+import ./legend { Legend }
 import ./marks { is_on_dot, is_on_hatch }
 import ./occupancy { Occupancy, Span, are_spaced, has_pixel }
 import ./options { Options }
-import ./pen { Outline, Pen }
-import ./picture { Color, Palette, Picture, is_changed, untouched_ink_still_shows }
-import ./png/decode { decode }
+import ./picture { Palette, Picture, is_changed, untouched_ink_still_shows }
 import ./png/encode { encode }
-import ./sheet { Count, NoRoom, Sheet, maps_are_apart }
-import ./speed { MetersPerSecond, to_fixed_rounding_up }
-import ./spray { Range }
+import ./sheet { NoRoom, Sheet, maps_are_apart }
+import ./speed { to_fixed_rounding_up }
 import ./stroke { Brush, Ink }
 import ./trace { follows_wind, points_downwind }
 import ./wind { Grid }

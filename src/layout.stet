@@ -10,7 +10,7 @@ import ./picture { Palette, Picture, changes_add_up, is_changed, untouched_ink_s
 import ./stroke { Brush, Ink }
 import ./trace { Streak, Tracer, room_ignores_length, seed_radius }
 
-// Paints each streak, and passes it and its ink to on_painted.
+// Paints each streak, and passes it and its ink to on_painted, which lets a test look at them.
 pub fn place_streaks(
   field: Field,
   edit occupancy: Occupancy,

@@ -21,6 +21,7 @@ import ./sheet { NoRoom, Sheet, maps_are_apart }
 import ./speed { to_fixed_rounding_up }
 import ./stroke { Brush, Ink }
 import ./trace { follows_wind, points_downwind }
+import ./warnings
 import ./wind { Grid }
 
 data WriteFailed { message: Text }
@@ -43,8 +44,8 @@ fn run(options: Options) {
   }
 
   claim draw_forecast.calls.size <= 1
-  claim never uses Picture.paint except [draw_wind, Legend.draw]
-  claim never uses Picture.mark except [draw_wind, Legend.draw]
+  claim never uses Picture.paint except [draw_hour, Legend.draw]
+  claim never uses Picture.mark except [draw_hour, Legend.draw]
 
   // Nothing is written until every input has been accepted, and found not to be the output.
   claim never uses files except [files.read, io.is_same_file, io.save_or_print]
@@ -62,14 +63,15 @@ fn run(options: Options) {
     fail WriteFailed { message: "{e}" }
   }
 
-  for warning in drawing.warnings { warn(warning) }
-  if options.spray is not none and not drawing.has_tint {
-    warn("no place is tinted as in the spraying range")
-  }
+  for warning in warnings.about(forecast, drawing.summaries, options) { warn(warning) }
 }
 
-data Drawing { picture: Picture, warnings: List<Text>, has_tint: Bool }
+// A picture, and a summary for each hour that's in it.
+data Drawing { picture: Picture, summaries: List<Summary> }
 
+pub data Summary { has_streaks: Bool, has_dots: Bool, has_tint: Bool }
+
+// Draws all of the hours, on a sheet with a legend unless there's only a bare grid to show.
 fn draw_forecast(forecast: [Hour], towns: [Label], options: Options, take map: Picture) -> Drawing
     fails NoRoom {
   require forecast.size >= 1
@@ -100,7 +102,7 @@ fn draw_forecast(forecast: [Hour], towns: [Label], options: Options, take map: P
   var picture = sheet.with_titles(forecast, legend.height(sheet.width()))
   legend.draw(sheet.legend_top(), edit picture)
 
-  var warnings = List<Text>(), has_tint = false
+  var summaries = List<Summary>()
   for index, hour in forecast {
     invariant every earlier in 0..index {
       if draw_hour(forecast[earlier].grid, towns, options, map) returns alone {
@@ -117,43 +119,10 @@ fn draw_forecast(forecast: [Hour], towns: [Label], options: Options, take map: P
 
     panel = draw_hour(hour.grid, towns, options, copy map)
     picture.paste(panel.picture, sheet.left(index), sheet.top(index))
-    has_tint = has_tint or panel.has_tint
-    for warning in panel.warnings {
-      warnings.push(if hour.title is some(title) { "{title}: {warning}" } else { warning })
-    }
+    summaries.append(panel.summaries)
   }
 
-  Drawing { picture, warnings, has_tint }
-}
-
-fn draw_hour(grid: Grid, towns: [Label], options: Options, take map: Picture) -> Drawing {
-  // The picture is what draw_wind makes of these, so that function's claims hold of it.
-  claim draw_wind.calls.size <= 1
-  claim before draw_wind(forecast, reserved, chosen, background) {
-    forecast == grid and reserved == towns and identical(chosen, options) and background == old map
-  }
-
-  claim any draw_wind(_, _, _, drawn) returned _ { drawn == result.picture }
-  claim result.picture.width == old map.width and result.picture.height == old map.height
-
-  var picture = map, warnings = List<Text>()
-  missing = grid.missing_count()
-  summary = draw_wind(grid, towns, options, edit picture)
-  if missing > 0 {
-    warnings.push(
-      "the forecast is missing {missing.with_noun("point")}, so some places are unknown (cross-hatched)"
-    )
-  }
-
-  if summary.has_dots {
-    warnings.push("some wind couldn't be drawn as streaks (dotted)")
-  }
-
-  if summary.streak_count == 0 {
-    warnings.push("no streaks were drawn: the air is calm or missing, or there's no room for one")
-  }
-
-  Drawing { picture, warnings, has_tint: summary.has_tint }
+  Drawing { picture, summaries }
 }
 
 spec fn is_labeled(towns: [Label], padding: Int, x: Int, y: Int) -> Bool {
@@ -229,18 +198,16 @@ spec fn is_walled_off(field: Field, towns: [Label], padding: Int, side: Bitmap) 
   }
 }
 
-data Summary { streak_count: Int, has_dots: Bool, has_tint: Bool }
-
-// Draws the tint, the streaks and then the marks.
-fn draw_wind(take grid: Grid, towns: [Label], options: Options, edit picture: Picture) -> Summary {
+// Draws one hour on the map: the tint, the streaks and then the marks.
+fn draw_hour(grid: Grid, towns: [Label], options: Options, take map: Picture) -> Drawing {
   spec forecast = Field {
-    grid: old grid,
-    width: old picture.width,
-    height: old picture.height,
+    grid,
+    width: old map.width,
+    height: old map.height,
     calm_speed: to_fixed_rounding_up(options.calm),
   }
 
-  claim picture.width == old picture.width and picture.height == old picture.height
+  claim result.picture.width == old map.width and result.picture.height == old map.height
 
   // The streaks are all drawn in one go, from what was given.
   claim draw_streaks.calls.size <= 1
@@ -251,7 +218,7 @@ fn draw_wind(take grid: Grid, towns: [Label], options: Options, edit picture: Pi
 
   // Calm air, missing data and town names are left as they were, but for the hatching and its edge.
   claim every x: Int, y: Int {
-    if is_changed(old picture, picture, x, y) {
+    if is_changed(old map, result.picture, x, y) {
       is_hatched(forecast, towns, options.padding, x, y)
         or is_hatch_edge(forecast, towns, options, x, y)
         or not is_reserved(forecast, towns, options.padding, x, y)
@@ -259,8 +226,8 @@ fn draw_wind(take grid: Grid, towns: [Label], options: Options, edit picture: Pi
   }
 
   // So is every other pixel that has no streak, dot or edge on it, and isn't in the spraying range.
-  claim last draw_streaks returned (_, streaks) and every x: Int, y: Int {
-    if is_changed(old picture, picture, x, y) {
+  claim last draw_streaks returned streaks and every x: Int, y: Int {
+    if is_changed(old map, result.picture, x, y) {
       is_hatched(forecast, towns, options.padding, x, y)
         or is_hatch_edge(forecast, towns, options, x, y)
         or is_inked(x, y)
@@ -271,7 +238,7 @@ fn draw_wind(take grid: Grid, towns: [Label], options: Options, edit picture: Pi
   }
 
   // No outline hides a streak's own color, and no tint, mark or other streak hides either of them.
-  claim shows_all_ink(picture, Palette {
+  claim shows_all_ink(result.picture, Palette {
     fill: options.color.color,
     outline: options.outline_color.color,
   })
@@ -279,34 +246,36 @@ fn draw_wind(take grid: Grid, towns: [Label], options: Options, edit picture: Pi
   // Missing data never passes for still air.
   claim every x: Int, y: Int {
     if is_hatched(forecast, towns, options.padding, x, y) {
-      picture.has_color(x, y, options.color.color)
+      result.picture.has_color(x, y, options.color.color)
     }
   }
 
   // Nor does wind that got no streaks.
-  claim last draw_streaks returned (_, streaks) and every x: Int, y: Int {
+  claim last draw_streaks returned streaks and every x: Int, y: Int {
     if is_dotted(forecast.gaps(), streaks.inked, towns, options, x, y) {
-      picture.has_color(x, y, options.color.color)
+      result.picture.has_color(x, y, options.color.color)
     }
   }
 
   // With an outline, the marks have an edge in its color, so that they show on a dark map too.
-  claim last draw_streaks returned (_, streaks) and every x: Int, y: Int {
+  claim last draw_streaks returned streaks and every x: Int, y: Int {
     if is_hatch_edge(forecast, towns, options, x, y)
         or is_dot_edge(forecast.gaps(), streaks.inked, towns, options, x, y) {
-      picture.has_color(x, y, options.outline_color.color)
+      result.picture.has_color(x, y, options.outline_color.color)
     }
   }
 
-  claim last draw_streaks returned (_, streaks)
-    and result.has_dots == any x: Int, y: Int {
+  claim last draw_streaks returned streaks
+    and result.summaries.size == 1
+    and result.summaries[0].has_dots == any x: Int, y: Int {
       is_dotted(forecast.gaps(), streaks.inked, towns, options, x, y)
     }
 
+  var picture = map
   calm_speed = to_fixed_rounding_up(options.calm)
   field = Field { grid, width: picture.width, height: picture.height, calm_speed }
   has_tint = draw_tint(field, towns, options, edit picture)
-  (streak_count, occupancy) = draw_streaks(field, towns, options, edit picture)
+  occupancy = draw_streaks(field, towns, options, edit picture)
   spec unmarked = picture
 
   draw_hatching(field, towns, options, edit picture)
@@ -323,7 +292,8 @@ fn draw_wind(take grid: Grid, towns: [Label], options: Options, edit picture: Pi
     untouched_ink_still_shows(unmarked, picture, ink, options.palette())
   }
 
-  Summary { streak_count, has_dots, has_tint }
+  has_streaks = not occupancy.inked.is_empty()
+  Drawing { picture, summaries: [Summary { has_streaks, has_dots, has_tint }] }
 }
 
 fn draw_hatching(field: Field, towns: [Label], options: Options, edit picture: Picture) {
@@ -410,18 +380,18 @@ fn draw_tint(field: Field, towns: [Label], options: Options, edit picture: Pictu
   picture.tint(left_out, options.spray_color.color)
 }
 
-// Returns the number of streaks, and where they and the obstacles are.
+// Returns where the streaks and the obstacles are.
 fn draw_streaks(
   field: Field,
   towns: [Label],
   options: Options,
   edit picture: Picture,
-) -> (Int, Occupancy) {
+) -> Occupancy {
   claim picture.width == old picture.width and picture.height == old picture.height
-  claim result.1.obstacles.width == field.width and result.1.obstacles.height == field.height
-  claim every x: Int, y: Int { has_pixel(result.1.inked, x, y) == is_inked(x, y) }
+  claim result.obstacles.width == field.width and result.obstacles.height == field.height
+  claim every x: Int, y: Int { has_pixel(result.inked, x, y) == is_inked(x, y) }
   claim every x: Int, y: Int {
-    result.1.obstacles.is_set(x, y)
+    result.obstacles.is_set(x, y)
       == (field.gaps().is_set(x, y) or is_labeled(towns, options.padding, x, y))
   }
 
@@ -476,7 +446,7 @@ fn draw_streaks(
   }
 
   pen = options.pen()
-  var obstacles = field.gaps(), count = 0
+  var obstacles = field.gaps()
   labels.add_to(towns, options.padding, edit obstacles)
   spec blocked = obstacles
   prove every x: Int, y: Int {
@@ -488,15 +458,13 @@ fn draw_streaks(
   }
 
   var occupancy = Occupancy(obstacles, options.spacing)
-  layout.place_streaks(field, edit occupancy, pen, options.palette(), edit picture, (_, _) => {
-    count += 1
-  })
+  layout.place_streaks(field, edit occupancy, pen, options.palette(), edit picture, (_, _) => {})
 
   prove every x: Int, y: Int {
     if is_changed(old picture, picture, x, y) { not blocked.is_set(x, y) }
   }
 
-  (count, occupancy)
+  occupancy
 }
 
 // The name goes inside, or a title that begins like JSON would be escaped.

@@ -17,6 +17,7 @@ import ./occupancy { Occupancy, Span, are_spaced, has_pixel }
 import ./options { Options }
 import ./picture { Palette, Picture, is_changed, untouched_ink_still_shows }
 import ./png/encode { encode }
+import ./scene { Scene }
 import ./sheet { NoRoom, Sheet, maps_are_apart }
 import ./speed { to_fixed_rounding_up }
 import ./stroke { Brush, Ink }
@@ -125,77 +126,62 @@ fn draw_forecast(forecast: [Hour], towns: [Label], options: Options, take map: P
   Drawing { picture, summaries }
 }
 
-spec fn is_labeled(towns: [Label], padding: Int, x: Int, y: Int) -> Bool {
-  any town in towns { labels.is_near(town, x, y, padding) }
+spec fn is_hatched(scene: Scene, x: Int, y: Int) -> Bool {
+  is_on_hatch(x, y) and scene.field.has_missing_in(x, y) and not scene.is_labeled(x, y)
 }
 
-spec fn is_hatched(field: Field, towns: [Label], padding: Int, x: Int, y: Int) -> Bool {
-  is_on_hatch(x, y) and field.has_missing_in(x, y) and not is_labeled(towns, padding, x, y)
-}
-
-// The gaps are the pixels that are taken for calm or missing, and all of those off the map.
-spec fn is_dotted(
-  gaps: Bitmap,
-  ink: [Span],
-  towns: [Label],
-  options: Options,
-  x: Int,
-  y: Int,
-) -> Bool {
+// The occupancy is what draw_streaks left. Its obstacles are the labels with their padding, the
+// pixels that are taken for calm or missing, and all of those off the map.
+spec fn is_dotted(scene: Scene, occupancy: Occupancy, x: Int, y: Int) -> Bool {
   opaque
+  reach = 2 * (scene.options.spacing + scene.options.width) + 8
   is_on_dot(x, y)
-    and not gaps.is_set(x, y)
-    and not is_labeled(towns, options.padding, x, y)
-    and not marks.is_near(ink, 2 * (options.spacing + options.width) + 8, x, y)
+    and not occupancy.obstacles.is_set(x, y)
+    and not marks.is_near(occupancy.inked, reach, x, y)
 }
 
 // With an outline, a mark has an edge just below it, wherever that kind of mark is allowed.
-spec fn is_hatch_edge(field: Field, towns: [Label], options: Options, x: Int, y: Int) -> Bool {
+spec fn is_hatch_edge(scene: Scene, x: Int, y: Int) -> Bool {
   opaque
-  options.outline > 0
-    and is_hatched(field, towns, options.padding, x, y - 1)
-    and not is_hatched(field, towns, options.padding, x, y)
-    and field.has_missing_in(x, y)
-    and not is_labeled(towns, options.padding, x, y)
+  scene.options.outline > 0
+    and is_hatched(scene, x, y - 1)
+    and not is_hatched(scene, x, y)
+    and scene.field.has_missing_in(x, y)
+    and not scene.is_labeled(x, y)
 }
 
-spec fn is_dot_edge(
-  gaps: Bitmap,
-  ink: [Span],
-  towns: [Label],
-  options: Options,
-  x: Int,
-  y: Int,
-) -> Bool {
+spec fn is_dot_edge(scene: Scene, occupancy: Occupancy, x: Int, y: Int) -> Bool {
   opaque
-  options.outline > 0
-    and 0 < y < gaps.height
-    and is_dotted(gaps, ink, towns, options, x, y - 1)
-    and not is_dotted(gaps, ink, towns, options, x, y)
-    and not gaps.is_set(x, y)
-    and not is_labeled(towns, options.padding, x, y)
+  scene.options.outline > 0
+    and 0 < y < occupancy.obstacles.height
+    and is_dotted(scene, occupancy, x, y - 1)
+    and not is_dotted(scene, occupancy, x, y)
+    and not occupancy.obstacles.is_set(x, y)
 }
 
-spec fn may_be_tinted(field: Field, towns: [Label], options: Options, x: Int, y: Int) -> Bool {
-  options.spray is some(range)
-    and range.holds_throughout(field, x, y)
-    and not is_reserved(field, towns, options.padding, x, y)
-}
-
-// Whether a pixel has calm air or missing data in it, or is on a label or its padding.
-spec fn is_reserved(field: Field, towns: [Label], padding: Int, x: Int, y: Int) -> Bool {
-  opaque
-  field.has_gap_in(x, y) or is_labeled(towns, padding, x, y)
+spec fn may_be_tinted(scene: Scene, x: Int, y: Int) -> Bool {
+  scene.options.spray is some(range)
+    and range.holds_throughout(scene.field, x, y)
+    and not scene.is_reserved(x, y)
 }
 
 // Whether reserved pixels lie all along the border between two sides, even in a line one pixel
 // thin.
-spec fn is_walled_off(field: Field, towns: [Label], padding: Int, side: Bitmap) -> Bool {
+spec fn is_walled_off(scene: Scene, side: Bitmap) -> Bool {
   every x: Int, y: Int, next_x: Int, next_y: Int {
     if is_border(side, x, y, next_x, next_y) {
-      is_reserved(field, towns, padding, x, y) or is_reserved(field, towns, padding, next_x, next_y)
+      scene.is_reserved(x, y) or scene.is_reserved(next_x, next_y)
     }
   }
+}
+
+// Dots go where the streaks don't reach, so these two ask about the streaks that were drawn.
+spec fn gets_dot(scene: Scene, x: Int, y: Int) -> Bool {
+  last draw_streaks returned occupancy and is_dotted(scene, occupancy, x, y)
+}
+
+spec fn gets_dot_edge(scene: Scene, x: Int, y: Int) -> Bool {
+  last draw_streaks returned occupancy and is_dot_edge(scene, occupancy, x, y)
 }
 
 // Draws one hour on the map: the tint, the streaks and then the marks.
@@ -207,33 +193,31 @@ fn draw_hour(grid: Grid, towns: [Label], options: Options, take map: Picture) ->
     calm_speed: to_fixed_rounding_up(options.calm),
   }
 
+  spec expected = Scene { field: forecast, towns, options }
+
   claim result.picture.width == old map.width and result.picture.height == old map.height
 
   // The streaks are all drawn in one go, from what was given.
-  claim draw_streaks.calls.size <= 1
+  claim draw_streaks.calls.size <= 1 and draw_streaks returned _
   claim never uses Picture.paint except [draw_streaks]
-  claim before draw_streaks(field, reserved, chosen, _) {
-    field == forecast and reserved == towns and identical(chosen, options)
-  }
+  claim before draw_streaks(given, _) { identical(given, expected) }
 
   // Calm air, missing data and town names are left as they were, but for the hatching and its edge.
   claim every x: Int, y: Int {
     if is_changed(old map, result.picture, x, y) {
-      is_hatched(forecast, towns, options.padding, x, y)
-        or is_hatch_edge(forecast, towns, options, x, y)
-        or not is_reserved(forecast, towns, options.padding, x, y)
+      is_hatched(expected, x, y) or is_hatch_edge(expected, x, y) or not expected.is_reserved(x, y)
     }
   }
 
   // So is every other pixel that has no streak, dot or edge on it, and isn't in the spraying range.
-  claim last draw_streaks returned streaks and every x: Int, y: Int {
+  claim every x: Int, y: Int {
     if is_changed(old map, result.picture, x, y) {
-      is_hatched(forecast, towns, options.padding, x, y)
-        or is_hatch_edge(forecast, towns, options, x, y)
+      is_hatched(expected, x, y)
+        or is_hatch_edge(expected, x, y)
         or is_inked(x, y)
-        or is_dotted(forecast.gaps(), streaks.inked, towns, options, x, y)
-        or is_dot_edge(forecast.gaps(), streaks.inked, towns, options, x, y)
-        or may_be_tinted(forecast, towns, options, x, y)
+        or gets_dot(expected, x, y)
+        or gets_dot_edge(expected, x, y)
+        or may_be_tinted(expected, x, y)
     }
   }
 
@@ -245,41 +229,40 @@ fn draw_hour(grid: Grid, towns: [Label], options: Options, take map: Picture) ->
 
   // Missing data never passes for still air.
   claim every x: Int, y: Int {
-    if is_hatched(forecast, towns, options.padding, x, y) {
-      result.picture.has_color(x, y, options.color.color)
-    }
+    if is_hatched(expected, x, y) { result.picture.has_color(x, y, options.color.color) }
   }
 
   // Nor does wind that got no streaks.
-  claim last draw_streaks returned streaks and every x: Int, y: Int {
-    if is_dotted(forecast.gaps(), streaks.inked, towns, options, x, y) {
-      result.picture.has_color(x, y, options.color.color)
-    }
+  claim every x: Int, y: Int {
+    if gets_dot(expected, x, y) { result.picture.has_color(x, y, options.color.color) }
   }
 
   // With an outline, the marks have an edge in its color, so that they show on a dark map too.
-  claim last draw_streaks returned streaks and every x: Int, y: Int {
-    if is_hatch_edge(forecast, towns, options, x, y)
-        or is_dot_edge(forecast.gaps(), streaks.inked, towns, options, x, y) {
+  claim every x: Int, y: Int {
+    if is_hatch_edge(expected, x, y) or gets_dot_edge(expected, x, y) {
       result.picture.has_color(x, y, options.outline_color.color)
     }
   }
 
-  claim last draw_streaks returned streaks
-    and result.summaries.size == 1
-    and result.summaries[0].has_dots == any x: Int, y: Int {
-      is_dotted(forecast.gaps(), streaks.inked, towns, options, x, y)
-    }
+  claim result.summaries.size == 1
+    and result.summaries[0].has_dots == any x: Int, y: Int { gets_dot(expected, x, y) }
 
   var picture = map
   calm_speed = to_fixed_rounding_up(options.calm)
   field = Field { grid, width: picture.width, height: picture.height, calm_speed }
-  has_tint = draw_tint(field, towns, options, edit picture)
-  occupancy = draw_streaks(field, towns, options, edit picture)
+  scene = Scene { field, towns, options }
+  has_tint = draw_tint(scene, edit picture)
+  occupancy = draw_streaks(scene, edit picture)
   spec unmarked = picture
 
-  draw_hatching(field, towns, options, edit picture)
-  has_dots = draw_dots(field, towns, options, occupancy, edit picture)
+  draw_hatching(scene, edit picture)
+  has_dots = draw_dots(scene, occupancy, edit picture)
+
+  // The dots keep off missing data, so they leave the hatching's edge as it was.
+  prove every x: Int, y: Int {
+    if is_hatch_edge(scene, x, y) { picture.has_color(x, y, options.outline_color.color) }
+  }
+
   prove every x: Int, y: Int {
     if is_changed(unmarked, picture, x, y) { not is_inked(x, y) }
   }
@@ -296,47 +279,36 @@ fn draw_hour(grid: Grid, towns: [Label], options: Options, take map: Picture) ->
   Drawing { picture, summaries: [Summary { has_streaks, has_dots, has_tint }] }
 }
 
-fn draw_hatching(field: Field, towns: [Label], options: Options, edit picture: Picture) {
-  require picture.width == field.width, picture.height == field.height
+fn draw_hatching(scene: Scene, edit picture: Picture) {
+  require picture.width == scene.field.width, picture.height == scene.field.height
   claim picture.width == old picture.width and picture.height == old picture.height
   claim every x: Int, y: Int {
-    if is_hatched(field, towns, options.padding, x, y) {
-      picture.has_color(x, y, options.color.color)
-    } else if is_hatch_edge(field, towns, options, x, y) {
-      picture.has_color(x, y, options.outline_color.color)
+    if is_hatched(scene, x, y) {
+      picture.has_color(x, y, scene.options.color.color)
+    } else if is_hatch_edge(scene, x, y) {
+      picture.has_color(x, y, scene.options.outline_color.color)
     } else {
       not is_changed(old picture, picture, x, y)
     }
   }
 
-  var labeled = Bitmap(field.width, field.height)
-  labels.add_to(towns, options.padding, edit labeled)
-  missing = field.missing()
+  var labeled = Bitmap(scene.field.width, scene.field.height)
+  labels.add_to(scene.towns, scene.options.padding, edit labeled)
+  missing = scene.field.missing()
   hatching = marks.hatching(missing, labeled)
-  marks.draw(hatching, options.outline, options.palette(), edit picture, (x, y) => {
+  marks.draw(hatching, scene.options.outline, scene.options.palette(), edit picture, (x, y) => {
     missing.is_set(x, y) and not labeled.is_set(x, y)
   })
 }
 
 // Returns whether there were any.
-fn draw_dots(
-  field: Field,
-  towns: [Label],
-  options: Options,
-  occupancy: Occupancy,
-  edit picture: Picture,
-) -> Bool {
-  proved require every x: Int, y: Int {
-    occupancy.obstacles.is_set(x, y)
-      == (field.gaps().is_set(x, y) or is_labeled(towns, options.padding, x, y))
-  }
-
+fn draw_dots(scene: Scene, occupancy: Occupancy, edit picture: Picture) -> Bool {
   claim picture.width == old picture.width and picture.height == old picture.height
   claim every x: Int, y: Int {
-    if is_dotted(field.gaps(), occupancy.inked, towns, options, x, y) {
-      picture.has_color(x, y, options.color.color)
-    } else if is_dot_edge(field.gaps(), occupancy.inked, towns, options, x, y) {
-      picture.has_color(x, y, options.outline_color.color)
+    if is_dotted(scene, occupancy, x, y) {
+      picture.has_color(x, y, scene.options.color.color)
+    } else if is_dot_edge(scene, occupancy, x, y) {
+      picture.has_color(x, y, scene.options.outline_color.color)
     } else {
       not is_changed(old picture, picture, x, y)
     }
@@ -348,17 +320,13 @@ fn draw_dots(
     }
   }
 
-  claim result == any x: Int, y: Int {
-    is_dotted(field.gaps(), occupancy.inked, towns, options, x, y)
-  }
+  claim result == any x: Int, y: Int { is_dotted(scene, occupancy, x, y) }
 
-  reach = marks.dot_reach(options.spacing, options.width)
+  reach = marks.dot_reach(scene.options.spacing, scene.options.width)
   dots = marks.dots(occupancy.obstacles, occupancy.inked, reach)
-  prove every x: Int, y: Int {
-    dots.has(x, y) == is_dotted(field.gaps(), occupancy.inked, towns, options, x, y)
-  }
+  prove every x: Int, y: Int { dots.has(x, y) == is_dotted(scene, occupancy, x, y) }
 
-  marks.draw(dots, options.outline, options.palette(), edit picture, (x, y) => {
+  marks.draw(dots, scene.options.outline, scene.options.palette(), edit picture, (x, y) => {
     not occupancy.obstacles.is_set(x, y)
   })
 
@@ -366,33 +334,28 @@ fn draw_dots(
 }
 
 // Returns whether any pixel was tinted.
-fn draw_tint(field: Field, towns: [Label], options: Options, edit picture: Picture) -> Bool {
+fn draw_tint(scene: Scene, edit picture: Picture) -> Bool {
   claim picture.width == old picture.width and picture.height == old picture.height
 
   // Tint is never on a town name, or on wind that's out of range, calm or unknown.
   claim every x: Int, y: Int {
-    if is_changed(old picture, picture, x, y) { may_be_tinted(field, towns, options, x, y) }
+    if is_changed(old picture, picture, x, y) { may_be_tinted(scene, x, y) }
   }
 
-  range = options.spray else return false
-  var left_out = range.pixels_outside(field)
-  labels.add_to(towns, options.padding, edit left_out)
-  picture.tint(left_out, options.spray_color.color)
+  range = scene.options.spray else return false
+  var left_out = range.pixels_outside(scene.field)
+  labels.add_to(scene.towns, scene.options.padding, edit left_out)
+  picture.tint(left_out, scene.options.spray_color.color)
 }
 
 // Returns where the streaks and the obstacles are.
-fn draw_streaks(
-  field: Field,
-  towns: [Label],
-  options: Options,
-  edit picture: Picture,
-) -> Occupancy {
+fn draw_streaks(scene: Scene, edit picture: Picture) -> Occupancy {
   claim picture.width == old picture.width and picture.height == old picture.height
-  claim result.obstacles.width == field.width and result.obstacles.height == field.height
+  claim result.obstacles.width == scene.field.width
+    and result.obstacles.height == scene.field.height
   claim every x: Int, y: Int { has_pixel(result.inked, x, y) == is_inked(x, y) }
   claim every x: Int, y: Int {
-    result.obstacles.is_set(x, y)
-      == (field.gaps().is_set(x, y) or is_labeled(towns, options.padding, x, y))
+    result.obstacles.is_set(x, y) == (scene.field.gaps().is_set(x, y) or scene.is_labeled(x, y))
   }
 
   // Only ink that the occupancy bitmap has just accepted goes on the map.
@@ -400,9 +363,7 @@ fn draw_streaks(
 
   // Calm air, missing data and town names are left as they were.
   claim every x: Int, y: Int {
-    if is_changed(old picture, picture, x, y) {
-      not is_reserved(field, towns, options.padding, x, y)
-    }
+    if is_changed(old picture, picture, x, y) { not scene.is_reserved(x, y) }
   }
 
   // So is every other pixel that has no streak on it.
@@ -410,12 +371,12 @@ fn draw_streaks(
     if is_changed(old picture, picture, x, y) { is_inked(x, y) }
   }
 
-  claim shows_all_ink(picture, options.palette())
+  claim shows_all_ink(picture, scene.options.palette())
 
   // Each streak keeps the chosen spacing from all those before it.
   claim before Picture.paint(_, ink, _) {
     every Picture.paint(_, earlier, _) returned _ {
-      are_spaced(earlier.spans(), ink.spans(), options.spacing)
+      are_spaced(earlier.spans(), ink.spans(), scene.options.spacing)
     }
   }
 
@@ -424,41 +385,46 @@ fn draw_streaks(
   claim before Picture.paint(_, ink, _) {
     last Brush.ink(_, streak, used) returned drawn
       and drawn == ink
-      and used.outline == options.outline
-      and follows_wind(streak.points, field)
-      and points_downwind(streak.head(), field, used)
+      and used.outline == scene.options.outline
+      and follows_wind(streak.points, scene.field)
+      and points_downwind(streak.head(), scene.field, used)
   }
 
   // No streak has ink on both sides of a wall of calm air, missing data or town names.
   claim before Picture.paint(_, ink, _) {
     every side: Bitmap {
-      if is_walled_off(field, towns, options.padding, side) {
-        not is_on_both_sides(ink.spans(), side)
-      }
+      if is_walled_off(scene, side) { not is_on_both_sides(ink.spans(), side) }
     }
   }
 
   // Nor does its path hop over a patch that's too small to be a wall.
   claim before Picture.paint(_, _, _) {
     last Brush.ink(_, streak, _) returned _ and every x: Int, y: Int {
-      if is_on_path(streak, x, y) { not is_reserved(field, towns, options.padding, x, y) }
+      if is_on_path(streak, x, y) { not scene.is_reserved(x, y) }
     }
   }
 
-  pen = options.pen()
-  var obstacles = field.gaps()
-  labels.add_to(towns, options.padding, edit obstacles)
+  pen = scene.options.pen()
+  var obstacles = scene.field.gaps()
+  labels.add_to(scene.towns, scene.options.padding, edit obstacles)
   spec blocked = obstacles
   prove every x: Int, y: Int {
-    if is_reserved(field, towns, options.padding, x, y) { blocked.is_set(x, y) }
+    if scene.is_reserved(x, y) { blocked.is_set(x, y) }
   }
 
   prove every side: Bitmap {
-    if is_walled_off(field, towns, options.padding, side) { crossing.is_blocked(side, blocked) }
+    if is_walled_off(scene, side) { crossing.is_blocked(side, blocked) }
   }
 
-  var occupancy = Occupancy(obstacles, options.spacing)
-  layout.place_streaks(field, edit occupancy, pen, options.palette(), edit picture, (_, _) => {})
+  var occupancy = Occupancy(obstacles, scene.options.spacing)
+  layout.place_streaks(
+    scene.field,
+    edit occupancy,
+    pen,
+    scene.options.palette(),
+    edit picture,
+    (_, _) => {},
+  )
 
   prove every x: Int, y: Int {
     if is_changed(old picture, picture, x, y) { not blocked.is_set(x, y) }

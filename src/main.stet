@@ -12,14 +12,15 @@ import ./inputs { BadInput, read_all_labels, read_forecast, read_map, refuse_to_
 import ./labels { Label }
 import ./layout { is_inked, shows_all_ink }
 import ./legend { Legend }
-import ./marks { is_on_dot, is_on_hatch }
-import ./occupancy { Occupancy, Span, are_spaced, has_pixel }
+import ./marks { draw_dots, draw_hatching, is_dot_edge, is_dotted, is_hatch_edge, is_hatched }
+import ./occupancy { Occupancy, are_spaced, has_pixel }
 import ./options { Options }
 import ./picture { Palette, Picture, is_changed, untouched_ink_still_shows }
 import ./png/encode { encode }
 import ./scene { Scene }
 import ./sheet { NoRoom, Sheet, maps_are_apart }
 import ./speed { to_fixed_rounding_up }
+import ./spray { draw_tint, may_be_tinted }
 import ./stroke { Brush, Ink }
 import ./trace { follows_wind, points_downwind }
 import ./warnings
@@ -124,45 +125,6 @@ fn draw_forecast(forecast: [Hour], towns: [Label], options: Options, take map: P
   }
 
   Drawing { picture, summaries }
-}
-
-spec fn is_hatched(scene: Scene, x: Int, y: Int) -> Bool {
-  is_on_hatch(x, y) and scene.field.has_missing_in(x, y) and not scene.is_labeled(x, y)
-}
-
-// The occupancy is what draw_streaks left. Its obstacles are the labels with their padding, the
-// pixels that are taken for calm or missing, and all of those off the map.
-spec fn is_dotted(scene: Scene, occupancy: Occupancy, x: Int, y: Int) -> Bool {
-  opaque
-  reach = 2 * (scene.options.spacing + scene.options.width) + 8
-  is_on_dot(x, y)
-    and not occupancy.obstacles.is_set(x, y)
-    and not marks.is_near(occupancy.inked, reach, x, y)
-}
-
-// With an outline, a mark has an edge just below it, wherever that kind of mark is allowed.
-spec fn is_hatch_edge(scene: Scene, x: Int, y: Int) -> Bool {
-  opaque
-  scene.options.outline > 0
-    and is_hatched(scene, x, y - 1)
-    and not is_hatched(scene, x, y)
-    and scene.field.has_missing_in(x, y)
-    and not scene.is_labeled(x, y)
-}
-
-spec fn is_dot_edge(scene: Scene, occupancy: Occupancy, x: Int, y: Int) -> Bool {
-  opaque
-  scene.options.outline > 0
-    and 0 < y < occupancy.obstacles.height
-    and is_dotted(scene, occupancy, x, y - 1)
-    and not is_dotted(scene, occupancy, x, y)
-    and not occupancy.obstacles.is_set(x, y)
-}
-
-spec fn may_be_tinted(scene: Scene, x: Int, y: Int) -> Bool {
-  scene.options.spray is some(range)
-    and range.holds_throughout(scene.field, x, y)
-    and not scene.is_reserved(x, y)
 }
 
 // Whether reserved pixels lie all along the border between two sides, even in a line one pixel
@@ -277,75 +239,6 @@ fn draw_hour(grid: Grid, towns: [Label], options: Options, take map: Picture) ->
 
   has_streaks = not occupancy.inked.is_empty()
   Drawing { picture, summaries: [Summary { has_streaks, has_dots, has_tint }] }
-}
-
-fn draw_hatching(scene: Scene, edit picture: Picture) {
-  require picture.width == scene.field.width, picture.height == scene.field.height
-  claim picture.width == old picture.width and picture.height == old picture.height
-  claim every x: Int, y: Int {
-    if is_hatched(scene, x, y) {
-      picture.has_color(x, y, scene.options.color.color)
-    } else if is_hatch_edge(scene, x, y) {
-      picture.has_color(x, y, scene.options.outline_color.color)
-    } else {
-      not is_changed(old picture, picture, x, y)
-    }
-  }
-
-  var labeled = Bitmap(scene.field.width, scene.field.height)
-  labels.add_to(scene.towns, scene.options.padding, edit labeled)
-  missing = scene.field.missing()
-  hatching = marks.hatching(missing, labeled)
-  marks.draw(hatching, scene.options.outline, scene.options.palette(), edit picture, (x, y) => {
-    missing.is_set(x, y) and not labeled.is_set(x, y)
-  })
-}
-
-// Returns whether there were any.
-fn draw_dots(scene: Scene, occupancy: Occupancy, edit picture: Picture) -> Bool {
-  claim picture.width == old picture.width and picture.height == old picture.height
-  claim every x: Int, y: Int {
-    if is_dotted(scene, occupancy, x, y) {
-      picture.has_color(x, y, scene.options.color.color)
-    } else if is_dot_edge(scene, occupancy, x, y) {
-      picture.has_color(x, y, scene.options.outline_color.color)
-    } else {
-      not is_changed(old picture, picture, x, y)
-    }
-  }
-
-  claim every x: Int, y: Int {
-    if is_changed(old picture, picture, x, y) {
-      not occupancy.obstacles.is_set(x, y) and not has_pixel(occupancy.inked, x, y)
-    }
-  }
-
-  claim result == any x: Int, y: Int { is_dotted(scene, occupancy, x, y) }
-
-  reach = marks.dot_reach(scene.options.spacing, scene.options.width)
-  dots = marks.dots(occupancy.obstacles, occupancy.inked, reach)
-  prove every x: Int, y: Int { dots.has(x, y) == is_dotted(scene, occupancy, x, y) }
-
-  marks.draw(dots, scene.options.outline, scene.options.palette(), edit picture, (x, y) => {
-    not occupancy.obstacles.is_set(x, y)
-  })
-
-  not dots.is_empty()
-}
-
-// Returns whether any pixel was tinted.
-fn draw_tint(scene: Scene, edit picture: Picture) -> Bool {
-  claim picture.width == old picture.width and picture.height == old picture.height
-
-  // Tint is never on a town name, or on wind that's out of range, calm or unknown.
-  claim every x: Int, y: Int {
-    if is_changed(old picture, picture, x, y) { may_be_tinted(scene, x, y) }
-  }
-
-  range = scene.options.spray else return false
-  var left_out = range.pixels_outside(scene.field)
-  labels.add_to(scene.towns, scene.options.padding, edit left_out)
-  picture.tint(left_out, scene.options.spray_color.color)
 }
 
 // Returns where the streaks and the obstacles are.

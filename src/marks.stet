@@ -1,8 +1,10 @@
 // Blank map reads as still air. These marks go where there are no streaks for some other reason.
 import ./bitmap { Bitmap, Side, is_before }
-import ./occupancy { Span, has_pixel }
+import ./labels
+import ./occupancy { Occupancy, Span, has_pixel }
 import ./pen { Outline }
 import ./picture { Palette, Picture, is_changed }
+import ./scene { Scene }
 
 // Hatching's lines are this many pixels apart, both across and down.
 const hatch_period = 12
@@ -12,9 +14,96 @@ const dot_size = 2
 const dot_period = 8
 
 // The rules give their own numbers, so that changing one of those above breaks a proof.
-pub spec fn is_on_hatch(x: Int, y: Int) -> Bool { (x + y) % 12 == 0 or (x - y) % 12 == 0 }
+spec fn is_on_hatch(x: Int, y: Int) -> Bool { (x + y) % 12 == 0 or (x - y) % 12 == 0 }
 
-pub spec fn is_on_dot(x: Int, y: Int) -> Bool { x % 8 < 2 and y % 8 < 2 }
+spec fn is_on_dot(x: Int, y: Int) -> Bool { x % 8 < 2 and y % 8 < 2 }
+
+pub spec fn is_hatched(scene: Scene, x: Int, y: Int) -> Bool {
+  is_on_hatch(x, y) and scene.field.has_missing_in(x, y) and not scene.is_labeled(x, y)
+}
+
+// The occupancy is what draw_streaks left. Its obstacles are the labels with their padding, the
+// pixels that are taken for calm or missing, and all of those off the map.
+pub spec fn is_dotted(scene: Scene, occupancy: Occupancy, x: Int, y: Int) -> Bool {
+  opaque
+  reach = 2 * (scene.options.spacing + scene.options.width) + 8
+  is_on_dot(x, y)
+    and not occupancy.obstacles.is_set(x, y)
+    and not is_near(occupancy.inked, reach, x, y)
+}
+
+// With an outline, a mark has an edge just below it, wherever that kind of mark is allowed.
+pub spec fn is_hatch_edge(scene: Scene, x: Int, y: Int) -> Bool {
+  opaque
+  scene.options.outline > 0
+    and is_hatched(scene, x, y - 1)
+    and not is_hatched(scene, x, y)
+    and scene.field.has_missing_in(x, y)
+    and not scene.is_labeled(x, y)
+}
+
+pub spec fn is_dot_edge(scene: Scene, occupancy: Occupancy, x: Int, y: Int) -> Bool {
+  opaque
+  scene.options.outline > 0
+    and 0 < y < occupancy.obstacles.height
+    and is_dotted(scene, occupancy, x, y - 1)
+    and not is_dotted(scene, occupancy, x, y)
+    and not occupancy.obstacles.is_set(x, y)
+}
+
+pub fn draw_hatching(scene: Scene, edit picture: Picture) {
+  require picture.width == scene.field.width, picture.height == scene.field.height
+  claim picture.width == old picture.width and picture.height == old picture.height
+  claim every x: Int, y: Int {
+    if is_hatched(scene, x, y) {
+      picture.has_color(x, y, scene.options.color.color)
+    } else if is_hatch_edge(scene, x, y) {
+      picture.has_color(x, y, scene.options.outline_color.color)
+    } else {
+      not is_changed(old picture, picture, x, y)
+    }
+  }
+
+  var labeled = Bitmap(scene.field.width, scene.field.height)
+  labels.add_to(scene.towns, scene.options.padding, edit labeled)
+  missing = scene.field.missing()
+  hatched = hatching(missing, labeled)
+  draw(hatched, scene.options.outline, scene.options.palette(), edit picture, (x, y) => {
+    missing.is_set(x, y) and not labeled.is_set(x, y)
+  })
+}
+
+// Returns whether there were any.
+pub fn draw_dots(scene: Scene, occupancy: Occupancy, edit picture: Picture) -> Bool {
+  claim picture.width == old picture.width and picture.height == old picture.height
+  claim every x: Int, y: Int {
+    if is_dotted(scene, occupancy, x, y) {
+      picture.has_color(x, y, scene.options.color.color)
+    } else if is_dot_edge(scene, occupancy, x, y) {
+      picture.has_color(x, y, scene.options.outline_color.color)
+    } else {
+      not is_changed(old picture, picture, x, y)
+    }
+  }
+
+  claim every x: Int, y: Int {
+    if is_changed(old picture, picture, x, y) {
+      not occupancy.obstacles.is_set(x, y) and not has_pixel(occupancy.inked, x, y)
+    }
+  }
+
+  claim result == any x: Int, y: Int { is_dotted(scene, occupancy, x, y) }
+
+  reach = dot_reach(scene.options.spacing, scene.options.width)
+  dotted = dots(occupancy.obstacles, occupancy.inked, reach)
+  prove every x: Int, y: Int { dotted.has(x, y) == is_dotted(scene, occupancy, x, y) }
+
+  draw(dotted, scene.options.outline, scene.options.palette(), edit picture, (x, y) => {
+    not occupancy.obstacles.is_set(x, y)
+  })
+
+  not dotted.is_empty()
+}
 
 spec fn needs_hatch(missing: Bitmap, labeled: Bitmap, x: Int, y: Int) -> Bool {
   is_on_hatch(x, y) and missing.has(x, y) and not labeled.is_set(x, y)
@@ -45,7 +134,7 @@ pub fn hatching(missing: Bitmap, labeled: Bitmap) -> Bitmap {
 }
 
 // Whether there's ink within reach of a pixel, both across and down.
-pub spec fn is_near(ink: [Span], reach: Int, x: Int, y: Int) -> Bool {
+spec fn is_near(ink: [Span], reach: Int, x: Int, y: Int) -> Bool {
   any ink_x: Int, ink_y: Int {
     has_pixel(ink, ink_x, ink_y) and -reach <= ink_x - x <= reach and -reach <= ink_y - y <= reach
   }
@@ -54,7 +143,7 @@ pub spec fn is_near(ink: [Span], reach: Int, x: Int, y: Int) -> Bool {
 // Wind that's this near to a streak's ink isn't dotted, since that streak shows it. The reach has
 // to span the blank map that's usual between neighboring streaks, which grows with the spacing, and
 // with the room that their arrowheads need.
-pub fn dot_reach(spacing: Side, streak_width: Side) -> Size { 2 * (spacing + streak_width) + 8 }
+fn dot_reach(spacing: Side, streak_width: Side) -> Size { 2 * (spacing + streak_width) + 8 }
 
 // Whether the pattern has dots in this column, or in this row.
 fn has_dots_at(line: Int) -> Bool { line % dot_period < dot_size }

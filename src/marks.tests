@@ -11,7 +11,6 @@ import ./forecasts { Forecast, field_of }
 import ./inked { pixels_of }
 import ./labels { Label }
 import ./layout
-import ./occupancy { Occupancy }
 import ./pen { Pen }
 import ./picture { white }
 import ./pixels { color_at, count_of, cut_out }

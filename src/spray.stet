@@ -1,7 +1,10 @@
-// Finds where the wind is in the range for spraying.
+// Finds where the wind is in the range for spraying, and tints the map there.
 import ./bitmap { Bitmap }
 import ./field { Field }
 import ./fixed { Vector, fraction_bits, one }
+import ./labels
+import ./picture { Picture, is_changed }
+import ./scene { Scene }
 import ./speed { MetersPerSecond, to_fixed_rounding_up }
 import ./wind { ceiling, headroom_bounds_the_strength, max_speed, the_strength_bounds_the_wind }
 
@@ -88,4 +91,25 @@ pub fn Range.pixels_outside(self, field: Field) -> Bitmap {
   }
 
   outside
+}
+
+pub spec fn may_be_tinted(scene: Scene, x: Int, y: Int) -> Bool {
+  scene.options.spray is some(range)
+    and range.holds_throughout(scene.field, x, y)
+    and not scene.is_reserved(x, y)
+}
+
+// Returns whether any pixel was tinted.
+pub fn draw_tint(scene: Scene, edit picture: Picture) -> Bool {
+  claim picture.width == old picture.width and picture.height == old picture.height
+
+  // Tint is never on a town name, or on wind that's out of range, calm or unknown.
+  claim every x: Int, y: Int {
+    if is_changed(old picture, picture, x, y) { may_be_tinted(scene, x, y) }
+  }
+
+  range = scene.options.spray else return false
+  var left_out = range.pixels_outside(scene.field)
+  labels.add_to(scene.towns, scene.options.padding, edit left_out)
+  picture.tint(left_out, scene.options.spray_color.color)
 }

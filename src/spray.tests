@@ -7,7 +7,7 @@ import ./command {
   white_map, with_tool,
 }
 import ./forecasts { Forecast, field_of }
-import ./picture { Color, Picture, white }
+import ./picture { Color, white }
 import ./pixels { color_at, count_of, cut_out, from_to }
 
 fn outside(forecast: Str, low: F64, high: F64, width: Side = 1, height: Side = 1) -> Bitmap {

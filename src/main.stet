@@ -4,8 +4,6 @@
 import cli
 import io
 import system
-import ./bitmap { Bitmap }
-import ./crossing { is_border, is_on_both_sides, is_on_path }
 import ./field { Field }
 import ./hours { Hour }
 import ./inputs { BadInput, read_all_labels, read_forecast, read_map, refuse_to_overwrite_inputs }
@@ -13,7 +11,6 @@ import ./labels { Label }
 import ./layout { is_inked, shows_all_ink }
 import ./legend { Legend }
 import ./marks { draw_dots, draw_hatching, is_dot_edge, is_dotted, is_hatch_edge, is_hatched }
-import ./occupancy { Occupancy, are_spaced, has_pixel }
 import ./options { Options }
 import ./picture { Palette, Picture, is_changed, untouched_ink_still_shows }
 import ./png/encode { encode }
@@ -21,8 +18,8 @@ import ./scene { Scene }
 import ./sheet { NoRoom, Sheet, maps_are_apart }
 import ./speed { to_fixed_rounding_up }
 import ./spray { draw_tint, may_be_tinted }
-import ./stroke { Brush, Ink }
-import ./trace { follows_wind, points_downwind }
+import ./streaks { draw_streaks }
+import ./stroke { Ink }
 import ./warnings
 import ./wind { Grid }
 
@@ -127,16 +124,6 @@ fn draw_forecast(forecast: [Hour], towns: [Label], options: Options, take map: P
   Drawing { picture, summaries }
 }
 
-// Whether reserved pixels lie all along the border between two sides, even in a line one pixel
-// thin.
-spec fn is_walled_off(scene: Scene, side: Bitmap) -> Bool {
-  every x: Int, y: Int, next_x: Int, next_y: Int {
-    if is_border(side, x, y, next_x, next_y) {
-      scene.is_reserved(x, y) or scene.is_reserved(next_x, next_y)
-    }
-  }
-}
-
 // Dots go where the streaks don't reach, so these two ask about the streaks that were drawn.
 spec fn gets_dot(scene: Scene, x: Int, y: Int) -> Bool {
   last draw_streaks returned occupancy and is_dotted(scene, occupancy, x, y)
@@ -239,91 +226,6 @@ fn draw_hour(grid: Grid, towns: [Label], options: Options, take map: Picture) ->
 
   has_streaks = not occupancy.inked.is_empty()
   Drawing { picture, summaries: [Summary { has_streaks, has_dots, has_tint }] }
-}
-
-// Returns where the streaks and the obstacles are.
-fn draw_streaks(scene: Scene, edit picture: Picture) -> Occupancy {
-  claim picture.width == old picture.width and picture.height == old picture.height
-  claim result.obstacles.width == scene.field.width
-    and result.obstacles.height == scene.field.height
-  claim every x: Int, y: Int { has_pixel(result.inked, x, y) == is_inked(x, y) }
-  claim every x: Int, y: Int {
-    result.obstacles.is_set(x, y) == (scene.field.gaps().is_set(x, y) or scene.is_labeled(x, y))
-  }
-
-  // Only ink that the occupancy bitmap has just accepted goes on the map.
-  claim before Picture.paint(_, ink, _) { last Occupancy.reserve(spans: ink.spans()) returned true }
-
-  // Calm air, missing data and town names are left as they were.
-  claim every x: Int, y: Int {
-    if is_changed(old picture, picture, x, y) { not scene.is_reserved(x, y) }
-  }
-
-  // So is every other pixel that has no streak on it.
-  claim every x: Int, y: Int {
-    if is_changed(old picture, picture, x, y) { is_inked(x, y) }
-  }
-
-  claim shows_all_ink(picture, scene.options.palette())
-
-  // Each streak keeps the chosen spacing from all those before it.
-  claim before Picture.paint(_, ink, _) {
-    every Picture.paint(_, earlier, _) returned _ {
-      are_spaced(earlier.spans(), ink.spans(), scene.options.spacing)
-    }
-  }
-
-  // Each is drawn with the chosen outline, from a path that follows the forecast, and whose
-  // arrowhead points downwind.
-  claim before Picture.paint(_, ink, _) {
-    last Brush.ink(_, streak, used) returned drawn
-      and drawn == ink
-      and used.outline == scene.options.outline
-      and follows_wind(streak.points, scene.field)
-      and points_downwind(streak.head(), scene.field, used)
-  }
-
-  // No streak has ink on both sides of a wall of calm air, missing data or town names.
-  claim before Picture.paint(_, ink, _) {
-    every side: Bitmap {
-      if is_walled_off(scene, side) { not is_on_both_sides(ink.spans(), side) }
-    }
-  }
-
-  // Nor does its path hop over a patch that's too small to be a wall.
-  claim before Picture.paint(_, _, _) {
-    last Brush.ink(_, streak, _) returned _ and every x: Int, y: Int {
-      if is_on_path(streak, x, y) { not scene.is_reserved(x, y) }
-    }
-  }
-
-  pen = scene.options.pen()
-  var obstacles = scene.field.gaps()
-  labels.add_to(scene.towns, scene.options.padding, edit obstacles)
-  spec blocked = obstacles
-  prove every x: Int, y: Int {
-    if scene.is_reserved(x, y) { blocked.is_set(x, y) }
-  }
-
-  prove every side: Bitmap {
-    if is_walled_off(scene, side) { crossing.is_blocked(side, blocked) }
-  }
-
-  var occupancy = Occupancy(obstacles, scene.options.spacing)
-  layout.place_streaks(
-    scene.field,
-    edit occupancy,
-    pen,
-    scene.options.palette(),
-    edit picture,
-    (_, _) => {},
-  )
-
-  prove every x: Int, y: Int {
-    if is_changed(old picture, picture, x, y) { not blocked.is_set(x, y) }
-  }
-
-  occupancy
 }
 
 // The name goes inside, or a title that begins like JSON would be escaped.

@@ -1,6 +1,6 @@
 // What a user is told about a finished picture, so that blank map isn't misread.
+import ./drawing { Summary }
 import ./hours { Hour }
-import ./main { Summary }
 import ./options { Options }
 
 // Returns each hour's warnings under its title, and then any about the whole forecast.

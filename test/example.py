@@ -1,22 +1,17 @@
 #!/usr/bin/env python3
 """Draws README.md's first example, and checks its streaks and its marks."""
-import os
-import subprocess
+import pathlib
 import zlib
 
 import pngs
+from command import EXAMPLE, draw
 
-EXAMPLE = os.path.join(os.path.dirname(__file__), "..", "example")
+MAP, TOWNS = EXAMPLE / "map.png", EXAMPLE / "towns.csv"
 
-
-def draw(forecast, *options):
-    command = [os.environ["PROGRAM"], forecast, f"{EXAMPLE}/map.png", "-o", "out.png", *options]
-    run = subprocess.run(command, input=b"0/0", check=True, stderr=subprocess.PIPE)
-    return pngs.read("out.png"), run.stderr.decode()
-
-
-plain, _ = draw("-")
-rows, warnings = draw(f"{EXAMPLE}/wind.txt", "--labels", f"{EXAMPLE}/towns.csv")
+draw("0/0", MAP)
+plain = pngs.read("out.png")
+warnings = draw(EXAMPLE / "wind.txt", MAP, "--labels", TOWNS)
+rows = pngs.read("out.png")
 assert warnings == "wind-streaks: the forecast is missing 1 point, so some places are unknown (cross-hatched)\n"
 
 # The missing point is the top right corner, and its cell is 80 pixels square.
@@ -29,13 +24,15 @@ rest = b"".join(row[: 3 * 880] if y < 80 else row for y, row in enumerate(rows))
 assert zlib.crc32(rest) == 0x4d798e67
 
 # Ashby is in one file, and the other towns are in another.
-with open(f"{EXAMPLE}/towns.csv") as file:
+with open(TOWNS) as file:
     header, ashby, *others = file
 for name, lines in (("ashby.csv", [ashby]), ("others.csv", others)):
     with open(name, "w") as file:
         file.writelines([header, *lines])
-with open("steady.txt", "w") as file:
-    file.write("270/5\n")
-together = draw("steady.txt", "--labels", f"{EXAMPLE}/towns.csv")
+steady = pathlib.Path("steady.txt")
+steady.write_text("270/5\n")
+warnings = draw(steady, MAP, "--labels", TOWNS)
+together = pngs.read("out.png")
 for first, second in (("ashby.csv", "others.csv"), ("others.csv", "ashby.csv")):
-    assert draw("steady.txt", "--labels", first, "--labels", second) == together
+    assert draw(steady, MAP, "--labels", first, "--labels", second) == warnings
+    assert pngs.read("out.png") == together

@@ -2,22 +2,17 @@
 """Draws README.md's six hours, and checks each panel's tint against the forecast."""
 import cmath
 import math
-import os
-import subprocess
 
 import pngs
+from command import EXAMPLE, draw
 
-TOP = os.path.join(os.path.dirname(__file__), "..")
 WIDTH, HEIGHT = 330, 100
 TINTED, WHITE = bytes.fromhex("7fe3a7"), b"\xff" * 3
 
-with open(f"{TOP}/example/morning.txt") as file:
-    forecast = file.read()
-
+forecast = (EXAMPLE / "morning.txt").read_text()
 pngs.write("white.png", WIDTH, [WHITE * WIDTH] * HEIGHT)
-command = [os.environ["PROGRAM"], "-", "white.png", "--spray", "1,4.5", "-o", "out.png"]
-run = subprocess.run(command, input=forecast.encode(), check=True, stderr=subprocess.PIPE)
-assert b"wind-streaks: Tue 06:00: the forecast is missing 1 point" in run.stderr
+warnings = draw(forecast, "white.png", "--spray", "1,4.5")
+assert "wind-streaks: Tue 06:00: the forecast is missing 1 point" in warnings
 rows = pngs.read("out.png")
 assert len(rows[0]) == 3 * (3 * WIDTH + 2 * 16)
 

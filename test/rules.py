@@ -1,21 +1,19 @@
 #!/usr/bin/env python3
 """Checks the rules in NOTES.md on the pixels that the built program writes."""
 import math
-import os
 import random
-import subprocess
 
 import pngs
+from command import draw
 
 WIDTH, HEIGHT = 320, 240
 RED, GREEN = 0, 1
 pngs.write("white.png", WIDTH, [b"\xff" * 3 * WIDTH] * HEIGHT)
 
 
-def draw(forecast, *options, background="white.png"):
-    colors = ["--color", "000000", "--outline-color", "ff0000"]
-    command = [os.environ["PROGRAM"], "-", background, "-o", "out.png", *colors, *options]
-    subprocess.run(command, input=forecast.encode(), check=True, stderr=subprocess.DEVNULL)
+def rows_of(forecast, *options, background="white.png"):
+    """Returns the picture, with black streaks and red outlines."""
+    draw(forecast, background, "--color", "000000", "--outline-color", "ff0000", *options)
     return pngs.read("out.png")
 
 
@@ -41,7 +39,7 @@ def streaks_of(ink):
 def streaks_keep_their_spacing():
     for spacing, outline in ((1, 0), (4, 0), (11, 0), (1, 4), (7, 2)):
         options = ["--spacing", str(spacing), "--outline", str(outline)]
-        streaks = streaks_of(ink_of(draw("9,3 2,-8 -4,1\n5,9 7,0 1,6", *options)))
+        streaks = streaks_of(ink_of(rows_of("9,3 2,-8 -4,1\n5,9 7,0 1,6", *options)))
         assert len(streaks) > 20
         owners = {pixel: index for index, streak in enumerate(streaks) for pixel in streak}
         too_close = [
@@ -58,7 +56,7 @@ def arrowheads_point_downwind():
     for degrees in range(0, 360, 45):
         # A wind from the north, at 0 degrees, blows down the picture.
         right, down = -math.sin(math.radians(degrees)), math.cos(math.radians(degrees))
-        streaks = streaks_of(ink_of(draw(f"{degrees}/10")))
+        streaks = streaks_of(ink_of(rows_of(f"{degrees}/10")))
         assert len(streaks) > 10
         for streak in streaks:
             places = [(x * right + y * down, y * right - x * down) for x, y in streak]
@@ -73,7 +71,7 @@ def gaps_and_labels_stay_clear():
         file.write("name,x,y,width,height\nAshby,20,100,30,10\n")
 
     # The points are 40 pixels apart. The air is calm at x = 120, and missing from 200 to 280.
-    ink = ink_of(draw("8,0 8,0 8,0 0,0 8,0 8,0 - 8,0 8,0", "--labels", "towns.csv"))
+    ink = ink_of(rows_of("8,0 8,0 8,0 0,0 8,0 8,0 - 8,0 8,0", "--labels", "towns.csv"))
     hatching = {(x, y) for x in range(200, 280) for y in range(HEIGHT) if 0 in ((x + y) % 12, (x - y) % 12)}
     assert all(ink.get(pixel) == 1 for pixel in hatching)
     columns = {x for x, _ in ink.keys() - hatching}
@@ -94,7 +92,7 @@ def outlines_are_whole():
 
     for outline in (1, 2, 3, 4):
         options = ["--outline", str(outline), "--spacing", "1", "--labels", "towns.csv"]
-        rows = draw("9,3 2,-8 -4,1\n5,9 7,0 0,0", *options)
+        rows = rows_of("9,3 2,-8 -4,1\n5,9 7,0 0,0", *options)
         ink, fill = without_dots(ink_of(rows)), without_dots(ink_of(rows, RED))
         assert len(streaks_of(ink)) == len(streaks_of(fill)) > 20
         assert not any(116 <= x < 154 and 96 <= y < 114 for x, y in ink)
@@ -112,7 +110,7 @@ def outlines_are_whole():
 
 def width_shows_speed():
     def ink_per_length(speed):
-        ink = ink_of(draw(f"270/{speed}"))
+        ink = ink_of(rows_of(f"270/{speed}"))
         length = sum(len({x for x, _ in streak}) for streak in streaks_of(ink))
         return sum(ink.values()) / length
 
@@ -122,7 +120,7 @@ def width_shows_speed():
 
 def streaks_have_the_chosen_length():
     for length in (20, 40, 80):
-        streaks = streaks_of(ink_of(draw("270/10", "--width", "1", "--length", str(length))))
+        streaks = streaks_of(ink_of(rows_of("270/10", "--width", "1", "--length", str(length))))
 
         # An arrowhead is 5 pixels long. Each end may run on over a stretch of up to 28.
         bodies = sorted(max(streak)[0] - min(streak)[0] + 1 - 5 for streak in streaks)
@@ -134,8 +132,8 @@ def the_rest_of_the_map_is_unchanged():
     rng = random.Random(1)
     noise = [bytes(rng.choices(range(0, 256, 15), k=3 * WIDTH)) for _ in range(HEIGHT)]
     pngs.write("noise.png", WIDTH, noise)
-    ink = ink_of(draw("200/7"))
-    for y, row in enumerate(draw("200/7", background="noise.png")):
+    ink = ink_of(rows_of("200/7"))
+    for y, row in enumerate(rows_of("200/7", background="noise.png")):
         for i, level in enumerate(row):
             assert level == round(noise[y][i] * (1 - ink.get((i // 3, y), 0))), (i // 3, y)
 

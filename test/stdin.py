@@ -4,18 +4,13 @@ import itertools
 import os
 import pty
 import socket
-import subprocess
 
 import pngs
+from command import run
 
 FORECAST = b"# header\n270/5\n"
 pngs.write("map.png", 40, [b"\xff" * 3 * 40] * 30)
 os.symlink("wind.txt", "soft")
-
-
-def run(stdin, out, wind="-", stdout=None):
-    command = [os.environ["PROGRAM"], wind, "map.png", "-o", out]
-    return subprocess.run(command, stdin=stdin, stdout=stdout, stderr=subprocess.PIPE, timeout=60)
 
 
 def write(path):
@@ -45,11 +40,11 @@ def files_are_kept():
             os.rename("kept", fate)
 
         for out in ("wind.txt", os.path.abspath("wind.txt"), "soft"):
-            outcome = run(stdin, out, wind)
+            outcome = run(wind, "map.png", out=out, stdin=stdin)
             assert outcome.returncode == 2 and b"would overwrite" in outcome.stderr, (case, outcome)
             assert read("wind.txt") == FORECAST, case
 
-        outcome = run(stdin, "copy.txt", wind)
+        outcome = run(wind, "map.png", out="copy.txt", stdin=stdin)
         assert outcome.returncode == 0 and read("copy.txt").startswith(pngs.SIGNATURE), (case, outcome)
         os.close(stdin)
         if fate != "removed":
@@ -62,17 +57,18 @@ def streams_still_work():
     reader, writer = os.pipe()
     os.write(writer, FORECAST)
     os.close(writer)
-    assert run(reader, "out.png").returncode == 0 and read("out.png").startswith(pngs.SIGNATURE)
+    assert run("-", "map.png", stdin=reader).returncode == 0
+    assert read("out.png").startswith(pngs.SIGNATURE)
 
     ours, theirs = socket.socketpair()
     ours.sendall(FORECAST)
     ours.shutdown(socket.SHUT_WR)
-    assert run(theirs, "/dev/stdout", stdout=theirs).returncode == 0
+    assert run("-", "map.png", out="/dev/stdout", stdin=theirs, stdout=theirs).returncode == 0
     assert ours.recv(8) == pngs.SIGNATURE
 
     keyboard, terminal = pty.openpty()
     os.write(keyboard, FORECAST + b"\x04")
-    assert run(terminal, "/dev/stdout", stdout=terminal).returncode == 0
+    assert run("-", "map.png", out="/dev/stdout", stdin=terminal, stdout=terminal).returncode == 0
 
 
 files_are_kept()

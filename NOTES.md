@@ -64,8 +64,7 @@ A streak here means every pixel that has any of its ink, with its arrowhead and 
   stays solid where the streak's own color fades out at its tail, and is round behind it.
 
 ### Calm air, marks and tint
-- A pixel is calm if the air is calm anywhere in it. Where opposite winds meet, the interpolated air
-  between them is calm.
+- A pixel is calm if the air is calm anywhere in it.
 - A pixel that only touches the edge of an unknown cell has no missing data in it.
 - The dots' reach is measured from the outside of an outline, and doesn't grow with it. So at a
   small `--spacing`, an outline can bring dots where there were none.
@@ -80,4 +79,3 @@ A streak here means every pixel that has any of its ink, with its arrowhead and 
   are drawn even at a speed that `--calm` makes calm.
 - The result is 8-bit RGB. Transparent parts of the map become white, and its color profile and
   other metadata are dropped.
-- Where the shell sends `-o -` isn't checked against the inputs.

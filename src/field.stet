@@ -214,6 +214,7 @@ pub fn Field.gaps(self, overreach: Fraction = 0) -> Bitmap {
   }
 
   for row in 0..cells_down {
+    // The rows of cells above this one are covered.
     invariant gaps.width == @width and gaps.height == @height
     invariant @covers_missing_up_to(gaps, 0, row)
     invariant every position: Vector {

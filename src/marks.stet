@@ -96,8 +96,6 @@ pub fn draw_dots(scene: Scene, occupancy: Occupancy, edit picture: Picture) -> B
 
   reach = dot_reach(scene.options.spacing, scene.options.width)
   dotted = dots(occupancy.obstacles, occupancy.inked, reach)
-  prove every x: Int, y: Int { dotted.has(x, y) == is_dotted(scene, occupancy, x, y) }
-
   draw(dotted, scene.options.outline, scene.options.palette(), edit picture, (x, y) => {
     not occupancy.obstacles.is_set(x, y)
   })

@@ -49,11 +49,14 @@ fn run(options: Options) {
   map = read_map(options.map)
 
   drawing = draw_forecast(forecast, towns, options, map)
+
+  // These are worded now, so that the forecast's memory is free before the picture is encoded.
+  to_warn_of = warnings.about(forecast, drawing.summaries, options)
   io.save_or_print(options.out.path(), add => add(encode(drawing.picture))) catch e {
     fail WriteFailed { message: "{e}" }
   }
 
-  for warning in warnings.about(forecast, drawing.summaries, options) { warn(warning) }
+  for warning in to_warn_of { warn(warning) }
 }
 
 // The name goes inside, or a title that begins like JSON would be escaped.
